@@ -1,0 +1,67 @@
+// Lists the recordings on a drive from its folders and inodes. No other module touches a file.
+import file_trees
+import io
+import system
+import ./names { Instant }
+
+// `path` is relative to the folder that is surveyed.
+pub data Recording { path: Text, start: Instant, bytes: Int }
+
+// The recordings are in order of their start, and then of their length.
+pub data Station { name: Text, recordings: List<Recording> }
+
+pub data Skipped { path: Text, reason: Text }
+
+pub data Listing {
+  stations: List<Station>,
+  skipped: List<Skipped>,  // entries that aren't recordings
+  unreadable: List<Text>,  // why each entry that may hold recordings couldn't be examined
+}
+
+type Lister {
+  stations: Map<Text, List<Recording>> = Map(),
+  skipped: List<Skipped> = [],
+  unreadable: List<Text> = [],
+}
+
+// Looks at the files below `folder` whose names end with `suffix`.
+pub fn list(folder: Path, suffix: Str) -> Listing {
+  var lister = Lister {}
+  file_trees.walk_in(io.Folder.open_to_read(folder), entry => {
+    lister.visit(entry, suffix) catch e { lister.unreadable.push("{e}") }
+    :enter
+  })
+
+  var stations = List<Station>()
+  for name, edit recordings in lister.stations {
+    recordings.sort_by(recording => (recording.start, recording.bytes))
+    stations.push(Station { name, recordings: replace(edit recordings, []) })
+  }
+
+  stations.sort_by(station => station.name[..])
+  Listing { stations, skipped: lister.skipped, unreadable: lister.unreadable }
+}
+
+fn Lister.visit(edit self, entry: file_trees.WalkEntry, suffix: Str) {
+  path = system.decode_file_name(entry.relative_path)
+  match entry.event {
+    :failed(reason) => fail file_trees.error_at(entry, reason)
+    :leaving(..) | :found(:folder) => {}
+    // A link is reported whatever its name, since it may stand for a folder of recordings.
+    :found(:link) => @skipped.push(Skipped { path, reason: "a link, which isn't followed" })
+    :found(_) => if path.ends_with(suffix) { @add_file(entry, path) }
+  }
+}
+
+// The name is judged first, which spares the drive a lookup for each file that isn't a recording.
+fn Lister.add_file(edit self, entry: file_trees.WalkEntry, take path: Text) {
+  name = names.parse(path)
+    else return @skipped.push(Skipped { path, reason: "no start time in its name" })
+  metadata = file_trees.metadata_of(entry) else fail file_trees.error_at(entry, :missing)
+  if metadata.kind != :file {
+    return @skipped.push(Skipped { path, reason: "not a regular file" })
+  }
+
+  recording = Recording { path, start: name.start, bytes: metadata.size }
+  @stations.get_or_insert(name.station, []).push(recording)
+}

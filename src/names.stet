@@ -1,0 +1,115 @@
+// Reads a recording's station and start time from its path.
+import time
+
+// Milliseconds since 1970 by the clock that named the files, from 1900 to the end of 9999.
+pub type Instant = Int where -2_208_988_800_000 <= it <= end_of_calendar
+
+pub const end_of_calendar = 253_402_300_800_000
+pub const ms_per_day = 86_400_000
+
+// `station` is the path without its date folders, and with * in place of the time.
+pub data Name { station: Text, start: Instant }
+
+// A way to write a time: a year, a day, and then the first few of the hour, minute and second.
+data Layout { has_month: Bool, clock_fields: Int }
+
+// Longer layouts come first, so that no part of a time is left in the station's name.
+const layouts = [
+  Layout { has_month: true, clock_fields: 3 },
+  Layout { has_month: false, clock_fields: 3 },
+  Layout { has_month: true, clock_fields: 2 },
+  Layout { has_month: false, clock_fields: 2 },
+  Layout { has_month: true, clock_fields: 1 },
+  Layout { has_month: false, clock_fields: 1 },
+  Layout { has_month: true, clock_fields: 0 },
+  Layout { has_month: false, clock_fields: 0 },
+]
+
+const digits = ascii_set("0123456789")
+const separators = ascii_set("-_.:T ")
+
+// A time as it's written, which may not exist. Without a month, `day` counts from 1 January.
+data Stamp { year: Int, month: Int?, day: Int, clock: [Int; 3], ms: Int, end: Int }
+
+// Returns none if the file's own name has no time in it.
+pub fn parse(path: Str) -> Name? {
+  name_at = if path.find_last('/') is some(slash) { slash + 1 } else { 0 }
+  for at in name_at..path.size {
+    if not path[at].is_digit() or (at > 0 and path[at - 1].is_digit()) { continue }
+    stamp = read_longest_stamp(path, at) else continue
+    start = stamp.instant() else continue
+    folders = without_date_folders(path[..name_at], stamp.year)
+    return Name { station: "{folders}{path[name_at..at]}*{path[stamp.end..]}", start }
+  }
+
+  none
+}
+
+fn read_longest_stamp(text: [u8], at: Int) -> Stamp? {
+  for layout in layouts {
+    if read_stamp(text, at, layout) is some(stamp) { return stamp }
+  }
+
+  none
+}
+
+fn read_stamp(text: [u8], from: Int, layout: Layout) -> Stamp? {
+  var at = from, clock = [0; 3], ms = 0
+  year = try read_field(text, edit at, 4)
+  month: Int? = if layout.has_month { try read_field(text, edit at, 2) } else { none }
+  day = try read_field(text, edit at, if layout.has_month { 2 } else { 3 })
+  for field in 0..layout.clock_fields { clock[field] = try read_field(text, edit at, 2) }
+  if layout.clock_fields == 3 { ms = read_fraction(text, edit at) }
+  if text.skip(at, digits) > at { return none }
+  Stamp { year, month, day, clock, ms, end: at }
+}
+
+// Reads `width` digits, which may follow one separator.
+fn read_field(text: [u8], edit at: Int, width: Int) -> Int? {
+  if separators.has(try text.get(at)) { at += 1 }
+  field = try text.slice(at, at + width)
+  at += width
+  field.parse_digits(10)
+}
+
+// Reads a fraction of a second, if there is one, and returns its whole milliseconds.
+fn read_fraction(text: [u8], edit at: Int) -> Int {
+  if text.get(at) != '.' { return 0 }
+  fraction = text[at + 1..text.skip(at + 1, digits)]
+  ms = fraction.first_items(3).parse_digits(10) else return 0
+  at += 1 + fraction.size
+  ms * 10.pow(3 - min(fraction.size, 3))
+}
+
+fn Stamp.instant(self) -> Instant? {
+  (hour, minute, second) = (@clock[0], @clock[1], @clock[2])
+  if hour > 23 or minute > 59 or second > 60 { return none }  // 60 is a leap second.
+  day = (try @date()).day_number()
+  instant = day * ms_per_day + ((hour * 60 + minute) * 60 + second) * 1000 + @ms
+  if instant < end_of_calendar { Instant.of(instant) } else { none }
+}
+
+fn Stamp.date(self) -> time.Date? {
+  if @month is some(month) { return time.Date.of(@year, month, @day) }
+  date = try (try time.Date.of(@year, 1, 1)).plus_days(@day - 1)
+  if date.year == @year { date } else { none }
+}
+
+// Date folders begin at one that starts with the year, so that a station may be called 01 or 4711.
+// A file near midnight may be in a neighboring year's folder.
+fn without_date_folders(folders: Str, year: Int) -> Text {
+  var kept = "", has_seen_year = false
+  for folder in folders.split('/') {
+    if folder.is_empty() { continue }
+    is_numeric = folder.bytes.all(byte => digits.has(byte) or separators.has(byte))
+    if is_numeric
+        and folder.first_bytes(4).to_int() is some(number)
+        and (number - year).abs() <= 1 {
+      has_seen_year = true
+    }
+
+    if not (is_numeric and has_seen_year) { kept.add("{folder}/") }
+  }
+
+  kept
+}
