@@ -1,0 +1,117 @@
+// Adds up how much of each day was recorded.
+import ./names { Instant, ms_per_day }
+
+// The time from `from` up to, but not including, `to`.
+pub data Span { from: Instant, to: Instant } where from <= to
+
+pub spec fn is_recorded(spans: [Span], moment: Int) -> Bool {
+  any span in spans { span.from <= moment < span.to }
+}
+
+// Looks at each millisecond in turn, and counts it if any span holds it.
+pub spec fn recorded_ms(spans: [Span], from: Int, to: Int) -> Int {
+  claim 0 <= result <= max(to - from, 0)
+  decreases to - from
+
+  if to <= from { return 0 }
+  recorded_ms(spans, from, to - 1) + if is_recorded(spans, to - 1) { 1 } else { 0 }
+}
+
+// `day` counts from 1970.
+pub spec fn recorded_on(spans: [Span], day: Int) -> Int {
+  recorded_ms(spans, day * ms_per_day, (day + 1) * ms_per_day)
+}
+
+// Returns the milliseconds that were recorded on each of `day_count` days.
+pub fn by_day(spans: [Span], first_day: Int, day_count: Size) -> List<Int> {
+  require every at in 1..spans.size { spans[at - 1].from <= spans[at].from }
+  claim result.size == day_count
+
+  // Overlapping time is counted once, and none is left out.
+  claim every at, ms in result { ms == recorded_on(spans, first_day + at) }
+
+  // No day is more than fully recorded.
+  claim every ms in result { 0 <= ms <= ms_per_day }
+
+  var totals = List.filled(day_count, 0), reach = Int.min_value()
+  prove every at in 0..day_count { recorded_on(spans[..0], first_day + at) == 0 } by {
+    nothing_is_recorded((first_day + at) * ms_per_day, (first_day + at + 1) * ms_per_day)
+  }
+
+  for done, span in spans {
+    invariant totals.size == day_count
+    invariant every at, ms in totals { ms == recorded_on(spans[..done], first_day + at) }
+    invariant every earlier in spans[..done] { earlier.to <= reach }
+    invariant if done == 0 {
+      reach == Int.min_value()
+    } else {
+      any earlier in spans[..done] { earlier.from <= spans[done - 1].from and earlier.to == reach }
+    }
+
+    prove every at in 0..day_count {
+      recorded_on(spans[..done + 1], first_day + at)
+        == recorded_on(spans[..done], first_day + at)
+          + share_of_day(max(span.from, reach), span.to, first_day + at)
+    } by {
+      adds_only_new_time(
+        spans,
+        done,
+        reach,
+        (first_day + at) * ms_per_day,
+        (first_day + at + 1) * ms_per_day,
+      )
+    }
+
+    if span.to > reach {
+      add_to_days(edit totals, first_day, Span { from: max(span.from, reach), to: span.to })
+      reach = span.to
+    }
+  }
+
+  totals
+}
+
+fn add_to_days(edit totals: [Int], first_day: Int, span: Span) {
+  claim every at, ms in totals {
+    ms == (old totals)[at] + share_of_day(span.from, span.to, first_day + at)
+  }
+
+  low = max(span.from.floor_div(ms_per_day) - first_day, 0)
+  high = min(span.to.ceil_div(ms_per_day) - first_day, totals.size)
+  if high <= low { return }
+  for next in low..high {
+    invariant every at, ms in totals {
+      ms
+        == (old totals)[at]
+          + if at < next { share_of_day(span.from, span.to, first_day + at) } else { 0 }
+    }
+
+    midnight = (first_day + next) * ms_per_day
+    totals[next] += min(span.to, midnight + ms_per_day) - max(span.from, midnight)
+  }
+}
+
+spec fn share_of_day(from: Int, to: Int, day: Int) -> Int {
+  max(min(to, (day + 1) * ms_per_day) - max(from, day * ms_per_day), 0)
+}
+
+proof fn nothing_is_recorded(from: Int, to: Int) {
+  claim recorded_ms([], from, to) == 0
+  decreases to - from
+
+  if from < to { nothing_is_recorded(from, to - 1) }
+}
+
+// The earlier spans start no later than the next one, so all of its time before `reach` is theirs.
+proof fn adds_only_new_time(spans: [Span], next: Int, reach: Int, from: Int, to: Int) {
+  require 0 <= next < spans.size
+  require every earlier in spans[..next] { earlier.to <= reach }
+  require reach <= spans[next].from
+    or any earlier in spans[..next] { earlier.from <= spans[next].from and earlier.to == reach }
+  claim recorded_ms(spans[..next + 1], from, to)
+    == recorded_ms(spans[..next], from, to)
+      + max(min(spans[next].to, to) - max(max(spans[next].from, reach), from), 0)
+  decreases to - from
+
+  if from < to { adds_only_new_time(spans, next, reach, from, to - 1) }
+}
