@@ -1,0 +1,148 @@
+// A file that runs until the next one starts has `header + rate * interval` bytes. So such files
+// lie on a straight line, with length against interval, and this module finds and tests lines.
+// It uses whole numbers throughout, so that "fits to the byte" means just that.
+
+// Both ends are included.
+pub data Range { low: Int, high: Int } where low <= high
+
+pub fn Range.of(low: Int, high: Int) -> Range? {
+  if low <= high { Range { low, high } } else { none }
+}
+
+pub fn Range.has(self, value: Int) -> Bool { @low <= value <= @high }
+pub fn Range.middle(self) -> Int { @low + (@high - @low) / 2 }
+
+pub fn Range.joined(self, other: Range) -> Range {
+  Range { low: min(@low, other.low), high: max(@high, other.high) }
+}
+
+// A file's place in its station's series, its length, and the time until the next file starts.
+pub data Point { file: Int, bytes: Int, ms: Int }
+
+// The totals of some files. A line is drawn through their average.
+pub data Pivot { files: Int, bytes: i128, ms: i128 } where files > 0 and ms > 0
+
+pub fn Pivot.of(points: [Point]) -> Pivot {
+  Pivot {
+    files: points.size,
+    bytes: points.sum(point => i128(point.bytes)),
+    ms: points.sum(point => i128(point.ms)),
+  }
+}
+
+pub data Line { pivot: Pivot, header: Int }
+
+// The bytes of samples that the pivot's files hold.
+pub fn Line.payload(self) -> i128 { @pivot.bytes - i128(@header) * @pivot.files }
+
+// Whether the file's samples end within `slack` milliseconds of the next file's start.
+pub fn Line.fits(self, point: Point, slack: Int) -> Bool {
+  held = (i128(point.bytes) - @header) * @pivot.ms
+  point.bytes > @header
+    and @payload() > 0
+    and (point.ms - slack) * @payload() <= held <= (point.ms + slack) * @payload()
+}
+
+// Returns the allowed headers with which a line through the pivot fits the point.
+pub fn Pivot.headers_fitting(self, point: Point, slack: Int, allowed: Range) -> Range? {
+  claim every header in allowed.low..=allowed.high {
+    (result is some(found) and found.has(header)) == Line { pivot: self, header }.fits(point, slack)
+  }
+
+  (latest, earliest) = (i128(point.ms + slack), i128(point.ms - slack))
+  held = point.bytes * @ms
+  var headers = try narrowed(allowed, 1, point.bytes - 1)
+  headers = try narrowed(headers, @files, @bytes - 1)
+  headers = try narrowed(headers, latest * @files - @ms, latest * @bytes - held)
+  narrowed(headers, @ms - earliest * @files, held - earliest * @bytes)
+}
+
+// Returns the part of the range in which `value * factor <= bound`.
+fn narrowed(range: Range, factor: i128, bound: i128) -> Range? {
+  claim every value: Int {
+    (result is some(kept) and kept.has(value)) == (range.has(value) and value * factor <= bound)
+  }
+
+  match (range.low * factor <= bound, range.high * factor <= bound) {
+    (true, true) => range
+    (true, false) => Range { low: range.low, high: Int(bound.floor_div(factor)) }
+    (false, true) => Range { low: Int(-bound.floor_div(-factor)), high: range.high }
+    (false, false) => none
+  }
+}
+
+// Some neighboring headers, each of which fits the same number of files.
+pub data Tally { headers: Range, fitted: Int }
+
+// Counts the points that each header fits. Headers that fit none are left out.
+pub fn Pivot.tally(self, points: [Point], slack: Int, allowed: Range) -> List<Tally> {
+  var steps = Map<Int, Int>()
+  for point in points {
+    headers = @headers_fitting(point, slack, allowed) else continue
+    steps.get_or_insert(headers.low, 0) += 1
+    steps.get_or_insert(headers.high + 1, 0) -= 1
+  }
+
+  edges = steps.map((header, step) => (header, step)).sorted()
+  var tallies = List<Tally>(), fitted = 0
+  for at, (low, step) in edges {
+    fitted += step
+    if fitted > 0 {
+      tallies.push(Tally { headers: Range { low, high: edges[at + 1].0 - 1 }, fitted })
+    }
+  }
+
+  tallies
+}
+
+// How many files are tried as the pivot. One on the true line is enough.
+pub const pivots_tried = 8
+
+// Returns a line through one of the `candidates` that fits as many of the points as any does.
+pub fn best_line(points: [Point], candidates: [Point], slack: Int, allowed: Range) -> Line? {
+  var best: Line? = none, most = 0
+  for candidate in spread(candidates, pivots_tried) {
+    pivot = Pivot.of([candidate])
+    for tally in pivot.tally(points, slack, allowed) {
+      if tally.fitted > most {
+        best = Line { pivot, header: tally.headers.middle() }
+        most = tally.fitted
+      }
+    }
+
+    if most == points.size { break }
+  }
+
+  best
+}
+
+// Returns at most `count` of the points, evenly spaced.
+pub fn spread(points: [Point], count: Size) -> List<Point> {
+  taken = min(count, points.size)
+  List.filled_by(taken, at => points[at * points.size / taken])
+}
+
+// Returns a file of each length and interval, the commonest first. Longer files win a tie, since
+// files are cut short more often than they overrun.
+pub fn commonest(points: [Point]) -> List<Point> {
+  var kinds = Map<(Int, Int), (Point, Int)>()
+  for point in points {
+    kinds.get_or_insert((point.bytes, point.ms), (point, 0)).1 += 1
+  }
+
+  kinds.values().sorted_by(((point, count)) => (-count, -point.bytes)).map(((point, _)) => point)
+}
+
+// Whether `part` leaves out no more than a tenth of `whole`, or two files of a short series.
+pub fn is_nearly_all(part: Int, whole: Int) -> Bool { whole - part <= max(2, whole / 10) }
+
+// Returns the size of each unbroken run of files among the points.
+pub fn run_lengths(points: [Point]) -> List<Int> {
+  var lengths = List<Int>()
+  for at, point in points {
+    if at == 0 or points[at - 1].file + 1 != point.file { lengths.push(0) }
+    lengths[lengths.size - 1] += 1
+  }
+
+  lengths
+}
