@@ -35,6 +35,17 @@ pub data Line { pivot: Pivot, header: Int }
 // The bytes of samples that the pivot's files hold.
 pub fn Line.payload(self) -> i128 { @pivot.bytes - i128(@header) * @pivot.files }
 
+// How many milliseconds a file of this length lasts, rounded down.
+pub fn Line.duration(self, bytes: Int) -> i128 {
+  claim if @payload() > 0 { result >= 0 }
+
+  max(i128(bytes) - @header, 0) * @pivot.ms / @payload()
+}
+
+pub fn Pivot.lines_at_ends(self, headers: Range) -> [Line; 2] {
+  [Line { pivot: self, header: headers.low }, Line { pivot: self, header: headers.high }]
+}
+
 // Whether the file's samples end within `slack` milliseconds of the next file's start.
 pub fn Line.fits(self, point: Point, slack: Int) -> Bool {
   held = (i128(point.bytes) - @header) * @pivot.ms

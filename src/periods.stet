@@ -1,0 +1,107 @@
+// Gives each of a station's files to a period with one setup.
+import ./drive { Recording }
+import ./lines { Point, Range }
+import ./setups { Fit, Search }
+import ./stretches
+
+// Keeps the arithmetic within 128 bits. It's a gigabyte a second.
+const max_bytes_per_ms = 1_000_000
+
+// Files are numbered by their place in the station's series.
+pub data Period {
+  files: Range,
+  sure: Range,          // a file outside this is at a change, and could belong to either side
+  fitted: List<Point>,  // the files that ran until the next one started
+  fit: Fit?,            // none if the lengths don't establish a setup
+}
+
+pub fn find(recordings: [Recording], tolerance: Int, search: Search) -> List<Period> {
+  require not recordings.is_empty()
+
+  points = evidence(recordings, tolerance)
+  periods = divide(recordings, points, tolerance, search)
+
+  // A recorder whose digitizer has died writes bare headers, which would pass for a very low rate.
+  var bare = Set<Int>()
+  for at, period in periods {
+    for neighbor in periods[max(at - 1, 0)..min(at + 2, periods.size)] {
+      if period.is_bare_headers_of(neighbor) {
+        bare.extend(period.fitted.map(point => point.bytes))
+      }
+    }
+  }
+
+  if bare.is_empty() { return periods }
+  divide(recordings, points.filter(point => not bare.has(point.bytes)), tolerance, search)
+}
+
+// Returns the files that can tell something about the rate.
+fn evidence(recordings: [Recording], tolerance: Int) -> List<Point> {
+  var points = List<Point>()
+  for file in 0..recordings.size - 1 {
+    (bytes, ms) = (recordings[file].bytes, recordings[file + 1].start - recordings[file].start)
+    if ms >= tolerance and 0 < bytes and bytes / max_bytes_per_ms < ms {
+      points.push(Point { file, bytes, ms })
+    }
+  }
+
+  points
+}
+
+fn Period.is_bare_headers_of(self, other: Period) -> Bool {
+  fit = other.fit else return false
+  line = fit.likeliest().line
+  longest = @fitted.map(point => point.bytes).max() else return false
+  line.duration(longest) < fit.tolerance
+    and longest * 2 > line.header
+    and other.fitted.any(point => point.bytes > longest)
+}
+
+fn divide(
+  recordings: [Recording],
+  points: [Point],
+  tolerance: Int,
+  search: Search,
+) -> List<Period> {
+  last_file = recordings.size - 1
+  var periods = List<Period>()
+  for stretch in stretches.divide(points, tolerance, search.headers) {
+    fitted = stretch.fitted
+    var period = Period {
+      files: Range { low: 0, high: last_file },
+      sure: Range { low: 0, high: last_file },
+      fitted,
+      fit: setups.fit(fitted, tolerance, search),
+    }
+
+    if not periods.is_empty() {
+      edit earlier = periods[periods.size - 1]
+      earlier.sure.high = earlier.fitted[earlier.fitted.size - 1].file
+      period.sure.low = fitted[0].file
+      period.files.low = first_file_after_change(recordings, earlier, period)
+      earlier.files.high = period.files.low - 1
+    }
+
+    periods.push(period)
+  }
+
+  if not periods.is_empty() { return periods }
+  all = Range { low: 0, high: last_file }
+  [Period { files: all, sure: all, fitted: [], fit: none }]
+}
+
+// A recorder is usually stopped to change its setup, so a file between two periods is taken to be
+// the old setup's last. But not if that makes it overrun, and the new setup would shorten it.
+fn first_file_after_change(recordings: [Recording], earlier: Period, later: Period) -> Int {
+  (some(old_fit), some(new_fit)) = (earlier.fit, later.fit) else return later.sure.low
+  for file in earlier.sure.high + 1..later.sure.low {
+    bytes = recordings[file].bytes
+    duration = old_fit.likeliest().line.duration(bytes)
+    overrun = recordings[file].start + duration - recordings[file + 1].start
+    if overrun >= old_fit.tolerance and new_fit.likeliest().line.duration(bytes) < duration {
+      return file
+    }
+  }
+
+  later.sure.low
+}

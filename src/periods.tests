@@ -1,0 +1,69 @@
+import ./recorder { Recorder }
+
+type FileNumber = Int where 0 <= it < 9
+type Cut = Int where 1 <= it <= 1_440_512
+
+// Gives each period's files, and its likeliest rate and header.
+fn described(post: Recorder) -> List<Text> {
+  find(post.files, 1000, Search { headers: Range { low: 0, high: 16_384 } }).map(period => {
+    files = "{period.files.low}-{period.files.high}"
+    setup = period.fit?.likeliest() else return "{files} unknown"
+    "{files} {F64(setup.rate) / 1000} {setup.line.header}"
+  })
+}
+
+test "three files say too little" {
+  var post = Recorder {}
+  post.record(1h, each(1, 2, 3))
+  expect described(post) == ["0-{post.files.size - 1} unknown"]
+}
+
+test "of setups that tie, the likeliest has a round rate and a small header" {
+  (rate, header) = each((400, 512), (400, 4096), (777, 137), (1200, 0))
+  var post = Recorder { rate, header }
+  post.record(1h, 4)
+  expect described(post) == ["0-3 {rate} {header}"]
+}
+
+test "a rate can have decimals" {
+  var post = Recorder { rate: 375 }
+  for length in [10m, 20m, 5m, 10m, 10m] {
+    post.record(length)
+    post.pause(length)
+  }
+
+  expect described(post) == ["0-4 187.5 512"]
+}
+
+test "one short file never establishes a rate" (file: FileNumber, cut: Cut, is_varied: Bool) {
+  var post = Recorder {}
+  for at in 0..9 {
+    post.record(if is_varied { 1h + 1m * at } else { 1h })
+  }
+
+  post.files[file].bytes -= cut
+  expect described(post) == ["0-8 400 512"]
+}
+
+test "a file at a change goes to the old setup, unless it would overrun" {
+  is_old = each(true, false)
+  var post = Recorder {}
+  post.record(1h, 4)
+  if not is_old { post.rate = 800 }
+  post.record(40m)
+  post.pause(20m)
+  post.rate = 800
+  post.record(1h, 4)
+  first_new = if is_old { 5 } else { 4 }
+  expect described(post) == ["0-{first_new - 1} 400 512", "{first_new}-8 800 512"]
+}
+
+test "bare headers aren't a very low rate" {
+  var post = Recorder {}
+  post.record(1h, 4)
+  post.rate = 0
+  post.record(1h, 20)
+  post.rate = 400
+  post.record(1h, 4)
+  expect described(post) == ["0-27 400 512"]
+}
