@@ -22,6 +22,42 @@ pub spec fn recorded_on(spans: [Span], day: Int) -> Int {
   recorded_ms(spans, day * ms_per_day, (day + 1) * ms_per_day)
 }
 
+// Returns how far recording has reached after each span. If the next one starts later than that,
+// the time between is a gap.
+pub fn reaches(spans: [Span]) -> List<Instant> {
+  require every at in 1..spans.size { spans[at - 1].from <= spans[at].from }
+  claim result.size == spans.size
+
+  // A gap has no recorded time in it, and the rest of the time between two starts was recorded.
+  claim every at in 1..spans.size {
+    every moment in spans[at - 1].from..spans[at].from {
+      is_recorded(spans, moment) == (moment < result[at - 1])
+    }
+  }
+
+  prove every a in 0..spans.size {
+    every b in a..spans.size { spans[a].from <= spans[b].from }
+  } by {
+    starts_in_order(spans, spans.size)
+  }
+
+  var ends = List<Instant>()
+  for done, span in spans {
+    invariant ends.size == done
+    invariant every at, end in ends {
+      every a in 0..=at { spans[a].to <= end }
+    }
+
+    invariant every at, end in ends {
+      any a in 0..=at { spans[a].to == end }
+    }
+
+    ends.push(if ends.last() is some(end) and end > span.to { end } else { span.to })
+  }
+
+  ends
+}
+
 // Returns the milliseconds that were recorded on each of `day_count` days.
 pub fn by_day(spans: [Span], first_day: Int, day_count: Size) -> List<Int> {
   require every at in 1..spans.size { spans[at - 1].from <= spans[at].from }
@@ -114,4 +150,16 @@ proof fn adds_only_new_time(spans: [Span], next: Int, reach: Int, from: Int, to:
   decreases to - from
 
   if from < to { adds_only_new_time(spans, next, reach, from, to - 1) }
+}
+
+proof fn starts_in_order(spans: [Span], count: Int) {
+  require 0 <= count <= spans.size
+  require every at in 1..spans.size { spans[at - 1].from <= spans[at].from }
+  claim every a in 0..count {
+    every b in a..count { spans[a].from <= spans[b].from }
+  }
+
+  decreases count
+
+  if count > 0 { starts_in_order(spans, count - 1) }
 }

@@ -9,6 +9,7 @@ pub fn Range.of(low: Int, high: Int) -> Range? {
   if low <= high { Range { low, high } } else { none }
 }
 
+pub fn Range.only(value: Int) -> Range { Range { low: value, high: value } }
 pub fn Range.has(self, value: Int) -> Bool { @low <= value <= @high }
 pub fn Range.middle(self) -> Int { @low + (@high - @low) / 2 }
 
@@ -40,10 +41,6 @@ pub fn Line.duration(self, bytes: Int) -> i128 {
   claim if @payload() > 0 { result >= 0 }
 
   max(i128(bytes) - @header, 0) * @pivot.ms / @payload()
-}
-
-pub fn Pivot.lines_at_ends(self, headers: Range) -> [Line; 2] {
-  [Line { pivot: self, header: headers.low }, Line { pivot: self, header: headers.high }]
 }
 
 // Whether the file's samples end within `slack` milliseconds of the next file's start.

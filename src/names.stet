@@ -2,9 +2,8 @@
 import time
 
 // Milliseconds since 1970 by the clock that named the files, from 1900 to the end of 9999.
-pub type Instant = Int where -2_208_988_800_000 <= it <= end_of_calendar
+pub type Instant = Int where -2_208_988_800_000 <= it <= time.max_millis
 
-pub const end_of_calendar = 253_402_300_800_000
 pub const ms_per_day = 86_400_000
 
 // `station` is the path without its date folders, and with * in place of the time.
@@ -85,8 +84,7 @@ fn Stamp.instant(self) -> Instant? {
   (hour, minute, second) = (@clock[0], @clock[1], @clock[2])
   if hour > 23 or minute > 59 or second > 60 { return none }  // 60 is a leap second.
   day = (try @date()).day_number()
-  instant = day * ms_per_day + ((hour * 60 + minute) * 60 + second) * 1000 + @ms
-  if instant < end_of_calendar { Instant.of(instant) } else { none }
+  Instant.of(day * ms_per_day + ((hour * 60 + minute) * 60 + second) * 1000 + @ms)
 }
 
 fn Stamp.date(self) -> time.Date? {

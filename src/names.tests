@@ -47,7 +47,6 @@ test "a time that doesn't exist isn't read as a shorter one" {
 }
 
 test "a time reads back" (start: Instant) {
-  if start == end_of_calendar { return }
   expect parse("é/{time.format_ms(Moment.from_ms(start))}") == Name { station: "é/*Z", start }
 }
 

@@ -50,11 +50,7 @@ fn evidence(recordings: [Recording], tolerance: Int) -> List<Point> {
 
 fn Period.is_bare_headers_of(self, other: Period) -> Bool {
   fit = other.fit else return false
-  line = fit.likeliest().line
-  longest = @fitted.map(point => point.bytes).max() else return false
-  line.duration(longest) < fit.tolerance
-    and longest * 2 > line.header
-    and other.fitted.any(point => point.bytes > longest)
+  not @fitted.is_empty() and @fitted.all(point => fit.likeliest().headers.has(point.bytes))
 }
 
 fn divide(

@@ -5,8 +5,12 @@ import ./lines { Line, Point, Range }
 // The setups that are considered.
 pub data Search { headers: Range }
 
-// `rate` is in thousandths of a byte per second, and `line` has the header.
-pub data Setup { rate: Int, line: Line, fitted: Int }
+pub data Setup {
+  rate: Int,       // in thousandths of a byte per second
+  line: Line,      // has the likeliest header
+  headers: Range,  // every header that fits with this rate
+  fitted: Int,     // the number of files that it fits
+}
 
 pub data Fit {
   setups: List<Setup>,    // the likeliest first
@@ -30,22 +34,34 @@ pub fn fit(points: [Point], tolerance: Int, search: Search) -> Fit? {
 }
 
 fn exact_fit(matches: [exact.Match], files: Int, tolerance: Int) -> Fit {
-  setups = matches
-    .map(each => Setup { rate: each.rate, line: each.line, fitted: each.fitted })
-    .sorted_by(setup => (-setup.fitted, oddness(setup.rate, setup.line.header)))
+  var setups = matches.map(each => {
+    Setup {
+      rate: each.rate,
+      line: each.line,
+      headers: Range.only(each.line.header),
+      fitted: each.fitted,
+    }
+  })
 
-  // Among lines through one file, a duration only rises or only falls with the header.
+  setups.sort_by(setup => (-setup.fitted, oddness(setup.rate, setup.line.header)))
+  has_exact_names = lines.is_nearly_all(setups[0].fitted, files)
+  Fit { extremes: extremes(setups), setups, tolerance, has_exact_names }
+}
+
+// Among lines through one pivot, a file's duration only rises or only falls with the header.
+fn extremes(setups: [Setup]) -> List<Line> {
   var headers = Map<lines.Pivot, Range>()
   for setup in setups {
-    own = Range { low: setup.line.header, high: setup.line.header }
-    edit known = headers.get_or_insert(setup.line.pivot, own)
-    known = known.joined(own)
+    edit known = headers.get_or_insert(setup.line.pivot, setup.headers)
+    known = known.joined(setup.headers)
   }
 
-  var extremes = List<Line>()
-  for pivot, range in headers { extremes.extend(pivot.lines_at_ends(range)) }
-  has_exact_names = lines.is_nearly_all(setups[0].fitted, files)
-  Fit { setups, extremes, tolerance, has_exact_names }
+  var ends = List<Line>()
+  for pivot, range in headers {
+    for header in [range.low, range.high] { ends.push(Line { pivot, header }) }
+  }
+
+  ends
 }
 
 // Orders setups that fit equally well. People choose round rates and small headers.

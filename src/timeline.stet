@@ -1,0 +1,133 @@
+// Works out when each of a station's files ends, and from that its gaps, overlaps and days.
+import time
+import ./coverage { Span }
+import ./drive { Recording }
+import ./lines { Range }
+import ./names { Instant, ms_per_day }
+import ./periods { Period }
+
+// The time that each file holds, in the order of the files.
+pub type Timeline {
+  likeliest: List<Span> = [],
+  shortest: List<Span> = [],  // the least under any setup that fits
+  longest: List<Span> = [],
+  unknown: List<Span> = [],  // the time that files without a setup might hold
+}
+
+// An amount of time under the likeliest setups, and its range under all that fit.
+pub data Estimate { ms: Int, range: Range }
+
+// `file` is the one that starts at the end of a gap, or at the start of an overlap.
+pub data Break { kind: BreakKind, file: Int, from: Instant, length: Estimate }
+pub type BreakKind = gap | overlap
+
+// `recorded` is none if a file of unknown duration may reach into the day.
+pub data Day { date: time.Date, recorded: Estimate? }
+
+pub fn Timeline.of(recordings: [Recording], history: [Period]) -> Timeline {
+  var timeline = Timeline {}
+  for at, period in history {
+    for file in period.files.low..=period.files.high {
+      rival = if file < period.sure.low {
+        at - 1
+      } else if file > period.sure.high {
+        at + 1
+      } else {
+        at
+      }
+
+      timeline.add(recordings, file, period, history[rival])
+    }
+  }
+
+  timeline
+}
+
+// `rival` is the other period that the file could belong to, or else its own.
+fn Timeline.add(edit self, recordings: [Recording], file: Int, period: Period, rival: Period) {
+  Recording { start, bytes, .. } = recordings[file]
+  fit = period.fit else {
+    // No gap is claimed after a file whose duration is unknown.
+    span = Span { from: start, to: recordings.get(file + 1)?.start else end_of(start, 1) }
+    @unknown.push(span)
+    return @add_ends(start, span.to, Range { low: start, high: span.to })
+  }
+
+  end = end_of(start, fit.likeliest().line.duration(bytes))
+  next = nearest_start(recordings[file + 1..], end)
+  if next is some(meets) and meets > start and fit.runs_until(bytes, meets - start, 4) {
+    return @add_ends(start, meets, Range.only(meets))
+  }
+
+  var ends = Range.only(end)
+  for line in fit.extremes + (rival.fit?.extremes else []) {
+    ends = ends.joined(Range.only(end_of(start, line.duration(bytes))))
+  }
+
+  @add_ends(start, end, ends)
+}
+
+fn Timeline.add_ends(edit self, from: Instant, likeliest: Instant, ends: Range) {
+  @likeliest.push(Span { from, to: likeliest })
+  @shortest.push(Span { from, to: ends.low })
+  @longest.push(Span { from, to: ends.high })
+}
+
+// Time past the end of the calendar belongs to no day, and is left out.
+fn end_of(start: Instant, ms: i128) -> Instant { Int(min(start + ms, time.max_millis)) }
+
+// The file that follows on needn't be the next, since a stray one may start in between.
+fn nearest_start(later: [Recording], end: Instant) -> Instant? {
+  at = if later.first() is some(next) and next.start >= end {
+    0
+  } else {
+    later.partition_point(recording => recording.start < end)
+  }
+
+  around = later[max(at - 1, 0)..min(at + 1, later.size)]
+  around.min_by(recording => (recording.start - end).abs())?.start
+}
+
+pub fn Timeline.breaks(self) -> List<Break> {
+  reach = coverage.reaches(@likeliest)
+  (least_reach, most_reach) = (coverage.reaches(@shortest), coverage.reaches(@longest))
+  var found = List<Break>()
+  for file in 1..@likeliest.size {
+    Span { from: start, to: end } = @likeliest[file]
+    (reached, least, most) = (reach[file - 1], least_reach[file - 1], most_reach[file - 1])
+    if reached < start {
+      range = Range { low: max(start - most, 0), high: start - least }
+      length = Estimate { ms: start - reached, range }
+      found.push(Break { kind: :gap, file, from: reached, length })
+    } else if min(reached, end) > start {
+      range = Range {
+        low: max(min(least, @shortest[file].to) - start, 0),
+        high: min(most, @longest[file].to) - start,
+      }
+
+      length = Estimate { ms: min(reached, end) - start, range }
+      found.push(Break { kind: :overlap, file, from: start, length })
+    }
+  }
+
+  found
+}
+
+// Returns every day from the first file's start to the last recorded moment.
+pub fn Timeline.days(self) -> List<Day> {
+  first = @likeliest[0].from.floor_div(ms_per_day)
+  last_moment =
+    @likeliest.map(span => max(span.from, span.to - 1)).max() else panic("there's a file")
+  count = last_moment.floor_div(ms_per_day) - first + 1
+  likeliest = coverage.by_day(@likeliest, first, count)
+  least = coverage.by_day(@shortest, first, count)
+  most = coverage.by_day(@longest, first, count)
+  unknown = coverage.by_day(@unknown, first, count)
+  List.filled_by(count, at => {
+    recorded = Estimate { ms: likeliest[at], range: Range { low: least[at], high: most[at] } }
+    Day {
+      date: time.Date.from_day_number(first + at),
+      recorded: if unknown[at] == 0 { recorded } else { none },
+    }
+  })
+}

@@ -1,0 +1,81 @@
+import ./recorder { Recorder, new_year }
+import ./setups { Search }
+
+fn timeline_of(post: Recorder, max_header: Int = 1000) -> Timeline {
+  files = post.files.sorted_by(file => (file.start, file.bytes))
+  search = Search { headers: Range { low: 0, high: max_header } }
+  Timeline.of(files, periods.find(files, 1000, search))
+}
+
+fn written(ms: Int) -> Text { time.format_duration(Duration.from_ms(ms)) }
+
+fn breaks(post: Recorder) -> List<Text> {
+  timeline_of(post).breaks().map(found => {
+    "{found.kind} at {written(found.from - new_year)} of {written(found.length.ms)}"
+  })
+}
+
+fn minutes_by_day(post: Recorder) -> List<Int?> {
+  timeline_of(post).days().map(day => day.recorded.map(recorded => recorded.ms / 60_000))
+}
+
+test "an unbroken record has no breaks, and ends with its last day" {
+  var post = Recorder {}
+  post.record(1h, 48)
+  expect breaks(post) == []
+  expect minutes_by_day(post) == [1440, 1440]
+}
+
+test "a short file, lost files and an early start" {
+  var post = Recorder {}
+  post.record(1h, 4)
+  post.record(20m)
+  post.pause(40m)
+  post.record(1h, 4)
+  post.pause(48h)
+  post.record(1h, 4)
+  post.pause(0s - 10m)
+  post.record(1h, 2)
+  expect breaks(post)
+    == ["gap at 4h20m0s of 40m0s", "gap at 9h0m0s of 48h0m0s", "overlap at 60h50m0s of 10m0s"]
+  expect minutes_by_day(post) == [500, 0, 350]
+}
+
+test "one lost sample shows when the names are exact" {
+  var post = Recorder {}
+  post.record(1h, 4)
+  post.add_bytes(-4)
+  post.record(1h, 4)
+  expect breaks(post) == ["gap at 3h59m59.99s of 10ms"]
+}
+
+test "a copy or a stray file is an overlap, and leaves no gap behind it" {
+  var post = Recorder {}
+  post.record(1h, 24)
+  post.files.push(post.files[3])
+  post.elapsed = (10h + 5m).ms()
+  post.record(10m)
+  expect breaks(post) == ["overlap at 3h0m0s of 1h0m0s", "overlap at 10h5m0s of 10m0s"]
+  expect minutes_by_day(post) == [1440]
+}
+
+test "setups that tie give a short file's gap a range" {
+  var post = Recorder {}
+  post.record(1h, 4)
+  post.record(30m)
+  post.pause(30m)
+  post.record(1h)
+
+  // With a header of 4,112 bytes and 399 B/s, the file lasts 1,795.488 s.
+  expect timeline_of(post, 5000).breaks().map(found => found.length)
+    == [Estimate { ms: 1_800_000, range: Range { low: 1_800_000, high: 1_804_512 } }]
+}
+
+test "without a setup, nothing is claimed" {
+  var post = Recorder {}
+  post.record(1h)
+  post.pause(30h)
+  post.record(1h)
+  expect breaks(post) == []
+  expect minutes_by_day(post) == [none, none]
+}
