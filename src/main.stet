@@ -2,21 +2,37 @@
 import cli
 import file_trees
 import io
-import printf
 import system
 import ./drive
+import ./lines { Range }
+import ./report
+import ./setups { Search }
+import ./survey
 
 // No recording is opened, and nothing is changed: the program only opens and lists folders, and
 // looks up what they hold.
 claim never uses files except [io.Folder.open_to_read, file_trees.walk_in, file_trees.metadata_of]
 
+type HeaderBytes = Int where 0 <= it <= 16_777_216
+type Tolerance = Duration where 1ms <= it <= 24h, "has to be from 1ms to 24h"
+
 // Works out how much time the recordings below a folder hold, from their names and lengths alone.
 data Options {
   folder: cli.File,
   suffix: Text = "",  // look only at files whose names end with this
+  header: HeaderBytes?,  // the size of a header, if you know it
+  max_header: HeaderBytes = 16_384,  // the largest header to consider
+  tolerance: Tolerance?,  // names are off by less than this (1s, or 100ms if they have fractions)
+  all_setups: Bool,  // list tied setups one by one, however many there are
 }
 
-Options is cli.Cli { folder as "FOLDER" }
+Options is cli.Cli {
+  folder as "FOLDER", header as "--header BYTES", max_header as "--max-header BYTES"
+}
+
+fn Options.search(self) -> Search {
+  Search { headers: @header.map(Range.only) else Range { low: 0, high: @max_header } }
+}
 
 fn report_error(exit_code: u8, message: Str) -> u8 {
   io.report(exit_code, "survey: {system.unquoted_line(message)}")
@@ -28,8 +44,9 @@ fn main() -> u8 {
     return report_error(2, "{e}")
   }
 
-  for station in listing.stations {
-    Console.print("{printf.replace_control_chars(station.name)}: {station.recordings.size}")
+  found = survey.of(listing, options.search(), options.tolerance?.ms())
+  io.write_stdout(report.text(found, options.all_setups)) catch e {
+    return report_error(3, "the report is incomplete: {e}")
   }
 
   for problem in listing.unreadable { _ = report_error(1, problem) }

@@ -1,11 +1,88 @@
 // These tests run the real main on a simulated machine.
-import server/scenarios { CommandResult, run_command }
+import server/scenarios { CommandResult, main_host, run_command, write_file }
 
-test "it counts each station's recordings" with scenarios {
-  scenarios.run(main, autostart: false, files: [("post/A_20270101.raw", "1234")], () => {
-    expect run_command("post") == CommandResult { stdout: "A_*.raw: 1\n" }
+// Each file is a time on 1 January 2027 and a length. Station A writes 64 bytes and then 4 B/s.
+fn with_post(files: [(Str, Int)], scene: fn()) {
+  scenarios.run(main, autostart: false, () => {
+    for (clock, bytes) in files {
+      write_file("post/A_20270101T{clock}.raw", List.filled(bytes, u8(0)))
+    }
+
+    scene()
+  })
+}
+
+const hourly: [(Str, Int); 5] = [
+  ("00", 14_464),
+  ("01", 14_464),
+  ("02", 14_464),
+  ("03", 7264),
+  ("04", 14_464),
+]
+
+test "a report lists the setups that tie, and what they leave open" with scenarios {
+  expected = """
+    Station A_*.raw, 5 recordings
+      Setup from 2027-01-01 00:00:00, 5 recordings
+        4 B/s, header 64 B
+        1 other setup fits equally well:
+          3 B/s, header 3664 B
+      Gaps and overlaps
+        2027-01-01 03:30:00  gap of 30m (30m to 40m) after A_20270101T03.raw
+      Recorded share of each day
+        2027-01-01   18.75%  4h30m (18.05% to 18.75%)
+
+    """
+  with_post(hourly, () => {
+    expect run_command("post --max-header 4096") == CommandResult { stdout: expected }
+    expect run_command("post --header 64").stdout.contains("gap of 30m after")
+  })
+}
+
+test "many ties are given as a range, unless all are asked for" with scenarios {
+  with_post([("0000", 664), ("0001", 664), ("0002", 664), ("0003", 664)], () => {
+    brief = run_command("post").stdout
+    expect brief.contains("10 other setups fit equally well")
+    expect brief.contains("from 11 B/s, header 4 B to 1 B/s, header 604 B")
+    expect brief.contains("small enough to be bare headers")
+    expect run_command("post --all-setups").stdout.count("B/s") == 11
+  })
+}
+
+test "empty days share a line, and too few files are unknown" with scenarios {
+  with_post(hourly, () => {
+    write_file("post/A_20270301T00.raw", "")
+    write_file("post/B_20270101T00.raw", "1234")
+    write_file("post/two\nlines", "")
+    output = run_command("post").stdout
+    expect output.contains("2027-01-02    0.00%  and every day to 2027-03-01\n")
+    expect output.ends_with("""
+      Station B_*.raw, 1 recording
+        Setup from 2027-01-01 00:00:00, 1 recording
+          unknown: the lengths don't establish a rate
+        Recorded share of each day
+          2027-01-01  unknown
+
+      Skipped
+        two�lines: no start time in its name
+
+      """)
+  })
+}
+
+test "each exit code" with scenarios {
+  with_post(hourly, () => {
+    expect run_command("--help").stdout.contains("usage")
+    expect run_command("post --suffix .wav")
+      == CommandResult { stdout: "No recordings were found.\n" }
     expect run_command("x")
       == CommandResult { exit_code: 2, stderr: "survey: \"x\": no such file or folder\n" }
-    expect run_command("--help").stdout.contains("usage")
+    expect run_command("post --tolerance 0s").exit_code == 2
+
+    main_host().edit_disk(disk => { disk.denied = ["post/A_20270101T04.raw"] })
+    partial = run_command("post")
+    expect partial.exit_code == 1
+    expect partial.stdout.contains("4 recordings")
+    expect partial.stderr == "survey: \"A_20270101T04.raw\": access is denied\n"
   })
 }

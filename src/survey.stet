@@ -1,0 +1,143 @@
+// Surveys each station, and puts what was found in the units that are reported.
+import time
+import ./drive { Listing, Recording, Skipped }
+import ./names { ms_per_day }
+import ./periods
+import ./setups { Search }
+import ./timeline { Timeline }
+
+pub type Seconds = Decimal(3)
+pub type Rate = Decimal(3)
+pub type Percent = Decimal(2)
+
+pub data Survey { stations: List<Station>, skipped: List<Skipped>, unreadable: List<Text> }
+
+pub data Station {
+  name: Text,
+  recordings: Int,
+  periods: List<Period>,
+  breaks: List<Break>,
+  days: List<Day>,
+}
+
+// `setups` has the likeliest first, and is empty if the lengths don't establish one.
+pub data Period {
+  start: Moment,
+  recordings: Int,
+  change: Change?,
+  may_be_bare_headers: Bool,
+  setups: List<Setup>,
+}
+
+// The first file with the new setup started between these times.
+pub data Change { earliest: Moment, latest: Moment }
+
+pub data Setup { bytes_per_second: Rate, header_bytes: Estimate<Int>, files_fitted: Int }
+
+// A value under the likeliest setup, and its range under all that fit.
+pub data Estimate<T> { likeliest: T, low: T, high: T }
+
+// `file` is the one before a gap, or the one that starts an overlap.
+pub data Break { kind: timeline.BreakKind, start: Moment, seconds: Estimate<Seconds>, file: Text }
+
+// The amounts are none if a file of unknown duration may reach into the day.
+pub data Day { date: time.Date, seconds: Estimate<Seconds>?, percent: Estimate<Percent>? }
+
+// `tolerance` is in milliseconds. Without one, it's judged from each station's names.
+pub fn of(listing: Listing, search: Search, tolerance: Int?) -> Survey {
+  stations = listing.stations.map(station => {
+    survey_station(station, search, tolerance else usual_tolerance(station.recordings))
+  })
+
+  Survey { stations, skipped: listing.skipped, unreadable: listing.unreadable }
+}
+
+fn usual_tolerance(recordings: [Recording]) -> Int {
+  if recordings.any(recording => recording.start % 1000 != 0) { 100 } else { 1000 }
+}
+
+fn survey_station(station: drive.Station, search: Search, tolerance: Int) -> Station {
+  recordings = station.recordings
+  history = periods.find(recordings, tolerance, search)
+  times = Timeline.of(recordings, history)
+  Station {
+    name: station.name,
+    recordings: recordings.size,
+    periods: List.filled_by(history.size, at => describe_period(recordings, history, at, search)),
+    breaks: times.breaks().map(found => describe_break(recordings, found)),
+    days: times.days().map(describe_day),
+  }
+}
+
+fn describe_period(
+  recordings: [Recording],
+  history: [periods.Period],
+  at: Int,
+  search: Search,
+) -> Period {
+  period = history[at]
+  change = history.get(at - 1).map(earlier => Change {
+    earliest: Moment.from_ms(recordings[earlier.sure.high + 1].start),
+    latest: Moment.from_ms(recordings[period.sure.low].start),
+  })
+
+  Period {
+    start: Moment.from_ms(recordings[period.files.low].start),
+    recordings: period.files.high - period.files.low + 1,
+    change,
+    may_be_bare_headers: period.fitted.first() is some(first)
+      and search.headers.has(first.bytes)
+      and period.fitted.all(point => point.bytes == first.bytes),
+    setups: period.fit?.setups.map(describe_setup) else [],
+  }
+}
+
+fn describe_setup(setup: setups.Setup) -> Setup {
+  Setup {
+    bytes_per_second: Rate.units(setup.rate),
+    header_bytes: Estimate {
+      likeliest: setup.line.header,
+      low: setup.headers.low,
+      high: setup.headers.high,
+    },
+    files_fitted: setup.fitted,
+  }
+}
+
+fn describe_break(recordings: [Recording], found: timeline.Break) -> Break {
+  file = if found.kind == :gap { found.file - 1 } else { found.file }
+  Break {
+    kind: found.kind,
+    start: Moment.from_ms(found.from),
+    seconds: in_seconds(found.length),
+    file: recordings[file].path,
+  }
+}
+
+fn describe_day(day: timeline.Day) -> Day {
+  percent = day.recorded.map(recorded => Estimate {
+    likeliest: share_of_day(recorded.ms),
+    low: share_of_day(recorded.range.low),
+    high: share_of_day(recorded.range.high),
+  })
+
+  Day { date: day.date, seconds: day.recorded.map(in_seconds), percent }
+}
+
+fn in_seconds(amount: timeline.Estimate) -> Estimate<Seconds> {
+  Estimate {
+    likeliest: Seconds.units(amount.ms),
+    low: Seconds.units(amount.range.low),
+    high: Seconds.units(amount.range.high),
+  }
+}
+
+fn share_of_day(ms: Int) -> Percent {
+  require 0 <= ms <= ms_per_day
+
+  // No day is shown as more than full, or as full if any of it is missing.
+  claim 0 <= result <= 100
+  claim (result == 100) == (ms == ms_per_day)
+
+  Percent.units(ms * 10_000 / ms_per_day)
+}
