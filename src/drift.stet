@@ -1,0 +1,51 @@
+// Compares the clock that names the files with the one that takes the samples.
+import ./exact { rate_scale }
+import ./lines { Line, Pivot, Point }
+
+// Some files that each ran until the next one started.
+pub type Sample {
+  pub readonly pivot: Pivot,
+  pub readonly noise: Int,  // how many milliseconds the errors in names may add to the pivot's time
+  thirds: List<Pivot>,
+  tolerance: Int,
+}
+
+pub fn Sample.of(points: [Point], tolerance: Int) -> Sample {
+  require points.size >= 3
+
+  // In a run of files, the errors of all but the first and last names cancel out. The errors of
+  // separate runs are independent, so they grow as the square root.
+  runs = lines.run_lengths(points).size
+  noise = min(tolerance * runs, (4 * runs * 10_000).isqrt() * tolerance / 100)
+  size = points.size
+  thirds = List.filled_by(3, at => Pivot.of(points[at * size / 3..(at + 1) * size / 3]))
+  Sample { pivot: Pivot.of(points), noise, thirds, tolerance }
+}
+
+// How many milliseconds the names' clock gained over the pivot's files.
+fn gained(pivot: Pivot, rate: Int, header: Int) -> i128 {
+  pivot.ms - Line { pivot, header }.payload() * rate_scale / rate
+}
+
+// In parts per billion. It's positive if the names' clock is the faster.
+pub fn Sample.drift(self, rate: Int, header: Int) -> Int {
+  gain = gained(@pivot, rate, header)
+  Int(gain * 1_000_000_000 / (@pivot.ms - gain))
+}
+
+// How far the errors in names may have moved `drift`.
+pub fn Sample.drift_error(self) -> Int { Int(i128(@noise) * 1_000_000_000 / @pivot.ms) }
+
+// Whether the clocks part by more than the errors in names and a stray step or two explain.
+pub fn Sample.has_drift(self, rate: Int, header: Int) -> Bool {
+  gained(@pivot, rate, header).abs() >= @noise + 2 * @tolerance
+}
+
+// Whether each third of the files gained its share of the total, give or take a quarter.
+pub fn Sample.is_steady(self, rate: Int, header: Int) -> Bool {
+  total = gained(@pivot, rate, header)
+  @thirds.all(third => {
+    (gain, share) = (gained(third, rate, header), total * third.ms / @pivot.ms)
+    gain.sign() == total.sign() and (gain - share).abs() <= @noise + share.abs() / 4
+  })
+}
