@@ -17,6 +17,20 @@ pub fn Range.joined(self, other: Range) -> Range {
   Range { low: min(@low, other.low), high: max(@high, other.high) }
 }
 
+// Returns the part of the range in which `value * factor <= bound`.
+pub fn Range.narrowed(self, factor: i128, bound: i128) -> Range? {
+  claim every value: Int {
+    (result is some(kept) and kept.has(value)) == (@has(value) and value * factor <= bound)
+  }
+
+  match (@low * factor <= bound, @high * factor <= bound) {
+    (true, true) => self
+    (true, false) => Range { low: @low, high: Int(bound.floor_div(factor)) }
+    (false, true) => Range { low: Int(-bound.floor_div(-factor)), high: @high }
+    (false, false) => none
+  }
+}
+
 // A file's place in its station's series, its length, and the time until the next file starts.
 pub data Point { file: Int, bytes: Int, ms: Int }
 
@@ -59,24 +73,10 @@ pub fn Pivot.headers_fitting(self, point: Point, slack: Int, allowed: Range) -> 
 
   (latest, earliest) = (i128(point.ms + slack), i128(point.ms - slack))
   held = point.bytes * @ms
-  var headers = try narrowed(allowed, 1, point.bytes - 1)
-  headers = try narrowed(headers, @files, @bytes - 1)
-  headers = try narrowed(headers, latest * @files - @ms, latest * @bytes - held)
-  narrowed(headers, @ms - earliest * @files, held - earliest * @bytes)
-}
-
-// Returns the part of the range in which `value * factor <= bound`.
-fn narrowed(range: Range, factor: i128, bound: i128) -> Range? {
-  claim every value: Int {
-    (result is some(kept) and kept.has(value)) == (range.has(value) and value * factor <= bound)
-  }
-
-  match (range.low * factor <= bound, range.high * factor <= bound) {
-    (true, true) => range
-    (true, false) => Range { low: range.low, high: Int(bound.floor_div(factor)) }
-    (false, true) => Range { low: Int(-bound.floor_div(-factor)), high: range.high }
-    (false, false) => none
-  }
+  var headers = try allowed.narrowed(1, point.bytes - 1)
+  headers = try headers.narrowed(@files, @bytes - 1)
+  headers = try headers.narrowed(latest * @files - @ms, latest * @bytes - held)
+  headers.narrowed(@ms - earliest * @files, held - earliest * @bytes)
 }
 
 // Some neighboring headers, each of which fits the same number of files.

@@ -1,0 +1,144 @@
+// Finds the setups that fit a stretch once rounded names and a drifting clock are allowed for.
+//
+// The files' average length and interval are known closely, so every line that's considered goes
+// through them. A header picks one such line, and a nominal rate then gives the drift.
+import ./drift { Sample }
+import ./exact { rate_scale }
+import ./lines { Line, Point, Range, Tally }
+import ./stretches { min_files }
+
+// At very high rates, a small drift spans millions of them. Only the roundest are then listed.
+const max_rates_listed = 2000
+
+// A recorder that counts samples cuts its files at a round number of seconds.
+const round_seconds = [3600, 60, 1]
+
+// Most files' lengths differ from `bytes` by a multiple of `spacing`, which is 0 if they're equal.
+data Grid { bytes: Int, spacing: Int }
+
+pub type Trend {
+  pub readonly clocks: Sample,
+  pub readonly slack: Int,  // how many milliseconds a file may miss a line by
+  tallies: List<Tally>,
+  headers: Range,  // those that fit the most files, or one fewer
+  grid: Grid,
+}
+
+pub data Match {
+  rate: Int,
+  line: Line,  // has the likeliest header
+  headers: Range,
+  fitted: Int,
+  unit: Int?,  // a round number of seconds, if that header has the files hold a multiple of one
+}
+
+pub data Matches { listed: List<Match>, unlisted_rates: Range? }
+
+pub fn Trend.of(points: [Point], tolerance: Int, allowed: Range) -> Trend? {
+  // Files off the grid may have lost a moment, which would pass for drift.
+  grid = common_grid(points)
+  regular = points.filter(point => grid.has(point.bytes))
+  rough = try trend_through(regular, points, grid, tolerance, allowed)
+
+  // The stretch was found with twice the slack, so it may include some very short gaps.
+  best = rough.tallies.max_by(tally => tally.fitted) else panic("a trend has a tally")
+  line = Line { pivot: rough.clocks.pivot, header: best.headers.middle() }
+  close = regular.filter(point => line.fits(point, rough.slack))
+  trend_through(close, points, grid, tolerance, allowed) else rough
+}
+
+fn trend_through(
+  regular: [Point],
+  all: [Point],
+  grid: Grid,
+  tolerance: Int,
+  allowed: Range,
+) -> Trend? {
+  if regular.size < min_files { return none }
+  clocks = Sample.of(regular, tolerance)
+
+  // The pivot's own error counts double for a file of twice the average length.
+  slack = tolerance - 1 + 2 * clocks.noise / regular.size
+  tallies = clocks.pivot.tally(all, slack, allowed)
+  most = try tallies.map(tally => tally.fitted).max()
+  good = tallies.filter(tally => tally.fitted >= most - 1)
+  headers = good[0].headers.joined(good[good.size - 1].headers)
+  if most >= min_files { Trend { clocks, slack, tallies: good, headers, grid } } else { none }
+}
+
+fn Grid.has(self, bytes: Int) -> Bool {
+  if @spacing == 0 { bytes == @bytes } else { (bytes - @bytes) % @spacing == 0 }
+}
+
+// Returns the widest grid that two thirds of the files are on, out of those that a few suggest.
+fn common_grid(points: [Point]) -> Grid {
+  var best = Grid { bytes: 0, spacing: 1 }
+  for at in 0..lines.pivots_tried {
+    few = points[at * (points.size - min_files) / (lines.pivots_tried - 1)..].first_items(4)
+    var grid = Grid { bytes: few[0].bytes, spacing: 0 }
+    for point in few { grid.spacing = grid.spacing.gcd(point.bytes - grid.bytes) }
+    if 0 < grid.spacing <= best.spacing { continue }
+    members = points.count(point => grid.has(point.bytes))
+    if members < min_files or members * 3 < points.size * 2 { continue }
+    if grid.spacing == 0 { return grid }
+    best = grid
+  }
+
+  best
+}
+
+// Returns the setups whose rates are multiples of `step`, and that need no more drift than allowed.
+pub fn Trend.matches(self, step: Int, max_drift_ppm: Int) -> Matches {
+  pivot = @clocks.pivot
+  leeway = min(pivot.ms * max_drift_ppm / 1_000_000 + @clocks.noise, pivot.ms / 2)
+  (least_ms, most_ms) = (pivot.ms - leeway, pivot.ms + leeway)
+  slowest = Int(Line { pivot, header: @headers.high }.payload() * rate_scale / most_ms) + 1
+  fastest = Int(Line { pivot, header: @headers.low }.payload() * rate_scale / least_ms)
+
+  var stride = step
+  while (fastest - slowest) / stride > max_rates_listed { stride *= 10 }
+  var listed = List<Match>()
+  for rate in slowest.round_up(stride)..=fastest by stride {
+    // The files' samples have to last from `least_ms` to `most_ms` at this rate.
+    (scale, bytes) = (i128(pivot.files) * rate_scale, pivot.bytes * rate_scale)
+    not_too_long = @headers.narrowed(-scale, rate * most_ms - bytes) else continue
+    headers = not_too_long.narrowed(scale, bytes - rate * least_ms) else continue
+    if @match_at(rate, headers) is some(found) { listed.push(found) }
+  }
+
+  unlisted_rates = if stride == step {
+    none
+  } else {
+    Range.of(slowest.round_up(step), fastest.round_down(step))
+  }
+
+  Matches { listed, unlisted_rates }
+}
+
+fn Trend.match_at(self, rate: Int, headers: Range) -> Match? {
+  within = @tallies.filter(
+    tally => tally.headers.low <= headers.high and headers.low <= tally.headers.high
+  )
+  fitted = try within.map(tally => tally.fitted).max()
+  (header, unit) = @likeliest_header(rate, headers)
+  Match { rate, line: Line { pivot: @clocks.pivot, header }, headers, fitted, unit }
+}
+
+// A few bytes of header do the same to each length as a little drift does. So this prefers files of
+// a round duration, and failing that, clocks that agree.
+fn Trend.likeliest_header(self, rate: Int, headers: Range) -> (Int, Int?) {
+  pivot = @clocks.pivot
+  without_drift = (pivot.bytes - rate * pivot.ms / rate_scale) / pivot.files
+  nearest = Int(without_drift.clamp(headers.low, headers.high))
+  for seconds in round_seconds {
+    unit_bytes = rate * seconds / 1000
+    if rate * seconds % 1000 != 0 or @grid.spacing % unit_bytes != 0 { continue }
+    below = nearest - (nearest - @grid.bytes).floor_mod(unit_bytes)
+    choices = [below, below + unit_bytes].filter(header => headers.has(header))
+    if choices.min_by(header => (header - nearest).abs()) is some(header) {
+      return (header, seconds)
+    }
+  }
+
+  (if @clocks.has_drift(rate, nearest) { headers.middle() } else { nearest }, none)
+}
