@@ -35,9 +35,10 @@ pub data Match {
 pub data Matches { listed: List<Match>, unlisted_rates: Range? }
 
 pub fn Trend.of(points: [Point], tolerance: Int, allowed: Range) -> Trend? {
-  // Files off the grid may have lost a moment, which would pass for drift.
-  grid = common_grid(points)
-  regular = points.filter(point => grid.has(point.bytes))
+  // A file that is on none of the grids may have lost a moment, which would pass for drift.
+  grids = common_grids(points)
+  regular = points.filter(point => grids.is_empty() or grids.any(each => each.has(point.bytes)))
+  grid = grids.max_by(each => (each.spacing == 0, each.spacing)) else Grid { bytes: 0, spacing: 1 }
   rough = try trend_through(regular, points, grid, tolerance, allowed)
 
   // The stretch was found with twice the slack, so it may include some very short gaps.
@@ -70,21 +71,21 @@ fn Grid.has(self, bytes: Int) -> Bool {
   if @spacing == 0 { bytes == @bytes } else { (bytes - @bytes) % @spacing == 0 }
 }
 
-// Returns the widest grid that two thirds of the files are on, out of those that a few suggest.
-fn common_grid(points: [Point]) -> Grid {
-  var best = Grid { bytes: 0, spacing: 1 }
+// Returns the grids that a few files suggest and two thirds are on. One that's finer than half a
+// second says nothing about round durations.
+fn common_grids(points: [Point]) -> List<Grid> {
+  totals = lines.Pivot.of(points)
+  var grids = List<Grid>()
   for at in 0..lines.pivots_tried {
     few = points[at * (points.size - min_files) / (lines.pivots_tried - 1)..].first_items(4)
     var grid = Grid { bytes: few[0].bytes, spacing: 0 }
     for point in few { grid.spacing = grid.spacing.gcd(point.bytes - grid.bytes) }
-    if 0 < grid.spacing <= best.spacing { continue }
+    if 0 < grid.spacing < totals.bytes * 500 / totals.ms { continue }
     members = points.count(point => grid.has(point.bytes))
-    if members < min_files or members * 3 < points.size * 2 { continue }
-    if grid.spacing == 0 { return grid }
-    best = grid
+    if members >= min_files and members * 3 >= points.size * 2 { grids.push(grid) }
   }
 
-  best
+  grids
 }
 
 // Returns the setups whose rates are multiples of `step`, and that need no more drift than allowed.

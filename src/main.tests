@@ -43,9 +43,29 @@ test "many ties are given as a range, unless all are asked for" with scenarios {
   with_post([("0000", 664), ("0001", 664), ("0002", 664), ("0003", 664)], () => {
     brief = run_command("post").stdout
     expect brief.contains("10 other setups fit equally well")
-    expect brief.contains("from 11 B/s, header 4 B to 1 B/s, header 604 B")
+    expect brief.contains("from 11 B/s, header 4 B\n      to 1 B/s, header 604 B")
     expect brief.contains("small enough to be bare headers")
     expect run_command("post --all-setups").stdout.count("B/s") == 11
+  })
+}
+
+test "a drifting clock is reported as drift, and not as gaps" with scenarios {
+  with_post([], () => {
+    for at in 0..7 {
+      write_file("post/A_20270101T0{at}000{at}.raw", List.filled(14_464, u8(0)))
+    }
+
+    expected = """
+      Station A_*.raw, 7 recordings
+        Setup from 2027-01-01 00:00:00, 7 recordings
+          4 B/s, header 64 B, drift +277.8 ppm (+231.5 ppm to +324.1 ppm)
+          steady clock drift: the names gain 23.999s a day
+        Recorded share of each day
+          2027-01-01   29.17%  7h7s
+
+      """
+    expect run_command("post --header 64") == CommandResult { stdout: expected }
+    expect run_command("post").stdout.contains("though another header or rate fits with no drift")
   })
 }
 

@@ -3,9 +3,11 @@ import ./recorder { Recorder }
 type FileNumber = Int where 0 <= it < 9
 type Cut = Int where 1 <= it <= 1_440_512
 
+const usual_search = Search { headers: Range { low: 0, high: 16_384 } }
+
 // Gives each period's files, and its likeliest rate and header.
 fn described(post: Recorder) -> List<Text> {
-  find(post.files, 1000, Search { headers: Range { low: 0, high: 16_384 } }).map(period => {
+  find(post.files, 1000, usual_search).map(period => {
     files = "{period.files.low}-{period.files.high}"
     setup = period.fit?.likeliest() else return "{files} unknown"
     "{files} {F64(setup.rate) / 1000} {setup.line.header}"
@@ -66,4 +68,19 @@ test "bare headers aren't a very low rate" {
   post.rate = 400
   post.record(1h, 4)
   expect described(post) == ["0-27 400 512"]
+}
+
+test "drift is measured, whichever way it goes and however the names are rounded" {
+  drift_ppm = each(-700, -40, 20, 139, 278, 900)
+  var post = Recorder { drift_ppm, name_step: each(1, 1000) }
+  is_varied = each(false, true)
+  for at in 0..96 {
+    post.record(if is_varied { 10m * (1 + at * at % 7) } else { 1h })
+  }
+
+  expect described(post) == ["0-95 400 512"]
+  fit = find(post.files, 1000, usual_search)[0].fit else panic("there's a setup")
+  expect fit.timekeeping == :steady_drift
+  expect fit.likeliest().drifts.has(drift_ppm * 1000)
+  expect (fit.likeliest().drift - drift_ppm * 1000).abs() < 7000  // a second in 47 hours is 6 ppm
 }

@@ -1,7 +1,7 @@
 // Writes a survey for people to read.
 import printf
 import time
-import ./survey { Break, Day, Estimate, Period, Seconds, Setup, Station, Survey }
+import ./survey { Break, Day, Estimate, Period, Ppm, Seconds, Setup, Station, Survey }
 
 const setups_listed = 6  // More than this are described as a range, unless all are asked for.
 
@@ -44,24 +44,17 @@ fn period_heading(period: Period) -> Text {
 fn setup_lines(period: Period, lists_all: Bool) -> List<Text> {
   likeliest = period.setups.first() else return ["unknown: the lengths don't establish a rate"]
   var rows: List<Text> = [setup_line(likeliest)]
-  others = period.setups[1..]
-  for group in others.chunks_by(setup => setup.files_fitted) {
-    count = group.size.with_noun("other setup fits", "other setups fit")
-    rows.push(
-      if group[0].files_fitted == likeliest.files_fitted {
-        "{count} equally well:"
-      } else {
-        "{count} all but one of the same files, so can't be ruled out:"
-      }
-    )
+  if drift_line(period) is some(row) { rows.push(row) }
 
-    if lists_all or group.size <= setups_listed {
-      for setup in group.sorted_by(each => -each.bytes_per_second) {
-        rows.push("  {setup_line(setup)}")
-      }
-    } else {
-      rows.push("  {range_line(group)}")
-    }
+  others = period.setups[1..].sorted_by(setup => -setup.bytes_per_second)
+  ties = others.filter(setup => setup.files_fitted >= likeliest.files_fitted)
+  near_ties = others.filter(setup => setup.files_fitted < likeliest.files_fitted)
+  rows += group_lines(ties, "equally well", lists_all)
+  rows += group_lines(near_ties, "one file fewer, which is too little to rule them out", lists_all)
+  if period.unlisted_rates is some(rates) {
+    rows.push(
+      "the rates from {number(rates.low)} to {number(rates.high)} B/s fit too, and are too many to list"
+    )
   }
 
   if period.may_be_bare_headers {
@@ -71,13 +64,38 @@ fn setup_lines(period: Period, lists_all: Bool) -> List<Text> {
   rows
 }
 
-fn setup_line(setup: Setup) -> Text {
-  "{number(setup.bytes_per_second)} B/s, header {ranged(setup.header_bytes, bytes => "{bytes} B")}"
+fn group_lines(group: [Setup], how_well: Str, lists_all: Bool) -> List<Text> {
+  if group.is_empty() { return [] }
+  heading: List<Text> = [
+    "{group.size.with_noun("other setup fits", "other setups fit")} {how_well}:",
+  ]
+  if lists_all or group.size <= setups_listed {
+    return heading + group.map(setup => "  {setup_line(setup)}")
+  }
+
+  (fastest, slowest) = (setup_line(group[0]), setup_line(group[group.size - 1]))
+  heading + ["  from {fastest}", "  to {slowest} (--all-setups lists them)"]
 }
 
-fn range_line(group: [Setup]) -> Text {
-  by_rate = group.sorted_by(setup => setup.bytes_per_second)
-  "from {setup_line(by_rate[by_rate.size - 1])} to {setup_line(by_rate[0])} (--all-setups lists them)"
+fn setup_line(setup: Setup) -> Text {
+  header = ranged(setup.header_bytes, bytes => "{bytes} B")
+  line = "{number(setup.bytes_per_second)} B/s, header {header}"
+  if setup.drift_ppm.low == setup.drift_ppm.high { return line }
+  "{line}, drift {ranged(setup.drift_ppm, parts_per_million)}"
+}
+
+fn drift_line(period: Period) -> Text? {
+  kind = match try period.timekeeping {
+    :no_drift => return none
+    :steady_drift => "steady"
+    :uneven_drift => "uneven"
+  }
+
+  drift = period.setups[0].drift_ppm.likeliest
+  daily = Seconds.units(drift.units.abs() * 86_400 / 1_000_000)
+  line = "{kind} clock drift: the names {if drift > 0 { "gain" } else { "lose" }} {duration(daily)} a day"
+  may_be_none = period.setups.any(setup => setup.drift_ppm.low <= 0 <= setup.drift_ppm.high)
+  if may_be_none { "{line}, though another header or rate fits with no drift" } else { line }
 }
 
 fn break_line(found: Break) -> Text {
@@ -109,6 +127,11 @@ fn ranged<T: Equal + Copy>(estimate: Estimate<T>, write: fn(T) -> Text) -> Text 
 }
 
 fn number<D: Decimal>(value: D) -> Text { "{value.text().without_trailing_zeros()}" }
+
+fn parts_per_million(drift: Ppm) -> Text {
+  rounded = drift.round(1, :half_even) else panic("a drift is far from the limits of its type")
+  "{if rounded > 0 { "+" } else { "" }}{number(rounded)} ppm"
+}
 
 // There's no zone in it, because times are those of the clock that named the files.
 fn moment(at: Moment) -> Text {

@@ -1,22 +1,30 @@
 // Works out which setups explain a stretch of files, and how long a file lasts under them.
+import ./approximate { Trend }
 import ./exact
 import ./lines { Line, Point, Range }
 
 // The setups that are considered.
-pub data Search { headers: Range }
+pub data Search { headers: Range, max_drift_ppm: Int = 1000 }
 
 pub data Setup {
-  rate: Int,       // in thousandths of a byte per second
-  line: Line,      // has the likeliest header
-  headers: Range,  // every header that fits with this rate
-  fitted: Int,     // the number of files that it fits
+  rate: Int,                      // in thousandths of a byte per second
+  line: Line,                     // has the likeliest header
+  headers: Range,                 // every header that fits with this rate
+  fitted: Int,                    // the number of files that it fits
+  drift: Int = 0,                 // in parts per billion, with the likeliest header
+  drifts: Range = Range.only(0),  // with any of the headers
 }
 
+// How the likeliest setup has the names' clock behave.
+pub type Timekeeping = no_drift | steady_drift | uneven_drift
+
 pub data Fit {
-  setups: List<Setup>,    // the likeliest first
-  extremes: List<Line>,   // between them, these give any file its shortest and longest duration
-  tolerance: Int,         // a mismatch of fewer milliseconds than this may be an error in the names
-  has_exact_names: Bool,  // if so, a mismatch of even one sample is real
+  setups: List<Setup>,            // the likeliest first
+  unlisted_rates: Range? = none,  // these fit too, but are too many to list
+  timekeeping: Timekeeping = :no_drift,
+  extremes: List<Line>,  // between them, these give any file its shortest and longest duration
+  tolerance: Int,  // a mismatch of fewer milliseconds than this may be an error in the names
+  has_exact_names: Bool = false,  // if so, a mismatch of even one sample is real
 } where not setups.is_empty()
 
 // Rates are tried in whole numbers per second first, and with more decimals only if none fits.
@@ -25,12 +33,25 @@ const rate_steps = [1000, 100, 10, 1]
 // `points` are the files of a stretch that ran until the next one started.
 pub fn fit(points: [Point], tolerance: Int, search: Search) -> Fit? {
   families = exact.families(points, search.headers)
+  trend = Trend.of(points, tolerance, certain_header(families, points.size) else search.headers)
   for step in rate_steps {
     matches = exact.matches(families, points.size, step)
+    if trend is some(known) and approximate_fit(known, step, search) is some((rough, is_round)) {
+      // Under a drifting clock most intervals can still be alike, so an exact fit isn't final.
+      if matches.is_empty() or (is_round and rough.timekeeping == :steady_drift) { return rough }
+    }
+
     if not matches.is_empty() { return exact_fit(matches, points.size, tolerance) }
   }
 
   none
+}
+
+// If nearly all files fit just one header to the byte, there's no need to allow for others.
+fn certain_header(families: [exact.Family], files: Int) -> Range? {
+  first = (try families.first()).tally
+  is_certain = first.headers.low == first.headers.high and lines.is_nearly_all(first.fitted, files)
+  if is_certain and families.all(family => family.tally == first) { first.headers } else { none }
 }
 
 fn exact_fit(matches: [exact.Match], files: Int, tolerance: Int) -> Fit {
@@ -43,9 +64,47 @@ fn exact_fit(matches: [exact.Match], files: Int, tolerance: Int) -> Fit {
     }
   })
 
-  setups.sort_by(setup => (-setup.fitted, oddness(setup.rate, setup.line.header)))
+  setups.sort_by(setup => (-setup.fitted, oddness(setup)))
   has_exact_names = lines.is_nearly_all(setups[0].fitted, files)
   Fit { extremes: extremes(setups), setups, tolerance, has_exact_names }
+}
+
+// Also returns whether the likeliest setup's files last a round number of seconds.
+fn approximate_fit(trend: Trend, step: Int, search: Search) -> (Fit, Bool)? {
+  found = trend.matches(step, search.max_drift_ppm)
+  var ranked = found.listed.map(each => (each.unit, with_drift(each, trend)))
+  ranked.sort_by(((unit, setup)) => (-(unit else 0), oddness(setup)))
+  (unit, likeliest) = try ranked.first()
+  timekeeping: Timekeeping = if likeliest.drift == 0 {
+    :no_drift
+  } else if trend.clocks.is_steady(likeliest.rate, likeliest.line.header) {
+    :steady_drift
+  } else {
+    :uneven_drift
+  }
+
+  setups = ranked.map(((_, setup)) => setup)
+  rough = Fit {
+    extremes: extremes(setups),
+    setups,
+    unlisted_rates: found.unlisted_rates,
+    timekeeping,
+    tolerance: trend.slack + 1,
+  }
+
+  (rough, unit is not none)
+}
+
+fn with_drift(found: approximate.Match, trend: Trend) -> Setup {
+  approximate.Match { rate, line, headers, fitted, .. } = found
+  clocks = trend.clocks
+  drift = if clocks.has_drift(rate, line.header) { clocks.drift(rate, line.header) } else { 0 }
+  drifts = Range {
+    low: clocks.drift(rate, headers.low) - clocks.drift_error(),
+    high: clocks.drift(rate, headers.high) + clocks.drift_error(),
+  }
+
+  Setup { rate, line, headers, fitted, drift, drifts: drifts.joined(Range.only(drift)) }
 }
 
 // Among lines through one pivot, a file's duration only rises or only falls with the header.
@@ -64,11 +123,12 @@ fn extremes(setups: [Setup]) -> List<Line> {
   ends
 }
 
-// Orders setups that fit equally well. People choose round rates and small headers.
-fn oddness(rate: Int, header: Int) -> Int {
-  var digits = rate
+// Orders setups that fit equally well, and never removes one. People choose round rates and small
+// headers, and most clocks keep time. The weights are a matter of judgment.
+fn oddness(setup: Setup) -> i128 {
+  var digits = setup.rate
   while digits >= 10 and digits % 10 == 0 { digits /= 10 }
-  digits * (header + 64)
+  i128(digits) * (setup.line.header + 64) * if setup.drift == 0 { 1 } else { 16 }
 }
 
 pub fn Fit.likeliest(self) -> Setup { @setups[0] }

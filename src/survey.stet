@@ -3,12 +3,13 @@ import time
 import ./drive { Listing, Recording, Skipped }
 import ./names { ms_per_day }
 import ./periods
-import ./setups { Search }
+import ./setups { Search, Timekeeping }
 import ./timeline { Timeline }
 
 pub type Seconds = Decimal(3)
 pub type Rate = Decimal(3)
 pub type Percent = Decimal(2)
+pub type Ppm = Decimal(3)
 
 pub data Survey { stations: List<Station>, skipped: List<Skipped>, unreadable: List<Text> }
 
@@ -26,13 +27,23 @@ pub data Period {
   recordings: Int,
   change: Change?,
   may_be_bare_headers: Bool,
+  timekeeping: Timekeeping?,
   setups: List<Setup>,
+  unlisted_rates: Rates?,
 }
+
+// Rates that fit too, but are too many to list.
+pub data Rates { low: Rate, high: Rate }
 
 // The first file with the new setup started between these times.
 pub data Change { earliest: Moment, latest: Moment }
 
-pub data Setup { bytes_per_second: Rate, header_bytes: Estimate<Int>, files_fitted: Int }
+pub data Setup {
+  bytes_per_second: Rate,
+  header_bytes: Estimate<Int>,
+  drift_ppm: Estimate<Ppm>,
+  files_fitted: Int,
+}
 
 // A value under the likeliest setup, and its range under all that fit.
 pub data Estimate<T> { likeliest: T, low: T, high: T }
@@ -88,7 +99,12 @@ fn describe_period(
     may_be_bare_headers: period.fitted.first() is some(first)
       and search.headers.has(first.bytes)
       and period.fitted.all(point => point.bytes == first.bytes),
+    timekeeping: period.fit?.timekeeping,
     setups: period.fit?.setups.map(describe_setup) else [],
+    unlisted_rates: (period.fit?.unlisted_rates).map(rates => Rates {
+      low: Rate.units(rates.low),
+      high: Rate.units(rates.high),
+    }),
   }
 }
 
@@ -99,6 +115,11 @@ fn describe_setup(setup: setups.Setup) -> Setup {
       likeliest: setup.line.header,
       low: setup.headers.low,
       high: setup.headers.high,
+    },
+    drift_ppm: Estimate {
+      likeliest: Ppm.units(setup.drift),
+      low: Ppm.units(setup.drifts.low),
+      high: Ppm.units(setup.drifts.high),
     },
     files_fitted: setup.fitted,
   }
