@@ -14,6 +14,7 @@ import ./survey
 claim never uses files except [io.Folder.open_to_read, file_trees.walk_in, file_trees.metadata_of]
 
 type HeaderBytes = Int where 0 <= it <= 16_777_216
+type SampleBytes = Int where 1 <= it <= 16_777_216
 type DriftPpm = Int where 0 <= it <= 100_000
 type Tolerance = Duration where 1ms <= it <= 24h, "has to be from 1ms to 24h"
 
@@ -23,6 +24,7 @@ data Options {
   suffix: Text = "",  // look only at files whose names end with this
   header: HeaderBytes?,  // the size of a header, if you know it
   max_header: HeaderBytes = 16_384,  // the largest header to consider
+  sample_size: SampleBytes?,  // the size of a sample with all its channels, if you know it
   max_drift: DriftPpm = 1000,  // the largest clock drift to consider, in parts per million
   tolerance: Tolerance?,  // names are off by less than this (1s, or 100ms if they have fractions)
   all_setups: Bool,  // list tied setups one by one, however many there are
@@ -32,6 +34,7 @@ Options is cli.Cli {
   folder as "FOLDER",
   header as "--header BYTES",
   max_header as "--max-header BYTES",
+  sample_size as "--sample-size BYTES",
   max_drift as "--max-drift PPM"
 }
 
@@ -39,6 +42,7 @@ fn Options.search(self) -> Search {
   Search {
     headers: @header.map(Range.only) else Range { low: 0, high: @max_header },
     max_drift_ppm: @max_drift,
+    sample_bytes: @sample_size,
   }
 }
 

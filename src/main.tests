@@ -28,7 +28,7 @@ test "a report lists the setups that tie, and what they leave open" with scenari
         1 other setup fits equally well:
           3 B/s, header 3664 B
       Gaps and overlaps
-        2027-01-01 03:30:00  gap of 30m (30m to 40m) after A_20270101T03.raw
+        2027-01-01 03:30:00  gap of 30m (30m to 40m) after A_20270101T03.raw, 7,200 bytes lost
       Recorded share of each day
         2027-01-01   18.75%  4h30m (18.05% to 18.75%)
 
@@ -66,6 +66,18 @@ test "a drifting clock is reported as drift, and not as gaps" with scenarios {
       """
     expect run_command("post --header 64") == CommandResult { stdout: expected }
     expect run_command("post").stdout.contains("though another header or rate fits with no drift")
+  })
+}
+
+test "a partial last sample is certain only if the size is known" with scenarios {
+  with_post(hourly, () => {
+    write_file("post/A_20270101T03.raw", List.filled(7267, u8(0)))
+    expect run_command("post").stdout
+      .contains("T03.raw ends with 1 of 2 B or 3 of 4 B, if that's the size of a sample\n")
+
+    known = run_command("post --sample-size 4").stdout
+    expect known.contains("gap of 30m after A_20270101T03.raw, 1,800 samples lost\n")
+    expect known.contains("T03.raw ends with 3 of 4 B\n")
   })
 }
 

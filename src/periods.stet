@@ -1,6 +1,7 @@
 // Gives each of a station's files to a period with one setup.
 import ./drive { Recording }
 import ./lines { Point, Range }
+import ./samples { Samples }
 import ./setups { Fit, Search }
 import ./stretches
 
@@ -10,9 +11,10 @@ const max_bytes_per_ms = 1_000_000
 // Files are numbered by their place in the station's series.
 pub data Period {
   files: Range,
-  sure: Range,          // a file outside this is at a change, and could belong to either side
-  fitted: List<Point>,  // the files that ran until the next one started
-  fit: Fit?,            // none if the lengths don't establish a setup
+  sure: Range,               // a file outside this is at a change, and could belong to either side
+  fitted: List<Point>,       // the files that ran until the next one started
+  fit: Fit?,                 // none if the lengths don't establish a setup
+  samples: Samples? = none,  // none if `fit` is
 }
 
 pub fn find(recordings: [Recording], tolerance: Int, search: Search) -> List<Period> {
@@ -81,9 +83,24 @@ fn divide(
     periods.push(period)
   }
 
+  for edit period in periods { period.samples = period.infer_samples(recordings, search) }
   if not periods.is_empty() { return periods }
   all = Range { low: 0, high: last_file }
   [Period { files: all, sure: all, fitted: [], fit: none }]
+}
+
+fn Period.infer_samples(self, recordings: [Recording], search: Search) -> Samples? {
+  setup = (try @fit).likeliest()
+  lengths = recordings[@sure.low..@sure.high + 1]
+    .map(recording => recording.bytes)
+    .filter(bytes => bytes > setup.line.header)
+  anchors: List<Int> = if setup.headers.low == setup.headers.high {
+    [setup.line.header]
+  } else {
+    lines.commonest(@fitted).first_items(3).map(point => point.bytes)
+  }
+
+  samples.infer(lengths, anchors, setup.rate, search.sample_bytes)
 }
 
 // A recorder is usually stopped to change its setup, so a file between two periods is taken to be

@@ -1,7 +1,9 @@
 // Writes a survey for people to read.
 import printf
 import time
-import ./survey { Break, Day, Estimate, Period, Ppm, Seconds, Setup, Station, Survey }
+import ./survey {
+  Break, Day, Estimate, PartialSample, Period, Ppm, Seconds, Setup, Station, Survey,
+}
 
 const setups_listed = 6  // More than this are described as a range, unless all are asked for.
 
@@ -26,6 +28,8 @@ fn station_lines(station: Station, lists_all_setups: Bool) -> List<Text> {
 
   if not station.breaks.is_empty() { rows.push("  Gaps and overlaps") }
   for found in station.breaks { rows.push("    {break_line(found)}") }
+  if not station.partial_samples.is_empty() { rows.push("  Partial final samples") }
+  for partial in station.partial_samples { rows.push("    {partial_line(partial)}") }
   rows.push("  Recorded share of each day")
   for days in station.days.chunks_by(day => if is_empty(day) { none } else { some(day.date) }) {
     rows.push("    {days_line(days)}")
@@ -44,6 +48,7 @@ fn period_heading(period: Period) -> Text {
 fn setup_lines(period: Period, lists_all: Bool) -> List<Text> {
   likeliest = period.setups.first() else return ["unknown: the lengths don't establish a rate"]
   var rows: List<Text> = [setup_line(likeliest)]
+  if period.sample_bytes is some(size) { rows.push("samples of {size} B") }
   if drift_line(period) is some(row) { rows.push(row) }
 
   others = period.setups[1..].sorted_by(setup => -setup.bytes_per_second)
@@ -104,7 +109,16 @@ fn break_line(found: Break) -> Text {
     :overlap => "in"
   }
 
-  "{moment(found.start)}  {found.kind} of {ranged(found.seconds, duration)} {place} {found.file}"
+  line =
+    "{moment(found.start)}  {found.kind} of {ranged(found.seconds, duration)} {place} {found.file}"
+  lost = found.lost_samples?.with_noun("sample") else found.lost_bytes?.with_noun("byte")
+  "{line}, {lost else return line} lost"
+}
+
+fn partial_line(partial: PartialSample) -> Text {
+  cuts = partial.cuts.map(cut => "{cut.stray_bytes} of {cut.sample_bytes} B").join(" or ")
+  doubt = if partial.is_size_known { "" } else { ", if that's the size of a sample" }
+  "{partial.file} ends with {cuts}{doubt}"
 }
 
 fn is_empty(day: Day) -> Bool { day.seconds is some(seconds) and seconds.high == 0 }

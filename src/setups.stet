@@ -4,7 +4,7 @@ import ./exact
 import ./lines { Line, Point, Range }
 
 // The setups that are considered.
-pub data Search { headers: Range, max_drift_ppm: Int = 1000 }
+pub data Search { headers: Range, max_drift_ppm: Int = 1000, sample_bytes: Int? = none }
 
 pub data Setup {
   rate: Int,                      // in thousandths of a byte per second
@@ -27,14 +27,16 @@ pub data Fit {
   has_exact_names: Bool = false,  // if so, a mismatch of even one sample is real
 } where not setups.is_empty()
 
-// Rates are tried in whole numbers per second first, and with more decimals only if none fits.
+// Rates are tried in whole bytes per second first, or whole samples if their size is given. More
+// decimals are tried only if none fits.
 const rate_steps = [1000, 100, 10, 1]
 
 // `points` are the files of a stretch that ran until the next one started.
 pub fn fit(points: [Point], tolerance: Int, search: Search) -> Fit? {
   families = exact.families(points, search.headers)
   trend = Trend.of(points, tolerance, certain_header(families, points.size) else search.headers)
-  for step in rate_steps {
+  for thousandths in rate_steps {
+    step = thousandths * (search.sample_bytes else 1)
     matches = exact.matches(families, points.size, step)
     if trend is some(known) and approximate_fit(known, step, search) is some((rough, is_round)) {
       // Under a drifting clock most intervals can still be alike, so an exact fit isn't final.

@@ -1,8 +1,10 @@
 // Surveys each station, and puts what was found in the units that are reported.
 import time
 import ./drive { Listing, Recording, Skipped }
+import ./exact { rate_scale }
 import ./names { ms_per_day }
 import ./periods
+import ./samples { Cut }
 import ./setups { Search, Timekeeping }
 import ./timeline { Timeline }
 
@@ -18,6 +20,7 @@ pub data Station {
   recordings: Int,
   periods: List<Period>,
   breaks: List<Break>,
+  partial_samples: List<PartialSample>,
   days: List<Day>,
 }
 
@@ -27,6 +30,7 @@ pub data Period {
   recordings: Int,
   change: Change?,
   may_be_bare_headers: Bool,
+  sample_bytes: Int?,
   timekeeping: Timekeeping?,
   setups: List<Setup>,
   unlisted_rates: Rates?,
@@ -48,8 +52,19 @@ pub data Setup {
 // A value under the likeliest setup, and its range under all that fit.
 pub data Estimate<T> { likeliest: T, low: T, high: T }
 
-// `file` is the one before a gap, or the one that starts an overlap.
-pub data Break { kind: timeline.BreakKind, start: Moment, seconds: Estimate<Seconds>, file: Text }
+// `file` is the one before a gap, or the one that starts an overlap. A gap's losses are at that
+// file's likeliest rate.
+pub data Break {
+  kind: timeline.BreakKind,
+  start: Moment,
+  seconds: Estimate<Seconds>,
+  file: Text,
+  lost_bytes: Int?,
+  lost_samples: Int?,
+}
+
+// If the size of a sample isn't known, `cuts` has each likely size that would make it partial.
+pub data PartialSample { file: Text, is_size_known: Bool, cuts: List<Cut> }
 
 // The amounts are none if a file of unknown duration may reach into the day.
 pub data Day { date: time.Date, seconds: Estimate<Seconds>?, percent: Estimate<Percent>? }
@@ -75,7 +90,8 @@ fn survey_station(station: drive.Station, search: Search, tolerance: Int) -> Sta
     name: station.name,
     recordings: recordings.size,
     periods: List.filled_by(history.size, at => describe_period(recordings, history, at, search)),
-    breaks: times.breaks().map(found => describe_break(recordings, found)),
+    breaks: times.breaks().map(found => describe_break(recordings, history, found)),
+    partial_samples: history.flat_map(period => partial_samples(recordings, period)),
     days: times.days().map(describe_day),
   }
 }
@@ -99,6 +115,7 @@ fn describe_period(
     may_be_bare_headers: period.fitted.first() is some(first)
       and search.headers.has(first.bytes)
       and period.fitted.all(point => point.bytes == first.bytes),
+    sample_bytes: period.samples?.size,
     timekeeping: period.fit?.timekeeping,
     setups: period.fit?.setups.map(describe_setup) else [],
     unlisted_rates: (period.fit?.unlisted_rates).map(rates => Rates {
@@ -125,14 +142,36 @@ fn describe_setup(setup: setups.Setup) -> Setup {
   }
 }
 
-fn describe_break(recordings: [Recording], found: timeline.Break) -> Break {
+fn describe_break(
+  recordings: [Recording],
+  history: [periods.Period],
+  found: timeline.Break,
+) -> Break {
   file = if found.kind == :gap { found.file - 1 } else { found.file }
+  period = history[history.partition_point(each => each.files.high < file)]
   Break {
     kind: found.kind,
     start: Moment.from_ms(found.from),
     seconds: in_seconds(found.length),
     file: recordings[file].path,
+    lost_bytes: count_lost(found, period, 1),
+    lost_samples: count_lost(found, period, period.samples?.size),
   }
+}
+
+fn count_lost(found: timeline.Break, period: periods.Period, unit_bytes: Int?) -> Int? {
+  if found.kind != :gap { return none }
+  rate = (try period.fit).likeliest().rate
+  found.length.ms.mul_div(rate, rate_scale * (try unit_bytes), :half_even)
+}
+
+fn partial_samples(recordings: [Recording], period: periods.Period) -> List<PartialSample> {
+  (some(fit), some(sizes)) = (period.fit, period.samples) else return []
+  recordings[period.files.low..period.files.high + 1].filter_map(recording => {
+    cuts = sizes.cuts(recording.bytes)
+    if cuts.is_empty() or recording.bytes <= fit.likeliest().line.header { return none }
+    PartialSample { file: recording.path, is_size_known: sizes.size is not none, cuts }
+  })
 }
 
 fn describe_day(day: timeline.Day) -> Day {

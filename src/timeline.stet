@@ -45,17 +45,20 @@ pub fn Timeline.of(recordings: [Recording], history: [Period]) -> Timeline {
 
 // `rival` is the other period that the file could belong to, or else its own.
 fn Timeline.add(edit self, recordings: [Recording], file: Int, period: Period, rival: Period) {
-  Recording { start, bytes, .. } = recordings[file]
-  fit = period.fit else {
+  start = recordings[file].start
+  (some(fit), some(samples)) = (period.fit, period.samples) else {
     // No gap is claimed after a file whose duration is unknown.
     span = Span { from: start, to: recordings.get(file + 1)?.start else end_of(start, 1) }
     @unknown.push(span)
     return @add_ends(start, span.to, Range { low: start, high: span.to })
   }
 
+  bytes = samples.trimmed(recordings[file].bytes)
   end = end_of(start, fit.likeliest().line.duration(bytes))
   next = nearest_start(recordings[file + 1..], end)
-  if next is some(meets) and meets > start and fit.runs_until(bytes, meets - start, 4) {
+  if next is some(meets)
+      and meets > start
+      and fit.runs_until(bytes, meets - start, samples.margin()) {
     return @add_ends(start, meets, Range.only(meets))
   }
 
