@@ -2,6 +2,7 @@
 import cli
 import file_trees
 import io
+import json
 import system
 import ./drive
 import ./lines { Range }
@@ -27,6 +28,7 @@ data Options {
   sample_size: SampleBytes?,  // the size of a sample with all its channels, if you know it
   max_drift: DriftPpm = 1000,  // the largest clock drift to consider, in parts per million
   tolerance: Tolerance?,  // names are off by less than this (1s, or 100ms if they have fractions)
+  json: Bool,  // write the survey as JSON
   all_setups: Bool,  // list tied setups one by one, however many there are
 }
 
@@ -57,9 +59,13 @@ fn main() -> u8 {
   }
 
   found = survey.of(listing, options.search(), options.tolerance?.ms())
-  io.write_stdout(report.text(found, options.all_setups)) catch e {
-    return report_error(3, "the report is incomplete: {e}")
+  output = if options.json {
+    "{json.encode(found)}\n"
+  } else {
+    report.text(found, options.all_setups)
   }
+
+  io.write_stdout(output) catch e { return report_error(3, "the report is incomplete: {e}") }
 
   for problem in listing.unreadable { _ = report_error(1, problem) }
   if listing.unreadable.is_empty() { 0 } else { 1 }

@@ -39,6 +39,20 @@ test "a report lists the setups that tie, and what they leave open" with scenari
   })
 }
 
+test "the same survey as JSON" with scenarios {
+  with_post(hourly, () => {
+    output = run_command("post --max-header 4096 --json").stdout
+    document = json.parse(output)
+    station = document.at("stations").item(0)
+    period = station.at("periods").item(0)
+    expect period.at("setups").items().map(setup => setup.at("bytes_per_second").float()) == [4, 3]
+    expect period.at("setups").item(1).at("header_bytes").at("likeliest").int() == 3664
+    expect output.contains(`"kind":"gap","start":"2027-01-01T03:30:00.000Z"`)
+    expect output.contains(`"lost_bytes":7200}`)
+    expect output.contains(`"percent":{"likeliest":18.75,"low":18.05,"high":18.75}`)
+  })
+}
+
 test "many ties are given as a range, unless all are asked for" with scenarios {
   with_post([("0000", 664), ("0001", 664), ("0002", 664), ("0003", 664)], () => {
     brief = run_command("post").stdout

@@ -1,4 +1,5 @@
 // Surveys each station, and puts what was found in the units that are reported.
+import json { Json }
 import time
 import ./drive { Listing, Recording, Skipped }
 import ./exact { rate_scale }
@@ -14,6 +15,8 @@ pub type Percent = Decimal(2)
 pub type Ppm = Decimal(3)
 
 pub data Survey { stations: List<Station>, skipped: List<Skipped>, unreadable: List<Text> }
+
+pub Survey is Json
 
 pub data Station {
   name: Text,
