@@ -121,25 +121,31 @@ fn Trend.match_at(self, rate: Int, headers: Range) -> Match? {
     tally => tally.headers.low <= headers.high and headers.low <= tally.headers.high
   )
   fitted = try within.map(tally => tally.fitted).max()
-  (header, unit) = @likeliest_header(rate, headers)
+  best = within.filter(tally => tally.fitted == fitted)
+  best_headers = Range {
+    low: max(headers.low, best[0].headers.low),
+    high: min(headers.high, best[best.size - 1].headers.high),
+  }
+
+  (header, unit) = @likeliest_header(rate, headers, best_headers)
   Match { rate, line: Line { pivot: @clocks.pivot, header }, headers, fitted, unit }
 }
 
 // A few bytes of header do the same to each length as a little drift does. So this prefers files of
-// a round duration, and failing that, clocks that agree.
-fn Trend.likeliest_header(self, rate: Int, headers: Range) -> (Int, Int?) {
+// a round duration, and failing that, clocks that agree. `best` has the headers that fit the most.
+fn Trend.likeliest_header(self, rate: Int, headers: Range, best: Range) -> (Int, Int?) {
   pivot = @clocks.pivot
   without_drift = (pivot.bytes - rate * pivot.ms / rate_scale) / pivot.files
-  nearest = Int(without_drift.clamp(headers.low, headers.high))
+  nearest = Int(without_drift.clamp(best.low, best.high))
   for seconds in round_seconds {
     unit_bytes = rate * seconds / 1000
     if rate * seconds % 1000 != 0 or @grid.spacing % unit_bytes != 0 { continue }
     below = nearest - (nearest - @grid.bytes).floor_mod(unit_bytes)
     choices = [below, below + unit_bytes].filter(header => headers.has(header))
-    if choices.min_by(header => (header - nearest).abs()) is some(header) {
+    if choices.min_by(header => (not best.has(header), (header - nearest).abs())) is some(header) {
       return (header, seconds)
     }
   }
 
-  (if @clocks.has_drift(rate, nearest) { headers.middle() } else { nearest }, none)
+  (if @clocks.has_drift(rate, nearest) { best.middle() } else { nearest }, none)
 }

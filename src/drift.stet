@@ -7,7 +7,7 @@ pub type Sample {
   pub readonly pivot: Pivot,
   pub readonly noise: Int,  // how many milliseconds the errors in names may add to the pivot's time
   thirds: List<Pivot>,
-  tolerance: Int,
+  pub readonly tolerance: Int,
 }
 
 pub fn Sample.of(points: [Point], tolerance: Int) -> Sample {
@@ -37,8 +37,11 @@ pub fn Sample.drift(self, rate: Int, header: Int) -> Int {
 pub fn Sample.drift_error(self) -> Int { Int(i128(@noise) * 1_000_000_000 / @pivot.ms) }
 
 // Whether the clocks part by more than the errors in names and a stray step or two explain.
-pub fn Sample.has_drift(self, rate: Int, header: Int) -> Bool {
-  gained(@pivot, rate, header).abs() >= @noise + 2 * @tolerance
+// If the files last whole seconds, all the names in a run are rounded alike, so that many runs
+// are no worse than one.
+pub fn Sample.has_drift(self, rate: Int, header: Int, in_whole_seconds: Bool = false) -> Bool {
+  noise = if in_whole_seconds and @tolerance <= 1000 { @tolerance } else { @noise }
+  gained(@pivot, rate, header).abs() >= noise + 2 * @tolerance
 }
 
 // Whether each third of the files gained its share of the total, give or take a quarter.

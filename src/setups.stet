@@ -39,8 +39,9 @@ pub fn fit(points: [Point], tolerance: Int, search: Search) -> Fit? {
     step = thousandths * (search.sample_bytes else 1)
     matches = exact.matches(families, points.size, step)
     if trend is some(known) and approximate_fit(known, step, search) is some((rough, is_round)) {
-      // Under a drifting clock most intervals can still be alike, so an exact fit isn't final.
-      if matches.is_empty() or (is_round and rough.timekeeping == :steady_drift) { return rough }
+      // Under a slowly drifting clock, nearly all intervals can still be alike.
+      is_exact = matches.any(each => lines.is_nearly_all(each.fitted, points.size))
+      if not is_exact or (is_round and rough.timekeeping == :steady_drift) { return rough }
     }
 
     if not matches.is_empty() { return exact_fit(matches, points.size, tolerance) }
@@ -91,16 +92,17 @@ fn approximate_fit(trend: Trend, step: Int, search: Search) -> (Fit, Bool)? {
     setups,
     unlisted_rates: found.unlisted_rates,
     timekeeping,
-    tolerance: trend.slack + 1,
+    tolerance: trend.slack + 1 + trend.clocks.tolerance / 2,  // The header is a guess too.
   }
 
   (rough, unit is not none)
 }
 
 fn with_drift(found: approximate.Match, trend: Trend) -> Setup {
-  approximate.Match { rate, line, headers, fitted, .. } = found
+  approximate.Match { rate, line, headers, fitted, unit } = found
   clocks = trend.clocks
-  drift = if clocks.has_drift(rate, line.header) { clocks.drift(rate, line.header) } else { 0 }
+  has_drift = clocks.has_drift(rate, line.header, in_whole_seconds: unit is not none)
+  drift = if has_drift { clocks.drift(rate, line.header) } else { 0 }
   drifts = Range {
     low: clocks.drift(rate, headers.low) - clocks.drift_error(),
     high: clocks.drift(rate, headers.high) + clocks.drift_error(),
