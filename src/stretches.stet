@@ -26,8 +26,9 @@ pub fn divide(points: [Point], tolerance: Int, headers: Range) -> List<Stretch> 
 
   // A small change of header hides in that slack, but shows if the files fit to the byte.
   var stretches = List<Stretch>()
+  edges = boundaries(rough, points, slack)
   for at, stretch in rough {
-    own = own_points(rough, at, points)
+    own = points[edges[at]..edges[at + 1]]
     exact = find(own, 0, headers)
     if exact.size > 1
         and lines.is_nearly_all(exact.sum(part => part.fitted.size), stretch.fitted.size) {
@@ -41,13 +42,13 @@ pub fn divide(points: [Point], tolerance: Int, headers: Range) -> List<Stretch> 
 }
 
 fn find(points: [Point], slack: Int, headers: Range) -> List<Stretch> {
-  var kept = List<Stretch>()
-  for stretch in take refitted(follow(points, slack, headers), points, slack, headers) {
-    kept.push(stretch)
-    while merge_last_two(edit kept, slack, headers) {}
+  // Each step gives the other better lines to work with.
+  var stretches = follow(points, slack, headers)
+  for _ in 0..2 {
+    stretches = merged(refitted(stretches, points, slack, headers), slack, headers)
   }
 
-  refitted(kept, points, slack, headers)
+  stretches
 }
 
 // Follows one line until some files in a row miss it, and agree on another.
@@ -80,16 +81,22 @@ fn Stretch.add_if_fits(edit self, point: Point, slack: Int) -> Bool {
   true
 }
 
-// Takes in the next stretch if one line fits both. A line through similar files has a header that
-// is only a guess, so files of another length can miss it although nothing has changed.
 fn Stretch.absorb(edit self, next: Stretch, slack: Int, headers: Range) -> Bool {
-  (ours, theirs) = (lines.spread(@fitted, files_sampled), lines.spread(next.fitted, files_sampled))
-  both = ours + theirs
-  line = lines.best_line(both, both, slack, headers) else return false
-  if not (fits_sample(line, ours, slack) and fits_sample(line, theirs, slack)) { return false }
-  @line = line
+  claim result or identical(self, old self)
+
+  @line = common_line(self, next, slack, headers) else return false
   @fitted.extend(next.fitted)
   true
+}
+
+// A line through similar files has a header that is only a guess, so files of another length can
+// miss it although nothing has changed. Then there's another line that fits both.
+fn common_line(earlier: Stretch, later: Stretch, slack: Int, headers: Range) -> Line? {
+  (before, after) =
+    (lines.spread(earlier.fitted, files_sampled), lines.spread(later.fitted, files_sampled))
+  both = before + after
+  line = try lines.best_line(both, both, slack, headers)
+  if fits_sample(line, before, slack) and fits_sample(line, after, slack) { line } else { none }
 }
 
 // A few of a stretch's files may have fitted its line by luck.
@@ -97,48 +104,105 @@ fn fits_sample(line: Line, sample: [Point], slack: Int) -> Bool {
   sample.count(point => line.fits(point, slack)) >= max(min_files, sample.size * 7 / 8)
 }
 
-// Returns whether the two became one.
-fn merge_last_two(edit stretches: List<Stretch>, slack: Int, headers: Range) -> Bool {
-  if stretches.size < 2 { return false }
-  later = stretches.pop() else panic("there are two")
-  edit earlier = stretches[stretches.size - 1]
-  if earlier.absorb(later, slack, headers) or later.is_missing_files(earlier, slack) { return true }
-  if earlier.is_missing_files(later, slack) {
-    earlier = later
-    return true
+// Removes the changes that there's too little evidence for.
+fn merged(take stretches: List<Stretch>, slack: Int, headers: Range) -> List<Stretch> {
+  claim every_change_is_shown(result, slack)
+
+  var kept = List<Stretch>()
+  for stretch in take stretches {
+    invariant every_change_is_shown(kept, slack)
+
+    var later = stretch
+    loop {
+      invariant every_change_is_shown(kept, slack)
+
+      var earlier = kept.pop() else break
+      if later.adds_nothing_to(earlier, slack) or earlier.absorb(later, slack, headers) {
+        later = earlier
+      } else if not earlier.adds_nothing_to(later, slack) {
+        kept.push(earlier)
+        break
+      }
+    }
+
+    kept.push(later)
   }
 
-  stretches.push(later)
-  false
+  kept
+}
+
+// On each side of a change, three files fit their own line and not the other.
+spec fn every_change_is_shown(stretches: [Stretch], slack: Int) -> Bool {
+  every at in 1..stretches.size {
+    unexplained(stretches[at].fitted, stretches[at - 1].line, slack) >= 3
+      and unexplained(stretches[at - 1].fitted, stretches[at].line, slack) >= 3
+  }
+}
+
+spec fn unexplained(points: [Point], line: Line, slack: Int) -> Int {
+  points.count(point => not line.fits(point, slack))
+}
+
+// One short file and two ordinary ones often lie on a line, so the ordinary ones don't count.
+fn Stretch.adds_nothing_to(self, neighbor: Stretch, slack: Int) -> Bool {
+  claim result or unexplained(@fitted, neighbor.line, slack) >= 3
+
+  var own_files = 0
+  for done, point in @fitted {
+    invariant own_files == unexplained(@fitted[..done], neighbor.line, slack)
+
+    if not neighbor.line.fits(point, slack) { own_files += 1 }
+    if own_files >= min_files { return @is_missing_files(neighbor, slack) }
+  }
+
+  true
 }
 
 // If every other file is lost, the rest look like half the rate. So files of the usual length that
 // are further apart count as gaps, unless that goes on for longer than luck would have it.
 fn Stretch.is_missing_files(self, neighbor: Stretch, slack: Int) -> Bool {
-  if @fitted.size > neighbor.fitted.size { return false }
-  if lines.run_lengths(@fitted).any(length => length >= files_to_slow_down) { return false }
-  ours = lines.commonest(@fitted)[0]
-  theirs = lines.commonest(lines.spread(neighbor.fitted, files_sampled))[0]
-  ours.ms > theirs.ms and neighbor.line.fits(Point { ..theirs, bytes: ours.bytes }, slack)
+  (ours, theirs) = (@typical_file(), neighbor.typical_file())
+  @fitted.size <= neighbor.fitted.size
+    and ours.ms > theirs.ms
+    and neighbor.line.fits(Point { ..theirs, bytes: ours.bytes }, slack)
+    and lines.run_lengths(@fitted).all(length => length < files_to_slow_down)
 }
+
+fn Stretch.typical_file(self) -> Point { lines.commonest(lines.spread(@fitted, files_sampled))[0] }
 
 // Fits each stretch again, now to all of its files at once.
 fn refitted(stretches: [Stretch], points: [Point], slack: Int, headers: Range) -> List<Stretch> {
-  List.filled_by(stretches.size, at => {
-    own = own_points(stretches, at, points)
-    line = lines.best_line(own, stretches[at].fitted, slack, headers) else return stretches[at]
-    again = Stretch.of(line, own, slack) else return stretches[at]
-    if again.fitted.size >= stretches[at].fitted.size { again } else { stretches[at] }
-  })
+  edges = boundaries(stretches, points, slack)
+  var fresh = List<Stretch>()
+  for at, stretch in stretches {
+    own = points[edges[at]..edges[at + 1]]
+    same = Stretch.of(stretch.line, own, slack) else continue
+    line = lines.best_line(own, same.fitted, slack, headers) else same.line
+    fresh.push(match Stretch.of(line, own, slack) {
+      some(again) if again.fitted.size >= same.fitted.size => again
+      else => same
+    })
+  }
+
+  fresh
 }
 
-// Returns the points from a stretch's first fitted file up to the next stretch's.
-fn own_points(stretches: [Stretch], at: Int, points: [Point]) -> [Point] {
-  from = if at == 0 { 0 } else { position(stretches[at], points) }
-  to = if stretches.get(at + 1) is some(next) { position(next, points) } else { points.size }
-  points[from..to]
-}
+// Returns where each stretch begins among the points, and then where the last one ends. A change is
+// noticed late, so each is moved back to where the two lines together fit the most files.
+fn boundaries(stretches: [Stretch], points: [Point], slack: Int) -> List<Int> {
+  var edges: List<Int> = [0]
+  for at in 1..max(stretches.size, 1) {
+    (earlier, later) = (stretches[at - 1], stretches[at])
+    noticed = points.partition_point(point => point.file < later.fitted[0].file)
+    var edge = noticed, gain = 0, best_gain = 0
+    for back in reverse edges[at - 1]..noticed {
+      gain += Int(later.line.fits(points[back], slack))
+        - Int(earlier.line.fits(points[back], slack))
+      if gain > best_gain { (edge, best_gain) = (back, gain) }
+    }
 
-fn position(stretch: Stretch, points: [Point]) -> Int {
-  points.partition_point(point => point.file < stretch.fitted[0].file)
+    edges.push(edge)
+  }
+
+  edges + [points.size]
 }

@@ -45,3 +45,24 @@ test "a few lost files aren't a slower rate" {
 test "names that are a second off are no change" {
   expect starts([(3, hour, 3600), (1, hour, 3601), (3, hour, 3600), (1, hour, 3601)]) == [0]
 }
+
+test "one short file and two ordinary ones on a line aren't a change" {
+  // The third is 23 s short, which puts the first three on a line of 98.7 B/s.
+  expect starts([
+    (1, 234_512, 2340),
+    (1, 240_512, 2400),
+    (1, 388_212, 3900),
+    (1, 432_512, 4320),
+    (1, 500_512, 5000),
+    (4, 360_512, 3600),
+  ]) == [0]
+}
+
+test "a lost file just after a change doesn't delay it" {
+  expect starts([
+    (5, hour, 3600),
+    (2, faster_hour, 3600),
+    (1, faster_hour, 7200),
+    (5, faster_hour, 3600),
+  ]) == [0, 5]
+}
