@@ -1,0 +1,196 @@
+// Surveys random histories, and compares the result with what really happened.
+import random
+import ./lines { Range }
+import ./recorder { Recorder, new_year }
+
+type Cutting = hourly | by_minutes | by_seconds | anywhere
+
+// A real gap or overlap. `file` is the one that the survey should name.
+data Fault { kind: timeline.BreakKind, file: Text, ms: Int }
+
+type History {
+  post: Recorder,
+  setups: List<(Int, Int)> = [],  // each period's rate and header
+  faults: List<Fault> = [],
+}
+
+const rates = [100, 200, 300, 400, 600, 1200, 3000]
+const headers = [0, 44, 512, 632, 1024, 4096]
+
+fn random_history(seed: u64, cutting: Cutting, drift_ppm: Int) -> History {
+  var rng = random.new(seed)
+  var history = History { post: Recorder { drift_ppm, elapsed: rng.below(86_400) * 1000 } }
+  for _ in 0..rng.between(1, 3) {
+    history.post.rate =
+      rng.choice(rates.filter(rate => rate != history.post.rate)) else panic("the list isn't empty")
+    history.post.header = rng.choice(headers) else panic("the list isn't empty")
+    history.setups.push((history.post.rate, history.post.header))
+    for file in 0..rng.between(40, 80) {
+      history.add_file(edit rng, cutting, may_fail: file % 4 != 0)
+    }
+
+    history.post.record(1h)
+  }
+
+  history
+}
+
+fn Cutting.duration(self, edit rng: random.Rng) -> Duration {
+  match self {
+    :hourly => 1h
+    :by_minutes => 1m * rng.between(20, 90)
+    :by_seconds => 1s * rng.between(1200, 5400)
+    :anywhere => 10ms * rng.between(120_000, 540_000)
+  }
+}
+
+fn History.add_file(edit self, edit rng: random.Rng, cutting: Cutting, may_fail: Bool) {
+  (file, next) = ("file{@post.files.size}", "file{@post.files.size + 1}")
+  lasts = cutting.duration(edit rng)
+  lost = 1s * rng.between(10, 500)
+  match if may_fail { rng.below(20) } else { -1 } {
+    0 => {
+      @post.record(lasts - lost)
+      @post.pause(lost)
+      @faults.push(Fault { kind: :gap, file, ms: lost.ms() })
+    }
+    1 => {
+      @post.record(lasts)
+      lost_file = cutting.duration(edit rng)
+      @post.pause(lost_file)
+      @faults.push(Fault { kind: :gap, file, ms: lost_file.ms() })
+    }
+    2 => {
+      @post.record(lasts)
+      @post.pause(0s - lost)
+      @faults.push(Fault { kind: :overlap, file: next, ms: lost.ms() })
+    }
+    else => @post.record(lasts)
+  }
+}
+
+fn surveyed(files: [Recording]) -> Station {
+  recordings = files.sorted_by(file => (file.start, file.bytes))
+  search = Search { headers: Range { low: 0, high: 16_384 } }
+  survey_station(drive.Station { name: "A", recordings }, search, usual_tolerance(recordings))
+}
+
+fn has_setup(period: Period, rate: Int, header: Int) -> Bool {
+  period.setups.any(setup => {
+    setup.bytes_per_second == Rate.units(rate * 1000)
+      and setup.header_bytes.low <= header <= setup.header_bytes.high
+  })
+}
+
+fn expect_true_history(seed: u64, cutting: Cutting, drift_ppm: Int) {
+  history = random_history(seed, cutting, drift_ppm)
+  station = surveyed(history.post.files)
+  expect station.periods.size == history.setups.size
+  for at, (rate, header) in history.setups { expect has_setup(station.periods[at], rate, header) }
+
+  // Until a drift has added three seconds, each one looks just like a real gap or overlap.
+  is_slight = 0 < drift_ppm.abs() < 50
+  breaks = station.breaks.filter(found => not (is_slight and found.seconds.likeliest == 1))
+  expect breaks.map(found => (found.kind, found.file))
+    == history.faults.map(fault => (fault.kind, fault.file))
+
+  // Both of the names around a break are rounded, and so is the setup that's drawn from them.
+  for at, fault in history.faults {
+    by_clock = fault.ms + fault.ms * drift_ppm / 1_000_000
+    expect breaks[at].seconds.low.units - 3000 <= by_clock <= breaks[at].seconds.high.units + 3000
+  }
+}
+
+// The seeds are fixed, because three faults in a row can fall on a line by chance, and no survey
+// could tell that from a change of setup.
+test "finds the setups, gaps and overlaps of random histories" {
+  (cutting, drift_ppm) = (each(Cutting.all), each(0, 3, -35, 120, 600))
+  for seed in 0..40 { expect_true_history(u64(seed), cutting, drift_ppm) }
+}
+
+test "histories that once misled it" {
+  (seed, drift_ppm) = each((17, 0), (651, 0), (821, 0), (252, 120), (659, 120), (3, 600))
+  expect_true_history(u64(seed), each(:by_minutes, :by_seconds), drift_ppm)
+}
+
+test "losing a third of the files is no change of setup" {
+  var rng = random.new(u64(each(0..10))), post = Recorder {}
+  for _ in 0..1000 {
+    if rng.below(3) == 0 { post.pause(1h) } else { post.record(1h) }
+  }
+
+  station = surveyed(post.files)
+  expect station.periods.size == 1 and has_setup(station.periods[0], 400, 512)
+  expect station.days.sum(day => day.seconds?.likeliest.units else 0) == post.files.size * 3_600_000
+}
+
+test "files that are cut by the clock, give or take a sample, make an unbroken record" {
+  var rng = random.new(u64(each(0..10))), post = Recorder {}, carried = 0
+  lasts = each(10s, 1m, 1h)
+  for _ in 0..200 {
+    extra = 4 * rng.between(-1, 1)
+    post.record(lasts)
+    post.add_bytes(extra - carried)
+    carried = extra
+  }
+
+  station = surveyed(post.files)
+  expect station.periods.size == 1 and has_setup(station.periods[0], 400, 512)
+  expect station.breaks == []
+}
+
+test "short files with a change of rate and a lost file" {
+  lasts = each(1s, 2s, 10s, 1m)
+  var post = Recorder {}
+  post.record(lasts, 30)
+  post.pause(lasts)
+  post.record(lasts, 30)
+  post.rate = 800
+  post.record(lasts, 30)
+
+  station = surveyed(post.files)
+  expect station.periods.map(period => period.recordings) == [60, 30]
+  expect has_setup(station.periods[0], 400, 512) and has_setup(station.periods[1], 800, 512)
+  expect station.breaks.map(found => found.file) == ["file29"]
+}
+
+test "one short file changes nothing, whatever its length and whenever the next starts" (
+  seed: u64,
+  cutting: Cutting,
+  place: u8,
+  kept: u16,
+  pause: u16,
+) {
+  var rng = random.new(seed), post = Recorder {}
+  for file in 0..12 {
+    post.record(cutting.duration(edit rng))
+    if file == place % 12 {
+      post.add_bytes(Int(kept) - post.files[file].bytes)
+      post.pause(1s * Int(pause))
+    }
+  }
+
+  station = surveyed(post.files)
+  expect station.periods.size == 1 and has_setup(station.periods[0], 400, 512)
+}
+
+// Each run is some files of one length and spacing. The scales reach the ends of both ranges.
+type Scale = Int where 0 <= it <= 47
+data Run { count: u8, bytes: u16, byte_scale: Scale, ms: u16, time_scale: Scale }
+
+test "no series makes it panic, or gives a day more than it has" (runs: List<Run>) {
+  var files = List<Recording>(), start = time.max_millis - 1000 * ms_per_day
+  for run in runs.first_items(12) {
+    for _ in 0..run.count % 8 {
+      files.push(Recording { path: "", start, bytes: Int(run.bytes) << run.byte_scale })
+      start = min(start + (Int(run.ms) << (run.time_scale / 3)), time.max_millis)
+    }
+  }
+
+  if files.is_empty() { return }
+  for day in surveyed(files).days {
+    if day.percent is some(share) {
+      expect 0 <= share.low <= share.likeliest <= share.high <= 100
+    }
+  }
+}
