@@ -59,13 +59,16 @@ fn trend_through(
   clocks = Sample.of(regular, tolerance)
 
   // The pivot's own error counts double for a file of twice the average length.
-  slack = tolerance - 1 + 2 * clocks.noise / regular.size
+  slack = tolerance - 1 + 2 * pivot_error(clocks) / regular.size
   tallies = clocks.pivot.tally(all, slack, allowed)
   most = try tallies.map(tally => tally.fitted).max()
   good = tallies.filter(tally => tally.fitted >= most - 1)
   headers = good[0].headers.joined(good[good.size - 1].headers)
   if most >= min_files { Trend { clocks, slack, tallies: good, headers, grid } } else { none }
 }
+
+// Besides the rounding of names, one of the files may be a moment short.
+fn pivot_error(clocks: Sample) -> Int { clocks.noise + 2 * clocks.tolerance }
 
 fn Grid.has(self, bytes: Int) -> Bool {
   if @spacing == 0 { bytes == @bytes } else { (bytes - @bytes) % @spacing == 0 }
@@ -91,7 +94,7 @@ fn common_grids(points: [Point]) -> List<Grid> {
 // Returns the setups whose rates are multiples of `step`, and that need no more drift than allowed.
 pub fn Trend.matches(self, step: Int, max_drift_ppm: Int) -> Matches {
   pivot = @clocks.pivot
-  leeway = min(pivot.ms * max_drift_ppm / 1_000_000 + @clocks.noise, pivot.ms / 2)
+  leeway = min(pivot.ms * max_drift_ppm / 1_000_000 + pivot_error(@clocks), pivot.ms / 2)
   (least_ms, most_ms) = (pivot.ms - leeway, pivot.ms + leeway)
   slowest = Int(Line { pivot, header: @headers.high }.payload() * rate_scale / most_ms) + 1
   fastest = Int(Line { pivot, header: @headers.low }.payload() * rate_scale / least_ms)

@@ -24,9 +24,9 @@ test "equal files fit several rates, each with a header that makes them an hour 
   var post = Recorder { drift_ppm: 50 }
   post.record(1h, 101)
 
-  // The names gain 18 s in 100 hours. A drift of 100 ppm and a second's error allow 37 s either
+  // The names gain 18 s in 100 hours. A drift of 100 ppm and 3 s of error allow 39 s either
   // way.
-  expect described(post, 5000) == ["399 4112 3893..4187 3600", "400 512 292..588 3600"]
+  expect described(post, 5000) == ["399 4112 3885..4195 3600", "400 512 284..596 3600"]
 }
 
 test "files of any length leave a range of headers around the true one" {

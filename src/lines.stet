@@ -141,8 +141,10 @@ pub fn commonest(points: [Point]) -> List<Point> {
   kinds.values().sorted_by(((point, count)) => (-count, -point.bytes)).map(((point, _)) => point)
 }
 
-// Whether `part` leaves out no more than a tenth of `whole`, or two files of a short series.
-pub fn is_nearly_all(part: Int, whole: Int) -> Bool { whole - part <= max(2, whole / 10) }
+// Whether `part` leaves out no more than a tenth of `whole`, or a file or two of a short series.
+pub fn is_nearly_all(part: Int, whole: Int) -> Bool {
+  whole - part <= max(whole / 10, min(whole / 4, 2))
+}
 
 // Returns the size of each unbroken run of files among the points.
 pub fn run_lengths(points: [Point]) -> List<Int> {

@@ -99,9 +99,9 @@ fn common_line(earlier: Stretch, later: Stretch, slack: Int, headers: Range) -> 
   if fits_sample(line, before, slack) and fits_sample(line, after, slack) { line } else { none }
 }
 
-// A few of a stretch's files may have fitted its line by luck.
+// A few of a stretch's files may have fitted its line by luck, even if it has only three.
 fn fits_sample(line: Line, sample: [Point], slack: Int) -> Bool {
-  sample.count(point => line.fits(point, slack)) >= max(min_files, sample.size * 7 / 8)
+  sample.count(point => line.fits(point, slack)) >= sample.size * 7 / 8
 }
 
 // Removes the changes that there's too little evidence for.

@@ -174,6 +174,32 @@ test "one short file changes nothing, whatever its length and whenever the next 
   expect station.periods.size == 1 and has_setup(station.periods[0], 400, 512)
 }
 
+// A file that's a few seconds short is the likeliest to mislead, and most of all in a short series.
+fn expect_short_file_is_ignored(seed: Int) {
+  var rng = random.new(u64(seed)), post = Recorder {}
+  count = rng.between(6, 12)
+  place = rng.below(count)
+  for file in 0..count {
+    post.record(Cutting.all[seed % 4].duration(edit rng))
+    if file == place {
+      post.add_bytes(-rng.below(if rng.below(2) == 0 { 4000 } else { post.files[file].bytes }))
+      post.pause(1s * rng.below(if rng.below(2) == 0 { 4 } else { 60_000 }))
+    }
+  }
+
+  station = surveyed(post.files)
+  expect station.periods.size == 1 and has_setup(station.periods[0], 400, 512)
+}
+
+test "one short file among a few changes nothing" {
+  for seed in 0..1000 { expect_short_file_is_ignored(seed) }
+
+  // These once gave a false change, or left out the true setup.
+  for seed in [2739, 4389, 4475, 9230, 12_235, 13_381, 13_955, 16_427] {
+    expect_short_file_is_ignored(seed)
+  }
+}
+
 // Each run is some files of one length and spacing. The scales reach the ends of both ranges.
 type Scale = Int where 0 <= it <= 47
 data Run { count: u8, bytes: u16, byte_scale: Scale, ms: u16, time_scale: Scale }
