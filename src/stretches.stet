@@ -7,6 +7,7 @@ pub const min_files = 3
 const files_watched = 5        // A new line has to fit three of this many files in a row.
 const files_sampled = 32       // This many stand for a stretch when it's compared with another.
 const files_to_slow_down = 10  // See `is_missing_files`.
+const files_beyond_chance = 5  // This many in a row don't lie on a line by chance.
 
 // `fitted` has the files that ran until the next one started.
 pub type Stretch { pub readonly line: Line, pub readonly fitted: List<Point> }
@@ -43,7 +44,7 @@ pub fn divide(points: [Point], tolerance: Int, headers: Range) -> List<Stretch> 
 
 fn find(points: [Point], slack: Int, headers: Range) -> List<Stretch> {
   // Each step gives the other better lines to work with.
-  var stretches = follow(points, slack, headers)
+  var stretches = without_coincidences(follow(points, slack, headers), points)
   for _ in 0..2 {
     stretches = merged(refitted(stretches, points, slack, headers), slack, headers)
   }
@@ -102,6 +103,39 @@ fn common_line(earlier: Stretch, later: Stretch, slack: Int, headers: Range) -> 
 // A few of a stretch's files may have fitted its line by luck, even if it has only three.
 fn fits_sample(line: Line, sample: [Point], slack: Int) -> Bool {
   sample.count(point => line.fits(point, slack)) >= sample.size * 7 / 8
+}
+
+// Among many files that start and stop at random, a few lie on a line by chance. So a stretch needs
+// a long run, or a quarter of the files that lie between its neighbors.
+fn without_coincidences(take stretches: List<Stretch>, points: [Point]) -> List<Stretch> {
+  var kept = stretches
+  loop {
+    is_real = List.filled_by(kept.size, at => {
+      from = if at == 0 { 0 } else { position(kept[at - 1].last_file(), points) + 1 }
+      to = if kept.get(at + 1) is some(next) {
+        position(next.fitted[0], points)
+      } else {
+        points.size
+      }
+
+      kept[at].fitted.size * 4 >= to - from
+        or lines.run_lengths(kept[at].fitted).any(length => length >= files_beyond_chance)
+    })
+
+    if not is_real.has(false) { return kept }
+    var real = List<Stretch>()
+    for at, stretch in take kept {
+      if is_real[at] { real.push(stretch) }
+    }
+
+    kept = real
+  }
+}
+
+fn Stretch.last_file(self) -> Point { @fitted[@fitted.size - 1] }
+
+fn position(point: Point, points: [Point]) -> Int {
+  points.partition_point(other => other.file < point.file)
 }
 
 // Removes the changes that there's too little evidence for.
@@ -193,7 +227,7 @@ fn boundaries(stretches: [Stretch], points: [Point], slack: Int) -> List<Int> {
   var edges: List<Int> = [0]
   for at in 1..max(stretches.size, 1) {
     (earlier, later) = (stretches[at - 1], stretches[at])
-    noticed = points.partition_point(point => point.file < later.fitted[0].file)
+    noticed = position(later.fitted[0], points)
     var edge = noticed, gain = 0, best_gain = 0
     for back in reverse edges[at - 1]..noticed {
       gain += Int(later.line.fits(points[back], slack))

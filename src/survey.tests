@@ -124,6 +124,19 @@ test "losing a third of the files is no change of setup" {
   expect station.days.sum(day => day.seconds?.likeliest.units else 0) == post.files.size * 3_600_000
 }
 
+test "files that start and stop at random establish nothing" {
+  var rng = random.new(u64(each(0..10))), post = Recorder {}
+  is_steady_at_first = each(false, true)
+  if is_steady_at_first { post.record(10m, 10) }
+  for _ in 0..2000 {
+    post.record(1s * rng.between(20, 90))
+    post.pause(1s * rng.between(10, 400))
+  }
+
+  [period] = surveyed(post.files).periods else panic("the setup never changed")
+  expect if is_steady_at_first { has_setup(period, 400, 512) } else { period.setups == [] }
+}
+
 test "files that are cut by the clock, give or take a sample, make an unbroken record" {
   var rng = random.new(u64(each(0..10))), post = Recorder {}, carried = 0
   lasts = each(10s, 1m, 1h)
