@@ -35,9 +35,12 @@ pub data Match {
 pub data Matches { listed: List<Match>, unlisted_rates: Range? }
 
 pub fn Trend.of(points: [Point], tolerance: Int, allowed: Range) -> Trend? {
-  // A file that is on none of the grids may have lost a moment, which would pass for drift.
+  // A file that is on none of the coarse grids may have lost a moment, which would pass for drift.
+  // A grid that's finer than half a second only shows the size of a sample.
   grids = common_grids(points)
-  regular = points.filter(point => grids.is_empty() or grids.any(each => each.has(point.bytes)))
+  totals = lines.Pivot.of(points)
+  coarse = grids.filter(each => not 0 < each.spacing < totals.bytes * 500 / totals.ms)
+  regular = points.filter(point => coarse.is_empty() or coarse.any(each => each.has(point.bytes)))
   grid = grids.max_by(each => (each.spacing == 0, each.spacing)) else Grid { bytes: 0, spacing: 1 }
   rough = try trend_through(regular, points, grid, tolerance, allowed)
 
@@ -74,16 +77,13 @@ fn Grid.has(self, bytes: Int) -> Bool {
   if @spacing == 0 { bytes == @bytes } else { (bytes - @bytes) % @spacing == 0 }
 }
 
-// Returns the grids that a few files suggest and two thirds are on. One that's finer than half a
-// second says nothing about round durations.
+// Returns the grids that a few files suggest, and two thirds are on.
 fn common_grids(points: [Point]) -> List<Grid> {
-  totals = lines.Pivot.of(points)
   var grids = List<Grid>()
   for at in 0..lines.pivots_tried {
     few = points[at * (points.size - min_files) / (lines.pivots_tried - 1)..].first_items(4)
     var grid = Grid { bytes: few[0].bytes, spacing: 0 }
     for point in few { grid.spacing = grid.spacing.gcd(point.bytes - grid.bytes) }
-    if 0 < grid.spacing < totals.bytes * 500 / totals.ms { continue }
     members = points.count(point => grid.has(point.bytes))
     if members >= min_files and members * 3 >= points.size * 2 { grids.push(grid) }
   }
@@ -143,12 +143,20 @@ fn Trend.likeliest_header(self, rate: Int, headers: Range, best: Range) -> (Int,
   for seconds in round_seconds {
     unit_bytes = rate * seconds / 1000
     if rate * seconds % 1000 != 0 or @grid.spacing % unit_bytes != 0 { continue }
-    below = nearest - (nearest - @grid.bytes).floor_mod(unit_bytes)
-    choices = [below, below + unit_bytes].filter(header => headers.has(header))
-    if choices.min_by(header => (not best.has(header), (header - nearest).abs())) is some(header) {
+    if @nearest_on_grid(nearest, unit_bytes, headers, best) is some(header) {
       return (header, seconds)
     }
   }
 
-  (if @clocks.has_drift(rate, nearest) { best.middle() } else { nearest }, none)
+  guess = if @clocks.has_drift(rate, nearest) { best.middle() } else { nearest }
+  sample_bytes = if rate % 1000 == 0 { @grid.spacing.gcd(rate / 1000) } else { 1 }
+  (@nearest_on_grid(guess, sample_bytes, headers, best) else guess, none)
+}
+
+// Returns the header next to `target` that leaves most files with a whole number of units.
+fn Trend.nearest_on_grid(self, target: Int, unit_bytes: Int, headers: Range, best: Range) -> Int? {
+  below = target - (target - @grid.bytes).floor_mod(unit_bytes)
+  [below, below + unit_bytes]
+    .filter(header => headers.has(header))
+    .min_by(header => (not best.has(header), (header - target).abs()))
 }

@@ -30,11 +30,11 @@ test "equal files fit several rates, each with a header that makes them an hour 
 }
 
 test "files of any length leave a range of headers around the true one" {
-  var post = Recorder {}
+  var post = Recorder { header: each(137, 512) }
   for at in 0..200 { post.record(10m + 10ms * (at * at * 7919 % 100_000)) }
   [only] = matches_of(post, 16_384).listed else panic("one rate fits")
   expect only.rate == 400_000 and only.unit is none
-  expect only.headers.has(512) and (only.line.header - 512).abs() <= 2
+  expect only.headers.has(post.header) and only.line.header == post.header
 }
 
 test "too many rates to list are given as a range" {
