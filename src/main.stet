@@ -65,7 +65,9 @@ fn main() -> u8 {
     report.text(found, options.all_setups)
   }
 
-  io.write_stdout(output) catch e { return report_error(3, "the report is incomplete: {e}") }
+  io.with_stdout(add => add(output)) catch e {
+    return report_error(3, "the report is incomplete: {e}")
+  }
 
   for problem in listing.unreadable { _ = report_error(1, problem) }
   if listing.unreadable.is_empty() { 0 } else { 1 }

@@ -95,6 +95,20 @@ test "a partial last sample is certain only if the size is known" with scenarios
   })
 }
 
+test "an inferred sample size could be any of its factors" with scenarios {
+  with_post(hourly, () => {
+    for at, bytes in [3070, 3076, 3082, 3088] {
+      write_file("post/B_20270101T0{at}.raw", List.filled(bytes, u8(0)))
+    }
+
+    for at in 10..15 {
+      write_file("post/B_20270101T{at}.raw", List.filled(64 + 30 * 3600, u8(0)))
+    }
+
+    expect run_command("post").stdout.contains("samples of 6 B, or a factor of that\n")
+  })
+}
+
 test "empty days share a line, and too few files are unknown" with scenarios {
   with_post(hourly, () => {
     write_file("post/A_20270301T00.raw", "")
@@ -129,6 +143,7 @@ test "each exit code" with scenarios {
     partial = run_command("post")
     expect partial.exit_code == 1
     expect partial.stdout.contains("4 recordings")
+    expect partial.stdout.contains("Couldn't be read, so some gaps may not be real\n")
     expect partial.stderr == "survey: \"A_20270101T04.raw\": access is denied\n"
   })
 }

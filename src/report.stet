@@ -15,6 +15,11 @@ pub fn text(found: Survey, lists_all_setups: Bool) -> Text {
     sections.push(heading + found.skipped.map(entry => "  {entry.path}: {entry.reason}"))
   }
 
+  if not found.unreadable.is_empty() {
+    heading: List<Text> = ["Couldn't be read, so some gaps may not be real"]
+    sections.push(heading + found.unreadable.map(problem => "  {problem}"))
+  }
+
   // Names come from the drive, and mustn't be able to add a line or control the terminal.
   sections.map(rows => rows.map(row => "{printf.replace_control_chars(row)}\n").join("")).join("\n")
 }
@@ -48,7 +53,12 @@ fn period_heading(period: Period) -> Text {
 fn setup_lines(period: Period, lists_all: Bool) -> List<Text> {
   likeliest = period.setups.first() else return ["unknown: the lengths don't establish a rate"]
   var rows: List<Text> = [setup_line(likeliest)]
-  if period.sample_bytes is some(size) { rows.push("samples of {size} B") }
+  if period.sample_bytes is some(size) {
+    rows.push(
+      "samples of {size} B{if period.is_sample_size_inferred { ", or a factor of that" } else { "" }}"
+    )
+  }
+
   if drift_line(period) is some(row) { rows.push(row) }
 
   others = period.setups[1..].sorted_by(setup => -setup.bytes_per_second)

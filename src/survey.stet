@@ -34,6 +34,7 @@ pub data Period {
   change: Change?,
   may_be_bare_headers: Bool,
   sample_bytes: Int?,
+  is_sample_size_inferred: Bool,  // if so, the factors of `sample_bytes` fit too
   timekeeping: Timekeeping?,
   setups: List<Setup>,
   unlisted_rates: Rates?,
@@ -106,6 +107,7 @@ fn describe_period(
   search: Search,
 ) -> Period {
   period = history[at]
+  sample_bytes = period.samples?.size
   change = history.get(at - 1).map(earlier => Change {
     earliest: Moment.from_ms(recordings[earlier.sure.high + 1].start),
     latest: Moment.from_ms(recordings[period.sure.low].start),
@@ -118,7 +120,8 @@ fn describe_period(
     may_be_bare_headers: period.fitted.first() is some(first)
       and search.headers.has(first.bytes)
       and period.fitted.all(point => point.bytes == first.bytes),
-    sample_bytes: period.samples?.size,
+    sample_bytes,
+    is_sample_size_inferred: sample_bytes is not none and search.sample_bytes is none,
     timekeeping: period.fit?.timekeeping,
     setups: period.fit?.setups.map(describe_setup) else [],
     unlisted_rates: (period.fit?.unlisted_rates).map(rates => Rates {
