@@ -137,6 +137,11 @@ fn oddness(setup: Setup) -> i128 {
 
 pub fn Fit.likeliest(self) -> Setup { @setups[0] }
 
+// Whether the likeliest setup leads another only because one file fits it to the byte.
+pub fn Fit.rests_on_one_file(self) -> Bool {
+  @has_exact_names and @setups[@setups.size - 1].fitted < @setups[0].fitted
+}
+
 // Whether a file of this length ran until a file that started `ms` after it.
 pub fn Fit.runs_until(self, bytes: Int, ms: Int, sample_bytes: Int) -> Bool {
   line = @likeliest().line

@@ -54,12 +54,13 @@ fn Timeline.add(edit self, recordings: [Recording], file: Int, period: Period, r
   }
 
   bytes = samples.trimmed(recordings[file].bytes)
-  end = end_of(start, fit.likeliest().line.duration(bytes))
-  next = nearest_start(recordings[file + 1..], end)
-  if next is some(meets)
+  var end = end_of(start, fit.likeliest().line.duration(bytes))
+  if nearest_start(recordings[file + 1..], end) is some(meets)
       and meets > start
       and fit.runs_until(bytes, meets - start, samples.margin()) {
-    return @add_ends(start, meets, Range.only(meets))
+    // This could be that one file, and under the other setups it leaves a gap.
+    if not fit.rests_on_one_file() { return @add_ends(start, meets, Range.only(meets)) }
+    end = meets
   }
 
   var ends = Range.only(end)

@@ -71,6 +71,18 @@ test "setups that tie give a short file's gap a range" {
     == [Estimate { ms: 1_800_000, range: Range { low: 1_800_000, high: 1_804_512 } }]
 }
 
+test "a short file that fits another rate by chance leaves its day in doubt" {
+  // Losing 18 s makes the last file but one fit 101 B/s with a header of 496 bytes.
+  var post = Recorder { rate: 100, header: 4096 }
+  post.record(1h, 4)
+  post.record(30m - 18s)
+  post.pause(18s)
+  post.record(1h)
+
+  recorded = timeline_of(post, 5000).days()[0].recorded else panic("there's a setup")
+  expect recorded.range == Range { low: (330m - 18s).ms(), high: 330m.ms() }
+}
+
 test "without a setup, nothing is claimed" {
   var post = Recorder {}
   post.record(1h)
