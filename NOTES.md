@@ -3,6 +3,7 @@
 ## Open questions about the spec
 - **How are recordings named, and what makes a station?** The spec doesn't say. The survey takes the usual ways of writing a date and time, and files belong to one station when their paths differ only in that.
 - **Which setups count as possible?** If every file has the same length and spacing, any rate fits with some header, so the search needs bounds. They are a header of up to 16,384 bytes and a drift of up to 1,000 ppm, and options change both.
+- **May one short file choose among setups that others establish?** If it fits one of them to the byte, that one is put first. The rest stay in the report, and in each day's range, until a second file agrees.
 
 ## Rules that must always hold
 1. No recording is ever opened, and nothing on the drive is changed.
@@ -11,3 +12,20 @@
 4. When several setups fit the lengths equally well, I'm told of all of them.
 5. Time that wasn't recorded shows up as a gap, and an unbroken record shows none.
 6. If the survey couldn't read or work out part of the drive, it says so, and doesn't guess.
+
+## Other rules
+- A setup needs three files that each ran until the next one started, so a station needs four files. Without a setup, its days are unknown and no gap is claimed.
+- Those files must include five in a row, or be a quarter of the files around them. Otherwise they're taken as a coincidence.
+- A change needs three such files on each side that don't fit the other side. Its time is given as a range if files that fit neither lie between.
+- A file at a change goes to the old setup, unless that makes it overrun the next and the new setup shortens it. Its range covers both.
+- Files of the usual length that are further apart are gaps, and not a slower rate, until there are ten in a row.
+- Files that are just the size of a neighboring setup's header hold no time. If all of a setup's files could be bare headers, the report warns of that.
+- Rates are whole bytes per second, or whole samples with `--sample-size`. Tenths, hundredths and thousandths are tried only if no coarser rate fits.
+- A file is no evidence of a rate if it implies a gigabyte a second or more, or if the next starts within the tolerance.
+- If nine files in ten fit a setup to the byte, only such setups are listed, and a mismatch of one sample is a gap or an overlap. Otherwise a mismatch has to be about one and a half times the tolerance, and more in a short series.
+- Drift is reported once it has added up to about three times the tolerance. Before that, its steps may show as one-second gaps or overlaps. It's steady if each third of the files has its share. Positive drift means that the names' clock is the faster.
+- Of setups that tie, the likeliest has files of a round duration, and then a round rate and a small header.
+- If over 2,000 rates fit a drifting or rounded series, the roundest are listed and the rest are given as a range.
+- A sample's size is inferred only from three or more files that end at different fractions of a second. Otherwise a file is called partial "if" samples have 2, 3 or 4 bytes.
+- Times and days are those of the clock that named the files. A zone in a name isn't applied, years run from 1900 to 9999, and fractions are cut to milliseconds.
+- Days run from a station's first start to its last recorded moment, and shares are rounded down.
