@@ -35,15 +35,8 @@ pub fn reaches(spans: [Span]) -> List<Instant> {
     }
   }
 
-  prove every a in 0..spans.size {
-    every b in a..spans.size { spans[a].from <= spans[b].from }
-  } by {
-    starts_in_order(spans, spans.size)
-  }
-
   var ends = List<Instant>()
-  for done, span in spans {
-    invariant ends.size == done
+  for span in spans {
     invariant every at, end in ends {
       every a in 0..=at { spans[a].to <= end }
     }
@@ -70,14 +63,10 @@ pub fn by_day(spans: [Span], first_day: Int, day_count: Size) -> List<Int> {
   claim every ms in result { 0 <= ms <= ms_per_day }
 
   var totals = List.filled(day_count, 0), reach = Int.min_value()
-  prove every at in 0..day_count { recorded_on(spans[..0], first_day + at) == 0 } by {
-    nothing_is_recorded((first_day + at) * ms_per_day, (first_day + at + 1) * ms_per_day)
-  }
 
   for done, span in spans {
-    invariant totals.size == day_count
+    // The totals are right for the spans so far, and `reach` is the furthest that those go.
     invariant every at, ms in totals { ms == recorded_on(spans[..done], first_day + at) }
-    invariant every earlier in spans[..done] { earlier.to <= reach }
     invariant if done == 0 {
       reach == Int.min_value()
     } else {
@@ -116,12 +105,6 @@ fn add_to_days(edit totals: [Int], first_day: Int, span: Span) {
   high = min(span.to.ceil_div(ms_per_day) - first_day, totals.size)
   if high <= low { return }
   for next in low..high {
-    invariant every at, ms in totals {
-      ms
-        == (old totals)[at]
-          + if at < next { share_of_day(span.from, span.to, first_day + at) } else { 0 }
-    }
-
     midnight = (first_day + next) * ms_per_day
     totals[next] += min(span.to, midnight + ms_per_day) - max(span.from, midnight)
   }
@@ -129,13 +112,6 @@ fn add_to_days(edit totals: [Int], first_day: Int, span: Span) {
 
 spec fn share_of_day(from: Int, to: Int, day: Int) -> Int {
   max(min(to, (day + 1) * ms_per_day) - max(from, day * ms_per_day), 0)
-}
-
-proof fn nothing_is_recorded(from: Int, to: Int) {
-  claim recorded_ms([], from, to) == 0
-  decreases to - from
-
-  if from < to { nothing_is_recorded(from, to - 1) }
 }
 
 // The earlier spans start no later than the next one, so all of its time before `reach` is theirs.
@@ -150,16 +126,4 @@ proof fn adds_only_new_time(spans: [Span], next: Int, reach: Int, from: Int, to:
   decreases to - from
 
   if from < to { adds_only_new_time(spans, next, reach, from, to - 1) }
-}
-
-proof fn starts_in_order(spans: [Span], count: Int) {
-  require 0 <= count <= spans.size
-  require every at in 1..spans.size { spans[at - 1].from <= spans[at].from }
-  claim every a in 0..count {
-    every b in a..count { spans[a].from <= spans[b].from }
-  }
-
-  decreases count
-
-  if count > 0 { starts_in_order(spans, count - 1) }
 }

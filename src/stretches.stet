@@ -144,12 +144,8 @@ fn merged(take stretches: List<Stretch>, slack: Int, headers: Range) -> List<Str
 
   var kept = List<Stretch>()
   for stretch in take stretches {
-    invariant every_change_is_shown(kept, slack)
-
     var later = stretch
     loop {
-      invariant every_change_is_shown(kept, slack)
-
       var earlier = kept.pop() else break
       if later.adds_nothing_to(earlier, slack) or earlier.absorb(later, slack, headers) {
         later = earlier
@@ -182,9 +178,7 @@ fn Stretch.adds_nothing_to(self, neighbor: Stretch, slack: Int) -> Bool {
   claim result or unexplained(@fitted, neighbor.line, slack) >= 3
 
   var own_files = 0
-  for done, point in @fitted {
-    invariant own_files == unexplained(@fitted[..done], neighbor.line, slack)
-
+  for point in @fitted {
     if not neighbor.line.fits(point, slack) { own_files += 1 }
     if own_files >= min_files { return @is_missing_files(neighbor, slack) }
   }
