@@ -1,4 +1,5 @@
 // These tests run the real main on a simulated machine.
+import time
 import server/scenarios { CommandResult, main_host, run_command, write_file }
 
 // Each file is a time on 1 January 2027 and a length. Station A writes 64 bytes and then 4 B/s.
@@ -146,4 +147,96 @@ test "each exit code" with scenarios {
     expect partial.stdout.contains("Couldn't be read, so some gaps may not be real\n")
     expect partial.stderr == "survey: \"A_20270101T04.raw\": access is denied\n"
   })
+}
+
+// Each run is some files on 1 March 2026: when the first starts, their count, spacing and length.
+fn expect_report(runs: [(Duration, Int, Duration, Int)], expected: Str) {
+  with_post([], () => {
+    for (first, count, spacing, bytes) in runs {
+      for at in 0..count {
+        clock = time.format(Moment.epoch() + first + spacing * at)[11..19].replace(":", "")
+        write_file("post/A_20260301T{clock}.raw", List.filled(bytes, u8(0)))
+      }
+    }
+
+    expect run_command("post --max-header 512") == CommandResult { stdout: expected }
+  })
+}
+
+test "a full file before a stop, which the new rate would make longer" with scenarios {
+  expected = """
+    Station A_*.raw, 12 recordings
+      Setup from 2026-03-01 00:00:00, 6 recordings
+        4 B/s, header 64 B
+      New setup from 2026-03-01 01:15:00, 6 recordings (it began between 2026-03-01 00:50:00 and 2026-03-01 01:15:00)
+        2 B/s, header 64 B
+      Gaps and overlaps
+        2026-03-01 01:00:00  gap of 15m (5m to 15m) after A_20260301T005000.raw, 3,600 bytes lost
+      Recorded share of each day
+        2026-03-01    8.33%  2h (8.33% to 9.02%)
+
+    """
+  expect_report([(0s, 6, 10m, 2464), (75m, 6, 10m, 1264)], expected)
+}
+
+test "a file that a stop cut short" with scenarios {
+  expected = """
+    Station A_*.raw, 12 recordings
+      Setup from 2026-03-01 00:00:00, 6 recordings
+        8 B/s, header 64 B
+      New setup from 2026-03-01 01:08:00, 6 recordings (it began between 2026-03-01 00:50:00 and 2026-03-01 01:08:00)
+        2 B/s, header 64 B
+      Gaps and overlaps
+        2026-03-01 00:54:00  gap of 14m (2m to 14m) after A_20260301T005000.raw, 6,720 bytes lost
+      Recorded share of each day
+        2026-03-01    7.91%  1h54m (7.91% to 8.75%)
+
+    """
+  expect_report([(0s, 5, 10m, 4864), (50m, 1, 4m, 1984), (68m, 6, 10m, 1264)], expected)
+}
+
+test "a short first file that fits the new setup to the byte" with scenarios {
+  expected = """
+    Station A_*.raw, 13 recordings
+      Setup from 2026-03-01 00:00:00, 6 recordings
+        2 B/s, header 64 B
+      New setup from 2026-03-01 01:09:50, 7 recordings (it began between 2026-03-01 00:50:00 and 2026-03-01 01:09:50)
+        8 B/s, header 64 B
+      Gaps and overlaps
+        2026-03-01 01:00:00  gap of 9m50s (9m50s to 17m20s) after A_20260301T005000.raw, 1,180 bytes lost
+      Recorded share of each day
+        2026-03-01    8.34%  2h10s (7.82% to 8.34%)
+
+    """
+  expect_report([(0s, 6, 10m, 1264), (69m + 50s, 1, 10s, 144), (70m, 6, 10m, 4864)], expected)
+}
+
+test "a short first file makes no overlap" with scenarios {
+  expected = """
+    Station A_*.raw, 12 recordings
+      Setup from 2026-03-01 00:00:00, 5 recordings
+        4 B/s, header 64 B
+      New setup from 2026-03-01 00:59:30, 7 recordings (it began between 2026-03-01 00:40:00 and 2026-03-01 00:59:30)
+        10 B/s, header 64 B
+      Gaps and overlaps
+        2026-03-01 00:50:00  gap of 9m30s (9m30s to 15m30s) after A_20260301T004000.raw, 2,280 bytes lost
+      Recorded share of each day
+        2026-03-01    7.67%  1h50m30s (7.25% to 7.67%)
+
+    """
+  expect_report([(0s, 5, 10m, 2464), (59m + 30s, 1, 30s, 364), (1h, 6, 10m, 6064)], expected)
+}
+
+test "a change with no stop has an exact time and no gap" with scenarios {
+  expected = """
+    Station A_*.raw, 12 recordings
+      Setup from 2026-03-01 00:00:00, 6 recordings
+        4 B/s, header 64 B
+      New setup from 2026-03-01 01:00:00, 6 recordings
+        2 B/s, header 64 B
+      Recorded share of each day
+        2026-03-01    8.33%  2h
+
+    """
+  expect_report([(0s, 6, 10m, 2464), (1h, 6, 10m, 1264)], expected)
 }
