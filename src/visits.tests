@@ -1,4 +1,5 @@
 // Someone visits a station to change its setup. These tests compare the survey with what happened.
+import random
 import ./drive { Listing }
 import ./lines { Range }
 import ./recorder { Recorder, new_year }
@@ -40,4 +41,128 @@ test "the new setup's short first file isn't an overlap" {
   expect text.contains("New setup from 2027-01-01 01:09:50, 7 recordings")
   expect text.contains("2027-01-01 01:00:00  gap of 9m50s (")
   expect not text.contains("overlap of")
+}
+
+// A setup, and how long each of its files lasts.
+data Schedule { rate: Int, header: Int, seconds: Int }
+
+// The times are in seconds.
+data Visit {
+  before: Schedule,
+  after: Schedule,
+  last_file: Int,  // how long the old setup's last file ran
+  stop: Int,
+  first_file: Int,  // and the new setup's first
+  files_before: Int,
+  files_after: Int,
+}
+
+fn one_of(edit rng: random.Rng, choices: [Int]) -> Int {
+  rng.choice(choices) else panic("the list isn't empty")
+}
+
+fn random_schedule(edit rng: random.Rng) -> Schedule {
+  Schedule {
+    rate: one_of(edit rng, [100, 200, 400, 480, 800, 1200, 3000]),
+    header: one_of(edit rng, [0, 512, 512, 4096]),
+    seconds: one_of(edit rng, [60, 600, 3600]),
+  }
+}
+
+// People and timers favor round times, and those are the likeliest to fit by accident.
+fn random_seconds(edit rng: random.Rng, usual: Int, most: Int) -> Int {
+  step = one_of(edit rng, [1, usual / 12, usual])
+  step * rng.between(1, most / step)
+}
+
+fn random_visit(edit rng: random.Rng) -> Visit {
+  before = random_schedule(edit rng)
+  var after = random_schedule(edit rng)
+  while after.rate == before.rate or looks_like_one_setup(before, after) {
+    after = random_schedule(edit rng)
+  }
+
+  Visit {
+    before,
+    after,
+    last_file: random_seconds(edit rng, before.seconds, before.seconds),
+    stop: random_seconds(edit rng, before.seconds, 3 * before.seconds),
+    first_file: random_seconds(edit rng, after.seconds, after.seconds),
+    files_before: rng.between(4, 9),
+    files_after: rng.between(4, 9),
+  }
+}
+
+fn Schedule.bytes(self, seconds: Int) -> Int { @header + @rate * seconds }
+
+// Then lengths show no change at all: either one setup has a new schedule, or files were lost.
+fn looks_like_one_setup(one: Schedule, other: Schedule) -> Bool {
+  if one.seconds == other.seconds { return false }
+  (ours, theirs) = (one.bytes(one.seconds), other.bytes(other.seconds))
+  rate = F64(theirs - ours) / F64(other.seconds - one.seconds)
+  header = F64(ours) - rate * F64(one.seconds)
+  -3 * rate <= header <= 16_384 + 3 * rate or (ours - theirs).abs() <= 2 * max(one.rate, other.rate)
+}
+
+// Whether some setup gives both this file and the schedule's usual ones, to the byte.
+fn Schedule.ties_with(self, bytes: Int, seconds: Int) -> Bool {
+  (more_bytes, more_seconds) = (bytes - @bytes(@seconds), seconds - @seconds)
+  if more_seconds == 0 { return more_bytes == 0 }
+  more_bytes % more_seconds == 0 and 0 <= bytes - more_bytes / more_seconds * seconds <= 16_384
+}
+
+fn Visit.fits_wrong_setup_by_luck(self) -> Bool {
+  bytes = @before.bytes(@last_file)
+  [@before, @after].any(schedule => schedule.ties_with(bytes, @last_file + @stop))
+}
+
+// All of it falls on one day.
+fn Visit.recorded(self) -> Recorder {
+  var post = Recorder { rate: @before.rate, header: @before.header }
+  post.record(1s * @before.seconds, @files_before)
+  post.record(1s * @last_file)
+  post.pause(1s * @stop)
+  (post.rate, post.header) = (@after.rate, @after.header)
+  post.record(1s * @first_file)
+  post.record(1s * @after.seconds, @files_after)
+  post
+}
+
+fn holds(estimate: survey.Estimate<survey.Seconds>, ms: Int) -> Bool {
+  estimate.low.units <= ms <= estimate.high.units
+}
+
+fn expect_truth_within_ranges(visit: Visit) {
+  post = visit.recorded()
+  station = surveyed(post).stations[0]
+  expect station.periods.size == 2
+
+  // The old setup's last file could be either's, and the new one's first could not.
+  (last, first) = (post.files[visit.files_before], post.files[visit.files_before + 1])
+  expect station.periods[1].change
+    == survey.Change { earliest: Moment.from_ms(last.start), latest: Moment.from_ms(first.start) }
+
+  expect station.breaks.all(found => found.kind == :gap or holds(found.seconds, 0))
+  gaps = station.breaks.filter(found => found.kind == :gap)
+  expect gaps.map(gap => gap.file) == [last.path]
+  expect holds(gaps[0].seconds, visit.stop * 1000)
+  expect station.days[0].seconds is some(day) and holds(day, post.elapsed - visit.stop * 1000)
+}
+
+test "the true outage and the true day lie within the ranges" (seed: u64) {
+  var rng = random.new(seed)
+  for _ in 0..20 {
+    visit = random_visit(edit rng)
+    if not visit.fits_wrong_setup_by_luck() { expect_truth_within_ranges(visit) }
+  }
+}
+
+test "a change with no stop has an exact time and no gap" (seed: u64) {
+  var rng = random.new(seed)
+  for _ in 0..20 {
+    visit = Visit { ..random_visit(edit rng), stop: 0 }
+    station = surveyed(visit.recorded()).stations[0]
+    expect station.periods.size == 2 and station.breaks == []
+    expect station.periods[1].change is some(change) and change.earliest == change.latest
+  }
 }
