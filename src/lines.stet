@@ -65,6 +65,12 @@ pub fn Line.fits(self, point: Point, slack: Int) -> Bool {
     and (point.ms - slack) * @payload() <= held <= (point.ms + slack) * @payload()
 }
 
+// How many bytes the file's length is from the line, rounded up.
+pub fn Line.miss(self, point: Point) -> i128 {
+  held = (i128(point.bytes) - @header) * @pivot.ms
+  ((held - point.ms * @payload()).abs() + @pivot.ms - 1) / @pivot.ms
+}
+
 // Returns the allowed headers with which a line through the pivot fits the point.
 pub fn Pivot.headers_fitting(self, point: Point, slack: Int, allowed: Range) -> Range? {
   claim every header in allowed.low..=allowed.high {

@@ -1,4 +1,5 @@
 // Gives each of a station's files to a period with one setup.
+import ./changes
 import ./drive { Recording }
 import ./lines { Point, Range }
 import ./samples { Samples }
@@ -61,21 +62,14 @@ fn divide(
   tolerance: Int,
   search: Search,
 ) -> List<Period> {
-  last_file = recordings.size - 1
+  all = Range { low: 0, high: recordings.size - 1 }
+  found = stretches.divide(points, tolerance, search.headers)
   var periods = List<Period>()
-  for stretch in stretches.divide(points, tolerance, search.headers) {
-    fitted = stretch.fitted
-    var period = Period {
-      files: Range { low: 0, high: last_file },
-      sure: Range { low: 0, high: last_file },
-      fitted,
-      fit: setups.fit(fitted, tolerance, search),
-    }
-
+  for settled in take changes.settle(found, points, all, tolerance, search) {
+    changes.Settled { own, sure, fitted, fit } = take settled
+    var period = Period { files: own, sure, fitted, fit }
     if not periods.is_empty() {
       edit earlier = periods[periods.size - 1]
-      earlier.sure.high = earlier.fitted[earlier.fitted.size - 1].file
-      period.sure.low = fitted[0].file
       period.files.low = first_file_after_change(recordings, earlier, period)
       earlier.files.high = period.files.low - 1
     }
@@ -85,7 +79,6 @@ fn divide(
 
   for edit period in periods { period.samples = period.infer_samples(recordings, search) }
   if not periods.is_empty() { return periods }
-  all = Range { low: 0, high: last_file }
   [Period { files: all, sure: all, fitted: [], fit: none }]
 }
 
@@ -106,8 +99,8 @@ fn Period.infer_samples(self, recordings: [Recording], search: Search) -> Sample
 // A recorder is usually stopped to change its setup, so a file between two periods is taken to be
 // the old setup's last. But not if that makes it overrun, and the new setup would shorten it.
 fn first_file_after_change(recordings: [Recording], earlier: Period, later: Period) -> Int {
-  (some(old_fit), some(new_fit)) = (earlier.fit, later.fit) else return later.sure.low
-  for file in earlier.sure.high + 1..later.sure.low {
+  (some(old_fit), some(new_fit)) = (earlier.fit, later.fit) else return later.files.low
+  for file in earlier.files.high + 1..later.files.low {
     bytes = recordings[file].bytes
     duration = old_fit.likeliest().line.duration(bytes)
     overrun = recordings[file].start + duration - recordings[file + 1].start
@@ -116,5 +109,5 @@ fn first_file_after_change(recordings: [Recording], earlier: Period, later: Peri
     }
   }
 
-  later.sure.low
+  later.files.low
 }

@@ -134,7 +134,7 @@ fn without_coincidences(take stretches: List<Stretch>, points: [Point]) -> List<
 
 fn Stretch.last_file(self) -> Point { @fitted[@fitted.size - 1] }
 
-fn position(point: Point, points: [Point]) -> Int {
+pub fn position(point: Point, points: [Point]) -> Int {
   points.partition_point(other => other.file < point.file)
 }
 

@@ -43,6 +43,60 @@ test "the new setup's short first file isn't an overlap" {
   expect not text.contains("overlap of")
 }
 
+test "a stop that fits a setup that only ties with the new one" {
+  // With the stop, the last file fits 100 B/s and a header of 6,512 bytes, as the new files do.
+  var post = Recorder {}
+  post.record(1m, 10)
+  post.record(45s)
+  post.pause(75s)
+  post.rate = 200
+  post.record(1m, 10)
+
+  text = reported(post)
+  expect text.contains("and 2027-01-01 00:12:00)\n    200 B/s, header 512 B\n")
+  expect text.contains("2027-01-01 00:10:45  gap of 1m15s (")
+}
+
+test "a file that misses by a byte isn't certain, if the others fit to the byte" {
+  (short_file_rate, extra) = (each(400, 800), each(-1, 1))
+  var post = Recorder {}
+  post.record(1h, 6)
+  post.rate = short_file_rate
+  post.record(20m)
+  post.add_bytes(extra)
+  post.rate = 800
+  post.record(1h, 6)
+  expect reported(post).contains("between 2027-01-01 06:00:00 and 2027-01-01 06:20:00")
+}
+
+test "a name that's a second off leaves the change in doubt, but makes no long gap" {
+  (odd_file, step, new_rate) = (each(5, 6), each(-1000, 1000), each(200, 800))
+  var post = Recorder {}
+  for file in 0..12 {
+    if file == 6 { post.rate = new_rate }
+    post.record(1h)
+    if file == odd_file { post.elapsed += step }
+  }
+
+  station = surveyed(post).stations[0]
+  expect station.periods.map(period => period.recordings) == [6, 6]
+  expect station.periods[1].change is some(change) and change.earliest < change.latest
+  expect station.breaks.all(found => found.seconds.likeliest <= 1)
+}
+
+test "a file that a stop cut short isn't the third that establishes a rate" {
+  var post = Recorder { rate: 800 }
+  post.record(1h, 11)
+  post.record(15m)
+  post.pause(50m)
+  post.rate = 200
+  post.record(10m, 3)
+
+  text = reported(post)
+  expect text.contains("and 2027-01-01 12:05:00)\n    unknown: the lengths don't establish a rate")
+  expect text.contains("2027-01-01 11:15:00  gap of 50m (")
+}
+
 // A setup, and how long each of its files lasts.
 data Schedule { rate: Int, header: Int, seconds: Int }
 
@@ -95,10 +149,19 @@ fn random_visit(edit rng: random.Rng) -> Visit {
 
 fn Schedule.bytes(self, seconds: Int) -> Int { @header + @rate * seconds }
 
-// Then lengths show no change at all: either one setup has a new schedule, or files were lost.
+// The header that the survey puts first when it sees only the schedule's usual files.
+fn Schedule.likeliest_header(self) -> Int {
+  var post = Recorder { rate: @rate, header: @header }
+  post.record(1s * @seconds, 4)
+  surveyed(post).stations[0].periods[0].setups[0].header_bytes.likeliest
+}
+
+// Then lengths show no change at all. They're just what one setup gives with a new schedule, with
+// lost files, or with a dead digitizer that leaves bare headers.
 fn looks_like_one_setup(one: Schedule, other: Schedule) -> Bool {
-  if one.seconds == other.seconds { return false }
   (ours, theirs) = (one.bytes(one.seconds), other.bytes(other.seconds))
+  if ours == other.likeliest_header() or theirs == one.likeliest_header() { return true }
+  if one.seconds == other.seconds { return false }
   rate = F64(theirs - ours) / F64(other.seconds - one.seconds)
   header = F64(ours) - rate * F64(one.seconds)
   -3 * rate <= header <= 16_384 + 3 * rate or (ours - theirs).abs() <= 2 * max(one.rate, other.rate)

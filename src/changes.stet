@@ -1,0 +1,186 @@
+// Decides which of the files at a change are certain to be one setup's or the other's.
+//
+// A stretch's line can't decide that. Its header is only a guess, so it tilts to take in a stray
+// file at its end. Here each setup is worked out without that file, which is then held against it.
+import ./lines { Point, Range }
+import ./setups { Fit, Search }
+import ./stretches { Stretch, min_files, position }
+
+// A stretch, once the files at its ends have been judged.
+pub data Settled {
+  own: Range,           // the files that go to this setup, whatever becomes of those beyond them
+  sure: Range,          // those of them that are certain to be its files
+  fitted: List<Point>,  // the files that `fit` rests on
+  fit: Fit?,
+}
+
+// A stretch's setup, as the files that aren't in question show it.
+type Side {
+  witnesses: List<Point>,
+  fit: Fit?,
+  leeway: i128,  // how many bytes a file may miss the setup by
+  tolerance: Int,
+  search: Search,
+}
+
+// How well a file fits a side, from the worst to the best.
+type Evidence = nothing | clock_step | fits_a_tie | fits | fits_and_adjoins
+
+// A setup's outermost file. `at` is its place among the points.
+data Edge { at: Int, evidence: Evidence }
+
+// `all` is the whole of the station's series.
+pub fn settle(
+  found: [Stretch],
+  points: [Point],
+  all: Range,
+  tolerance: Int,
+  search: Search,
+) -> List<Settled> {
+  // Losing a stray file never leaves a rate that only one or two files establish.
+  claim every each in result { each.fit is none or each.fitted.size >= 3 }
+
+  var sides = List.filled_by(found.size, at => {
+    fitted = found[at].fitted
+    inner = fitted[Int(at > 0)..fitted.size - Int(at < found.size - 1)]
+    Side.of(fitted, inner, tolerance, search)
+  })
+
+  var settled = List<Settled>(), first: Edge? = none
+  for at, stretch in found {
+    change = sides.get(at + 1).map(later => edges(points, first?.at else 0, sides[at], later))
+    last = change.map(((last_old, _)) => last_old)
+    own = Range {
+      low: first.map(edge => points[edge.at].file) else all.low,
+      high: last.map(edge => points[edge.at].file) else all.high,
+    }
+
+    sure = Range.of(
+      own.low + Int(first?.evidence == :clock_step),
+      own.high - Int(last?.evidence == :clock_step),
+    ) else own
+
+    fitted = sides[at].fitted(stretch, own, [first, last].filter_map(edge => points[(try edge).at]))
+    var fit = sides[at].fit.take()
+    if fitted.size < min_files {
+      fit = none
+    } else if fitted != sides[at].witnesses {
+      fit = setups.fit(fitted, tolerance, search) else fit
+    }
+
+    settled.push(Settled { own, sure, fitted, fit })
+    first = change.map(((_, first_new)) => first_new)
+  }
+
+  settled
+}
+
+// Returns the old setup's last file and the new one's first. The old setup's begin at `from`.
+fn edges(points: [Point], from: Int, earlier: Side, later: Side) -> (Edge, Edge) {
+  var last_old = Edge { at: from, evidence: :nothing }
+  for at in reverse from..position(later.witnesses[0], points) {
+    last_old = Edge { at, evidence: earlier.evidence(points[at]) }
+    if last_old.evidence != :nothing and Int(last_old.evidence) >= Int(later.evidence(points[at])) {
+      break
+    }
+  }
+
+  var first_new = last_old
+  for at in last_old.at + 1..=position(later.last_witness(), points) {
+    first_new = Edge { at, evidence: later.evidence(points[at]) }
+    if first_new.evidence != :nothing { break }
+  }
+
+  (last_old, first_new)
+}
+
+// `inner` has those of a stretch's files that aren't next to a change.
+fn Side.of(fitted: [Point], inner: [Point], tolerance: Int, search: Search) -> Side {
+  // A file that's just like the one in the middle isn't a stray.
+  middle = fitted[fitted.size / 2]
+  var witnesses = fitted.filter(point => {
+    inner[0].file <= point.file <= inner[inner.size - 1].file
+      or (point.bytes, point.ms) == (middle.bytes, middle.ms)
+  })
+
+  // Two files that are alike allow the same setups as four would.
+  if witnesses.size == 2 and witnesses[0].bytes == witnesses[1].bytes {
+    witnesses = witnesses.repeat(2)
+  }
+
+  var fit = if witnesses.size < min_files { none } else { setups.fit(witnesses, tolerance, search) }
+  if fit is none and witnesses != fitted {
+    witnesses = fitted
+    fit = setups.fit(witnesses, tolerance, search)
+  }
+
+  Side {
+    leeway: fit.map(known => leeway(known, witnesses)) else 0,
+    witnesses,
+    fit,
+    tolerance,
+    search,
+  }
+}
+
+// If a setup's files miss it at all, the next may miss it by a little more than any so far.
+fn leeway(fit: Fit, witnesses: [Point]) -> i128 {
+  line = fit.likeliest().line
+
+  // Under a drifting clock any name may be off, even if the intervals so far were all alike.
+  if fit.timekeeping != :no_drift { return fit.tolerance * line.payload() / line.pivot.ms }
+  misses = witnesses
+    .filter(point => line.fits(point, fit.tolerance))
+    .map(point => line.miss(point))
+    .filter(bytes => bytes > 0)
+
+  // One stray file doesn't lower the standard of those that fit to the byte.
+  if fit.has_exact_names and misses.size == 1 { 0 } else { 2 * (misses.max() else 0) }
+}
+
+// Returns the files that the setup finally rests on. Those at its edges count even if the stretch's
+// line missed them, and one beyond them only if it could be the setup's and is needed.
+fn Side.fitted(self, stretch: Stretch, own: Range, outermost: [Point]) -> List<Point> {
+  var fitted = stretch.fitted.filter(point => own.has(point.file))
+  for point in outermost { fitted.push_unique(point) }
+  if fitted.size < min_files and @fit is some(fit) {
+    for point in stretch.fitted {
+      if fit.likeliest().line.fits(point, fit.tolerance) { fitted.push_unique(point) }
+    }
+  }
+
+  fitted.sorted_by(point => point.file)
+}
+
+fn Side.last_witness(self) -> Point { @witnesses[@witnesses.size - 1] }
+
+fn Side.evidence(self, point: Point) -> Evidence {
+  span = Range { low: @witnesses[0].file, high: @last_witness().file }
+  fit = @fit else return if span.has(point.file) { :fits } else { :nothing }
+  adjoins = span.low - 1 <= point.file <= span.high + 1
+  if @fits_closely(point, fit) {
+    return if adjoins { :fits_and_adjoins } else { :fits }
+  }
+
+  // A clock that drifts slightly moves one name in many. That file isn't certain, but giving it to
+  // the other setup would put a long gap in an unbroken record.
+  if fit.likeliest().line.fits(point, fit.tolerance)
+      and @witnesses.count(witness => witness.bytes == point.bytes) * 2 > @witnesses.size {
+    return :clock_step
+  }
+
+  if adjoins and not span.has(point.file) and @fits_a_tie(point) { :fits_a_tie } else { :nothing }
+}
+
+fn Side.fits_closely(self, point: Point, fit: Fit) -> Bool {
+  line = fit.likeliest().line
+  line.fits(point, fit.tolerance) and line.miss(point) <= @leeway
+}
+
+// A short file may choose among setups that tie. A file and a stop often fit one of those by chance
+// too, but together they usually last longer than any of the setup's files.
+fn Side.fits_a_tie(self, point: Point) -> Bool {
+  if @witnesses.all(witness => witness.ms <= point.ms) { return false }
+  with_file = (@witnesses + [point]).sorted_by(each => each.file)
+  setups.fit(with_file, @tolerance, @search) is some(fit) and @fits_closely(point, fit)
+}
