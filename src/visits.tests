@@ -97,6 +97,32 @@ test "a file that a stop cut short isn't the third that establishes a rate" {
   expect text.contains("2027-01-01 11:15:00  gap of 50m (")
 }
 
+test "a stop is reported even if the likeliest setup would fill it" {
+  // 500 B/s with a header of 2,896 bytes ties with the true setup, and makes the last file overrun.
+  var post = Recorder { rate: 480, header: 4096 }
+  post.record(1m, 4)
+  post.record(34s)
+  post.pause(1s)
+  (post.rate, post.header) = (200, 512)
+  post.record(1m, 5)
+  expect reported(post).contains("2027-01-01 00:04:35  gap of 0s (0s to ")
+}
+
+test "a file that all but fits the old setup could still be the new one's" {
+  // At the new rate it holds 10 minutes, and another 10 were lost.
+  var post = Recorder {}
+  post.record(1h, 6)
+  post.rate = 800
+  post.record(10m)
+  post.add_bytes(1)
+  post.pause(10m)
+  post.record(1h, 6)
+
+  text = reported(post)
+  expect text.contains("2027-01-01 06:20:00  gap of 0s (0s to 10m")
+  expect text.contains("2027-01-01   51.38%  12h20m (50.68% to 51.38%)")
+}
+
 // A setup, and how long each of its files lasts.
 data Schedule { rate: Int, header: Int, seconds: Int }
 
