@@ -255,3 +255,36 @@ test "a change with no stop has an exact time and no gap" (seed: u64) {
     expect station.periods[1].change is some(change) and change.earliest == change.latest
   }
 }
+
+test "the ranges cover both readings of a file that fits neither setup" (seed: u64) {
+  var rng = random.new(seed)
+  for _ in 0..20 {
+    // The file ends within a second or so of the next one's start, under one setup or the other.
+    var visit = Visit { ..random_visit(edit rng), stop: 0 }
+    visit.first_file = visit.after.seconds
+    nearly_fitted = if rng.below(2) == 0 { visit.before } else { visit.after }
+    reach = one_of(edit rng, [3, nearly_fitted.rate])
+    bytes = nearly_fitted.bytes(visit.last_file) + rng.between(-reach, reach)
+    readings = [visit.before, visit.after]
+    if readings.any(schedule => schedule.ties_with(bytes, visit.last_file)) { continue }
+
+    // A file of the usual length is a case of its own, which a step of the clock may explain.
+    if readings.any(schedule => bytes == schedule.bytes(schedule.seconds)) { continue }
+
+    var post = visit.recorded()
+    post.files[visit.files_before].bytes = bytes
+    file = post.files[visit.files_before]
+    station = surveyed(post).stations[0]
+    expect station.periods[1].change is some(change) and change.earliest < change.latest
+    gap = station.breaks.first_where(found => found.kind == :gap and found.file == file.path)
+    for schedule in readings {
+      ms = max(bytes - schedule.header, 0) * 1000 / schedule.rate
+      lost = max(visit.last_file * 1000 - ms, 0)
+
+      // The survey counts a file as reaching the next if it's less than a sample short.
+      if lost * schedule.rate < 5 * 1000 { continue }
+      expect gap is some(found) and holds(found.seconds, lost)
+      expect station.days[0].seconds is some(day) and holds(day, post.elapsed - lost)
+    }
+  }
+}
