@@ -11,10 +11,11 @@ pub type Timeline {
   likeliest: List<Span> = [],
   shortest: List<Span> = [],  // the least under any setup that fits
   longest: List<Span> = [],
-  unknown: List<Span> = [],  // the time that files without a setup might hold
+  unknown: List<Span> = [],      // the time that files without a setup might hold
+  at_changes: Set<Int> = Set(),  // the files that could belong to either of two setups
 }
 
-// An amount of time under the likeliest setups, and its range under all that fit.
+// A time or an amount of time under the likeliest setups, and its range under all that fit.
 pub data Estimate { ms: Int, range: Range }
 
 // `file` is the one that starts at the end of a gap, or at the start of an overlap.
@@ -28,29 +29,31 @@ pub fn Timeline.of(recordings: [Recording], history: [Period]) -> Timeline {
   var timeline = Timeline {}
   for at, period in history {
     for file in period.files.low..=period.files.high {
-      rival = if file < period.sure.low {
-        at - 1
-      } else if file > period.sure.high {
-        at + 1
-      } else {
-        at
+      var end = ending(recordings, file, period)
+      if not period.sure.has(file) {
+        rival = history[if file < period.sure.low { at - 1 } else { at + 1 }]
+        end.range = end.range.joined(ending(recordings, file, rival).range)
+        timeline.at_changes.add(file)
       }
 
-      timeline.add(recordings, file, period, history[rival])
+      from = recordings[file].start
+      timeline.likeliest.push(Span { from, to: end.ms })
+      timeline.shortest.push(Span { from, to: end.range.low })
+      timeline.longest.push(Span { from, to: end.range.high })
+      if period.fit is none { timeline.unknown.push(Span { from, to: end.ms }) }
     }
   }
 
   timeline
 }
 
-// `rival` is the other period that the file could belong to, or else its own.
-fn Timeline.add(edit self, recordings: [Recording], file: Int, period: Period, rival: Period) {
+// Returns when the file ends, if it belongs to this period.
+fn ending(recordings: [Recording], file: Int, period: Period) -> Estimate {
   start = recordings[file].start
   (some(fit), some(samples)) = (period.fit, period.samples) else {
     // No gap is claimed after a file whose duration is unknown.
-    span = Span { from: start, to: recordings.get(file + 1)?.start else end_of(start, 1) }
-    @unknown.push(span)
-    return @add_ends(start, span.to, Range { low: start, high: span.to })
+    next = recordings.get(file + 1)?.start else end_of(start, 1)
+    return Estimate { ms: next, range: Range { low: start, high: next } }
   }
 
   bytes = samples.trimmed(recordings[file].bytes)
@@ -59,22 +62,16 @@ fn Timeline.add(edit self, recordings: [Recording], file: Int, period: Period, r
       and meets > start
       and fit.runs_until(bytes, meets - start, samples.margin()) {
     // This could be that one file, and under the other setups it leaves a gap.
-    if not fit.rests_on_one_file() { return @add_ends(start, meets, Range.only(meets)) }
+    if not fit.rests_on_one_file() { return Estimate { ms: meets, range: Range.only(meets) } }
     end = meets
   }
 
-  var ends = Range.only(end)
-  for line in fit.extremes + (rival.fit?.extremes else []) {
-    ends = ends.joined(Range.only(end_of(start, line.duration(bytes))))
+  var range = Range.only(end)
+  for line in fit.extremes {
+    range = range.joined(Range.only(end_of(start, line.duration(bytes))))
   }
 
-  @add_ends(start, end, ends)
-}
-
-fn Timeline.add_ends(edit self, from: Instant, likeliest: Instant, ends: Range) {
-  @likeliest.push(Span { from, to: likeliest })
-  @shortest.push(Span { from, to: ends.low })
-  @longest.push(Span { from, to: ends.high })
+  Estimate { ms: end, range }
 }
 
 // Time past the end of the calendar belongs to no day, and is left out.
@@ -99,11 +96,15 @@ pub fn Timeline.breaks(self) -> List<Break> {
   for file in 1..@likeliest.size {
     Span { from: start, to: end } = @likeliest[file]
     (reached, least, most) = (reach[file - 1], least_reach[file - 1], most_reach[file - 1])
-    if reached < start {
+
+    // A recorder is often stopped at a change, so there a gap is listed if any reading has one.
+    if reached < start or (least < start and @at_changes.has(file - 1)) {
+      from = min(reached, start)
       range = Range { low: max(start - most, 0), high: start - least }
-      length = Estimate { ms: start - reached, range }
-      found.push(Break { kind: :gap, file, from: reached, length })
-    } else if min(reached, end) > start {
+      found.push(Break { kind: :gap, file, from, length: Estimate { ms: start - from, range } })
+    }
+
+    if min(reached, end) > start {
       range = Range {
         low: max(min(least, @shortest[file].to) - start, 0),
         high: min(most, @longest[file].to) - start,

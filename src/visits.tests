@@ -120,7 +120,7 @@ test "a file that all but fits the old setup could still be the new one's" {
 
   text = reported(post)
   expect text.contains("2027-01-01 06:20:00  gap of 0s (0s to 10m")
-  expect text.contains("2027-01-01   51.38%  12h20m (50.68% to 51.38%)")
+  expect text.contains("2027-01-01   51.38%  12h20m (50.67% to 51.38%)")
 }
 
 // A setup, and how long each of its files lasts.
