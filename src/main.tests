@@ -240,3 +240,33 @@ test "a change with no stop has an exact time and no gap" with scenarios {
     """
   expect_report([(0s, 6, 10m, 2464), (1h, 6, 10m, 1264)], expected)
 }
+
+test "a stop that makes the old setup's last file fit the new one" with scenarios {
+  expected = """
+    Station A_*.raw, 12 recordings
+      Setup from 2026-03-01 00:00:00, 6 recordings
+        4 B/s, header 64 B
+      New setup from 2026-03-01 01:10:00, 6 recordings (it began between 2026-03-01 00:50:00 and 2026-03-01 01:10:00)
+        2 B/s, header 64 B
+      Gaps and overlaps
+        2026-03-01 01:00:00  gap of 10m (0s to 10m) after A_20260301T005000.raw, 2,400 bytes lost
+      Recorded share of each day
+        2026-03-01    8.33%  2h (8.33% to 9.02%)
+
+    """
+  expect_report([(0s, 6, 10m, 2464), (70m, 6, 10m, 1264)], expected)
+}
+
+test "two setups can have the same usual length" with scenarios {
+  expected = """
+    Station A_*.raw, 18 recordings
+      Setup from 2026-03-01 00:00:00, 6 recordings
+        4 B/s, header 64 B
+      New setup from 2026-03-01 01:00:00, 12 recordings
+        2 B/s, header 64 B
+      Recorded share of each day
+        2026-03-01   20.83%  5h
+
+    """
+  expect_report([(0s, 6, 10m, 2464), (1h, 12, 20m, 2464)], expected)
+}

@@ -29,6 +29,19 @@ test "a file that a stop cut short doesn't begin the new setup" {
   expect text.contains("2027-01-01   96.52%")
 }
 
+test "a lost hour isn't hidden by a rate that's halved" {
+  var post = Recorder { rate: 800 }
+  post.record(1h, 12)
+  post.pause(1h)
+  post.rate = 400
+  post.record(1h, 11)
+
+  text = reported(post)
+  expect text.contains("between 2027-01-01 11:00:00 and 2027-01-01 13:00:00")
+  expect text.contains("2027-01-01 12:00:00  gap of 1h (0s to 1h) after file11")
+  expect text.contains("2027-01-01   95.83%  23h (95.83% to 100.00%)")
+}
+
 test "the new setup's short first file isn't an overlap" {
   var post = Recorder { rate: 480 }
   post.record(10m, 6)
