@@ -213,9 +213,11 @@ fn Schedule.ties_with(self, bytes: Int, seconds: Int) -> Bool {
   more_bytes % more_seconds == 0 and 0 <= bytes - more_bytes / more_seconds * seconds <= 16_384
 }
 
+// Only a file that was cut short has this excuse.
 fn Visit.fits_wrong_setup_by_luck(self) -> Bool {
   bytes = @before.bytes(@last_file)
-  [@before, @after].any(schedule => schedule.ties_with(bytes, @last_file + @stop))
+  @last_file < @before.seconds
+    and [@before, @after].any(schedule => schedule.ties_with(bytes, @last_file + @stop))
 }
 
 // All of it falls on one day.
@@ -299,5 +301,39 @@ test "the ranges cover both readings of a file that fits neither setup" (seed: u
       expect gap is some(found) and holds(found.seconds, lost)
       expect station.days[0].seconds is some(day) and holds(day, post.elapsed - lost)
     }
+  }
+}
+
+// What the old setup's files were like.
+type Habit = steady | drifting | cut_by_the_clock | on_a_new_schedule | broken_at_the_end
+
+test "no stop after a full file is hidden, though the two together fit the new setup" {
+  (habit, seconds, slowdown) = (each(Habit.all), each(60, 600, 3600), each(2, 3, 4))
+  var rng = random.new(u64(seconds + slowdown))
+  var post = Recorder { rate: 1200, drift_ppm: if habit == :drifting { 300 } else { 0 } }
+  if habit == :on_a_new_schedule { post.record(2s * seconds, 30) }
+  var stopped_after = List<Text>()
+  for left in reverse 0..if habit == :on_a_new_schedule { 5 } else { 30 } {
+    post.record(1s * seconds)
+    if habit == :cut_by_the_clock { post.add_bytes(4 * rng.between(-1, 1)) }
+    if left < if habit == :broken_at_the_end { 3 } else { 1 } {
+      stopped_after.push(post.files[post.files.size - 1].path)
+      post.pause(1s * seconds * (slowdown - 1))
+    }
+  }
+
+  post.rate /= slowdown
+  for _ in 0..30 {
+    post.record(1s * seconds)
+    if habit == :cut_by_the_clock { post.add_bytes(4 * rng.between(-1, 1)) }
+  }
+
+  // Names are rounded to a second, and the drift stretches a stop by up to four.
+  lost = seconds * (slowdown - 1)
+  gaps = surveyed(post).stations[0].breaks.filter(found => found.seconds.high > 5)
+  expect gaps.map(gap => gap.file) == stopped_after
+  for gap in gaps {
+    expect gap.kind == :gap and (gap.seconds.likeliest.units - lost * 1000).abs() <= 5000
+    expect gap.seconds.low <= 2
   }
 }
