@@ -6,6 +6,11 @@ import ./lines { Point, Range }
 import ./setups { Fit, Search }
 import ./stretches { Stretch, min_files, position }
 
+// A schedule may be recent, so a usual length is also looked for among this many files by a change.
+// The new setup has more, so that a few lost files in a row can't pass for its schedule.
+const old_files_near = 5
+const new_files_near = 20
+
 // A stretch, once the files at its ends have been judged.
 pub data Settled {
   own: Range,           // the files that go to this setup, whatever becomes of those beyond them
@@ -88,10 +93,18 @@ fn edges(points: [Point], from: Int, earlier: Side, later: Side) -> (Edge, Edge)
   var first_new = last_old
   for at in last_old.at + 1..=position(later.last_witness(), points) {
     first_new = Edge { at, evidence: later.evidence(points[at]) }
-    if first_new.evidence != :nothing { break }
+    if first_new.evidence != :nothing and not has_only_old_length(points[at], earlier, later) {
+      break
+    }
   }
 
   (last_old, first_new)
+}
+
+// A stop can make the old setup's last file fit the new one exactly, and lengths can't show that.
+fn has_only_old_length(point: Point, earlier: Side, later: Side) -> Bool {
+  earlier.has_usual_length(point, earlier.witnesses.last_items(old_files_near))
+    and not later.has_usual_length(point, later.witnesses.first_items(new_files_near))
 }
 
 // `inner` has those of a stretch's files that aren't next to a change.
@@ -154,6 +167,15 @@ fn Side.fitted(self, stretch: Stretch, own: Range, outermost: [Point]) -> List<P
 
 fn Side.last_witness(self) -> Point { @witnesses[@witnesses.size - 1] }
 
+// Whether half of the `near` files, or of all the setup's, are as long as this one.
+fn Side.has_usual_length(self, point: Point, near: [Point]) -> Bool {
+  @is_usual_among(point, near) or @is_usual_among(point, @witnesses)
+}
+
+fn Side.is_usual_among(self, point: Point, files: [Point]) -> Bool {
+  files.count(file => (file.bytes - point.bytes).abs() <= @leeway) * 2 >= files.size
+}
+
 fn Side.evidence(self, point: Point) -> Evidence {
   span = Range { low: @witnesses[0].file, high: @last_witness().file }
   fit = @fit else return if span.has(point.file) { :fits } else { :nothing }
@@ -164,8 +186,7 @@ fn Side.evidence(self, point: Point) -> Evidence {
 
   // A clock that drifts slightly moves one name in many. That file isn't certain, but giving it to
   // the other setup would put a long gap in an unbroken record.
-  if fit.likeliest().line.fits(point, fit.tolerance)
-      and @witnesses.count(witness => witness.bytes == point.bytes) * 2 > @witnesses.size {
+  if fit.likeliest().line.fits(point, fit.tolerance) and @is_usual_among(point, @witnesses) {
     return :clock_step
   }
 

@@ -56,6 +56,18 @@ test "the new setup's short first file isn't an overlap" {
   expect not text.contains("overlap of")
 }
 
+test "with no stop, a first file of the old setup's usual length still leaves the time in doubt" {
+  var post = Recorder {}
+  post.record(1h, 6)
+  post.rate = 800
+  post.record(30m)
+  post.record(1h, 6)
+
+  text = reported(post)
+  expect text.contains("06:00:00, 7 recordings (it began between 2027-01-01 06:00:00 and")
+  expect not text.contains("Gaps and overlaps")
+}
+
 test "a stop that fits a setup that only ties with the new one" {
   // With the stop, the last file fits 100 B/s and a header of 6,512 bytes, as the new files do.
   var post = Recorder {}
@@ -220,6 +232,11 @@ fn Visit.fits_wrong_setup_by_luck(self) -> Bool {
     and [@before, @after].any(schedule => schedule.ties_with(bytes, @last_file + @stop))
 }
 
+// A first file of the old setup's usual length could be that setup's, followed by a stop.
+fn Visit.has_first_file_in_doubt(self) -> Bool {
+  @after.bytes(@first_file) == @before.bytes(@before.seconds)
+}
+
 // All of it falls on one day.
 fn Visit.recorded(self) -> Recorder {
   var post = Recorder { rate: @before.rate, header: @before.header }
@@ -241,14 +258,16 @@ fn expect_truth_within_ranges(visit: Visit) {
   station = surveyed(post).stations[0]
   expect station.periods.size == 2
 
-  // The old setup's last file could be either's, and the new one's first could not.
-  (last, first) = (post.files[visit.files_before], post.files[visit.files_before + 1])
+  // The old setup's last file could be either's, and the new one's first usually could not.
+  last = post.files[visit.files_before]
+  sure = post.files[visit.files_before + 1 + Int(visit.has_first_file_in_doubt())]
   expect station.periods[1].change
-    == survey.Change { earliest: Moment.from_ms(last.start), latest: Moment.from_ms(first.start) }
+    == survey.Change { earliest: Moment.from_ms(last.start), latest: Moment.from_ms(sure.start) }
 
   expect station.breaks.all(found => found.kind == :gap or holds(found.seconds, 0))
   gaps = station.breaks.filter(found => found.kind == :gap)
-  expect gaps.map(gap => gap.file) == [last.path]
+  expect gaps.first()?.file == last.path
+  expect gaps[1..].all(gap => visit.has_first_file_in_doubt() and holds(gap.seconds, 0))
   expect holds(gaps[0].seconds, visit.stop * 1000)
   expect station.days[0].seconds is some(day) and holds(day, post.elapsed - visit.stop * 1000)
 }
@@ -266,8 +285,14 @@ test "a change with no stop has an exact time and no gap" (seed: u64) {
   for _ in 0..20 {
     visit = Visit { ..random_visit(edit rng), stop: 0 }
     station = surveyed(visit.recorded()).stations[0]
-    expect station.periods.size == 2 and station.breaks == []
-    expect station.periods[1].change is some(change) and change.earliest == change.latest
+    expect station.periods.size == 2
+    if visit.has_first_file_in_doubt() {
+      expect station.periods[1].change is some(change) and change.earliest < change.latest
+      expect station.breaks.all(found => holds(found.seconds, 0))
+    } else {
+      expect station.periods[1].change is some(change) and change.earliest == change.latest
+      expect station.breaks == []
+    }
   }
 }
 
