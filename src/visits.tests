@@ -148,6 +148,17 @@ test "a file that all but fits the old setup could still be the new one's" {
   expect text.contains("2027-01-01   51.38%  12h20m (50.67% to 51.38%)")
 }
 
+test "a file that all but fits the likeliest setup keeps the range of those that tie" {
+  // The odd file is 3 bytes over at 500 B/s with a header of 2,896, and lasts 0.631 s in truth.
+  var post = Recorder { rate: 480, header: 4096 }
+  post.record(1m, 7)
+  post.record(3s)
+  post.files[7].bytes = 4399
+  post.rate = 100
+  post.record(10m, 7)
+  expect reported(post).contains("2027-01-01 00:07:03  gap of 0s (0s to 3s)")
+}
+
 // A setup, and how long each of its files lasts.
 data Schedule { rate: Int, header: Int, seconds: Int }
 
