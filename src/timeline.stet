@@ -2,7 +2,7 @@
 import time
 import ./coverage { Span }
 import ./drive { Recording }
-import ./lines { Range }
+import ./lines { Point, Range }
 import ./names { Instant, ms_per_day }
 import ./periods { Period }
 
@@ -61,8 +61,10 @@ fn ending(recordings: [Recording], file: Int, period: Period) -> Estimate {
   if nearest_start(recordings[file + 1..], end) is some(meets)
       and meets > start
       and fit.runs_until(bytes, meets - start, samples.margin()) {
-    // This could be that one file, and under the other setups it leaves a gap.
-    if not fit.rests_on_one_file() { return Estimate { ms: meets, range: Range.only(meets) } }
+    // The other setups may leave a gap if this is that one file, or is at a change and only close.
+    is_exact = fit.likeliest().line.fits(Point { file, bytes, ms: meets - start }, 0)
+    may_leave_gap = fit.rests_on_one_file() or not (period.sure.has(file) or is_exact)
+    if not may_leave_gap { return Estimate { ms: meets, range: Range.only(meets) } }
     end = meets
   }
 

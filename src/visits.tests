@@ -331,9 +331,7 @@ test "the ranges cover both readings of a file that fits neither setup" (seed: u
     for schedule in readings {
       ms = max(bytes - schedule.header, 0) * 1000 / schedule.rate
       lost = max(visit.last_file * 1000 - ms, 0)
-
-      // The survey counts a file as reaching the next if it's less than a sample short.
-      if lost * schedule.rate < 5 * 1000 { continue }
+      if lost == 0 { continue }
       expect gap is some(found) and holds(found.seconds, lost)
       expect station.days[0].seconds is some(day) and holds(day, post.elapsed - lost)
     }
