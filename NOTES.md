@@ -4,6 +4,7 @@
 - **How are recordings named, and what makes a station?** The spec doesn't say. The survey takes the usual ways of writing a date and time, and files belong to one station when their paths differ only in that.
 - **Which setups count as possible?** If every file has the same length and spacing, any rate fits with some header, so the search needs bounds. They are a header of up to 16,384 bytes and a drift of up to 1,000 ppm, and options change both.
 - **May one short file choose among setups that others establish?** If it fits one of them to the byte, that one is put first. The rest stay in the report, and in each day's range, until a second file agrees.
+- **Should a file at a change that misses a setup by under a second go to that setup?** If the others fit to the byte it isn't certain, so it usually goes to the old setup. A change with no stop, at a moment that the names round off, can then show a gap whose range starts near 0s. The one exception is a file of the setup's usual length whose next name is off by no more than the tolerance. It's uncertain but stays with that setup, because a slight drift makes such files, and rule 5 comes first.
 
 ## Rules that must always hold
 1. No recording is ever opened, and nothing on the drive is changed.
@@ -12,12 +13,17 @@
 4. When several setups fit the lengths equally well, I'm told of all of them.
 5. Time that wasn't recorded shows up as a gap, and an unbroken record shows none.
 6. If the survey couldn't read or work out part of the drive, it says so, and doesn't guess.
+7. When a recorder is stopped and restarted with another setup, the true outage and the day's true share lie within the ranges that I'm given, except for the limits that README.md names.
+8. A file that fits neither setup never makes the time of a change look certain.
 
 ## Other rules
 - A setup needs three files that each ran until the next one started, so a station needs four files. Without a setup, its days are unknown and no gap is claimed.
 - Those files must include five in a row, or be a quarter of the files around them. Otherwise they're taken as a coincidence.
-- A change needs three such files on each side that don't fit the other side. Its time is given as a range if files that fit neither lie between.
-- A file at a change goes to the old setup, unless that makes it overrun the next and the new setup shortens it. Its range covers both.
+- A change needs three such files on each side that don't fit the other side. Its time is given as a range if uncertain files lie between.
+- A file at a change is held against the setup that the other files give. It has to fit to the byte if they do, or all but one. Otherwise it may miss by twice as much as the worst of them, within the tolerance, or by the whole tolerance if the clock drifts.
+- Such a file may choose among setups that tie only if it's next to the setup's files, and the time to the next start is shorter than some of theirs.
+- A length is a setup's usual one if half of its files have it, or half of those by the change: the old setup's last 5, or the new one's first 20.
+- An uncertain file is no evidence of a setup, unless it's within the tolerance and is needed to make three. A period that's left with fewer has no setup.
 - Files of the usual length that are further apart are gaps, and not a slower rate, until there are ten in a row.
 - Files that are just the size of a neighboring setup's header hold no time. If all of a setup's files could be bare headers, the report warns of that.
 - Rates are whole bytes per second, or whole samples with `--sample-size`. Tenths, hundredths and thousandths are tried only if no coarser rate fits.
