@@ -22,11 +22,31 @@ pub spec fn recorded_on(spans: [Span], day: Int) -> Int {
   recorded_ms(spans, day * ms_per_day, (day + 1) * ms_per_day)
 }
 
+// The same files, none of which lasts longer in `inner` than in `outer`.
+pub spec fn lie_within(inner: [Span], outer: [Span]) -> Bool {
+  inner.size == outer.size
+    and every at, span in inner { span.from == outer[at].from and span.to <= outer[at].to }
+}
+
+// Longer files never make for less recorded time.
+pub proof fn longer_spans_record_more(inner: [Span], outer: [Span], from: Int, to: Int) {
+  require lie_within(inner, outer)
+  claim recorded_ms(inner, from, to) <= recorded_ms(outer, from, to)
+  decreases to - from
+
+  if from < to { longer_spans_record_more(inner, outer, from, to - 1) }
+}
+
 // Returns how far recording has reached after each span. If the next one starts later than that,
 // the time between is a gap.
 pub fn reaches(spans: [Span]) -> List<Instant> {
   require every at in 1..spans.size { spans[at - 1].from <= spans[at].from }
   claim result.size == spans.size
+
+  // Each is the latest end so far.
+  claim every at, end in result {
+    (every a in 0..=at { spans[a].to <= end }) and any a in 0..=at { spans[a].to == end }
+  }
 
   // A gap has no recorded time in it, and the rest of the time between two starts was recorded.
   claim every at in 1..spans.size {

@@ -8,7 +8,21 @@ import ./names { Instant }
 pub data Recording { path: Text, start: Instant, bytes: Int }
 
 // The recordings are in order of their start, and then of their length.
-pub data Station { name: Text, recordings: List<Recording> }
+pub type Station { pub readonly name: Text, pub readonly recordings: List<Recording> }
+  claim is_in_order(@recordings)
+
+pub spec fn is_in_order(recordings: [Recording]) -> Bool {
+  every later in 0..recordings.size {
+    every earlier in 0..later { recordings[earlier].start <= recordings[later].start }
+  }
+}
+
+pub fn Station.new(name: Str, take recordings: List<Recording>) -> Station {
+  claim is_permutation(result.recordings, old recordings)
+
+  recordings.sort_by(recording => (recording.start, recording.bytes))
+  Station { name, recordings }
+}
 
 pub data Skipped { path: Text, reason: Text }
 
@@ -34,8 +48,7 @@ pub fn list(folder: Path, suffix: Str) -> Listing {
 
   var stations = List<Station>()
   for name, edit recordings in lister.stations {
-    recordings.sort_by(recording => (recording.start, recording.bytes))
-    stations.push(Station { name, recordings: replace(edit recordings, []) })
+    stations.push(Station(name, replace(edit recordings, [])))
   }
 
   stations.sort_by(station => station.name[..])

@@ -87,6 +87,21 @@ fn usual_tolerance(recordings: [Recording]) -> Int {
 }
 
 fn survey_station(station: drive.Station, search: Search, tolerance: Int) -> Station {
+  // The low, likeliest and high figures are in that order.
+  claim every found in result.breaks {
+    0 <= found.seconds.low <= found.seconds.likeliest <= found.seconds.high
+  }
+
+  claim every day in result.days {
+    if day.seconds is some(seconds) {
+      0 <= seconds.low <= seconds.likeliest <= seconds.high <= 86_400
+    }
+  }
+
+  claim every day in result.days {
+    if day.percent is some(share) { 0 <= share.low <= share.likeliest <= share.high <= 100 }
+  }
+
   recordings = station.recordings
   history = periods.find(recordings, tolerance, search)
   times = Timeline.of(recordings, history)

@@ -70,9 +70,8 @@ fn History.add_file(edit self, edit rng: random.Rng, cutting: Cutting, may_fail:
 }
 
 fn surveyed(files: [Recording]) -> Station {
-  recordings = files.sorted_by(file => (file.start, file.bytes))
   search = Search { headers: Range { low: 0, high: 16_384 } }
-  survey_station(drive.Station { name: "A", recordings }, search, usual_tolerance(recordings))
+  survey_station(drive.Station("A", files), search, usual_tolerance(files))
 }
 
 fn has_setup(period: Period, rate: Int, header: Int) -> Bool {

@@ -14,9 +14,18 @@ pub type Timeline {
   unknown: List<Span> = [],      // the time that files without a setup might hold
   at_changes: Set<Int> = Set(),  // the files that could belong to either of two setups
 }
+  claim coverage.lie_within(@shortest, @likeliest) and coverage.lie_within(@likeliest, @longest)
 
 // A time or an amount of time under the likeliest setups, and its range under all that fit.
-pub data Estimate { ms: Int, range: Range }
+pub type Estimate { pub readonly ms: Int, pub readonly range: Range }
+  claim @range.low <= @ms <= @range.high
+
+// A Range only tests its ends as the program runs, so this has callers prove that they're in order.
+fn Estimate.of(low: Int, ms: Int, high: Int) -> Estimate {
+  proved require low <= ms <= high
+
+  Estimate { ms, range: Range { low, high } }
+}
 
 // `file` is the one that starts at the end of a gap, or at the start of an overlap.
 pub data Break { kind: BreakKind, file: Int, from: Instant, length: Estimate }
@@ -26,6 +35,8 @@ pub type BreakKind = gap | overlap
 pub data Day { date: time.Date, recorded: Estimate? }
 
 pub fn Timeline.of(recordings: [Recording], history: [Period]) -> Timeline {
+  proved require drive.is_in_order(recordings)
+
   var timeline = Timeline {}
   for at, period in history {
     for file in period.files.low..=period.files.high {
@@ -49,11 +60,13 @@ pub fn Timeline.of(recordings: [Recording], history: [Period]) -> Timeline {
 
 // Returns when the file ends, if it belongs to this period.
 fn ending(recordings: [Recording], file: Int, period: Period) -> Estimate {
+  proved require drive.is_in_order(recordings)
+
   start = recordings[file].start
   (some(fit), some(samples)) = (period.fit, period.samples) else {
     // No gap is claimed after a file whose duration is unknown.
     next = recordings.get(file + 1)?.start else end_of(start, 1)
-    return Estimate { ms: next, range: Range { low: start, high: next } }
+    return Estimate.of(start, next, next)
   }
 
   bytes = samples.trimmed(recordings[file].bytes)
@@ -64,7 +77,7 @@ fn ending(recordings: [Recording], file: Int, period: Period) -> Estimate {
     // The other setups may leave a gap if this is that one file, or is at a change and only close.
     is_exact = fit.likeliest().line.fits(Point { file, bytes, ms: meets - start }, 0)
     may_leave_gap = fit.rests_on_one_file() or not (period.sure.has(file) or is_exact)
-    if not may_leave_gap { return Estimate { ms: meets, range: Range.only(meets) } }
+    if not may_leave_gap { return Estimate.of(meets, meets, meets) }
     end = meets
   }
 
@@ -92,6 +105,8 @@ fn nearest_start(later: [Recording], end: Instant) -> Instant? {
 }
 
 pub fn Timeline.breaks(self) -> List<Break> {
+  claim every found in result { found.length.range.low >= 0 }
+
   reach = coverage.reaches(@likeliest)
   (least_reach, most_reach) = (coverage.reaches(@shortest), coverage.reaches(@longest))
   var found = List<Break>()
@@ -102,17 +117,17 @@ pub fn Timeline.breaks(self) -> List<Break> {
     // A recorder is often stopped at a change, so there a gap is listed if any reading has one.
     if reached < start or (least < start and @at_changes.has(file - 1)) {
       from = min(reached, start)
-      range = Range { low: max(start - most, 0), high: start - least }
-      found.push(Break { kind: :gap, file, from, length: Estimate { ms: start - from, range } })
+      length = Estimate.of(max(start - most, 0), start - from, start - least)
+      found.push(Break { kind: :gap, file, from, length })
     }
 
     if min(reached, end) > start {
-      range = Range {
-        low: max(min(least, @shortest[file].to) - start, 0),
-        high: min(most, @longest[file].to) - start,
-      }
+      length = Estimate.of(
+        max(min(least, @shortest[file].to) - start, 0),
+        min(reached, end) - start,
+        min(most, @longest[file].to) - start,
+      )
 
-      length = Estimate { ms: min(reached, end) - start, range }
       found.push(Break { kind: :overlap, file, from: start, length })
     }
   }
@@ -122,6 +137,12 @@ pub fn Timeline.breaks(self) -> List<Break> {
 
 // Returns every day from the first file's start to the last recorded moment.
 pub fn Timeline.days(self) -> List<Day> {
+  claim every day in result {
+    if day.recorded is some(recorded) {
+      0 <= recorded.range.low and recorded.range.high <= ms_per_day
+    }
+  }
+
   first = @likeliest[0].from.floor_div(ms_per_day)
   last_moment =
     @likeliest.map(span => max(span.from, span.to - 1)).max() else panic("there's a file")
@@ -131,7 +152,10 @@ pub fn Timeline.days(self) -> List<Day> {
   most = coverage.by_day(@longest, first, count)
   unknown = coverage.by_day(@unknown, first, count)
   List.filled_by(count, at => {
-    recorded = Estimate { ms: likeliest[at], range: Range { low: least[at], high: most[at] } }
+    spec midnight = (first + at) * ms_per_day
+    proof coverage.longer_spans_record_more(@shortest, @likeliest, midnight, midnight + ms_per_day)
+    proof coverage.longer_spans_record_more(@likeliest, @longest, midnight, midnight + ms_per_day)
+    recorded = Estimate.of(least[at], likeliest[at], most[at])
     Day {
       date: time.Date.from_day_number(first + at),
       recorded: if unknown[at] == 0 { recorded } else { none },

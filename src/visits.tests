@@ -8,7 +8,7 @@ import ./setups { Search }
 import ./survey { Survey }
 
 fn surveyed(post: Recorder) -> Survey {
-  stations: List<drive.Station> = [drive.Station { name: "A", recordings: post.files }]
+  stations: List<drive.Station> = [drive.Station("A", post.files)]
   search = Search { headers: Range { low: 0, high: 16_384 } }
   survey.of(Listing { stations, skipped: [], unreadable: [] }, search, none)
 }
