@@ -34,6 +34,23 @@ pub fn Range.narrowed(self, factor: i128, bound: i128) -> Range? {
 // A file's place in its station's series, its length, and the time until the next file starts.
 pub data Point { file: Int, bytes: Int, ms: Int }
 
+// The files are in order, so none of them is there twice.
+pub spec fn is_series(points: [Point]) -> Bool {
+  every later in 0..points.size {
+    every earlier in 0..later { points[earlier].file < points[later].file }
+  }
+}
+
+pub spec fn are_among(some_points: [Point], points: [Point]) -> Bool {
+  every point in some_points { points.has(point) }
+}
+
+pub spec fn come_before(earlier: [Point], later: [Point]) -> Bool {
+  every one in earlier {
+    every other in later { one.file < other.file }
+  }
+}
+
 // The totals of some files. A line is drawn through their average.
 pub data Pivot { files: Int, bytes: i128, ms: i128 } where files > 0 and ms > 0
 

@@ -38,8 +38,19 @@ pub fn find(recordings: [Recording], tolerance: Int, search: Search) -> List<Per
   divide(recordings, points.filter(point => not bare.has(point.bytes)), tolerance, search)
 }
 
+// Each point is a different recording, with its true length and the true time to the next start.
+pub spec fn is_series_of(points: [Point], recordings: [Recording]) -> Bool {
+  lines.is_series(points) and every point in points {
+    0 <= point.file < recordings.size - 1
+      and point.bytes == recordings[point.file].bytes
+      and point.ms == recordings[point.file + 1].start - recordings[point.file].start
+  }
+}
+
 // Returns the files that can tell something about the rate.
 fn evidence(recordings: [Recording], tolerance: Int) -> List<Point> {
+  claim is_series_of(result, recordings)
+
   var points = List<Point>()
   for file in 0..recordings.size - 1 {
     (bytes, ms) = (recordings[file].bytes, recordings[file + 1].start - recordings[file].start)
@@ -62,6 +73,8 @@ fn divide(
   tolerance: Int,
   search: Search,
 ) -> List<Period> {
+  proved require is_series_of(points, recordings)
+
   all = Range { low: 0, high: recordings.size - 1 }
   found = stretches.divide(points, tolerance, search.headers)
   var periods = List<Period>()

@@ -1,5 +1,5 @@
 // Divides a station's history into stretches whose files lie on one line.
-import ./lines { Line, Point, Range }
+import ./lines { Line, Point, Range, are_among, come_before, is_series }
 
 // Any two files lie on some line, so it takes a third to show that the line is real.
 pub const min_files = 3
@@ -12,15 +12,31 @@ const files_beyond_chance = 5  // This many in a row don't lie on a line by chan
 // `fitted` has the files that ran until the next one started.
 pub type Stretch { pub readonly line: Line, pub readonly fitted: List<Point> }
   // One file, or two, never establishes a rate.
-  claim @fitted.size >= 3
+  claim @fitted.size >= 3 and is_series(@fitted)
+
+// Each stretch has only files from `points`, and they all come before the next stretch's.
+pub spec fn are_parts_of(stretches: [Stretch], points: [Point]) -> Bool {
+  (every stretch in stretches { are_among(stretch.fitted, points) })
+    and every later in 0..stretches.size {
+      every earlier in 0..later {
+        come_before(stretches[earlier].fitted, stretches[later].fitted)
+      }
+    }
+}
 
 fn Stretch.of(line: Line, points: [Point], slack: Int) -> Stretch? {
+  proved require is_series(points)
+  claim if result is some(stretch) { are_among(stretch.fitted, points) }
+
   fitted = points.filter(point => line.fits(point, slack))
   if fitted.size >= min_files { Stretch { line, fitted } } else { none }
 }
 
 // `tolerance` is the error that a name's time stays below, in milliseconds.
 pub fn divide(points: [Point], tolerance: Int, headers: Range) -> List<Stretch> {
+  proved require is_series(points)
+  claim are_parts_of(result, points)
+
   // Both a file and the pivot that it's compared with may be off.
   slack = 2 * (tolerance - 1)
   rough = find(points, slack, headers)
@@ -29,7 +45,16 @@ pub fn divide(points: [Point], tolerance: Int, headers: Range) -> List<Stretch> 
   var stretches = List<Stretch>()
   edges = boundaries(rough, points, slack)
   for at, stretch in rough {
-    own = points[edges[at]..edges[at + 1]]
+    invariant are_parts_of(stretches, points)
+    invariant every done in stretches {
+      every later in rough[at..] { come_before(done.fitted, later.fitted) }
+    }
+
+    // A stretch that wasn't split may keep files beyond its edge, and none can count for two.
+    taken = stretches.last().map(earlier => position(earlier.last_file(), points) + 1) else 0
+    own = points[min(max(edges[at], taken), edges[at + 1])..edges[at + 1]]
+    prove every done in stretches { come_before(done.fitted, own) }
+    prove every later in rough[at + 1..] { come_before(own, later.fitted) }
     exact = find(own, 0, headers)
     if exact.size > 1
         and lines.is_nearly_all(exact.sum(part => part.fitted.size), stretch.fitted.size) {
@@ -43,10 +68,14 @@ pub fn divide(points: [Point], tolerance: Int, headers: Range) -> List<Stretch> 
 }
 
 fn find(points: [Point], slack: Int, headers: Range) -> List<Stretch> {
+  proved require is_series(points)
+  claim are_parts_of(result, points)
+
   // Each step gives the other better lines to work with.
   var stretches = without_coincidences(follow(points, slack, headers), points)
   for _ in 0..2 {
-    stretches = merged(refitted(stretches, points, slack, headers), slack, headers)
+    stretches =
+      merged(refitted(stretches, points, slack, headers), proof_only(points), slack, headers)
   }
 
   stretches
@@ -54,8 +83,14 @@ fn find(points: [Point], slack: Int, headers: Range) -> List<Stretch> {
 
 // Follows one line until some files in a row miss it, and agree on another.
 fn follow(points: [Point], slack: Int, headers: Range) -> List<Stretch> {
+  proved require is_series(points)
+  claim are_parts_of(result, points)
+
   var stretches = List<Stretch>(), misses = List<Point>()
-  for point in points {
+  for done, point in points {
+    invariant misses.size <= done and misses == points[done - misses.size..done]
+    invariant are_parts_of(stretches, points[..done - misses.size])
+
     if not stretches.is_empty() and stretches[stretches.size - 1].add_if_fits(point, slack) {
       misses.clear()
       continue
@@ -77,13 +112,18 @@ fn follow(points: [Point], slack: Int, headers: Range) -> List<Stretch> {
 }
 
 fn Stretch.add_if_fits(edit self, point: Point, slack: Int) -> Bool {
+  proved require come_before(@fitted, [point])
+  claim @fitted == if result { old @fitted + [point] } else { old @fitted }
+
   if not @line.fits(point, slack) { return false }
   @fitted.push(point)
   true
 }
 
 fn Stretch.absorb(edit self, next: Stretch, slack: Int, headers: Range) -> Bool {
+  proved require come_before(@fitted, next.fitted)
   claim result or identical(self, old self)
+  claim if result { @fitted == old @fitted + next.fitted }
 
   @line = common_line(self, next, slack, headers) else return false
   @fitted.extend(next.fitted)
@@ -108,8 +148,13 @@ fn fits_sample(line: Line, sample: [Point], slack: Int) -> Bool {
 // Among many files that start and stop at random, a few lie on a line by chance. So a stretch needs
 // a long run, or a quarter of the files that lie between its neighbors.
 fn without_coincidences(take stretches: List<Stretch>, points: [Point]) -> List<Stretch> {
+  proved require are_parts_of(stretches, points)
+  claim are_parts_of(result, points)
+
   var kept = stretches
   loop {
+    invariant are_parts_of(kept, points)
+
     is_real = List.filled_by(kept.size, at => {
       from = if at == 0 { 0 } else { position(kept[at - 1].last_file(), points) + 1 }
       to = if kept.get(at + 1) is some(next) {
@@ -135,17 +180,32 @@ fn without_coincidences(take stretches: List<Stretch>, points: [Point]) -> List<
 fn Stretch.last_file(self) -> Point { @fitted[@fitted.size - 1] }
 
 pub fn position(point: Point, points: [Point]) -> Int {
+  claim if is_series(points) and points.has(point) { points.get(result) == point }
+
   points.partition_point(other => other.file < point.file)
 }
 
 // Removes the changes that there's too little evidence for.
-fn merged(take stretches: List<Stretch>, slack: Int, headers: Range) -> List<Stretch> {
+fn merged(
+  take stretches: List<Stretch>,
+  points: ProofOnly<[Point]>,
+  slack: Int,
+  headers: Range,
+) -> List<Stretch> {
+  proved require are_parts_of(stretches, points)
+  claim are_parts_of(result, points)
   claim every_change_is_shown(result, slack)
 
   var kept = List<Stretch>()
-  for stretch in take stretches {
+  for done, stretch in take stretches {
+    invariant every_change_is_shown(kept, slack)
+    invariant are_parts_of(kept + (old stretches)[done..], points)
+
     var later = stretch
     loop {
+      invariant every_change_is_shown(kept, slack)
+      invariant are_parts_of(kept + [later] + (old stretches)[done + 1..], points)
+
       var earlier = kept.pop() else break
       if later.adds_nothing_to(earlier, slack) or earlier.absorb(later, slack, headers) {
         later = earlier
@@ -200,9 +260,14 @@ fn Stretch.typical_file(self) -> Point { lines.commonest(lines.spread(@fitted, f
 
 // Fits each stretch again, now to all of its files at once.
 fn refitted(stretches: [Stretch], points: [Point], slack: Int, headers: Range) -> List<Stretch> {
+  proved require is_series(points)
+  claim are_parts_of(result, points)
+
   edges = boundaries(stretches, points, slack)
   var fresh = List<Stretch>()
   for at, stretch in stretches {
+    invariant are_parts_of(fresh, points[..edges[at]])
+
     own = points[edges[at]..edges[at + 1]]
     same = Stretch.of(stretch.line, own, slack) else continue
     line = lines.best_line(own, same.fitted, slack, headers) else same.line
@@ -218,6 +283,10 @@ fn refitted(stretches: [Stretch], points: [Point], slack: Int, headers: Range) -
 // Returns where each stretch begins among the points, and then where the last one ends. A change is
 // noticed late, so each is moved back to where the two lines together fit the most files.
 fn boundaries(stretches: [Stretch], points: [Point], slack: Int) -> List<Int> {
+  claim result.size == max(stretches.size, 1) + 1
+  claim every edge in result { 0 <= edge <= points.size }
+  claim every at in 1..stretches.size { result[at] <= position(stretches[at].fitted[0], points) }
+
   var edges: List<Int> = [0]
   for at in 1..max(stretches.size, 1) {
     (earlier, later) = (stretches[at - 1], stretches[at])
