@@ -84,3 +84,11 @@ test "drift is measured, whichever way it goes and however the names are rounded
   expect fit.likeliest().drifts.has(drift_ppm * 1000)
   expect (fit.likeliest().drift - drift_ppm * 1000).abs() < 7000  // a second in 47 hours is 6 ppm
 }
+
+test "a rate that only two files fit is never the likeliest" {
+  // With the short file, the average length suits 25 B/s, which only the other two then fit.
+  var post = Recorder { rate: 100 }
+  post.record(1m, 4)
+  post.files[1].bytes -= 125
+  expect described(post) == ["0-3 100 462"]
+}

@@ -2,6 +2,7 @@
 import ./approximate { Trend }
 import ./exact
 import ./lines { Line, Point, Range }
+import ./stretches { min_files }
 
 // The setups that are considered.
 pub data Search { headers: Range, max_drift_ppm: Int = 1000, sample_bytes: Int? = none }
@@ -38,7 +39,8 @@ pub fn fit(points: [Point], tolerance: Int, search: Search) -> Fit? {
   for thousandths in rate_steps {
     step = thousandths * (search.sample_bytes else 1)
     matches = exact.matches(families, points.size, step)
-    if trend is some(known) and approximate_fit(known, step, search) is some((rough, is_round)) {
+    if trend is some(known)
+        and approximate_fit(known, points, step, search) is some((rough, is_round)) {
       // Under a slowly drifting clock, nearly all intervals can still be alike.
       is_exact = matches.any(each => lines.is_nearly_all(each.fitted, points.size))
       if not is_exact or (is_round and rough.timekeeping == :steady_drift) { return rough }
@@ -73,11 +75,16 @@ fn exact_fit(matches: [exact.Match], files: Int, tolerance: Int) -> Fit {
 }
 
 // Also returns whether the likeliest setup's files last a round number of seconds.
-fn approximate_fit(trend: Trend, step: Int, search: Search) -> (Fit, Bool)? {
+fn approximate_fit(trend: Trend, points: [Point], step: Int, search: Search) -> (Fit, Bool)? {
   found = trend.matches(step, search.max_drift_ppm)
   var ranked = found.listed.map(each => (each.unit, with_drift(each, trend)))
   ranked.sort_by(((unit, setup)) => (-(unit else 0), oddness(setup)))
-  (unit, likeliest) = try ranked.first()
+  tolerance = trend.slack + 1 + trend.clocks.tolerance / 2  // The header is a guess too.
+
+  // A setup that fits only two files may be listed as a near tie, but can't come first.
+  first = try ranked.find_where(((_, setup)) => setup.is_established_by(points, tolerance))
+  ranked.insert(0, ranked.remove(first))
+  (unit, likeliest) = ranked[0]
   timekeeping: Timekeeping = if likeliest.drift == 0 {
     :no_drift
   } else if trend.clocks.is_steady(likeliest.rate, likeliest.line.header) {
@@ -92,10 +99,21 @@ fn approximate_fit(trend: Trend, step: Int, search: Search) -> (Fit, Bool)? {
     setups,
     unlisted_rates: found.unlisted_rates,
     timekeeping,
-    tolerance: trend.slack + 1 + trend.clocks.tolerance / 2,  // The header is a guess too.
+    tolerance,
   }
 
   (rough, unit is not none)
+}
+
+fn Setup.is_established_by(self, points: [Point], tolerance: Int) -> Bool {
+  if @fitted < min_files { return false }
+  var fitting = 0
+  for point in points {
+    if @line.fits(point, tolerance) { fitting += 1 }
+    if fitting == min_files { return true }
+  }
+
+  false
 }
 
 fn with_drift(found: approximate.Match, trend: Trend) -> Setup {
