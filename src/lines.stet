@@ -74,8 +74,21 @@ pub fn Line.duration(self, bytes: Int) -> i128 {
   max(i128(bytes) - @header, 0) * @pivot.ms / @payload()
 }
 
-// Whether the file's samples end within `slack` milliseconds of the next file's start.
+// At the rate that the pivot's files have with this header, the file holds some samples, and they
+// end within `slack` milliseconds of the next file's start.
+pub spec fn ends_on_time(point: Point, pivot: Pivot, header: Int, slack: Int) -> Bool {
+  payload = pivot.bytes - header * pivot.files
+  late = (point.bytes - header) * pivot.ms - point.ms * payload
+  point.bytes > header and payload > 0 and -slack * payload <= late <= slack * payload
+}
+
+pub spec fn count_on_time(points: [Point], pivot: Pivot, header: Int, slack: Int) -> Int {
+  points.count(point => ends_on_time(point, pivot, header, slack))
+}
+
 pub fn Line.fits(self, point: Point, slack: Int) -> Bool {
+  claim result == ends_on_time(point, @pivot, @header, slack)
+
   held = (i128(point.bytes) - @header) * @pivot.ms
   point.bytes > @header
     and @payload() > 0
@@ -90,8 +103,9 @@ pub fn Line.miss(self, point: Point) -> i128 {
 
 // Returns the allowed headers with which a line through the pivot fits the point.
 pub fn Pivot.headers_fitting(self, point: Point, slack: Int, allowed: Range) -> Range? {
-  claim every header in allowed.low..=allowed.high {
-    (result is some(found) and found.has(header)) == Line { pivot: self, header }.fits(point, slack)
+  claim every header: Int {
+    (result is some(found) and found.has(header))
+      == (allowed.has(header) and ends_on_time(point, self, header, slack))
   }
 
   (latest, earliest) = (i128(point.ms + slack), i128(point.ms - slack))
@@ -105,25 +119,103 @@ pub fn Pivot.headers_fitting(self, point: Point, slack: Int, allowed: Range) -> 
 // Some neighboring headers, each of which fits the same number of files.
 pub data Tally { headers: Range, fitted: Int }
 
+// Each header of the tally fits just the number of files that it says.
+pub spec fn is_true_tally(tally: Tally, points: [Point], pivot: Pivot, slack: Int) -> Bool {
+  every header: Int {
+    if tally.headers.has(header) { count_on_time(points, pivot, header, slack) == tally.fitted }
+  }
+}
+
 // Counts the points that each header fits. Headers that fit none are left out.
 pub fn Pivot.tally(self, points: [Point], slack: Int, allowed: Range) -> List<Tally> {
+  claim every tally in result {
+    allowed.low <= tally.headers.low
+      and tally.headers.high <= allowed.high
+      and is_true_tally(tally, points, self, slack)
+  }
+
+  claim every header: Int {
+    if allowed.has(header) and count_on_time(points, self, header, slack) > 0 {
+      any tally in result { tally.headers.has(header) }
+    }
+  }
+
+  claim every later in 0..result.size {
+    every earlier in 0..later { result[earlier].headers.high < result[later].headers.low }
+  }
+
   var steps = Map<Int, Int>()
-  for point in points {
+  for done, point in points {
+    invariant every header: Int {
+      steps.entry_list().sum(entry => if entry.key <= header { entry.value } else { 0 })
+        == if allowed.has(header) { count_on_time(points[..done], self, header, slack) } else { 0 }
+    }
+
     headers = @headers_fitting(point, slack, allowed) else continue
     steps.get_or_insert(headers.low, 0) += 1
     steps.get_or_insert(headers.high + 1, 0) -= 1
   }
 
   edges = steps.map((header, step) => (header, step)).sorted()
+  prove every later in 0..edges.size {
+    every earlier in 0..later { edges[earlier].0 < edges[later].0 }
+  }
+
+  prove every header: Int {
+    level(edges, header)
+      == if allowed.has(header) { count_on_time(points, self, header, slack) } else { 0 }
+  }
+
   var tallies = List<Tally>(), fitted = 0
   for at, (low, step) in edges {
+    invariant fitted == edges[..at].sum(edge => edge.1)
+    invariant every tally in tallies {
+      allowed.low <= tally.headers.low
+        and tally.headers.high <= allowed.high
+        and is_true_tally(tally, points, self, slack)
+    }
+
+    invariant every tally in tallies { at == edges.size or tally.headers.high < edges[at].0 }
+    invariant every header: Int {
+      if (at == edges.size or header < edges[at].0) and level(edges, header) > 0 {
+        any tally in tallies { tally.headers.has(header) }
+      }
+    }
+
     fitted += step
+    prove every header: Int {
+      if low <= header and (at + 1 == edges.size or header < edges[at + 1].0) {
+        level(edges, header) == fitted
+      }
+    } by {
+      level_between_edges(edges, at + 1, header)
+    }
+
     if fitted > 0 {
-      tallies.push(Tally { headers: Range { low, high: edges[at + 1].0 - 1 }, fitted })
+      tally = Tally { headers: Range { low, high: edges[at + 1].0 - 1 }, fitted }
+      prove level(edges, tally.headers.low) == fitted and level(edges, tally.headers.high) == fitted
+      prove allowed.has(tally.headers.low) and allowed.has(tally.headers.high)
+      prove every header: Int {
+        if tally.headers.has(header) { level(edges, header) == fitted }
+      }
+
+      prove is_true_tally(tally, points, self, slack)
+      tallies.push(tally)
     }
   }
 
   tallies
+}
+
+// The total of the steps up to this header.
+spec fn level(edges: [(Int, Int)], header: Int) -> Int {
+  edges.sum(edge => if edge.0 <= header { edge.1 } else { 0 })
+}
+
+proof fn level_between_edges(edges: [(Int, Int)], passed: Int, header: Int) {
+  require 0 <= passed <= edges.size
+  require every at, edge in edges { (edge.0 <= header) == (at < passed) }
+  claim level(edges, header) == edges[..passed].sum(edge => edge.1)
 }
 
 // How many files are tried as the pivot. One on the true line is enough.

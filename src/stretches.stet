@@ -230,7 +230,7 @@ spec fn every_change_is_shown(stretches: [Stretch], slack: Int) -> Bool {
 }
 
 spec fn unexplained(points: [Point], line: Line, slack: Int) -> Int {
-  points.count(point => not line.fits(point, slack))
+  points.count(point => not lines.ends_on_time(point, line.pivot, line.header, slack))
 }
 
 // One short file and two ordinary ones often lie on a line, so the ordinary ones don't count.
