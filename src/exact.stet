@@ -5,6 +5,9 @@ import ./stretches { min_files }
 // A rate is in thousandths of a byte per second, so `rate * ms / rate_scale` is in bytes.
 pub const rate_scale = 1_000_000
 
+// Each kind of file that's tried as a pivot takes a pass over all the files.
+const max_pivots = 64
+
 // Lines through one file, which all fit the same number of files.
 pub data Family { point: Point, tally: Tally }
 
@@ -14,7 +17,12 @@ pub data Match { line: Line, rate: Int, fitted: Int }
 // fit one fewer, because a short file can lie on a wrong line by chance.
 pub fn families(points: [Point], headers: Range) -> List<Family> {
   var found = List<Family>(), most = 0
-  for point in lines.commonest(points).first_items(lines.pivots_tried) {
+  for at, kind in lines.kinds(points) {
+    if at >= lines.pivots_tried and not may_hide_a_tie(kind.files, most, points.size) { break }
+
+    // A list that might lack a tie isn't given at all. The approximate search then has its turn.
+    if at == max_pivots { return [] }
+    point = kind.point
     for tally in Pivot.of([point]).tally(points, 0, headers) {
       most = max(most, tally.fitted)
       if tally.fitted >= most - 1 { found.push(Family { point, tally }) }
@@ -22,6 +30,12 @@ pub fn families(points: [Point], headers: Range) -> List<Family> {
   }
 
   found.filter(family => is_majority(most, points.size) and family.tally.fitted >= most - 1)
+}
+
+// Two lines that each fit over half of the files must share some, which are all of one kind. So a
+// kind with fewer files than they'd have to share can't be the way to a tie.
+fn may_hide_a_tie(alike: Int, most: Int, files: Int) -> Bool {
+  is_majority(most, files) and alike >= most + (most - 1) - files
 }
 
 fn is_majority(fitted: Int, files: Int) -> Bool { fitted >= min_files and fitted * 2 > files }

@@ -32,6 +32,25 @@ test "a finer rate that fits two more files rules out the whole ones" {
   expect setups(files, 20, step: 100) == [(15, 12, 5)]
 }
 
+// One file fits both 3 B/s with a header of 60 and 2 B/s with one of 70. Each has `own` more.
+fn two_tied_setups(own: Int) -> List<(Int, Int)> {
+  var files: List<(Int, Int)> = [(90, 10)]
+  for at in 0..own {
+    files.extend([(60 + 3 * (100 + at), 100 + at), (70 + 2 * (20 + at), 20 + at)])
+  }
+
+  files
+}
+
+test "a tie is found even if the longest files are all the other setup's" {
+  own = each(2, 7, 8, 31)
+  expect setups(two_tied_setups(own), 100) == [(2, 70, own + 1), (3, 60, own + 1)]
+}
+
+test "if there are too many files to try for a tie, no setup is given as exact" {
+  expect setups(two_tied_setups(32), 100) == []
+}
+
 test "every best setup of an exhaustive search is found" (series: List<(Seconds, Extra)>) {
   // Most files fit 3 B/s with a header of 6, and the numbers are small so that others tie with it.
   files =

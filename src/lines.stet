@@ -32,7 +32,7 @@ pub fn Range.narrowed(self, factor: i128, bound: i128) -> Range? {
 }
 
 // A file's place in its station's series, its length, and the time until the next file starts.
-pub data Point { file: Int, bytes: Int, ms: Int }
+pub data Point { file: Int, bytes: Int, ms: Int } where ms > 0
 
 // The files are in order, so none of them is there twice.
 pub spec fn is_series(points: [Point]) -> Bool {
@@ -245,16 +245,22 @@ pub fn spread(points: [Point], count: Size) -> List<Point> {
   List.filled_by(taken, at => points[at * points.size / taken])
 }
 
-// Returns a file of each length and interval, the commonest first. Longer files win a tie, since
-// files are cut short more often than they overrun.
-pub fn commonest(points: [Point]) -> List<Point> {
-  var kinds = Map<(Int, Int), (Point, Int)>()
+// One of the files of some length and interval, and how many there are.
+pub data Kind { point: Point, files: Int }
+
+// The commonest comes first. Longer files win a tie, since files are cut short more often than they
+// overrun.
+pub fn kinds(points: [Point]) -> List<Kind> {
+  var found = Map<(Int, Int), Kind>()
   for point in points {
-    kinds.get_or_insert((point.bytes, point.ms), (point, 0)).1 += 1
+    found.get_or_insert((point.bytes, point.ms), Kind { point, files: 0 }).files += 1
   }
 
-  kinds.values().sorted_by(((point, count)) => (-count, -point.bytes)).map(((point, _)) => point)
+  found.values().sorted_by(kind => (-kind.files, -kind.point.bytes))
 }
+
+// Returns a file of each kind, the commonest first.
+pub fn commonest(points: [Point]) -> List<Point> { kinds(points).map(kind => kind.point) }
 
 // Whether `part` leaves out no more than a tenth of `whole`, or a file or two of a short series.
 pub fn is_nearly_all(part: Int, whole: Int) -> Bool {
