@@ -10,7 +10,8 @@ fn setups(files: [(Int, Int)], max_header: Int, step: Int = 1000) -> List<(Int, 
     ms: files[file].1 * 1000,
   })
 
-  found = matches(families(points, Range { low: 0, high: max_header }), points.size, step)
+  headers = Range { low: 0, high: max_header }
+  found = matches(families(points, headers), points, proof_only(headers), step)
   found.map(each => (each.rate / step, each.line.header, each.fitted)).sorted()
 }
 

@@ -55,6 +55,11 @@ pub spec fn come_before(earlier: [Point], later: [Point]) -> Bool {
 pub data Pivot { files: Int, bytes: i128, ms: i128 } where files > 0 and ms > 0
 
 pub fn Pivot.of(points: [Point]) -> Pivot {
+  claim result.files == points.size
+  claim if points.size == 1 {
+    result.bytes == points[0].bytes and result.ms == points[0].ms
+  }
+
   Pivot {
     files: points.size,
     bytes: points.sum(point => i128(point.bytes)),
@@ -134,6 +139,7 @@ pub fn Pivot.tally(self, points: [Point], slack: Int, allowed: Range) -> List<Ta
       and is_true_tally(tally, points, self, slack)
   }
 
+  claim every tally in result { tally.fitted > 0 }
   claim every header: Int {
     if allowed.has(header) and count_on_time(points, self, header, slack) > 0 {
       any tally in result { tally.headers.has(header) }
@@ -248,11 +254,34 @@ pub fn spread(points: [Point], count: Size) -> List<Point> {
 // One of the files of some length and interval, and how many there are.
 pub data Kind { point: Point, files: Int }
 
+pub spec fn are_alike(one: Point, other: Point) -> Bool {
+  one.bytes == other.bytes and one.ms == other.ms
+}
+
+pub spec fn count_alike(points: [Point], model: Point) -> Int {
+  points.count(point => are_alike(point, model))
+}
+
 // The commonest comes first. Longer files win a tie, since files are cut short more often than they
 // overrun.
 pub fn kinds(points: [Point]) -> List<Kind> {
+  claim every kind in result { kind.files == count_alike(points, kind.point) }
+  claim every point in points {
+    any kind in result { are_alike(kind.point, point) }
+  }
+
+  claim every later in 0..result.size {
+    every earlier in 0..later { result[earlier].files >= result[later].files }
+  }
+
   var found = Map<(Int, Int), Kind>()
-  for point in points {
+  for done, point in points {
+    invariant every earlier in points[..done] { found.has((earlier.bytes, earlier.ms)) }
+    invariant every key, kind in found {
+      key == (kind.point.bytes, kind.point.ms)
+        and kind.files == count_alike(points[..done], kind.point)
+    }
+
     found.get_or_insert((point.bytes, point.ms), Kind { point, files: 0 }).files += 1
   }
 

@@ -38,7 +38,7 @@ pub fn fit(points: [Point], tolerance: Int, search: Search) -> Fit? {
   trend = Trend.of(points, tolerance, certain_header(families, points.size) else search.headers)
   for thousandths in rate_steps {
     step = thousandths * (search.sample_bytes else 1)
-    matches = exact.matches(families, points.size, step)
+    matches = exact.matches(families, points, proof_only(search.headers), step)
     if trend is some(known)
         and approximate_fit(known, points, step, search) is some((rough, is_round)) {
       // Under a slowly drifting clock, nearly all intervals can still be alike.
