@@ -9,9 +9,12 @@ pub type Sample {
   thirds: List<Pivot>,
   pub readonly tolerance: Int,
 }
+  claim 3 <= @pivot.files <= @pivot.ms and @tolerance > 0
+  claim 0 <= @noise <= @tolerance * @pivot.files
 
 pub fn Sample.of(points: [Point], tolerance: Int) -> Sample {
-  require points.size >= 3
+  require points.size >= 3, tolerance > 0
+  claim result.tolerance == tolerance
 
   // In a run of files, the errors of all but the first and last names cancel out. The errors of
   // separate runs are independent, so they grow as the square root.

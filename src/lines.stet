@@ -55,7 +55,7 @@ pub spec fn come_before(earlier: [Point], later: [Point]) -> Bool {
 pub data Pivot { files: Int, bytes: i128, ms: i128 } where files > 0 and ms > 0
 
 pub fn Pivot.of(points: [Point]) -> Pivot {
-  claim result.files == points.size
+  claim result.files == points.size and result.ms >= points.size
   claim if points.size == 1 {
     result.bytes == points[0].bytes and result.ms == points[0].ms
   }
@@ -298,6 +298,8 @@ pub fn is_nearly_all(part: Int, whole: Int) -> Bool {
 
 // Returns the size of each unbroken run of files among the points.
 pub fn run_lengths(points: [Point]) -> List<Int> {
+  claim result.size <= points.size
+
   var lengths = List<Int>()
   for at, point in points {
     if at == 0 or points[at - 1].file + 1 != point.file { lengths.push(0) }
