@@ -268,8 +268,7 @@ pub spec fn Trend.is_true_match(self, found: Match) -> Bool {
     and found.headers.has(found.line.header)
     and any tally in @tallies {
       tally.fitted == found.fitted
-        and tally.headers.low <= found.headers.high
-        and found.headers.low <= tally.headers.high
+        and any header: Int { tally.headers.has(header) and found.headers.has(header) }
     }
 }
 
@@ -290,6 +289,7 @@ fn Trend.match_at(self, rate: Int, headers: Range) -> Match? {
     high: min(headers.high, best[best.size - 1].headers.high),
   }
 
+  prove best[0].headers.has(best_headers.low) and headers.has(best_headers.low)
   (header, unit) = @likeliest_header(rate, headers, best_headers)
   Match { rate, line: Line { pivot: @clocks.pivot, header }, headers, fitted, unit }
 }

@@ -1,7 +1,7 @@
 // Works out which setups explain a stretch of files, and how long a file lasts under them.
 import ./approximate { Trend }
 import ./exact
-import ./lines { Line, Point, Range }
+import ./lines { Line, Point, Range, count_on_time }
 import ./stretches { min_files }
 
 // The setups that are considered.
@@ -19,7 +19,15 @@ pub data Setup {
 // How the likeliest setup has the names' clock behave.
 pub type Timekeeping = no_drift | steady_drift | uneven_drift
 
+// Which setups were tried, and how a file had to fit one to be counted.
+pub data Trial {
+  rate_step: Int,
+  headers: Range,
+  slack: Int?,  // in milliseconds, or none if it had to fit to the byte
+}
+
 pub data Fit {
+  trial: Trial,
   setups: List<Setup>,            // the likeliest first
   unlisted_rates: Range? = none,  // these fit too, but are too many to list
   timekeeping: Timekeeping = :no_drift,
@@ -32,21 +40,123 @@ pub data Fit {
 // decimals are tried only if none fits.
 const rate_steps = [1000, 100, 10, 1]
 
+// All that the report relies on: `points` establish the likeliest setup, and no tie is left out.
+pub spec fn Fit.is_fit_of(self, points: [Point], tolerance: Int, search: Search) -> Bool {
+  opaque
+
+  @is_established_by(points, tolerance, search)
+    and @tries_enough(points, tolerance, search)
+    and match @trial.slack {
+      none => @has_every_exact_tie(points)
+      some(slack) => @has_every_close_tie(points, slack, tolerance, search)
+    }
+}
+
+// Three files fit the likeliest setup. They do so to the byte, or else to within a few errors in a
+// name, at a rate that differs from the reported one only by drift and by such errors.
+pub spec fn Fit.is_established_by(self, points: [Point], tolerance: Int, search: Search) -> Bool {
+  Setup { rate, line, fitted, .. } = @setups[0]
+  leeway = approximate.most_leeway(line.pivot, search.max_drift_ppm, tolerance)
+  fitted >= 3
+    and @tolerance <= 5 * tolerance
+    and if @trial.slack is none {
+      exact.count_explained(points, rate, line.header) == fitted
+        and count_on_time(points, line.pivot, line.header, 0) == fitted
+    } else {
+      count_on_time(points, line.pivot, line.header, @tolerance) >= 3
+        and approximate.has_rate(line.pivot, rate, line.header, leeway)
+    }
+}
+
+// Every whole rate is tried. So is every header, unless one line fits nearly all files to the byte.
+pub spec fn Fit.tries_enough(self, points: [Point], tolerance: Int, search: Search) -> Bool {
+  Trial { rate_step, headers, slack } = @trial
+  (any decimals in [1, 10, 100, 1000] {
+    rate_step * decimals == 1000 * (search.sample_bytes else 1)
+  })
+    and (slack else tolerance) >= tolerance - 1
+    and (headers == search.headers or is_only_header(headers, points))
+}
+
+pub spec fn is_only_header(headers: Range, points: [Point]) -> Bool {
+  headers.low == headers.high and any pivot: lines.Pivot {
+    points.size - count_on_time(points, pivot, headers.low, 0) <= max(points.size / 10, 2)
+  }
+}
+
+// Any setup that fits as many files to the byte as the likeliest does is listed.
+pub spec fn Fit.has_every_exact_tie(self, points: [Point]) -> Bool {
+  every rate: Int {
+    every header: Int {
+      if rate > 0
+          and @tries(rate, header)
+          and exact.count_explained(points, rate, header) >= @setups[0].fitted {
+        @lists(rate, header)
+      }
+    }
+  }
+}
+
+// The same, where a header gives a line through the files' average, and a rate has to be within the
+// allowed drift of that line's. The likeliest's own count is true of one of its headers.
+pub spec fn Fit.has_every_close_tie(
+  self,
+  points: [Point],
+  slack: Int,
+  tolerance: Int,
+  search: Search,
+) -> Bool {
+  Setup { line, headers, fitted, .. } = @setups[0]
+  leeway = approximate.least_leeway(line.pivot, search.max_drift_ppm, tolerance)
+  (any header: Int {
+    headers.has(header) and count_on_time(points, line.pivot, header, slack) == fitted
+  })
+    and every rate: Int {
+      every header: Int {
+        if @tries(rate, header)
+            and approximate.has_rate(line.pivot, rate, header, leeway)
+            and count_on_time(points, line.pivot, header, slack) >= fitted {
+          @lists(rate, header) or (@unlisted_rates is some(rates) and rates.has(rate))
+        }
+      }
+    }
+}
+
+pub spec fn Fit.tries(self, rate: Int, header: Int) -> Bool {
+  @trial.rate_step > 0 and rate % @trial.rate_step == 0 and @trial.headers.has(header)
+}
+
+pub spec fn Fit.lists(self, rate: Int, header: Int) -> Bool {
+  any setup in @setups { setup.rate == rate and setup.headers.has(header) }
+}
+
 // `points` are the files of a stretch that ran until the next one started.
 pub fn fit(points: [Point], tolerance: Int, search: Search) -> Fit? {
+  require tolerance > 0
+  claim if result is some(found) { found.is_fit_of(points, tolerance, search) }
+
   families = exact.families(points, search.headers)
-  trend = Trend.of(points, tolerance, certain_header(families, points.size) else search.headers)
+  headers = certain_header(families, points.size) else search.headers
+  prove headers == search.headers or is_only_header(headers, points)
+  trend = Trend.of(points, tolerance, headers)
   for thousandths in rate_steps {
     step = thousandths * (search.sample_bytes else 1)
     matches = exact.matches(families, points, proof_only(search.headers), step)
     if trend is some(known)
-        and approximate_fit(known, points, step, search) is some((rough, is_round)) {
+        and approximate_fit(known, points, step, headers, search) is some((rough, is_round)) {
       // Under a slowly drifting clock, nearly all intervals can still be alike.
       is_exact = matches.any(each => lines.is_nearly_all(each.fitted, points.size))
       if not is_exact or (is_round and rough.timekeeping == :steady_drift) { return rough }
     }
 
-    if not matches.is_empty() { return exact_fit(matches, points.size, tolerance) }
+    if not matches.is_empty() {
+      return exact_fit(
+        matches,
+        points,
+        Trial { rate_step: step, headers: search.headers, slack: none },
+        tolerance,
+      )
+    }
   }
 
   none
@@ -59,7 +169,17 @@ fn certain_header(families: [exact.Family], files: Int) -> Range? {
   if is_certain and families.all(family => family.tally == first) { first.headers } else { none }
 }
 
-fn exact_fit(matches: [exact.Match], files: Int, tolerance: Int) -> Fit {
+fn exact_fit(matches: [exact.Match], points: [Point], trial: Trial, tolerance: Int) -> Fit {
+  claim result.trial == trial and result.tolerance == tolerance
+  claim every each in matches {
+    result.lists(each.rate, each.line.header) and each.fitted <= result.setups[0].fitted
+  }
+
+  claim any each in matches {
+    (each.rate, each.line, each.fitted)
+      == (result.setups[0].rate, result.setups[0].line, result.setups[0].fitted)
+  }
+
   var setups = matches.map(each => {
     Setup {
       rate: each.rate,
@@ -70,20 +190,41 @@ fn exact_fit(matches: [exact.Match], files: Int, tolerance: Int) -> Fit {
   })
 
   setups.sort_by(setup => (-setup.fitted, oddness(setup)))
-  has_exact_names = lines.is_nearly_all(setups[0].fitted, files)
-  Fit { extremes: extremes(setups), setups, tolerance, has_exact_names }
+  has_exact_names = lines.is_nearly_all(setups[0].fitted, points.size)
+  Fit { trial, extremes: extremes(setups), setups, tolerance, has_exact_names }
 }
 
 // Also returns whether the likeliest setup's files last a round number of seconds.
-fn approximate_fit(trend: Trend, points: [Point], step: Int, search: Search) -> (Fit, Bool)? {
+fn approximate_fit(
+  trend: Trend,
+  points: [Point],
+  step: Int,
+  headers: Range,
+  search: Search,
+) -> (Fit, Bool)? {
+  proved require trend.is_trend_of(points, headers)
+  claim if result is some((rough, _)) {
+    rough.trial == Trial { rate_step: step, headers, slack: trend.slack }
+      and rough.is_established_by(points, trend.clocks.tolerance, search)
+      and rough.has_every_close_tie(points, trend.slack, trend.clocks.tolerance, search)
+  }
+
   found = trend.matches(step, search.max_drift_ppm)
   var ranked = found.listed.map(each => (each.unit, with_drift(each, trend)))
+  spec unsorted = ranked
   ranked.sort_by(((unit, setup)) => (-(unit else 0), oddness(setup)))
   tolerance = trend.slack + 1 + trend.clocks.tolerance / 2  // The header is a guess too.
 
   // A setup that fits only two files may be listed as a near tie, but can't come first.
-  first = try ranked.find_where(((_, setup)) => setup.is_established_by(points, tolerance))
+  first = try ranked.find_where(((_, setup)) => setup.fits_three_of(points, tolerance))
   ranked.insert(0, ranked.remove(first))
+  prove is_permutation(ranked, unsorted)
+  prove every at, each in found.listed {
+    ranked.has(unsorted[at])
+      and unsorted[at].1.rate == each.rate
+      and unsorted[at].1.headers == each.headers
+  }
+
   (unit, likeliest) = ranked[0]
   timekeeping: Timekeeping = if likeliest.drift == 0 {
     :no_drift
@@ -94,7 +235,18 @@ fn approximate_fit(trend: Trend, points: [Point], step: Int, search: Search) -> 
   }
 
   setups = ranked.map(((_, setup)) => setup)
+  prove every at, entry in ranked { setups[at] == entry.1 }
+  prove every each in found.listed {
+    any setup in setups { setup.rate == each.rate and setup.headers == each.headers }
+  }
+
+  prove any each in found.listed {
+    (each.rate, each.line, each.headers, each.fitted)
+      == (setups[0].rate, setups[0].line, setups[0].headers, setups[0].fitted)
+  }
+
   rough = Fit {
+    trial: Trial { rate_step: step, headers, slack: trend.slack },
     extremes: extremes(setups),
     setups,
     unlisted_rates: found.unlisted_rates,
@@ -105,10 +257,16 @@ fn approximate_fit(trend: Trend, points: [Point], step: Int, search: Search) -> 
   (rough, unit is not none)
 }
 
-fn Setup.is_established_by(self, points: [Point], tolerance: Int) -> Bool {
+fn Setup.fits_three_of(self, points: [Point], tolerance: Int) -> Bool {
+  claim result
+    == (@fitted >= 3 and count_on_time(points, @line.pivot, @line.header, tolerance) >= 3)
+
   if @fitted < min_files { return false }
   var fitting = 0
-  for point in points {
+  for done, point in points {
+    invariant fitting < 3
+      and fitting == count_on_time(points[..done], @line.pivot, @line.header, tolerance)
+
     if @line.fits(point, tolerance) { fitting += 1 }
     if fitting == min_files { return true }
   }
@@ -117,6 +275,9 @@ fn Setup.is_established_by(self, points: [Point], tolerance: Int) -> Bool {
 }
 
 fn with_drift(found: approximate.Match, trend: Trend) -> Setup {
+  claim result.rate == found.rate and result.line == found.line
+  claim result.headers == found.headers and result.fitted == found.fitted
+
   approximate.Match { rate, line, headers, fitted, unit } = found
   clocks = trend.clocks
   has_drift = clocks.has_drift(rate, line.header, in_whole_seconds: unit is not none)
