@@ -2,7 +2,7 @@
 //
 // A stretch's line can't decide that. Its header is only a guess, so it tilts to take in a stray
 // file at its end. Here each setup is worked out without that file, which is then held against it.
-import ./lines { Point, Range }
+import ./lines { Point, Range, are_among, is_series }
 import ./setups { Fit, Search }
 import ./stretches { Stretch, min_files, position }
 
@@ -17,6 +17,19 @@ pub data Settled {
   sure: Range,          // those of them that are certain to be its files
   fitted: List<Point>,  // the files that `fit` rests on
   fit: Fit?,
+}
+
+// The setup rests on different files from among `points`.
+pub spec fn rests_on(
+  fit: Fit?,
+  fitted: [Point],
+  points: [Point],
+  tolerance: Int,
+  search: Search,
+) -> Bool {
+  is_series(fitted)
+    and are_among(fitted, points)
+    and if fit is some(known) { known.is_fit_of(fitted, tolerance, search) }
 }
 
 // A stretch's setup, as the files that aren't in question show it.
@@ -42,8 +55,11 @@ pub fn settle(
   tolerance: Int,
   search: Search,
 ) -> List<Settled> {
+  proved require is_series(points), stretches.are_parts_of(found, points)
+
   // Losing a stray file never leaves a rate that only one or two files establish.
   claim every each in result { each.fit is none or each.fitted.size >= 3 }
+  claim every each in result { rests_on(each.fit, each.fitted, points, tolerance, search) }
 
   var sides = List.filled_by(found.size, at => {
     fitted = found[at].fitted
@@ -53,6 +69,14 @@ pub fn settle(
 
   var settled = List<Settled>(), first: Edge? = none
   for at, stretch in found {
+    invariant sides.size == found.size
+    invariant every later in at..found.size {
+      sides[later].is_side_of(found[later].fitted, tolerance, search)
+    }
+
+    invariant every each in settled { rests_on(each.fit, each.fitted, points, tolerance, search) }
+    invariant every each in settled { each.fit is none or each.fitted.size >= 3 }
+
     change = sides.get(at + 1).map(later => edges(points, first?.at else 0, sides[at], later))
     last = change.map(((last_old, _)) => last_old)
     own = Range {
@@ -65,12 +89,13 @@ pub fn settle(
       own.high - Int(last?.evidence == :clock_step),
     ) else own
 
-    fitted = sides[at].fitted(stretch, own, [first, last].filter_map(edge => points[(try edge).at]))
+    outermost = [first, last].filter_map(edge => points[(try edge).at])
+    fitted = sides[at].fitted(stretch, own, outermost, proof_only(points))
     var fit = sides[at].fit.take()
     if fitted.size < min_files {
       fit = none
     } else if fitted != sides[at].witnesses {
-      fit = setups.fit(fitted, tolerance, search) else fit
+      fit = setups.fit(fitted, tolerance, search)
     }
 
     settled.push(Settled { own, sure, fitted, fit })
@@ -109,6 +134,8 @@ fn has_only_old_length(point: Point, earlier: Side, later: Side) -> Bool {
 
 // `inner` has those of a stretch's files that aren't next to a change.
 fn Side.of(fitted: [Point], inner: [Point], tolerance: Int, search: Search) -> Side {
+  claim result.is_side_of(fitted, tolerance, search)
+
   // A file that's just like the one in the middle isn't a stray.
   middle = fitted[fitted.size / 2]
   var witnesses = fitted.filter(point => {
@@ -116,12 +143,14 @@ fn Side.of(fitted: [Point], inner: [Point], tolerance: Int, search: Search) -> S
       or (point.bytes, point.ms) == (middle.bytes, middle.ms)
   })
 
-  // Two files that are alike allow the same setups as four would.
-  if witnesses.size == 2 and witnesses[0].bytes == witnesses[1].bytes {
-    witnesses = witnesses.repeat(2)
+  var fit = if is_like_pair(witnesses) {
+    setups.fit(witnesses.repeat(2), tolerance, search)
+  } else if witnesses.size >= min_files {
+    setups.fit(witnesses, tolerance, search)
+  } else {
+    none
   }
 
-  var fit = if witnesses.size < min_files { none } else { setups.fit(witnesses, tolerance, search) }
   if fit is none and witnesses != fitted {
     witnesses = fitted
     fit = setups.fit(witnesses, tolerance, search)
@@ -134,6 +163,17 @@ fn Side.of(fitted: [Point], inner: [Point], tolerance: Int, search: Search) -> S
     tolerance,
     search,
   }
+}
+
+// Two files that are alike allow the same setups as four would. So they're counted twice to get a
+// setup that a third file can be held against, but that one is never reported.
+fn is_like_pair(files: [Point]) -> Bool { files.size == 2 and files[0].bytes == files[1].bytes }
+
+spec fn Side.is_side_of(self, fitted: [Point], tolerance: Int, search: Search) -> Bool {
+  are_among(@witnesses, fitted)
+    and if @fit is some(fit) and @witnesses.size >= 3 {
+      fit.is_fit_of(@witnesses, tolerance, search)
+    }
 }
 
 // If a setup's files miss it at all, the next may miss it by a little more than any so far.
@@ -153,16 +193,38 @@ fn leeway(fit: Fit, witnesses: [Point]) -> i128 {
 
 // Returns the files that the setup finally rests on. Those at its edges count even if the stretch's
 // line missed them, and one beyond them only if it could be the setup's and is needed.
-fn Side.fitted(self, stretch: Stretch, own: Range, outermost: [Point]) -> List<Point> {
+fn Side.fitted(
+  self,
+  stretch: Stretch,
+  own: Range,
+  outermost: [Point],
+  points: ProofOnly<[Point]>,
+) -> List<Point> {
+  proved require is_series(points), are_among(stretch.fitted, points), are_among(outermost, points)
+  claim is_series(result) and are_among(result, points)
+
   var fitted = stretch.fitted.filter(point => own.has(point.file))
-  for point in outermost { fitted.push_unique(point) }
+  for point in outermost {
+    invariant are_among(fitted, points) and has_no_repeats(fitted)
+
+    fitted.push_unique(point)
+  }
+
   if fitted.size < min_files and @fit is some(fit) {
     for point in stretch.fitted {
+      invariant are_among(fitted, points) and has_no_repeats(fitted)
+
       if fit.likeliest().line.fits(point, fit.tolerance) { fitted.push_unique(point) }
     }
   }
 
   fitted.sorted_by(point => point.file)
+}
+
+spec fn has_no_repeats(points: [Point]) -> Bool {
+  every later in 0..points.size {
+    every earlier in 0..later { points[earlier].file != points[later].file }
+  }
 }
 
 fn Side.last_witness(self) -> Point { @witnesses[@witnesses.size - 1] }
@@ -202,6 +264,7 @@ fn Side.fits_closely(self, point: Point, fit: Fit) -> Bool {
 // too, but together they usually last longer than any of the setup's files.
 fn Side.fits_a_tie(self, point: Point) -> Bool {
   if @witnesses.all(witness => witness.ms <= point.ms) { return false }
-  with_file = (@witnesses + [point]).sorted_by(each => each.file)
+  copies = if is_like_pair(@witnesses) { 2 } else { 1 }
+  with_file = (@witnesses.repeat(copies) + [point]).sorted_by(each => each.file)
   setups.fit(with_file, @tolerance, @search) is some(fit) and @fits_closely(point, fit)
 }

@@ -18,8 +18,20 @@ pub data Period {
   samples: Samples? = none,  // none if `fit` is
 }
 
+// Any setup that the period has rests on different recordings, which establish it.
+pub spec fn Period.is_established(
+  self,
+  recordings: [Recording],
+  tolerance: Int,
+  search: Search,
+) -> Bool {
+  is_series_of(@fitted, recordings)
+    and if @fit is some(fit) { fit.is_fit_of(@fitted, tolerance, search) }
+}
+
 pub fn find(recordings: [Recording], tolerance: Int, search: Search) -> List<Period> {
   require not recordings.is_empty()
+  claim every period in result { period.is_established(recordings, tolerance, search) }
 
   points = evidence(recordings, tolerance)
   periods = divide(recordings, points, tolerance, search)
@@ -74,6 +86,7 @@ fn divide(
   search: Search,
 ) -> List<Period> {
   proved require is_series_of(points, recordings)
+  claim every period in result { period.is_established(recordings, tolerance, search) }
 
   all = Range { low: 0, high: recordings.size - 1 }
   found = stretches.divide(points, tolerance, search.headers)

@@ -92,3 +92,16 @@ test "a rate that only two files fit is never the likeliest" {
   post.files[1].bytes -= 125
   expect described(post) == ["0-3 100 462"]
 }
+
+test "a setup is reported only if the files that it finally rests on fit it" {
+  // Some of the first three files suggest 800 B/s, but no setup fits all of them.
+  var post = Recorder {}
+  for (bytes, lasts) in [(5118, 5s), (5944, 9s), (5832, 9s), (2215, 6s)] {
+    post.record(lasts)
+    post.files[post.files.size - 1].bytes = bytes
+  }
+
+  (post.rate, post.header) = (4, 4096)
+  post.record(1m, 3)
+  expect described(post) == ["0-3 unknown", "4-6 unknown"]
+}

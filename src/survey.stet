@@ -104,11 +104,15 @@ fn survey_station(station: drive.Station, search: Search, tolerance: Int) -> Sta
 
   recordings = station.recordings
   history = periods.find(recordings, tolerance, search)
+  allowed_error: ProofOnly<Int> = proof_only(tolerance)
   times = Timeline.of(recordings, history)
   Station {
     name: station.name,
     recordings: recordings.size,
-    periods: List.filled_by(history.size, at => describe_period(recordings, history, at, search)),
+    periods: List.filled_by(
+      history.size,
+      at => describe_period(recordings, history, at, allowed_error, search),
+    ),
     breaks: times.breaks().map(found => describe_break(recordings, history, found)),
     partial_samples: history.flat_map(period => partial_samples(recordings, period)),
     days: times.days().map(describe_day),
@@ -119,8 +123,13 @@ fn describe_period(
   recordings: [Recording],
   history: [periods.Period],
   at: Int,
+  tolerance: ProofOnly<Int>,
   search: Search,
 ) -> Period {
+  // Only setups that are established get here, and the report has each of them in the same order.
+  proved require every period in history { period.is_established(recordings, tolerance, search) }
+  claim if history[at].fit is some(fit) { result.reports(fit) } else { result.setups.is_empty() }
+
   period = history[at]
   sample_bytes = period.samples?.size
   change = history.get(at - 1).map(earlier => Change {
@@ -144,6 +153,23 @@ fn describe_period(
       high: Rate.units(rates.high),
     }),
   }
+}
+
+spec fn Period.reports(self, fit: setups.Fit) -> Bool {
+  @setups.size == fit.setups.size
+    and (every at, setup in fit.setups {
+      shown = @setups[at]
+      shown.bytes_per_second.units == setup.rate
+        and shown.header_bytes.likeliest == setup.line.header
+        and shown.header_bytes.low == setup.headers.low
+        and shown.header_bytes.high == setup.headers.high
+        and shown.files_fitted == setup.fitted
+    })
+    and if fit.unlisted_rates is some(rates) {
+      @unlisted_rates is some(shown)
+        and shown.low.units == rates.low
+        and shown.high.units == rates.high
+    }
 }
 
 fn describe_setup(setup: setups.Setup) -> Setup {
