@@ -84,11 +84,6 @@ pub fn settle(
       high: last.map(edge => points[edge.at].file) else all.high,
     }
 
-    sure = Range.of(
-      own.low + Int(first?.evidence == :clock_step),
-      own.high - Int(last?.evidence == :clock_step),
-    ) else own
-
     outermost = [first, last].filter_map(edge => points[(try edge).at])
     fitted = sides[at].fitted(stretch, own, outermost, proof_only(points))
     var fit = sides[at].fit.take()
@@ -98,11 +93,35 @@ pub fn settle(
       fit = setups.fit(fitted, tolerance, search)
     }
 
+    // A setup that fits none of its own files isn't established.
+    fitting = fitting_files(points, own, first, last, fit)
+    if fitting is none { fit = none }
+    sure = without_clock_steps(fitting else own, own, first, last)
     settled.push(Settled { own, sure, fitted, fit })
     first = change.map(((_, first_new)) => first_new)
   }
 
   settled
+}
+
+// An edge was judged by a trial setup, and may only be the best of files that all fit badly. So
+// this moves each one inward until it's at a file that fits the setup that will be reported.
+fn fitting_files(points: [Point], own: Range, first: Edge?, last: Edge?, fit: Fit?) -> Range? {
+  known = fit else return own
+  candidates = points[first?.at else 0..last.map(edge => edge.at + 1) else points.size]
+  low = try candidates.first_where(point => known.fits(point))
+  high = try candidates.last_where(point => known.fits(point))
+  Range {
+    low: if first is none { own.low } else { low.file },
+    high: if last is none { own.high } else { high.file },
+  }
+}
+
+fn without_clock_steps(files: Range, own: Range, first: Edge?, last: Edge?) -> Range {
+  Range.of(
+    max(files.low, own.low + Int(first?.evidence == :clock_step)),
+    min(files.high, own.high - Int(last?.evidence == :clock_step)),
+  ) else files
 }
 
 // Returns the old setup's last file and the new one's first. The old setup's begin at `from`.
@@ -214,7 +233,7 @@ fn Side.fitted(
     for point in stretch.fitted {
       invariant are_among(fitted, points) and has_no_repeats(fitted)
 
-      if fit.likeliest().line.fits(point, fit.tolerance) { fitted.push_unique(point) }
+      if fit.fits(point) { fitted.push_unique(point) }
     }
   }
 
@@ -248,16 +267,13 @@ fn Side.evidence(self, point: Point) -> Evidence {
 
   // A clock that drifts slightly moves one name in many. That file isn't certain, but giving it to
   // the other setup would put a long gap in an unbroken record.
-  if fit.likeliest().line.fits(point, fit.tolerance) and @is_usual_among(point, @witnesses) {
-    return :clock_step
-  }
+  if fit.fits(point) and @is_usual_among(point, @witnesses) { return :clock_step }
 
   if adjoins and not span.has(point.file) and @fits_a_tie(point) { :fits_a_tie } else { :nothing }
 }
 
 fn Side.fits_closely(self, point: Point, fit: Fit) -> Bool {
-  line = fit.likeliest().line
-  line.fits(point, fit.tolerance) and line.miss(point) <= @leeway
+  fit.fits(point) and fit.likeliest().line.miss(point) <= @leeway
 }
 
 // A short file may choose among setups that tie. A file and a stop often fit one of those by chance

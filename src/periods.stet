@@ -122,6 +122,19 @@ fn Period.infer_samples(self, recordings: [Recording], search: Search) -> Sample
   samples.infer(lengths, anchors, setup.rate, search.sample_bytes)
 }
 
+// Returns the times between which the first file with the later period's setup started.
+pub fn time_of_change(recordings: [Recording], earlier: Period, later: Period) -> Range {
+  var first = earlier.sure.high + 1, last = later.sure.low
+
+  // If a side has no setup, nothing shows that the file next to the change is on that side.
+  if recordings[first].start == recordings[last].start {
+    if earlier.fit is none { first -= 1 }
+    if later.fit is none { last += 1 }
+  }
+
+  Range { low: recordings[first].start, high: recordings[last].start }
+}
+
 // A recorder is usually stopped to change its setup, so a file between two periods is taken to be
 // the old setup's last. But not if that makes it overrun, and the new setup would shorten it.
 fn first_file_after_change(recordings: [Recording], earlier: Period, later: Period) -> Int {

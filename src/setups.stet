@@ -316,6 +316,9 @@ fn oddness(setup: Setup) -> i128 {
 
 pub fn Fit.likeliest(self) -> Setup { @setups[0] }
 
+// Whether the file runs until the next one starts, as nearly as the names can show.
+pub fn Fit.fits(self, point: Point) -> Bool { @likeliest().line.fits(point, @tolerance) }
+
 // Whether the likeliest setup leads another only because one file fits it to the byte.
 pub fn Fit.rests_on_one_file(self) -> Bool {
   @has_exact_names and @setups[@setups.size - 1].fitted < @setups[0].fitted

@@ -132,9 +132,9 @@ fn describe_period(
 
   period = history[at]
   sample_bytes = period.samples?.size
-  change = history.get(at - 1).map(earlier => Change {
-    earliest: Moment.from_ms(recordings[earlier.sure.high + 1].start),
-    latest: Moment.from_ms(recordings[period.sure.low].start),
+  change = history.get(at - 1).map(earlier => {
+    times = periods.time_of_change(recordings, earlier, period)
+    Change { earliest: Moment.from_ms(times.low), latest: Moment.from_ms(times.high) }
   })
 
   Period {

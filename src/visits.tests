@@ -159,6 +159,36 @@ test "a file that all but fits the likeliest setup keeps the range of those that
   expect reported(post).contains("2027-01-01 00:07:03  gap of 0s (0s to 3s)")
 }
 
+test "a file that misses the reported setup isn't certain, though it fitted a trial one" {
+  // The names lose 2 s an hour, so the header that's reported is 800 bytes too large.
+  var post = Recorder { drift_ppm: -555, elapsed: 1 }
+  post.record(1h, 3)
+  post.record(450s)
+  (post.rate, post.header, post.drift_ppm) = (100, 0, 0)
+  post.elapsed = 11_244_000
+  for lasts in [34s, 58s, 50s, 57s, 52s, 41s] { post.record(lasts) }
+  post.files[5].bytes += 100
+
+  text = reported(post)
+  expect text.contains("4 recordings\n    400 B/s, header 1312 B\n")
+  expect text.contains("between 2027-01-01 02:59:54 and 2027-01-01 03:07:24")
+}
+
+test "a change to or from an unknown setup has no exact time" {
+  var post = Recorder { rate: 200, header: 4096 }
+  post.record(10s, 3)
+  post.record(6s)
+  (post.rate, post.header) = (480, 512)
+  post.record(10s, 3)
+  expect reported(post).contains("00:00:36 and 2027-01-01 00:00:46)\n    unknown")
+
+  post = Recorder { rate: 480, header: 4096 }
+  post.record(10s, 2)
+  (post.rate, post.header) = (100, 512)
+  for lasts in [592s, 347s, 388s, 331s, 269s] { post.record(lasts) }
+  expect reported(post).contains("between 2027-01-01 00:00:10 and 2027-01-01 00:00:20")
+}
+
 // A setup, and how long each of its files lasts.
 data Schedule { rate: Int, header: Int, seconds: Int }
 
