@@ -19,6 +19,25 @@ pub data Settled {
   fit: Fit?,
 }
 
+// The setups take turns, and a file at a change is certain only if it fits.
+pub spec fn are_in_turn(settled: [Settled], points: [Point]) -> Bool {
+  (every each in settled {
+    each.own.low <= each.sure.low and each.sure.high <= each.own.high
+  })
+    and every at in 1..settled.size {
+      (earlier, later) = (settled[at - 1], settled[at])
+      earlier.own.high < later.own.low
+        and earlier.is_judged(earlier.own.high, points)
+        and later.is_judged(later.own.low, points)
+    }
+}
+
+pub spec fn Settled.is_judged(self, file: Int, points: [Point]) -> Bool {
+  any point in points {
+    point.file == file and if @sure.has(file) and @fit is some(fit) { fit.is_fitted_by(point) }
+  }
+}
+
 // The setup rests on different files from among `points`.
 pub spec fn rests_on(
   fit: Fit?,
@@ -56,10 +75,14 @@ pub fn settle(
   search: Search,
 ) -> List<Settled> {
   proved require is_series(points), stretches.are_parts_of(found, points)
+  proved require every point in points { all.has(point.file) }
 
   // Losing a stray file never leaves a rate that only one or two files establish.
   claim every each in result { each.fit is none or each.fitted.size >= 3 }
   claim every each in result { rests_on(each.fit, each.fitted, points, tolerance, search) }
+  claim result.size == found.size and are_in_turn(result, points)
+  claim result.is_empty()
+    or (result[0].own.low == all.low and result[result.size - 1].own.high == all.high)
 
   var sides = List.filled_by(found.size, at => {
     fitted = found[at].fitted
@@ -69,7 +92,18 @@ pub fn settle(
 
   var settled = List<Settled>(), first: Edge? = none
   for at, stretch in found {
-    invariant sides.size == found.size
+    invariant sides.size == found.size and settled.size == at
+    invariant are_in_turn(settled, points)
+    invariant at == 0 or settled[0].own.low == all.low
+    invariant (first is none) == (at == 0 or at == found.size)
+    invariant if 0 < at == found.size { settled[at - 1].own.high == all.high }
+    invariant if first is some(edge) {
+      0 <= edge.at < points.size
+        and settled[at - 1].own.high < points[edge.at].file
+        and settled[at - 1].is_judged(settled[at - 1].own.high, points)
+        and any point in found[at].fitted { points[edge.at].file <= point.file }
+    }
+
     invariant every later in at..found.size {
       sides[later].is_side_of(found[later].fitted, tolerance, search)
     }
@@ -107,6 +141,22 @@ pub fn settle(
 // An edge was judged by a trial setup, and may only be the best of files that all fit badly. So
 // this moves each one inward until it's at a file that fits the setup that will be reported.
 fn fitting_files(points: [Point], own: Range, first: Edge?, last: Edge?, fit: Fit?) -> Range? {
+  proved require is_series(points)
+  proved require if first is some(edge) { points.get(edge.at)?.file == own.low }
+  proved require if last is some(edge) { points.get(edge.at)?.file == own.high }
+  proved require every point in points {
+    (first is not none or own.low <= point.file) and (last is not none or point.file <= own.high)
+  }
+
+  claim if result is some(files) { own.low <= files.low and files.high <= own.high }
+  claim if result is some(files) and fit is some(known) {
+    every edge in [first, last] {
+      if edge is some(outer) and files.has(points[outer.at].file) {
+        known.is_fitted_by(points[outer.at])
+      }
+    }
+  }
+
   known = fit else return own
   candidates = points[first?.at else 0..last.map(edge => edge.at + 1) else points.size]
   low = try candidates.first_where(point => known.fits(point))
@@ -118,6 +168,8 @@ fn fitting_files(points: [Point], own: Range, first: Edge?, last: Edge?, fit: Fi
 }
 
 fn without_clock_steps(files: Range, own: Range, first: Edge?, last: Edge?) -> Range {
+  claim files.low <= result.low and result.high <= files.high
+
   Range.of(
     max(files.low, own.low + Int(first?.evidence == :clock_step)),
     min(files.high, own.high - Int(last?.evidence == :clock_step)),
@@ -126,6 +178,11 @@ fn without_clock_steps(files: Range, own: Range, first: Edge?, last: Edge?) -> R
 
 // Returns the old setup's last file and the new one's first. The old setup's begin at `from`.
 fn edges(points: [Point], from: Int, earlier: Side, later: Side) -> (Edge, Edge) {
+  proved require is_series(points), are_among(later.witnesses, points), 0 <= from < points.size
+  proved require every witness in later.witnesses { points[from].file < witness.file }
+  claim from <= result.0.at < result.1.at < points.size
+  claim any witness in later.witnesses { points[result.1.at].file <= witness.file }
+
   var last_old = Edge { at: from, evidence: :nothing }
   for at in reverse from..position(later.witnesses[0], points) {
     last_old = Edge { at, evidence: earlier.evidence(points[at]) }
@@ -135,7 +192,9 @@ fn edges(points: [Point], from: Int, earlier: Side, later: Side) -> (Edge, Edge)
   }
 
   var first_new = last_old
-  for at in last_old.at + 1..=position(later.last_witness(), points) {
+  end = position(later.last_witness(), points) + 1
+  prove points[end - 1] == later.last_witness()
+  for at in last_old.at + 1..end {
     first_new = Edge { at, evidence: later.evidence(points[at]) }
     if first_new.evidence != :nothing and not has_only_old_length(points[at], earlier, later) {
       break

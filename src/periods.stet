@@ -29,8 +29,57 @@ pub spec fn Period.is_established(
     and if @fit is some(fit) { fit.is_fit_of(@fitted, tolerance, search) }
 }
 
+// Each recording is in just one period, and each change is as `are_neighbors` says.
+pub spec fn is_history_of(history: [Period], recordings: [Recording]) -> Bool {
+  history.size > 0
+    and history[0].files.low == 0
+    and history[history.size - 1].files.high == recordings.size - 1
+    and (every period in history {
+      period.files.low <= period.sure.low and period.sure.high <= period.files.high
+    })
+    and every at in 1..history.size { are_neighbors(history[at - 1], history[at], recordings) }
+}
+
+// Unless some time passes between the files that are certain, each of those fits its setup.
+pub spec fn are_neighbors(earlier: Period, later: Period, recordings: [Recording]) -> Bool {
+  0 <= earlier.sure.high <= earlier.files.high
+    and earlier.files.high + 1 == later.files.low
+    and later.files.low <= later.sure.low < recordings.size
+    and if recordings[earlier.sure.high + 1].start == recordings[later.sure.low].start {
+      may_have_written(earlier.fit, earlier.sure.high, recordings)
+        and may_have_written(later.fit, later.sure.low, recordings)
+    }
+}
+
+// The next file starts later than this one, and if there's a setup, this one runs until then.
+pub spec fn may_have_written(fit: Fit?, file: Int, recordings: [Recording]) -> Bool {
+  any point: Point {
+    point.file == file
+      and is_point_of(point, recordings)
+      and if fit is some(known) { known.is_fitted_by(point) }
+  }
+}
+
+// Both periods have a setup. A file that fits the old one ends at this time, and a file that fits
+// the new one starts at it.
+pub spec fn is_exact_change(
+  time: Int,
+  earlier: Period,
+  later: Period,
+  recordings: [Recording],
+) -> Bool {
+  earlier.fit is not none
+    and later.fit is not none
+    and may_have_written(earlier.fit, earlier.sure.high, recordings)
+    and may_have_written(later.fit, later.sure.low, recordings)
+    and recordings[earlier.sure.high + 1].start == time
+    and recordings[later.sure.low].start == time
+}
+
 pub fn find(recordings: [Recording], tolerance: Int, search: Search) -> List<Period> {
   require not recordings.is_empty()
+  proved require drive.is_in_order(recordings)
+  claim is_history_of(result, recordings)
   claim every period in result { period.is_established(recordings, tolerance, search) }
 
   points = evidence(recordings, tolerance)
@@ -52,11 +101,13 @@ pub fn find(recordings: [Recording], tolerance: Int, search: Search) -> List<Per
 
 // Each point is a different recording, with its true length and the true time to the next start.
 pub spec fn is_series_of(points: [Point], recordings: [Recording]) -> Bool {
-  lines.is_series(points) and every point in points {
-    0 <= point.file < recordings.size - 1
-      and point.bytes == recordings[point.file].bytes
-      and point.ms == recordings[point.file + 1].start - recordings[point.file].start
-  }
+  lines.is_series(points) and every point in points { is_point_of(point, recordings) }
+}
+
+pub spec fn is_point_of(point: Point, recordings: [Recording]) -> Bool {
+  0 <= point.file < recordings.size - 1
+    and point.bytes == recordings[point.file].bytes
+    and point.ms == recordings[point.file + 1].start - recordings[point.file].start
 }
 
 // Returns the files that can tell something about the rate.
@@ -85,13 +136,29 @@ fn divide(
   tolerance: Int,
   search: Search,
 ) -> List<Period> {
-  proved require is_series_of(points, recordings)
+  proved require drive.is_in_order(recordings), is_series_of(points, recordings)
+  claim is_history_of(result, recordings)
   claim every period in result { period.is_established(recordings, tolerance, search) }
 
   all = Range { low: 0, high: recordings.size - 1 }
   found = stretches.divide(points, tolerance, search.headers)
+  all_settled = changes.settle(found, points, all, tolerance, search)
+  spec turns = all_settled
   var periods = List<Period>()
-  for settled in take changes.settle(found, points, all, tolerance, search) {
+  for done, settled in take all_settled {
+    invariant periods.size == done
+    invariant every at, period in periods {
+      period.sure == turns[at].sure
+        and identical(period.fit, turns[at].fit)
+        and period.fitted == turns[at].fitted
+        and period.files.low <= turns[at].own.low
+        and turns[at].own.high <= period.files.high
+    }
+
+    invariant done == 0
+      or (periods[0].files.low == 0 and periods[done - 1].files.high == turns[done - 1].own.high)
+    invariant every at in 1..done { periods[at - 1].files.high + 1 == periods[at].files.low }
+
     changes.Settled { own, sure, fitted, fit } = take settled
     var period = Period { files: own, sure, fitted, fit }
     if not periods.is_empty() {
@@ -103,6 +170,7 @@ fn divide(
     periods.push(period)
   }
 
+  prove every at in 1..periods.size { are_neighbors(periods[at - 1], periods[at], recordings) }
   for edit period in periods { period.samples = period.infer_samples(recordings, search) }
   if not periods.is_empty() { return periods }
   [Period { files: all, sure: all, fitted: [], fit: none }]
@@ -124,6 +192,10 @@ fn Period.infer_samples(self, recordings: [Recording], search: Search) -> Sample
 
 // Returns the times between which the first file with the later period's setup started.
 pub fn time_of_change(recordings: [Recording], earlier: Period, later: Period) -> Range {
+  proved require drive.is_in_order(recordings), are_neighbors(earlier, later, recordings)
+  claim result.low <= recordings[later.files.low].start <= result.high
+  claim if result.low == result.high { is_exact_change(result.low, earlier, later, recordings) }
+
   var first = earlier.sure.high + 1, last = later.sure.low
 
   // If a side has no setup, nothing shows that the file next to the change is on that side.
@@ -138,6 +210,8 @@ pub fn time_of_change(recordings: [Recording], earlier: Period, later: Period) -
 // A recorder is usually stopped to change its setup, so a file between two periods is taken to be
 // the old setup's last. But not if that makes it overrun, and the new setup would shorten it.
 fn first_file_after_change(recordings: [Recording], earlier: Period, later: Period) -> Int {
+  claim result == later.files.low or earlier.files.high < result < later.files.low
+
   (some(old_fit), some(new_fit)) = (earlier.fit, later.fit) else return later.files.low
   for file in earlier.files.high + 1..later.files.low {
     bytes = recordings[file].bytes

@@ -317,7 +317,15 @@ fn oddness(setup: Setup) -> i128 {
 pub fn Fit.likeliest(self) -> Setup { @setups[0] }
 
 // Whether the file runs until the next one starts, as nearly as the names can show.
-pub fn Fit.fits(self, point: Point) -> Bool { @likeliest().line.fits(point, @tolerance) }
+pub fn Fit.fits(self, point: Point) -> Bool {
+  claim result == @is_fitted_by(point)
+
+  @likeliest().line.fits(point, @tolerance)
+}
+
+pub spec fn Fit.is_fitted_by(self, point: Point) -> Bool {
+  lines.ends_on_time(point, @setups[0].line.pivot, @setups[0].line.header, @tolerance)
+}
 
 // Whether the likeliest setup leads another only because one file fits it to the byte.
 pub fn Fit.rests_on_one_file(self) -> Bool {

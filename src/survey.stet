@@ -88,6 +88,10 @@ fn usual_tolerance(recordings: [Recording]) -> Int {
 
 fn survey_station(station: drive.Station, search: Search, tolerance: Int) -> Station {
   // The low, likeliest and high figures are in that order.
+  claim every period in result.periods {
+    if period.change is some(change) { change.earliest <= period.start <= change.latest }
+  }
+
   claim every found in result.breaks {
     0 <= found.seconds.low <= found.seconds.likeliest <= found.seconds.high
   }
@@ -129,6 +133,14 @@ fn describe_period(
   // Only setups that are established get here, and the report has each of them in the same order.
   proved require every period in history { period.is_established(recordings, tolerance, search) }
   claim if history[at].fit is some(fit) { result.reports(fit) } else { result.setups.is_empty() }
+
+  // Every period but the first has a change, whose time is exact only between files that fit.
+  proved require drive.is_in_order(recordings), periods.is_history_of(history, recordings)
+  claim (result.change is none) == (at == 0)
+  claim if result.change is some(change) { change.earliest <= result.start <= change.latest }
+  claim if result.change is some(change) and change.earliest == change.latest {
+    periods.is_exact_change(change.earliest.ms(), history[at - 1], history[at], recordings)
+  }
 
   period = history[at]
   sample_bytes = period.samples?.size
