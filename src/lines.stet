@@ -75,6 +75,9 @@ pub fn Line.payload(self) -> i128 { @pivot.bytes - i128(@header) * @pivot.files 
 // How many milliseconds a file of this length lasts, rounded down.
 pub fn Line.duration(self, bytes: Int) -> i128 {
   claim if @payload() > 0 { result >= 0 }
+  claim if @payload() > 0 {
+    result * @payload() <= max(bytes - @header, 0) * @pivot.ms < (result + 1) * @payload()
+  }
 
   max(i128(bytes) - @header, 0) * @pivot.ms / @payload()
 }

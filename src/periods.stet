@@ -26,7 +26,9 @@ pub spec fn Period.is_established(
   search: Search,
 ) -> Bool {
   is_series_of(@fitted, recordings)
-    and if @fit is some(fit) { fit.is_fit_of(@fitted, tolerance, search) }
+    and if @fit is some(fit) {
+      fit.is_fit_of(@fitted, tolerance, search) and @samples is not none
+    }
 }
 
 // Each recording is in just one period, and each change is as `are_neighbors` says.
@@ -147,6 +149,7 @@ fn divide(
   var periods = List<Period>()
   for done, settled in take all_settled {
     invariant periods.size == done
+    invariant every period in periods { period.is_established(recordings, tolerance, search) }
     invariant every at, period in periods {
       period.sure == turns[at].sure
         and identical(period.fit, turns[at].fit)
@@ -161,6 +164,7 @@ fn divide(
 
     changes.Settled { own, sure, fitted, fit } = take settled
     var period = Period { files: own, sure, fitted, fit }
+    period.samples = period.infer_samples(recordings, search)
     if not periods.is_empty() {
       edit earlier = periods[periods.size - 1]
       period.files.low = first_file_after_change(recordings, earlier, period)
@@ -171,12 +175,13 @@ fn divide(
   }
 
   prove every at in 1..periods.size { are_neighbors(periods[at - 1], periods[at], recordings) }
-  for edit period in periods { period.samples = period.infer_samples(recordings, search) }
   if not periods.is_empty() { return periods }
   [Period { files: all, sure: all, fitted: [], fit: none }]
 }
 
 fn Period.infer_samples(self, recordings: [Recording], search: Search) -> Samples? {
+  claim (result is none) == (@fit is none)
+
   setup = (try @fit).likeliest()
   lengths = recordings[@sure.low..@sure.high + 1]
     .map(recording => recording.bytes)

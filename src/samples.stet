@@ -92,6 +92,9 @@ pub fn Samples.cuts(self, bytes: Int) -> List<Cut> {
 
 // Returns the length without a partial last sample, which holds no time.
 pub fn Samples.trimmed(self, bytes: Int) -> Int {
+  claim if @size is some(size) and size > 0 { bytes - size < result <= bytes }
+  claim @size is not none or result == bytes
+
   bytes - (bytes - @whole_length).floor_mod(@size else return bytes)
 }
 

@@ -58,7 +58,7 @@ pub spec fn Fit.is_established_by(self, points: [Point], tolerance: Int, search:
   Setup { rate, line, fitted, .. } = @setups[0]
   leeway = approximate.most_leeway(line.pivot, search.max_drift_ppm, tolerance)
   fitted >= 3
-    and @tolerance <= 5 * tolerance
+    and 0 < @tolerance <= 5 * tolerance
     and if @trial.slack is none {
       exact.count_explained(points, rate, line.header) == fitted
         and count_on_time(points, line.pivot, line.header, 0) == fitted

@@ -73,8 +73,17 @@ pub data PartialSample { file: Text, is_size_known: Bool, cuts: List<Cut> }
 // The amounts are none if a file of unknown duration may reach into the day.
 pub data Day { date: time.Date, seconds: Estimate<Seconds>?, percent: Estimate<Percent>? }
 
+spec fn Day.is_in_order(self) -> Bool {
+  (if @seconds is some(seconds) {
+    0 <= seconds.low <= seconds.likeliest <= seconds.high <= 86_400
+  }) and if @percent is some(share) { 0 <= share.low <= share.likeliest <= share.high <= 100 }
+}
+
 // `tolerance` is in milliseconds. Without one, it's judged from each station's names.
 pub fn of(listing: Listing, search: Search, tolerance: Int?) -> Survey {
+  claim result.stations.size == listing.stations.size
+  claim result.unreadable == listing.unreadable and result.skipped == listing.skipped
+
   stations = listing.stations.map(station => {
     survey_station(station, search, tolerance else usual_tolerance(station.recordings))
   })
@@ -96,15 +105,7 @@ fn survey_station(station: drive.Station, search: Search, tolerance: Int) -> Sta
     0 <= found.seconds.low <= found.seconds.likeliest <= found.seconds.high
   }
 
-  claim every day in result.days {
-    if day.seconds is some(seconds) {
-      0 <= seconds.low <= seconds.likeliest <= seconds.high <= 86_400
-    }
-  }
-
-  claim every day in result.days {
-    if day.percent is some(share) { 0 <= share.low <= share.likeliest <= share.high <= 100 }
-  }
+  claim every day in result.days { day.is_in_order() }
 
   recordings = station.recordings
   history = periods.find(recordings, tolerance, search)
@@ -206,6 +207,9 @@ fn describe_break(
   history: [periods.Period],
   found: timeline.Break,
 ) -> Break {
+  claim result.kind == found.kind and result.start.ms() == found.from
+  claim result.seconds == in_seconds(found.length)
+
   file = if found.kind == :gap { found.file - 1 } else { found.file }
   period = history[history.partition_point(each => each.files.high < file)]
   Break {
@@ -234,6 +238,16 @@ fn partial_samples(recordings: [Recording], period: periods.Period) -> List<Part
 }
 
 fn describe_day(day: timeline.Day) -> Day {
+  claim result.date == day.date and result.is_in_order()
+  claim if day.recorded is some(recorded) {
+    result.seconds is some(seconds)
+      and seconds.likeliest.units == recorded.ms
+      and result.percent is some(share)
+      and (share.likeliest == 100) == (recorded.ms == ms_per_day)
+  } else {
+    result.seconds is none and result.percent is none
+  }
+
   percent = day.recorded.map(recorded => Estimate {
     likeliest: share_of_day(recorded.ms),
     low: share_of_day(recorded.range.low),

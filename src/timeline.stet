@@ -2,7 +2,7 @@
 import time
 import ./coverage { Span }
 import ./drive { Recording }
-import ./lines { Point, Range }
+import ./lines { Line, Point, Range }
 import ./names { Instant, ms_per_day }
 import ./periods { Period }
 
@@ -35,11 +35,27 @@ pub type BreakKind = gap | overlap
 pub data Day { date: time.Date, recorded: Estimate? }
 
 pub fn Timeline.of(recordings: [Recording], history: [Period]) -> Timeline {
-  proved require drive.is_in_order(recordings)
+  proved require drive.is_in_order(recordings), periods.is_history_of(history, recordings)
+  claim result.likeliest.size == recordings.size
+  claim every period in history {
+    result.has_files_of(period, period.files.high + 1, recordings)
+  }
 
   var timeline = Timeline {}
   for at, period in history {
-    for file in period.files.low..=period.files.high {
+    invariant timeline.likeliest.size == if at == 0 { 0 } else { history[at - 1].files.high + 1 }
+    invariant every done in history[..at] {
+      timeline.has_files_of(done, done.files.high + 1, recordings)
+    }
+
+    for file in period.files.low..period.files.high + 1 {
+      invariant timeline.likeliest.size == file
+      invariant every done in history[..at] {
+        timeline.has_files_of(done, done.files.high + 1, recordings)
+      }
+
+      invariant timeline.has_files_of(period, file, recordings)
+
       var end = ending(recordings, file, period)
       if not period.sure.has(file) {
         rival = history[if file < period.sure.low { at - 1 } else { at + 1 }]
@@ -58,9 +74,38 @@ pub fn Timeline.of(recordings: [Recording], history: [Period]) -> Timeline {
   timeline
 }
 
+// Each of the period's files before `end` starts as it's named, and lasts as its length says. If
+// the period has no setup, the file's time is marked as unknown.
+pub spec fn Timeline.has_files_of(self, period: Period, end: Int, recordings: [Recording]) -> Bool {
+  0 <= period.files.low
+    and end <= @likeliest.size <= recordings.size
+    and every file in period.files.low..end {
+      span = @likeliest[file]
+      span.from == recordings[file].start
+        and is_end_of(span.to, recordings[file], period)
+        and (period.fit is not none or @unknown.has(span))
+    }
+}
+
+// The file's whole samples last until `end` under the period's likeliest setup, within its
+// tolerance.
+pub spec fn is_end_of(end: Int, recording: Recording, period: Period) -> Bool {
+  (some(fit), some(samples)) = (period.fit, period.samples) else return true
+  Line { pivot, header } = fit.setups[0].line
+  payload = pivot.bytes - header * pivot.files
+  held = max(samples.trimmed(recording.bytes) - header, 0) * pivot.ms
+  error = (end - recording.start) * payload - held
+
+  // Every setup that's established meets this condition.
+  if payload > 0 and fit.tolerance > 0 {
+    error < fit.tolerance * payload and (-error < fit.tolerance * payload or end == time.max_millis)
+  }
+}
+
 // Returns when the file ends, if it belongs to this period.
 fn ending(recordings: [Recording], file: Int, period: Period) -> Estimate {
   proved require drive.is_in_order(recordings)
+  claim is_end_of(result.ms, recordings[file], period)
 
   start = recordings[file].start
   (some(fit), some(samples)) = (period.fit, period.samples) else {
@@ -104,13 +149,43 @@ fn nearest_start(later: [Recording], end: Instant) -> Instant? {
   around.min_by(recording => (recording.start - end).abs())?.start
 }
 
+pub spec fn Break.is_gap_at(self, moment: Int) -> Bool {
+  @kind == :gap and @from <= moment < @from + @length.ms
+}
+
 pub fn Timeline.breaks(self) -> List<Break> {
   claim every found in result { found.length.range.low >= 0 }
+
+  // From the first start to the last, just the time that no file holds is listed as a gap.
+  claim every file in 1..@likeliest.size {
+    every moment in @likeliest[file - 1].from..@likeliest[file].from {
+      coverage.is_recorded(@likeliest, moment) or any found in result { found.is_gap_at(moment) }
+    }
+  }
+
+  claim every found in result {
+    every moment: Int {
+      not (found.is_gap_at(moment) and coverage.is_recorded(@likeliest, moment))
+    }
+  }
 
   reach = coverage.reaches(@likeliest)
   (least_reach, most_reach) = (coverage.reaches(@shortest), coverage.reaches(@longest))
   var found = List<Break>()
   for file in 1..@likeliest.size {
+    invariant every listed in found { listed.length.range.low >= 0 }
+    invariant every listed in found {
+      every moment: Int {
+        not (listed.is_gap_at(moment) and coverage.is_recorded(@likeliest, moment))
+      }
+    }
+
+    invariant every done in 1..file {
+      every moment in @likeliest[done - 1].from..@likeliest[done].from {
+        coverage.is_recorded(@likeliest, moment) or any listed in found { listed.is_gap_at(moment) }
+      }
+    }
+
     Span { from: start, to: end } = @likeliest[file]
     (reached, least, most) = (reach[file - 1], least_reach[file - 1], most_reach[file - 1])
 
@@ -140,6 +215,16 @@ pub fn Timeline.days(self) -> List<Day> {
   claim every day in result {
     if day.recorded is some(recorded) {
       0 <= recorded.range.low and recorded.range.high <= ms_per_day
+    }
+  }
+
+  // A day is either the time that the files hold on that date, or unknown because one of them is.
+  claim every day in result {
+    if day.recorded is some(recorded) {
+      recorded.ms == coverage.recorded_on(@likeliest, day.date.day_number())
+        and coverage.recorded_on(@unknown, day.date.day_number()) == 0
+    } else {
+      coverage.recorded_on(@unknown, day.date.day_number()) > 0
     }
   }
 
