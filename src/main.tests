@@ -84,6 +84,32 @@ test "a drifting clock is reported as drift, and not as gaps" with scenarios {
   })
 }
 
+test "a clock that loses time unevenly isn't called steady" with scenarios {
+  with_post([], () => {
+    // The names lose a second an hour, but only for the first five.
+    for at in 0..10 {
+      clock = time.format(Moment.epoch() + 1h * at + 1s * max(5 - at, 0))[11..19].replace(":", "")
+      write_file("post/A_20270101T{clock}.raw", List.filled(14_464, u8(0)))
+    }
+
+    output = run_command("post --header 64").stdout
+    expect output.contains("    uneven clock drift: the names lose 13.333s a day\n")
+    expect not output.contains("Gaps")
+  })
+}
+
+test "a name that's late is a gap and an overlap, unless it's within the tolerance" with scenarios {
+  with_post([], () => {
+    for at, late in [0, 0, 0, 0, 0, 20, 0, 0, 30, 0] {
+      write_file("post/A_20270101T0{at}00{late.zero_pad(2)}.raw", List.filled(14_464, u8(0)))
+    }
+
+    strict = run_command("post --header 64").stdout
+    expect strict.contains("05:00:00  gap of 20s") and strict.contains("06:00:00  overlap of 20s")
+    expect not run_command("post --header 64 --tolerance 1m").stdout.contains("Gaps")
+  })
+}
+
 test "a partial last sample is certain only if the size is known" with scenarios {
   with_post(hourly, () => {
     write_file("post/A_20270101T03.raw", List.filled(7267, u8(0)))

@@ -2,6 +2,7 @@
 import random
 import ./lines { Range }
 import ./recorder { Recorder, new_year }
+import ./report
 
 type Cutting = hourly | by_minutes | by_seconds | anywhere
 
@@ -231,4 +232,15 @@ test "no series makes it panic, or gives a day more than it has" (runs: List<Run
       expect 0 <= share.low <= share.likeliest <= share.high <= 100
     }
   }
+}
+
+test "rates that are too many to list are reported as a range that has the true one" {
+  var post = Recorder { rate: 100_000_007, drift_ppm: 50 }
+  post.record(1h, 101)
+
+  station = surveyed(post.files)
+  range = station.periods[0].unlisted_rates else panic("millions of rates fit")
+  expect range.low <= 100_000_007 <= range.high
+  text = report.text(Survey { stations: [station], skipped: [], unreadable: [] }, true)
+  expect text.contains("from {range.low.units / 1000} to {range.high.units / 1000} B/s fit too")
 }
