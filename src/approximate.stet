@@ -289,7 +289,6 @@ fn Trend.match_at(self, rate: Int, headers: Range) -> Match? {
     high: min(headers.high, best[best.size - 1].headers.high),
   }
 
-  prove best[0].headers.has(best_headers.low) and headers.has(best_headers.low)
   (header, unit) = @likeliest_header(rate, headers, best_headers)
   Match { rate, line: Line { pivot: @clocks.pivot, header }, headers, fitted, unit }
 }

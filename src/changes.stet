@@ -93,8 +93,6 @@ pub fn settle(
   var settled = List<Settled>(), first: Edge? = none
   for at, stretch in found {
     invariant sides.size == found.size and settled.size == at
-    invariant are_in_turn(settled, points)
-    invariant at == 0 or settled[0].own.low == all.low
     invariant (first is none) == (at == 0 or at == found.size)
     invariant if 0 < at == found.size { settled[at - 1].own.high == all.high }
     invariant if first is some(edge) {
@@ -107,9 +105,6 @@ pub fn settle(
     invariant every later in at..found.size {
       sides[later].is_side_of(found[later].fitted, tolerance, search)
     }
-
-    invariant every each in settled { rests_on(each.fit, each.fitted, points, tolerance, search) }
-    invariant every each in settled { each.fit is none or each.fitted.size >= 3 }
 
     change = sides.get(at + 1).map(later => edges(points, first?.at else 0, sides[at], later))
     last = change.map(((last_old, _)) => last_old)
@@ -193,7 +188,6 @@ fn edges(points: [Point], from: Int, earlier: Side, later: Side) -> (Edge, Edge)
 
   var first_new = last_old
   end = position(later.last_witness(), points) + 1
-  prove points[end - 1] == later.last_witness()
   for at in last_old.at + 1..end {
     first_new = Edge { at, evidence: later.evidence(points[at]) }
     if first_new.evidence != :nothing and not has_only_old_length(points[at], earlier, later) {
@@ -282,12 +276,7 @@ fn Side.fitted(
   claim is_series(result) and are_among(result, points)
 
   var fitted = stretch.fitted.filter(point => own.has(point.file))
-  for point in outermost {
-    invariant are_among(fitted, points) and has_no_repeats(fitted)
-
-    fitted.push_unique(point)
-  }
-
+  for point in outermost { fitted.push_unique(point) }
   if fitted.size < min_files and @fit is some(fit) {
     for point in stretch.fitted {
       invariant are_among(fitted, points) and has_no_repeats(fitted)

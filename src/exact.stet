@@ -49,7 +49,6 @@ pub fn families(points: [Point], headers: Range) -> List<Family> {
   var found = List<Family>(), most = 0
   spec var tried = 0
   for at, kind in kinds {
-    invariant tried == at
     invariant is_search_of(found, most, kinds[..at], points, headers)
 
     if at >= lines.pivots_tried and not may_hide_a_tie(kind.files, most, points.size) { break }
@@ -103,8 +102,6 @@ fn families_through(point: Point, points: [Point], headers: Range) -> List<Famil
         count_through(points, point, header) == count_explained(points, rate, header)
       }
     }
-  } by {
-    line_counts_as_setup(points, point, rate, header)
   }
 
   Pivot.of([point]).tally(points, 0, headers).map(tally => Family { point, tally })

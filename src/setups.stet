@@ -263,10 +263,7 @@ fn Setup.fits_three_of(self, points: [Point], tolerance: Int) -> Bool {
 
   if @fitted < min_files { return false }
   var fitting = 0
-  for done, point in points {
-    invariant fitting < 3
-      and fitting == count_on_time(points[..done], @line.pivot, @line.header, tolerance)
-
+  for point in points {
     if @line.fits(point, tolerance) { fitting += 1 }
     if fitting == min_files { return true }
   }

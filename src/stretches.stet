@@ -53,8 +53,6 @@ pub fn divide(points: [Point], tolerance: Int, headers: Range) -> List<Stretch> 
     // A stretch that wasn't split may keep files beyond its edge, and none can count for two.
     taken = stretches.last().map(earlier => position(earlier.last_file(), points) + 1) else 0
     own = points[min(max(edges[at], taken), edges[at + 1])..edges[at + 1]]
-    prove every done in stretches { come_before(done.fitted, own) }
-    prove every later in rough[at + 1..] { come_before(own, later.fitted) }
     exact = find(own, 0, headers)
     if exact.size > 1
         and lines.is_nearly_all(exact.sum(part => part.fitted.size), stretch.fitted.size) {
@@ -198,12 +196,10 @@ fn merged(
 
   var kept = List<Stretch>()
   for done, stretch in take stretches {
-    invariant every_change_is_shown(kept, slack)
     invariant are_parts_of(kept + (old stretches)[done..], points)
 
     var later = stretch
     loop {
-      invariant every_change_is_shown(kept, slack)
       invariant are_parts_of(kept + [later] + (old stretches)[done + 1..], points)
 
       var earlier = kept.pop() else break

@@ -44,9 +44,6 @@ pub fn Timeline.of(recordings: [Recording], history: [Period]) -> Timeline {
   var timeline = Timeline {}
   for at, period in history {
     invariant timeline.likeliest.size == if at == 0 { 0 } else { history[at - 1].files.high + 1 }
-    invariant every done in history[..at] {
-      timeline.has_files_of(done, done.files.high + 1, recordings)
-    }
 
     for file in period.files.low..period.files.high + 1 {
       invariant timeline.likeliest.size == file

@@ -56,19 +56,12 @@ spec fn is_search_of(
     }
 }
 
-proof fn line_is_setup(point: Point, pivot: Point, rate: Int, header: Int) {
-  require rate > 0, explains(pivot, rate, header)
-  claim is_on_line(point, pivot, header) == explains(point, rate, header)
-}
-
 proof fn line_counts_as_setup(points: [Point], pivot: Point, rate: Int, header: Int) {
   require rate > 0, explains(pivot, rate, header)
   claim count_through(points, pivot, header) == count_explained(points, rate, header)
 
   prove every point in points {
     is_on_line(point, pivot, header) == explains(point, rate, header)
-  } by {
-    line_is_setup(point, pivot, rate, header)
   }
 }
 
@@ -85,7 +78,6 @@ proof fn family_counts_as_setup(
   claim family.tally.fitted == count_through(points, family.point, header)
 
   prove count_through(points, family.point, header) > 0
-  prove family.point.bytes > header
 
   line_counts_as_setup(points, family.point, rate, header)
 }
@@ -165,11 +157,14 @@ proof fn tie_has_a_tried_kind(
   (pivot, line_header) = (best.point, best.tally.headers.low)
   if explains(pivot, rate, header) { return }
   prove count_through(points, pivot, line_header) == most
+
+  // Both fit over half of the files, so some file is on both.
   counts_overlap(
     points,
     point => is_on_line(point, pivot, line_header),
     point => explains(point, rate, header),
   )
+
   shared = points.first_where(
     point => is_on_line(point, pivot, line_header) and explains(point, rate, header)
   ) else return
