@@ -73,7 +73,21 @@ pub data PartialSample { file: Text, is_size_known: Bool, cuts: List<Cut> }
 // The amounts are none if a file of unknown duration may reach into the day.
 pub data Day { date: time.Date, seconds: Estimate<Seconds>?, percent: Estimate<Percent>? }
 
+spec fn Period.is_in_order(self) -> Bool {
+  opaque
+
+  if @change is some(change) { change.earliest <= @start <= change.latest }
+}
+
+spec fn Break.is_in_order(self) -> Bool {
+  opaque
+
+  0 <= @seconds.low <= @seconds.likeliest <= @seconds.high
+}
+
 spec fn Day.is_in_order(self) -> Bool {
+  opaque
+
   (if @seconds is some(seconds) {
     0 <= seconds.low <= seconds.likeliest <= seconds.high <= 86_400
   }) and if @percent is some(share) { 0 <= share.low <= share.likeliest <= share.high <= 100 }
@@ -97,14 +111,8 @@ fn usual_tolerance(recordings: [Recording]) -> Int {
 
 fn survey_station(station: drive.Station, search: Search, tolerance: Int) -> Station {
   // The low, likeliest and high figures are in that order.
-  claim every period in result.periods {
-    if period.change is some(change) { change.earliest <= period.start <= change.latest }
-  }
-
-  claim every found in result.breaks {
-    0 <= found.seconds.low <= found.seconds.likeliest <= found.seconds.high
-  }
-
+  claim every period in result.periods { period.is_in_order() }
+  claim every found in result.breaks { found.is_in_order() }
   claim every day in result.days { day.is_in_order() }
 
   recordings = station.recordings
@@ -138,7 +146,7 @@ fn describe_period(
   // Every period but the first has a change, whose time is exact only between files that fit.
   proved require drive.is_in_order(recordings), periods.is_history_of(history, recordings)
   claim (result.change is none) == (at == 0)
-  claim if result.change is some(change) { change.earliest <= result.start <= change.latest }
+  claim result.is_in_order()
   claim if result.change is some(change) and change.earliest == change.latest {
     periods.is_exact_change(change.earliest.ms(), history[at - 1], history[at], recordings)
   }
@@ -208,7 +216,8 @@ fn describe_break(
   found: timeline.Break,
 ) -> Break {
   claim result.kind == found.kind and result.start.ms() == found.from
-  claim result.seconds == in_seconds(found.length)
+  claim shows(result.seconds, found.length)
+  claim if found.length.range.low >= 0 { result.is_in_order() }
 
   file = if found.kind == :gap { found.file - 1 } else { found.file }
   period = history[history.partition_point(each => each.files.high < file)]
@@ -241,7 +250,7 @@ fn describe_day(day: timeline.Day) -> Day {
   claim result.date == day.date and result.is_in_order()
   claim if day.recorded is some(recorded) {
     result.seconds is some(seconds)
-      and seconds.likeliest.units == recorded.ms
+      and shows(seconds, recorded)
       and result.percent is some(share)
       and (share.likeliest == 100) == (recorded.ms == ms_per_day)
   } else {
@@ -255,6 +264,12 @@ fn describe_day(day: timeline.Day) -> Day {
   })
 
   Day { date: day.date, seconds: day.recorded.map(in_seconds), percent }
+}
+
+spec fn shows(seconds: Estimate<Seconds>, amount: timeline.Estimate) -> Bool {
+  seconds.low.units == amount.range.low
+    and seconds.likeliest.units == amount.ms
+    and seconds.high.units == amount.range.high
 }
 
 fn in_seconds(amount: timeline.Estimate) -> Estimate<Seconds> {

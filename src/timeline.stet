@@ -215,6 +215,15 @@ pub fn Timeline.days(self) -> List<Day> {
     }
   }
 
+  // No date is skipped or repeated, and the last is late enough for every file.
+  claim every at, day in result {
+    day.date.day_number() == @likeliest[0].from.floor_div(ms_per_day) + at
+  }
+
+  claim every span in @likeliest {
+    span.to <= (@likeliest[0].from.floor_div(ms_per_day) + result.size) * ms_per_day
+  }
+
   // A day is either the time that the files hold on that date, or unknown because one of them is.
   claim every day in result {
     if day.recorded is some(recorded) {
