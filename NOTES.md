@@ -5,6 +5,7 @@
 - **Which setups count as possible?** If every file has the same length and spacing, any rate fits with some header, so the search needs bounds. They are a header of up to 16,384 bytes and a drift of up to 1,000 ppm, and options change both.
 - **May one short file choose among setups that others establish?** If it fits one of them to the byte, that one is put first. The rest stay in the report, and in each day's range, until a second file agrees.
 - **Should a file at a change that misses a setup by under a second go to that setup?** If the others fit to the byte it isn't certain, so it usually goes to the old setup. A change with no stop, at a moment that the names round off, can then show a gap whose range starts near 0s. The one exception is a file of the setup's usual length whose next name is off by no more than the tolerance. It's uncertain but stays with that setup, because a slight drift makes such files, and rule 5 comes first.
+- **Are two like files and one odd file enough for a rate?** They're three files, so today they are, if an allowed setup fits all three. But the odd file then chooses the rate, and it may have been cut short. Asking for a fourth would make more short periods unknown.
 
 ## Rules that must always hold
 1. No recording is ever opened, and nothing on the drive is changed.
@@ -23,14 +24,16 @@
 - A file at a change is held against the setup that the other files give. It has to fit to the byte if they do, or all but one. Otherwise it may miss by twice as much as the worst of them, within the tolerance, or by the whole tolerance if the clock drifts.
 - Such a file may choose among setups that tie only if it's next to the setup's files, and the time to the next start is shorter than some of theirs.
 - A length is a setup's usual one if half of its files have it, or half of those by the change: the old setup's last 5, or the new one's first 20.
-- An uncertain file is no evidence of a setup, unless it's within the tolerance and is needed to make three. A period that's left with fewer has no setup.
+- An uncertain file is no evidence of a setup, unless it's within the tolerance and is needed to make three. A period that's left with fewer has no setup, and nor has one whose final files fit none.
+- A file at a change is uncertain if it misses the likeliest setup that's finally reported, even if it fitted a trial one. A change to or from an unknown setup never has an exact time: its range takes in one more file on that side.
 - Files of the usual length that are further apart are gaps, and not a slower rate, until there are ten in a row.
 - Files that are just the size of a neighboring setup's header hold no time. If all of a setup's files could be bare headers, the report warns of that.
 - Rates are whole bytes per second, or whole samples with `--sample-size`. Tenths, hundredths and thousandths are tried only if no coarser rate fits.
 - A file is no evidence of a rate if it implies a gigabyte a second or more, or if the next starts within the tolerance.
 - If nine files in ten fit a setup to the byte, only such setups are listed, and a mismatch of one sample is a gap or an overlap. Otherwise a mismatch has to be about one and a half times the tolerance, and more in a short series.
 - Drift is reported once it has added up to about three times the tolerance. Before that, its steps may show as one-second gaps or overlaps. It's steady if each third of the files has its share. Positive drift means that the names' clock is the faster.
-- Of setups that tie, the likeliest has files of a round duration, and then a round rate and a small header.
+- Of setups that tie, the likeliest has files of a round duration, and then a round rate and a small header. One that fits only two files may be listed, but never comes first.
+- If barely half of the files fit a setup to the byte, and ruling out a tie would mean trying over 64 kinds of file, the setups are matched within the tolerance instead.
 - If over 2,000 rates fit a drifting or rounded series, the roundest are listed and the rest are given as a range.
 - A sample's size is inferred only from three or more files that end at different fractions of a second. Otherwise a file is called partial "if" samples have 2, 3 or 4 bytes.
 - Times and days are those of the clock that named the files. A zone in a name isn't applied, years run from 1900 to 9999, and fractions are cut to milliseconds.
