@@ -79,15 +79,25 @@ pub spec fn Timeline.has_files_of(self, period: Period, end: Int, recordings: [R
     and every file in period.files.low..end {
       span = @likeliest[file]
       span.from == recordings[file].start
-        and is_end_of(span.to, recordings[file], period)
+        and is_end_of(span.to, recordings, file, period)
         and (period.fit is not none or @unknown.has(span))
     }
 }
 
 // The file's whole samples last until `end` under the period's likeliest setup, within its
 // tolerance.
-pub spec fn is_end_of(end: Int, recording: Recording, period: Period) -> Bool {
-  (some(fit), some(samples)) = (period.fit, period.samples) else return true
+pub spec fn is_end_of(end: Int, recordings: [Recording], file: Int, period: Period) -> Bool {
+  recording = recordings.get(file) else return false
+
+  // Without a setup, the file is taken to last until the next one starts.
+  (some(fit), some(samples)) = (period.fit, period.samples) else {
+    return if recordings.get(file + 1) is some(next) {
+      end == next.start
+    } else {
+      end > recording.start or end == time.max_millis
+    }
+  }
+
   Line { pivot, header } = fit.setups[0].line
   payload = pivot.bytes - header * pivot.files
   held = max(samples.trimmed(recording.bytes) - header, 0) * pivot.ms
@@ -102,7 +112,7 @@ pub spec fn is_end_of(end: Int, recording: Recording, period: Period) -> Bool {
 // Returns when the file ends, if it belongs to this period.
 fn ending(recordings: [Recording], file: Int, period: Period) -> Estimate {
   proved require drive.is_in_order(recordings)
-  claim is_end_of(result.ms, recordings[file], period)
+  claim is_end_of(result.ms, recordings, file, period)
 
   start = recordings[file].start
   (some(fit), some(samples)) = (period.fit, period.samples) else {
