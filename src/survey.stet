@@ -117,19 +117,28 @@ fn survey_station(station: drive.Station, search: Search, tolerance: Int) -> Sta
 
   recordings = station.recordings
   history = periods.find(recordings, tolerance, search)
-  allowed_error: ProofOnly<Int> = proof_only(tolerance)
   times = Timeline.of(recordings, history)
   Station {
     name: station.name,
     recordings: recordings.size,
-    periods: List.filled_by(
-      history.size,
-      at => describe_period(recordings, history, at, allowed_error, search),
-    ),
+    periods: describe_periods(recordings, history, proof_only(tolerance), search),
     breaks: times.breaks().map(found => describe_break(recordings, history, found)),
     partial_samples: history.flat_map(period => partial_samples(recordings, period)),
     days: times.days().map(describe_day),
   }
+}
+
+fn describe_periods(
+  recordings: [Recording],
+  history: [periods.Period],
+  tolerance: ProofOnly<Int>,
+  search: Search,
+) -> List<Period> {
+  proved require every period in history { period.is_established(recordings, tolerance, search) }
+  proved require drive.is_in_order(recordings), periods.is_history_of(history, recordings)
+  claim result.size == history.size and every period in result { period.is_in_order() }
+
+  List.filled_by(history.size, at => describe_period(recordings, history, at, tolerance, search))
 }
 
 fn describe_period(
