@@ -42,3 +42,16 @@ test "a folder that can't be read is reported, and the rest are listed" {
   expect listing.stations.map(summary) == ["B/*.raw [2]"]
   expect listing.unreadable == [`"A": access is denied`]
 }
+
+test "numbered stations below a date folder aren't one station" {
+  (one, other) = each(("4711", "4712"), ("T01", "T02"), ("101", "102"))
+  for hour in 10..14 { add("2027/{one}/20270101T{hour}.raw", 1) }
+  for hour in [10, 13] { add("2027/{other}/20270101T{hour}.raw", 2) }
+  expect list("post", "").stations.map(summary)
+    == ["{one}/*.raw [1, 1, 1, 1]", "{other}/*.raw [2, 2]"]
+}
+
+test "a year's folder can be surveyed by itself" {
+  for day in [1, 2, 4] { add("00{day}/2027010{day}T12.raw", day) }
+  expect list("post", "").stations.map(summary) == ["*.raw [1, 2, 4]"]
+}
