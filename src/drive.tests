@@ -1,5 +1,8 @@
 import file_details
+import random
 import system { FakeDisk }
+import zone
+import ./recorder
 
 with Fs, Disk, FileInfo, FileControl = FakeDisk.new()
 
@@ -54,4 +57,49 @@ test "numbered stations below a date folder aren't one station" {
 test "a year's folder can be surveyed by itself" {
   for day in [1, 2, 4] { add("00{day}/2027010{day}T12.raw", day) }
   expect list("post", "").stations.map(summary) == ["*.raw [1, 2, 4]"]
+}
+
+// S stands for the station's folder, and the rest is a format for the time.
+const layouts = [
+  "S",
+  "S/%Y",
+  "%Y/S",
+  "%Y/S/%j",
+  "%Y/%m/S/%d",
+  "%Y/%m/%d/S",
+  "S/%Y/%j/%H",
+  "S/%Y/%-m/%-d",
+  "%Y-%m/%Y-%m-%d/S",
+  "%Y%m%d/S",
+  "S/%Y.%j",
+  "S/%Y/%m%d",
+]
+
+const station_pairs = [
+  ("1", "2"),
+  ("01", "02"),
+  ("00", "10"),
+  ("101", "102"),
+  ("2026", "2027"),
+  ("20261", "20262"),
+  ("T", "T01"),
+  ("ANMO", "4711"),
+]
+
+// A file's length tells whose it is. The second station has an outage.
+test "each station has just its own files, however the folders are arranged" (seed: u64) {
+  var rng = random.new(seed)
+  layout = rng.choice(layouts) else panic("the list isn't empty")
+  (one, other) = rng.choice(station_pairs) else panic("the list isn't empty")
+  spacing = 1h * (rng.choice([1, 5, 24, 500]) else panic("the list isn't empty"))
+  first = Moment.from_ms(recorder.new_year) + 1h * rng.between(-100, 3000)
+  for at in 0..12 {
+    start = first + spacing * at
+    path = zone.format("{layout}/%Y%m%dT%H.raw", start)
+    add(path.replace("S", one), 1)
+    if not 4 <= at < 7 { add(path.replace("S", other), 2) }
+  }
+
+  lengths = list("post", "").stations.map(station => station.recordings.map(file => file.bytes))
+  expect lengths.sorted() == [List.filled(12, 1), List.filled(9, 2)]
 }
