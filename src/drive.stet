@@ -2,6 +2,7 @@
 import file_trees
 import io
 import system
+import ./folders
 import ./names { Instant }
 
 // `path` is relative to the folder that is surveyed.
@@ -33,7 +34,7 @@ pub data Listing {
 }
 
 type Lister {
-  stations: Map<Text, List<Recording>> = Map(),
+  series: Map<(Text, Text), List<Recording>> = Map(),  // by folder and pattern
   skipped: List<Skipped> = [],
   unreadable: List<Text> = [],
 }
@@ -46,13 +47,31 @@ pub fn list(folder: Path, suffix: Str) -> Listing {
     :enter
   })
 
+  Lister { series, skipped, unreadable } = take lister
+  Listing { stations: by_station(series), skipped, unreadable }
+}
+
+// Series belong to one station if they differ only in their date folders.
+fn by_station(take series: Map<(Text, Text), List<Recording>>) -> List<Station> {
+  var starts = Map<Text, List<Instant>>()
+  for (folder, _), recordings in series {
+    starts.get_or_insert(folder, []).extend(recordings.map(recording => recording.start))
+  }
+
+  undated = folders.without_dates(starts)
+  var by_name = Map<Text, List<Recording>>()
+  for (folder, pattern), edit recordings in series {
+    place = undated.get(folder) else panic("every folder is judged")
+    by_name.get_or_insert("{place}{pattern}", []).append(replace(edit recordings, []))
+  }
+
   var stations = List<Station>()
-  for name, edit recordings in lister.stations {
+  for name, edit recordings in by_name {
     stations.push(Station(name, replace(edit recordings, [])))
   }
 
   stations.sort_by(station => station.name[..])
-  Listing { stations, skipped: lister.skipped, unreadable: lister.unreadable }
+  stations
 }
 
 fn Lister.visit(edit self, entry: file_trees.WalkEntry, suffix: Str) {
@@ -68,7 +87,8 @@ fn Lister.visit(edit self, entry: file_trees.WalkEntry, suffix: Str) {
 
 // The name is judged first, which spares the drive a lookup for each file that isn't a recording.
 fn Lister.add_file(edit self, entry: file_trees.WalkEntry, take path: Text) {
-  name = names.parse(path)
+  name_at = if path.find_last('/') is some(slash) { slash + 1 } else { 0 }
+  name = names.parse(path[name_at..])
     else return @skipped.push(Skipped { path, reason: "no start time in its name" })
   metadata = file_trees.metadata_of(entry) else fail file_trees.error_at(entry, :missing)
   if metadata.kind != :file {
@@ -76,5 +96,5 @@ fn Lister.add_file(edit self, entry: file_trees.WalkEntry, take path: Text) {
   }
 
   recording = Recording { path, start: name.start, bytes: metadata.size }
-  @stations.get_or_insert(name.station, []).push(recording)
+  @series.get_or_insert((path[..name_at], name.pattern), []).push(recording)
 }

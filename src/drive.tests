@@ -103,3 +103,42 @@ test "each station has just its own files, however the folders are arranged" (se
   lengths = list("post", "").stations.map(station => station.recordings.map(file => file.bytes))
   expect lengths.sorted() == [List.filled(12, 1), List.filled(9, 2)]
 }
+
+fn station_names(paths: [Str]) -> List<Text> {
+  for path in paths { add(path, 1) }
+  list("post", "").stations.map(station => station.name)
+}
+
+test "date folders don't divide a station, and other folders do" {
+  (path, name) = each(
+    ("A/2027/02/09/20270209.raw", "A/*.raw"),
+    ("2027-02-09/A/20270209.raw", "A/*.raw"),
+    ("2027/A/040/20270209.raw", "A/*.raw"),
+    ("A/2028/20271231T235959.raw", "A/*.raw"),
+    ("02/4711/20270209.raw", "02/4711/*.raw"),
+  )
+  expect station_names([path]) == [name]
+}
+
+test "a folder's date isn't a file's time" { expect station_names(["20270209/notes.txt"]) == [] }
+
+test "folders that are named for visits or restarts don't divide a station" {
+  paths = [
+    "A/2027-04-20/20270105.raw",
+    "A/20270420T120000/20270601.raw",
+    "A/20270701-20270731/20270715.raw",
+  ]
+  expect station_names(paths) == ["A/*.raw"]
+}
+
+test "a day's folder may hold a backlog, or go by another zone" {
+  hours_ahead = each(0, 1, -8, 13)
+  for at in 0..6 * 24 {
+    start = Moment.from_ms(recorder.new_year) + 1h * at
+    stored = if 24 <= at < 72 { Moment.from_ms(recorder.new_year) + 72h } else { start }
+    folder = zone.format("%Y/%j", stored + 1h * hours_ahead)
+    add(zone.format("{folder}/%Y%m%dT%H.raw", start), 1)
+  }
+
+  expect station_names([]) == ["*.raw"]
+}

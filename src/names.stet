@@ -1,4 +1,4 @@
-// Reads a recording's station and start time from its path.
+// Reads a recording's start time from its name.
 import time
 
 // Milliseconds since 1970 by the clock that named the files, from 1900 to the end of 9999.
@@ -6,8 +6,8 @@ pub type Instant = Int where -2_208_988_800_000 <= it <= time.max_millis
 
 pub const ms_per_day = 86_400_000
 
-// `station` is the path without its date folders, and with * in place of the time.
-pub data Name { station: Text, start: Instant }
+// `pattern` is the name with * in place of the time.
+pub data Name { pattern: Text, start: Instant }
 
 // A way to write a time: a year, a day, and then the first few of the hour, minute and second.
 data Layout { has_month: Bool, clock_fields: Int }
@@ -25,20 +25,18 @@ const layouts = [
 ]
 
 const digits = ascii_set("0123456789")
-const separators = ascii_set("-_.:T ")
+pub const separators = ascii_set("-_.:T ")
 
 // A time as it's written, which may not exist. Without a month, `day` counts from 1 January.
 data Stamp { year: Int, month: Int?, day: Int, clock: [Int; 3], ms: Int, end: Int }
 
-// Returns none if the file's own name has no time in it.
-pub fn parse(path: Str) -> Name? {
-  name_at = if path.find_last('/') is some(slash) { slash + 1 } else { 0 }
-  for at in name_at..path.size {
-    if not path[at].is_digit() or (at > 0 and path[at - 1].is_digit()) { continue }
-    stamp = read_longest_stamp(path, at) else continue
+// Returns none if the name has no time in it.
+pub fn parse(name: Str) -> Name? {
+  for at in 0..name.size {
+    if not name[at].is_digit() or (at > 0 and name[at - 1].is_digit()) { continue }
+    stamp = read_longest_stamp(name, at) else continue
     start = stamp.instant() else continue
-    folders = without_date_folders(path[..name_at], stamp.year)
-    return Name { station: "{folders}{path[name_at..at]}*{path[stamp.end..]}", start }
+    return Name { pattern: "{name[..at]}*{name[stamp.end..]}", start }
   }
 
   none
@@ -91,23 +89,4 @@ fn Stamp.date(self) -> time.Date? {
   if @month is some(month) { return time.Date.of(@year, month, @day) }
   date = try (try time.Date.of(@year, 1, 1)).plus_days(@day - 1)
   if date.year == @year { date } else { none }
-}
-
-// Date folders begin at one that starts with the year, so that a station may be called 01 or 4711.
-// A file near midnight may be in a neighboring year's folder.
-fn without_date_folders(folders: Str, year: Int) -> Text {
-  var kept = "", has_seen_year = false
-  for folder in folders.split('/') {
-    if folder.is_empty() { continue }
-    is_numeric = folder.bytes.all(byte => digits.has(byte) or separators.has(byte))
-    if is_numeric
-        and folder.first_bytes(4).to_int() is some(number)
-        and (number - year).abs() <= 1 {
-      has_seen_year = true
-    }
-
-    if not (is_numeric and has_seen_year) { kept.add("{folder}/") }
-  }
-
-  kept
 }

@@ -1,6 +1,6 @@
 fn described(path: Str) -> Text {
   name = parse(path) else return "none"
-  "{name.station} {time.format_ms(Moment.from_ms(name.start))}"
+  "{name.pattern} {time.format_ms(Moment.from_ms(name.start))}"
 }
 
 test "the usual ways to write a time" {
@@ -24,14 +24,6 @@ expect described("20270209T123456.012999.raw") == "*.raw 2027-02-09T12:34:56.012
 expect described("20161231T235960") == "* 2017-01-01T00:00:00.000Z"
 expect described("ST2001_20270209_123456.raw") == "ST2001_*.raw 2027-02-09T12:34:56.000Z"
 
-test "date folders don't divide a station, and other folders do" {
-  expect described("A/2027/02/09/20270209.raw").starts_with("A/*.raw ")
-  expect described("2027-02-09/A/20270209.raw").starts_with("A/*.raw ")
-  expect described("2027/A/040/20270209.raw").starts_with("A/*.raw ")
-  expect described("A/2028/20271231T235959.raw").starts_with("A/*.raw ")
-  expect described("02/4711/20270209.raw").starts_with("02/4711/*.raw ")
-}
-
 test "a time that doesn't exist isn't read as a shorter one" {
   path = each(
     "20270209T250000.raw",
@@ -40,14 +32,13 @@ test "a time that doesn't exist isn't read as a shorter one" {
     "2027.000.raw",
     "18991231.raw",
     "99991231T235960",
-    "20270209/notes.txt",
     "",
   )
   expect described(path) == "none"
 }
 
 test "a time reads back" (start: Instant) {
-  expect parse("é/{time.format_ms(Moment.from_ms(start))}") == Name { station: "é/*Z", start }
+  expect parse("é_{time.format_ms(Moment.from_ms(start))}") == Name { pattern: "é_*Z", start }
 }
 
 test "no path makes it panic" (before: Text, after: Text) { _ = parse("{before}20270209{after}") }
