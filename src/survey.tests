@@ -244,3 +244,14 @@ test "rates that are too many to list are reported as a range that has the true 
   text = report.text(Survey { stations: [station], skipped: [], unreadable: [] }, true)
   expect text.contains("from {range.low.units / 1000} to {range.high.units / 1000} B/s fit too")
 }
+
+test "a clock that's set back makes overlaps, and no gap or new rate" {
+  var post = Recorder {}
+  post.record(10m, 72)
+  post.pause(0s - each(1h - 2s, 63m))
+  post.record(10m, 72)
+
+  station = surveyed(post.files)
+  expect station.periods.size == 1 and has_setup(station.periods[0], 400, 512)
+  expect station.breaks.all(found => found.kind == :overlap)
+}
