@@ -255,3 +255,27 @@ test "a clock that's set back makes overlaps, and no gap or new rate" {
   expect station.periods.size == 1 and has_setup(station.periods[0], 400, 512)
   expect station.breaks.all(found => found.kind == :overlap)
 }
+
+test "however far a clock is set back, the setup stays and no time is lost" (seed: u64) {
+  var rng = random.new(seed)
+  seconds = rng.choice([60, 600, 3600]) else panic("the list isn't empty")
+  (before, after) = (rng.between(12, 100), rng.between(12, 100))
+  repeated = rng.below(min(before, after) - 11)
+
+  // Files that fall halfway between the others are just like those of a doubled rate.
+  offset = rng.between(0, seconds / 2 - 3) * if rng.below(2) == 0 { 1 } else { -1 }
+  set_back = 1s * (seconds * (repeated + 1) + offset)
+  var post = Recorder { rate: rng.choice(rates) else panic("the list isn't empty") }
+  post.record(1s * seconds, before)
+  post.pause(0s - set_back)
+  post.record(1s * seconds, after)
+
+  station = surveyed(post.files)
+  expect station.periods.size == 1 and station.breaks.all(found => found.kind == :overlap)
+
+  // Files that are just a second out of step pass for rounded names, so no figure is then exact.
+  if offset.abs() == 1 { return }
+  expect has_setup(station.periods[0], post.rate, 512)
+  expect station.breaks.sum(found => found.seconds.likeliest.units) == set_back.ms()
+  expect station.days.sum(day => day.seconds?.likeliest.units else 0) == post.elapsed
+}
