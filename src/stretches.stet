@@ -6,7 +6,7 @@ pub const min_files = 3
 
 const files_watched = 5        // A new line has to fit three of this many files in a row.
 const files_sampled = 32       // This many stand for a stretch when it's compared with another.
-const files_to_slow_down = 10  // See `is_missing_files`.
+const files_to_slow_down = 10  // See `is_out_of_step_with`.
 const files_beyond_chance = 5  // This many in a row don't lie on a line by chance.
 
 // `fitted` has the files that ran until the next one started.
@@ -161,8 +161,7 @@ fn without_coincidences(take stretches: List<Stretch>, points: [Point]) -> List<
         points.size
       }
 
-      kept[at].fitted.size * 4 >= to - from
-        or lines.run_lengths(kept[at].fitted).any(length => length >= files_beyond_chance)
+      kept[at].fitted.size * 4 >= to - from or kept[at].has_run_of(files_beyond_chance)
     })
 
     if not is_real.has(false) { return kept }
@@ -236,20 +235,30 @@ fn Stretch.adds_nothing_to(self, neighbor: Stretch, slack: Int) -> Bool {
   var own_files = 0
   for point in @fitted {
     if not neighbor.line.fits(point, slack) { own_files += 1 }
-    if own_files >= min_files { return @is_missing_files(neighbor, slack) }
+    if own_files >= min_files { return @is_out_of_step_with(neighbor, slack) }
   }
 
   true
 }
 
-// If every other file is lost, the rest look like half the rate. So files of the usual length that
-// are further apart count as gaps, unless that goes on for longer than luck would have it.
-fn Stretch.is_missing_files(self, neighbor: Stretch, slack: Int) -> Bool {
+// Whether these are the neighbor's usual files, and only their spacing makes them look different.
+fn Stretch.is_out_of_step_with(self, neighbor: Stretch, slack: Int) -> Bool {
   (ours, theirs) = (@typical_file(), neighbor.typical_file())
-  @fitted.size <= neighbor.fitted.size
-    and ours.ms > theirs.ms
-    and neighbor.line.fits(Point { ..theirs, bytes: ours.bytes }, slack)
-    and lines.run_lengths(@fitted).all(length => length < files_to_slow_down)
+  if not neighbor.line.fits(Point { ..theirs, bytes: ours.bytes }, slack) { return false }
+  is_smaller = @fitted.size <= neighbor.fitted.size
+
+  // If every other file is lost, the rest look like half the rate. So files that are further apart
+  // count as gaps, unless that goes on for longer than luck would have it.
+  if ours.ms > theirs.ms { return is_smaller and not @has_run_of(files_to_slow_down) }
+
+  // After a clock is set back, new files fall between the old, and every other one looks faster.
+  ours.ms < theirs.ms
+    and not @has_run_of(min_files)
+    and (is_smaller or neighbor.has_run_of(files_to_slow_down))
+}
+
+fn Stretch.has_run_of(self, files: Int) -> Bool {
+  lines.run_lengths(@fitted).any(length => length >= files)
 }
 
 fn Stretch.typical_file(self) -> Point { lines.commonest(lines.spread(@fitted, files_sampled))[0] }
