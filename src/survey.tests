@@ -279,3 +279,17 @@ test "however far a clock is set back, the setup stays and no time is lost" (see
   expect station.breaks.sum(found => found.seconds.likeliest.units) == set_back.ms()
   expect station.days.sum(day => day.seconds?.likeliest.units else 0) == post.elapsed
 }
+
+test "a slight drift that varies with the season isn't hundreds of gaps" {
+  var post = Recorder {}
+  for ms_gained in [108, 36, 72] {
+    for _ in 0..300 {
+      post.record(1h)
+      post.pause(1ms * ms_gained)
+    }
+  }
+
+  station = surveyed(post.files)
+  expect station.breaks.size == 0
+  expect station.periods.map(period => period.timekeeping) == [:uneven_drift]
+}
