@@ -293,3 +293,34 @@ test "a slight drift that varies with the season isn't hundreds of gaps" {
   expect station.breaks.size == 0
   expect station.periods.map(period => period.timekeeping) == [:uneven_drift]
 }
+
+test "an unbroken record has no breaks, however its clock's drift varies" (seed: u64) {
+  var rng = random.new(seed), post = Recorder { elapsed: rng.below(1000) }
+  (lasts, sign) = (rng.choice([10m, 1h, 24h]) else panic("the list isn't empty"), each(1, -1))
+
+  // Each season adds up to at least four seconds.
+  for _ in 0..3 {
+    ms_gained = sign * rng.between(20, 250)
+    for _ in 0..rng.between(200, 300) {
+      post.record(lasts)
+      post.pause(1ms * ms_gained)
+    }
+  }
+
+  station = surveyed(post.files)
+  expect station.breaks.size == 0
+  expect station.periods.size == 1 and has_setup(station.periods[0], 400, 512)
+  expect station.periods[0].timekeeping != :no_drift
+}
+
+test "a few one-second stops and short files are still gaps" {
+  var post = Recorder {}
+  for at in 0..300 {
+    post.record(1h)
+    if at < 50 and at % 10 == 0 { post.pause(1s) }
+    if at < 50 and at % 10 == 5 { post.add_bytes(-400) }
+  }
+
+  expect surveyed(post.files).breaks.map(found => found.seconds.likeliest.units)
+    == List.filled(10, 1000)
+}
