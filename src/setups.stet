@@ -40,6 +40,8 @@ pub data Fit {
 // decimals are tried only if none fits.
 const rate_steps = [1000, 100, 10, 1]
 
+const steps_of_uneven_drift = 10
+
 // All that the report relies on: `points` establish the likeliest setup, and no tie is left out.
 pub spec fn Fit.is_fit_of(self, points: [Point], tolerance: Int, search: Search) -> Bool {
   opaque
@@ -145,8 +147,9 @@ pub fn fit(points: [Point], tolerance: Int, search: Search) -> Fit? {
     if trend is some(known)
         and approximate_fit(known, points, step, headers, search) is some((rough, is_round)) {
       // Under a slowly drifting clock, nearly all intervals can still be alike.
-      is_exact = matches.any(each => lines.is_nearly_all(each.fitted, points.size))
-      if not is_exact or (is_round and rough.timekeeping == :steady_drift) { return rough }
+      rival =
+        matches.first_where(each => lines.is_nearly_all(each.fitted, points.size)) else return rough
+      if is_round and shows_drift(rough, rival.line, points) { return rough }
     }
 
     if not matches.is_empty() {
@@ -160,6 +163,14 @@ pub fn fit(points: [Point], tolerance: Int, search: Search) -> Fit? {
   }
 
   none
+}
+
+// A few short stops can pass for an uneven drift, so that needs many names to miss the exact line.
+fn shows_drift(rough: Fit, exact_line: Line, points: [Point]) -> Bool {
+  if rough.timekeeping != :uneven_drift { return rough.timekeeping == :steady_drift }
+  usual = lines.commonest(points)[0]
+  points.count(point => point.ms != usual.ms and not exact_line.fits(point, 0))
+    >= steps_of_uneven_drift
 }
 
 // If nearly all files fit just one header to the byte, there's no need to allow for others.

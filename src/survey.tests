@@ -315,12 +315,13 @@ test "an unbroken record has no breaks, however its clock's drift varies" (seed:
 
 test "a few one-second stops and short files are still gaps" {
   var post = Recorder {}
+  is_varied = each(false, true)
   for at in 0..300 {
-    post.record(1h)
+    post.record(if is_varied { 10m * (1 + at * at % 7) } else { 1h })
     if at < 50 and at % 10 == 0 { post.pause(1s) }
-    if at < 50 and at % 10 == 5 { post.add_bytes(-400) }
+    if at < (if is_varied { 40 } else { 50 }) and at % 10 == 5 { post.add_bytes(-400) }
   }
 
   expect surveyed(post.files).breaks.map(found => found.seconds.likeliest.units)
-    == List.filled(10, 1000)
+    == List.filled(if is_varied { 9 } else { 10 }, 1000)
 }
