@@ -296,3 +296,29 @@ test "two setups can have the same usual length" with scenarios {
     """
   expect_report([(0s, 6, 10m, 2464), (1h, 12, 20m, 2464)], expected)
 }
+
+test "one late name within the tolerance that's given is no gap" with scenarios {
+  with_post([], () => {
+    for at in 10..22 {
+      write_file(
+        "post/A_20270101T{at}00{if at == 15 { 20 } else { 10 }}.raw",
+        List.filled(14_464, u8(0)),
+      )
+    }
+
+    expect run_command("post --header 64").stdout.contains("gap of 10s")
+    expect not run_command("post --header 64 --tolerance 1m").stdout.contains("Gaps")
+  })
+}
+
+test "one name with a fraction doesn't make the others look exact" with scenarios {
+  with_post([], () => {
+    for at in 0..30 {
+      start = Moment.epoch() + 600_250ms * at
+      clock = time.format_ms(start)[11..if at == 29 { 23 } else { 19 }].replace(":", "")
+      write_file("post/A_20270101T{clock}.raw", List.filled(64 + 2401, u8(0)))
+    }
+
+    expect not run_command("post --header 64").stdout.contains("Gaps")
+  })
+}
