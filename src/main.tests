@@ -1,4 +1,5 @@
 // These tests run the real main on a simulated machine.
+import random
 import time
 import server/scenarios { CommandResult, main_host, run_command, write_file }
 
@@ -320,5 +321,31 @@ test "one name with a fraction doesn't make the others look exact" with scenario
     }
 
     expect not run_command("post --header 64").stdout.contains("Gaps")
+  })
+}
+
+type LateNames = Int where 0 <= it <= 12
+type NamesWithFractions = Int where 0 <= it <= 30
+
+// A recorder writes 30 files with no stop, and its last few names have fractions.
+test "an unbroken record has no breaks, whatever errors its names are allowed" (
+  seed: u64,
+  late_names: LateNames,
+  with_fractions: NamesWithFractions,
+) with scenarios {
+  var rng = random.new(seed), delays = List.filled(30, 0s)
+  for _ in 0..late_names { delays[rng.below(30)] = 1s * rng.between(1, 19) }
+  quarters = rng.between(2400, 2403)
+  with_post([], () => {
+    for at, delay in delays {
+      start = Moment.epoch() + 250ms * quarters * at + delay
+      clock = time.format_ms(start)[11..if at < 30 - with_fractions { 19 } else { 23 }]
+      write_file("post/A_20270101T{clock}.raw", List.filled(64 + quarters, u8(0)))
+    }
+
+    result = run_command("post --header 64{if late_names > 0 { " --tolerance 20s" } else { "" }}")
+    expect result.stdout.contains("Setup from 2027-01-01 00:00:")
+      and result.stdout.contains(" 4 B/s")
+    expect not result.stdout.contains("Gaps") and not result.stdout.contains("New setup")
   })
 }
