@@ -260,7 +260,7 @@ fn leeway(fit: Fit, witnesses: [Point]) -> i128 {
     .filter(bytes => bytes > 0)
 
   // One stray file doesn't lower the standard of those that fit to the byte.
-  if fit.has_exact_names and misses.size == 1 { 0 } else { 2 * (misses.max() else 0) }
+  if fit.is_exact and misses.size == 1 { 0 } else { 2 * (misses.max() else 0) }
 }
 
 // Returns the files that the setup finally rests on. Those at its edges count even if the stretch's

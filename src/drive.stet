@@ -5,8 +5,8 @@ import system
 import ./folders
 import ./names { Instant }
 
-// `path` is relative to the folder that is surveyed.
-pub data Recording { path: Text, start: Instant, bytes: Int }
+// `path` is relative to the folder that is surveyed. `has_fraction` is about the time in its name.
+pub data Recording { path: Text, start: Instant, bytes: Int, has_fraction: Bool = false }
 
 // The recordings are in order of their start, and then of their length.
 pub type Station { pub readonly name: Text, pub readonly recordings: List<Recording> }
@@ -95,6 +95,12 @@ fn Lister.add_file(edit self, entry: file_trees.WalkEntry, take path: Text) {
     return @skipped.push(Skipped { path, reason: "not a regular file" })
   }
 
-  recording = Recording { path, start: name.start, bytes: metadata.size }
+  recording = Recording {
+    path,
+    start: name.start,
+    bytes: metadata.size,
+    has_fraction: name.has_fraction,
+  }
+
   @series.get_or_insert((path[..name_at], name.pattern), []).push(recording)
 }

@@ -7,7 +7,7 @@ pub type Instant = Int where -2_208_988_800_000 <= it <= time.max_millis
 pub const ms_per_day = 86_400_000
 
 // `pattern` is the name with * in place of the time.
-pub data Name { pattern: Text, start: Instant }
+pub data Name { pattern: Text, start: Instant, has_fraction: Bool }
 
 // A way to write a time: a year, a day, and then the first few of the hour, minute and second.
 data Layout { has_month: Bool, clock_fields: Int }
@@ -28,7 +28,7 @@ const digits = ascii_set("0123456789")
 pub const separators = ascii_set("-_.:T ")
 
 // A time as it's written, which may not exist. Without a month, `day` counts from 1 January.
-data Stamp { year: Int, month: Int?, day: Int, clock: [Int; 3], ms: Int, end: Int }
+data Stamp { year: Int, month: Int?, day: Int, clock: [Int; 3], ms: Int?, end: Int }
 
 // Returns none if the name has no time in it.
 pub fn parse(name: Str) -> Name? {
@@ -36,7 +36,11 @@ pub fn parse(name: Str) -> Name? {
     if not name[at].is_digit() or (at > 0 and name[at - 1].is_digit()) { continue }
     stamp = read_longest_stamp(name, at) else continue
     start = stamp.instant() else continue
-    return Name { pattern: "{name[..at]}*{name[stamp.end..]}", start }
+    return Name {
+      pattern: "{name[..at]}*{name[stamp.end..]}",
+      start,
+      has_fraction: stamp.ms is not none,
+    }
   }
 
   none
@@ -51,12 +55,12 @@ fn read_longest_stamp(text: [u8], at: Int) -> Stamp? {
 }
 
 fn read_stamp(text: [u8], from: Int, layout: Layout) -> Stamp? {
-  var at = from, clock = [0; 3], ms = 0
+  var at = from, clock = [0; 3]
   year = try read_field(text, edit at, 4)
   month: Int? = if layout.has_month { try read_field(text, edit at, 2) } else { none }
   day = try read_field(text, edit at, if layout.has_month { 2 } else { 3 })
   for field in 0..layout.clock_fields { clock[field] = try read_field(text, edit at, 2) }
-  if layout.clock_fields == 3 { ms = read_fraction(text, edit at) }
+  ms = if layout.clock_fields == 3 { read_fraction(text, edit at) } else { none }
   if text.skip(at, digits) > at { return none }
   Stamp { year, month, day, clock, ms, end: at }
 }
@@ -70,10 +74,10 @@ fn read_field(text: [u8], edit at: Int, width: Int) -> Int? {
 }
 
 // Reads a fraction of a second, if there is one, and returns its whole milliseconds.
-fn read_fraction(text: [u8], edit at: Int) -> Int {
-  if text.get(at) != '.' { return 0 }
+fn read_fraction(text: [u8], edit at: Int) -> Int? {
+  if text.get(at) != '.' { return none }
   fraction = text[at + 1..text.skip(at + 1, digits)]
-  ms = fraction.first_items(3).parse_digits(10) else return 0
+  ms = try fraction.first_items(3).parse_digits(10)
   at += 1 + fraction.size
   ms * 10.pow(3 - min(fraction.size, 3))
 }
@@ -82,7 +86,7 @@ fn Stamp.instant(self) -> Instant? {
   (hour, minute, second) = (@clock[0], @clock[1], @clock[2])
   if hour > 23 or minute > 59 or second > 60 { return none }  // 60 is a leap second.
   day = (try @date()).day_number()
-  Instant.of(day * ms_per_day + ((hour * 60 + minute) * 60 + second) * 1000 + @ms)
+  Instant.of(day * ms_per_day + ((hour * 60 + minute) * 60 + second) * 1000 + (@ms else 0))
 }
 
 fn Stamp.date(self) -> time.Date? {

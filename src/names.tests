@@ -38,7 +38,8 @@ test "a time that doesn't exist isn't read as a shorter one" {
 }
 
 test "a time reads back" (start: Instant) {
-  expect parse("é_{time.format_ms(Moment.from_ms(start))}") == Name { pattern: "é_*Z", start }
+  expect parse("é_{time.format_ms(Moment.from_ms(start))}")
+    == Name { pattern: "é_*Z", start, has_fraction: true }
 }
 
 test "no path makes it panic" (before: Text, after: Text) { _ = parse("{before}20270209{after}") }

@@ -20,6 +20,7 @@ pub fn Recorder.record(edit self, each_lasts: Duration, count: Int = 1) {
       path: "file{@files.size}",
       start: new_year + by_clock.round_down(@name_step),
       bytes: @header + @rate * each_lasts.ms() / 1000,
+      has_fraction: @name_step < 1000,
     })
 
     @elapsed += each_lasts.ms()

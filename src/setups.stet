@@ -5,7 +5,12 @@ import ./lines { Line, Point, Range, count_on_time }
 import ./stretches { min_files }
 
 // The setups that are considered.
-pub data Search { headers: Range, max_drift_ppm: Int = 1000, sample_bytes: Int? = none }
+pub data Search {
+  headers: Range,
+  max_drift_ppm: Int = 1000,
+  sample_bytes: Int? = none,
+  has_loose_names: Bool = false,  // they're said to be off by more than their rounding
+}
 
 pub data Setup {
   rate: Int,                      // in thousandths of a byte per second
@@ -33,6 +38,7 @@ pub data Fit {
   timekeeping: Timekeeping = :no_drift,
   extremes: List<Line>,  // between them, these give any file its shortest and longest duration
   tolerance: Int,  // a mismatch of fewer milliseconds than this may be an error in the names
+  is_exact: Bool = false,  // nearly all files fit to the byte
   has_exact_names: Bool = false,  // if so, a mismatch of even one sample is real
 } where not setups.is_empty()
 
@@ -158,6 +164,7 @@ pub fn fit(points: [Point], tolerance: Int, search: Search) -> Fit? {
         points,
         Trial { rate_step: step, headers: search.headers, slack: none },
         tolerance,
+        search,
       )
     }
   }
@@ -180,7 +187,13 @@ fn certain_header(families: [exact.Family], files: Int) -> Range? {
   if is_certain and families.all(family => family.tally == first) { first.headers } else { none }
 }
 
-fn exact_fit(matches: [exact.Match], points: [Point], trial: Trial, tolerance: Int) -> Fit {
+fn exact_fit(
+  matches: [exact.Match],
+  points: [Point],
+  trial: Trial,
+  tolerance: Int,
+  search: Search,
+) -> Fit {
   claim result.trial == trial and result.tolerance == tolerance
   claim every each in matches {
     result.lists(each.rate, each.line.header) and each.fitted <= result.setups[0].fitted
@@ -201,8 +214,9 @@ fn exact_fit(matches: [exact.Match], points: [Point], trial: Trial, tolerance: I
   })
 
   setups.sort_by(setup => (-setup.fitted, oddness(setup)))
-  has_exact_names = lines.is_nearly_all(setups[0].fitted, points.size)
-  Fit { trial, extremes: extremes(setups), setups, tolerance, has_exact_names }
+  is_exact = lines.is_nearly_all(setups[0].fitted, points.size)
+  has_exact_names = is_exact and not search.has_loose_names
+  Fit { trial, extremes: extremes(setups), setups, tolerance, is_exact, has_exact_names }
 }
 
 // Also returns whether the likeliest setup's files last a round number of seconds.
@@ -337,7 +351,7 @@ pub spec fn Fit.is_fitted_by(self, point: Point) -> Bool {
 
 // Whether the likeliest setup leads another only because one file fits it to the byte.
 pub fn Fit.rests_on_one_file(self) -> Bool {
-  @has_exact_names and @setups[@setups.size - 1].fitted < @setups[0].fitted
+  @is_exact and @setups[@setups.size - 1].fitted < @setups[0].fitted
 }
 
 // Whether a file of this length ran until a file that started `ms` after it.

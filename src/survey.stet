@@ -99,14 +99,19 @@ pub fn of(listing: Listing, search: Search, tolerance: Int?) -> Survey {
   claim result.unreadable == listing.unreadable and result.skipped == listing.skipped
 
   stations = listing.stations.map(station => {
-    survey_station(station, search, tolerance else usual_tolerance(station.recordings))
+    usual = usual_tolerance(station.recordings)
+    chosen = tolerance else usual
+    survey_station(station, Search { ..search, has_loose_names: chosen > usual }, chosen)
   })
 
   Survey { stations, skipped: listing.skipped, unreadable: listing.unreadable }
 }
 
+// It has to allow for the coarsest name. Fractions that are all zero may be just padding.
 fn usual_tolerance(recordings: [Recording]) -> Int {
-  if recordings.any(recording => recording.start % 1000 != 0) { 100 } else { 1000 }
+  is_fine = recordings.all(recording => recording.has_fraction)
+    and recordings.any(recording => recording.start % 1000 != 0)
+  if is_fine { 100 } else { 1000 }
 }
 
 fn survey_station(station: drive.Station, search: Search, tolerance: Int) -> Station {
