@@ -325,3 +325,14 @@ test "a few one-second stops and short files are still gaps" {
   expect surveyed(post.files).breaks.map(found => found.seconds.likeliest.units)
     == List.filled(if is_varied { 9 } else { 10 }, 1000)
 }
+
+test "a clock that starts to drift isn't a change of setup" {
+  var post = Recorder { name_step: 1 }
+  post.record(1h, 30)
+  for _ in 0..30 {
+    post.record(1h)
+    post.pause(72ms)
+  }
+
+  expect surveyed(post.files).periods.size == 1
+}
