@@ -336,3 +336,28 @@ test "a clock that starts to drift isn't a change of setup" {
 
   expect surveyed(post.files).periods.size == 1
 }
+
+// Each season's files are all spaced alike, so each season lies on an exact line of its own.
+test "a history is divided where the header changes, and not where the drift does" (seed: u64) {
+  var rng = random.new(seed), post = Recorder { name_step: 1 }, ms_gained = 0
+  var starts = List<Int>()
+  for season in 0..rng.between(2, 4) {
+    if season > 0 and rng.below(2) == 0 {
+      post.header += 4
+      starts.push(new_year + post.elapsed)
+    } else {
+      ms_gained = rng.between(0, 60)
+    }
+
+    for _ in 0..rng.between(10, 30) {
+      post.record(1h)
+      post.pause(1ms * ms_gained)
+    }
+  }
+
+  changes = surveyed(post.files).periods.filter_map(period => period.change)
+  expect changes.size == starts.size
+  for at, change in changes {
+    expect change.earliest.ms() <= starts[at] <= change.latest.ms()
+  }
+}
