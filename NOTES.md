@@ -27,6 +27,7 @@
 - An uncertain file is no evidence of a setup, unless it's within the tolerance and is needed to make three. A period that's left with fewer has no setup, and nor has one whose final files fit none.
 - A file at a change is uncertain if it misses the likeliest setup that's finally reported, even if it fitted a trial one. A change to or from an unknown setup never has an exact time: its range takes in one more file on that side.
 - Files of the usual length that are further apart are gaps, and not a slower rate, until there are ten in a row. Those that are closer together are overlaps, as after a clock is set back, until there are three in a row.
+- If the files keep their length and their spacing shifts by under twice the tolerance, that's the clock and not a change of setup.
 - Files that are just the size of a neighboring setup's header hold no time. If all of a setup's files could be bare headers, the report warns of that.
 - Rates are whole bytes per second, or whole samples with `--sample-size`. Tenths, hundredths and thousandths are tried only if no coarser rate fits.
 - A file is no evidence of a rate if it implies a gigabyte a second or more, or if the next starts within the tolerance.

@@ -53,9 +53,12 @@ pub fn divide(points: [Point], tolerance: Int, headers: Range) -> List<Stretch> 
     // A stretch that wasn't split may keep files beyond its edge, and none can count for two.
     taken = stretches.last().map(earlier => position(earlier.last_file(), points) + 1) else 0
     own = points[min(max(edges[at], taken), edges[at + 1])..edges[at + 1]]
-    exact = find(own, 0, headers)
-    if exact.size > 1
-        and lines.is_nearly_all(exact.sum(part => part.fitted.size), stretch.fitted.size) {
+    var exact = find(own, 0, headers)
+    is_exact = lines.is_nearly_all(exact.sum(part => part.fitted.size), stretch.fitted.size)
+
+    // If the files keep their length and only their spacing shifts, it's the clock that changed.
+    exact.dedup_by(part => part.typical_file().bytes)
+    if exact.size > 1 and is_exact {
       stretches.append(refitted(exact, own, slack, headers))
     } else {
       stretches.push(stretch)
