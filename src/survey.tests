@@ -337,7 +337,8 @@ test "a clock that starts to drift isn't a change of setup" {
   expect surveyed(post.files).periods.size == 1
 }
 
-// Each season's files are all spaced alike, so each season lies on an exact line of its own.
+// Each season's files are all spaced alike, so each season lies on an exact line of its own. That
+// takes ten files in a row, and the last file of all has no spacing.
 test "a history is divided where the header changes, and not where the drift does" (seed: u64) {
   var rng = random.new(seed), post = Recorder { name_step: 1 }, ms_gained = 0
   var starts = List<Int>()
@@ -349,7 +350,7 @@ test "a history is divided where the header changes, and not where the drift doe
       ms_gained = rng.between(0, 60)
     }
 
-    for _ in 0..rng.between(10, 30) {
+    for _ in 0..rng.between(11, 30) {
       post.record(1h)
       post.pause(1ms * ms_gained)
     }
@@ -360,4 +361,15 @@ test "a history is divided where the header changes, and not where the drift doe
   for at, change in changes {
     expect change.earliest.ms() <= starts[at] <= change.latest.ms()
   }
+}
+
+test "under a drifting clock, a small change of header isn't put a file late" {
+  // The names gain a second just as the new setup's first file ends.
+  var post = Recorder { drift_ppm: 20 }
+  post.record(1h, 97)
+  post.header = 640
+  post.record(1h, 103)
+
+  periods = surveyed(post.files).periods
+  expect periods.map(period => period.recordings) == [97, 103]
 }
