@@ -22,6 +22,7 @@
 - Those files must include five in a row, or be a quarter of the files around them. Otherwise they're taken as a coincidence.
 - A change needs three such files on each side that don't fit the other side. Its time is given as a range if uncertain files lie between.
 - A file at a change is held against the setup that the other files give. It has to fit to the byte if they do, or all but one. Otherwise it may miss by twice as much as the worst of them, within the tolerance, or by the whole tolerance if the clock drifts.
+- If it fits both setups equally, it's the old one's, unless it has the length of the new one's first files and not of the old one's last.
 - Such a file may choose among setups that tie only if it's next to the setup's files, and the time to the next start is shorter than some of theirs.
 - A length is a setup's usual one if half of its files have it, or half of those by the change: the old setup's last 5, or the new one's first 20.
 - An uncertain file is no evidence of a setup, unless it's within the tolerance and is needed to make three. A period that's left with fewer has no setup, and nor has one whose final files fit none.

@@ -181,9 +181,9 @@ fn edges(points: [Point], from: Int, earlier: Side, later: Side) -> (Edge, Edge)
   var last_old = Edge { at: from, evidence: :nothing }
   for at in reverse from..position(later.witnesses[0], points) {
     last_old = Edge { at, evidence: earlier.evidence(points[at]) }
-    if last_old.evidence != :nothing and Int(last_old.evidence) >= Int(later.evidence(points[at])) {
-      break
-    }
+    lead = Int(last_old.evidence) - Int(later.evidence(points[at]))
+    is_old = lead > 0 or (lead == 0 and not has_only_new_length(points[at], earlier, later))
+    if last_old.evidence != :nothing and is_old { break }
   }
 
   var first_new = last_old
@@ -196,6 +196,11 @@ fn edges(points: [Point], from: Int, earlier: Side, later: Side) -> (Edge, Edge)
   }
 
   (last_old, first_new)
+}
+
+// Under a drifting clock, a file fits both setups if their headers differ by little.
+fn has_only_new_length(point: Point, earlier: Side, later: Side) -> Bool {
+  point.bytes == later.witnesses[0].bytes and point.bytes != earlier.last_witness().bytes
 }
 
 // A stop can make the old setup's last file fit the new one exactly, and lengths can't show that.
