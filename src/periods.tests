@@ -105,3 +105,24 @@ test "a setup is reported only if the files that it finally rests on fit it" {
   post.record(1m, 3)
   expect described(post) == ["0-3 unknown", "4-6 unknown"]
 }
+
+fn likeliest_with_header(post: Recorder) -> (Int, setups.Timekeeping) {
+  fit = find(post.files, 1000, Search { headers: Range.only(post.header) })[0].fit
+    else panic("there's a setup")
+  (fit.likeliest().rate, fit.timekeeping)
+}
+
+// `rate` is in thousandths of a byte per second.
+fn hours_at(rate: Int) -> Recorder {
+  var post = Recorder { rate: 0 }
+  for _ in 0..24 {
+    post.record(1h)
+    post.add_bytes(rate * 3600 / 1000)
+  }
+
+  post
+}
+
+test "31.25 samples of 3 bytes a second aren't 93.7 B/s and a drift" {
+  expect likeliest_with_header(hours_at(93_750)) == (93_750, :no_drift)
+}
