@@ -126,3 +126,14 @@ fn hours_at(rate: Int) -> Recorder {
 test "31.25 samples of 3 bytes a second aren't 93.7 B/s and a drift" {
   expect likeliest_with_header(hours_at(93_750)) == (93_750, :no_drift)
 }
+
+test "the rates of digitizers that halve 1,000 Hz are exact, and a round rate's drift is one" {
+  (halvings, sample_bytes) = (each(4, 5), each(1, 2, 3, 4, 6, 12))
+  rate = (1_000_000 >> halvings) * sample_bytes
+  expect likeliest_with_header(hours_at(rate)) == (rate, :no_drift)
+
+  // A recorder that's cut by the clock, and whose digitizer runs 250 ppm fast.
+  round_rate = 200_000 * sample_bytes
+  expect likeliest_with_header(hours_at(round_rate + round_rate / 4000))
+    == (round_rate, :steady_drift)
+}
