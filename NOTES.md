@@ -30,7 +30,7 @@
 - Files of the usual length that are further apart are gaps, and not a slower rate, until there are ten in a row. Those that are closer together are overlaps, as after a clock is set back, until there are three in a row.
 - If the files keep their length and their spacing shifts by under twice the tolerance, that's the clock and not a change of setup.
 - Files that are just the size of a neighboring setup's header hold no time. If all of a setup's files could be bare headers, the report warns of that.
-- Rates are whole bytes per second, or whole samples with `--sample-size`. Tenths, hundredths and thousandths are tried only if no coarser rate fits.
+- Rates are whole bytes per second, or whole samples with `--sample-size`. Tenths, hundredths and thousandths are tried only if no coarser rate fits, or if that needs a drift and leaves the files with no round duration. A finer rate then has to fit to the byte, and be the likelier.
 - A file is no evidence of a rate if it implies a gigabyte a second or more, or if the next starts within the tolerance.
 - If nine files in ten fit a setup to the byte, only such setups are listed, and a mismatch of one sample is a gap or an overlap, unless `--tolerance` is wider than its default. Otherwise a mismatch has to be about one and a half times the tolerance, and more in a short series.
 - Drift is reported once it has added up to about three times the tolerance. Before that, its steps may show as one-second gaps or overlaps. It's steady if each third of the files has its share. If it's uneven, and nine files in ten fit to the byte, it also needs ten steps. Steps in opposite directions cancel out. Positive drift means that the names' clock is the faster.

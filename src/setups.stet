@@ -43,7 +43,7 @@ pub data Fit {
 } where not setups.is_empty()
 
 // Rates are tried in whole bytes per second first, or whole samples if their size is given. More
-// decimals are tried only if none fits.
+// decimals are tried only if none fits, or in place of a drift.
 const rate_steps = [1000, 100, 10, 1]
 
 const steps_of_uneven_drift = 10
@@ -147,29 +147,35 @@ pub fn fit(points: [Point], tolerance: Int, search: Search) -> Fit? {
   headers = certain_header(families, points.size) else search.headers
   prove headers == search.headers or is_only_header(headers, points)
   trend = Trend.of(points, tolerance, headers)
+  var drifting: Fit? = none
   for thousandths in rate_steps {
+    invariant if drifting is some(coarse) { coarse.is_fit_of(points, tolerance, search) }
+
     step = thousandths * (search.sample_bytes else 1)
     matches = exact.matches(families, points, proof_only(search.headers), step)
-    if trend is some(known)
+    if drifting is none
+        and trend is some(known)
         and approximate_fit(known, points, step, headers, search) is some((rough, is_round)) {
-      // Under a slowly drifting clock, nearly all intervals can still be alike.
-      rival =
-        matches.first_where(each => lines.is_nearly_all(each.fitted, points.size)) else return rough
-      if is_round and shows_drift(rough, rival.line, points) { return rough }
+      if matches.first_where(each => lines.is_nearly_all(each.fitted, points.size)) is some(rival) {
+        // Under a slowly drifting clock, nearly all intervals can still be alike.
+        if is_round and shows_drift(rough, rival.line, points) { return rough }
+      } else if is_round or rough.timekeeping == :no_drift {
+        return rough
+      } else {
+        // The drift may only be making up for a decimal that the rate lacks.
+        drifting = rough
+        continue
+      }
     }
 
-    if not matches.is_empty() {
-      return exact_fit(
-        matches,
-        points,
-        Trial { rate_step: step, headers: search.headers, slack: none },
-        tolerance,
-        search,
-      )
-    }
+    if matches.is_empty() { continue }
+    trial = Trial { rate_step: step, headers: search.headers, slack: none }
+    found = exact_fit(matches, points, trial, tolerance, search)
+    coarse = drifting else return found
+    if found.is_exact and oddness(found.likeliest()) < oddness(coarse.likeliest()) { return found }
   }
 
-  none
+  drifting
 }
 
 // A few short stops can pass for an uneven drift, so that needs many names to miss the exact line.
