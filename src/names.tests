@@ -43,3 +43,10 @@ test "a time reads back" (start: Instant) {
 }
 
 test "no path makes it panic" (before: Text, after: Text) { _ = parse("{before}20270209{after}") }
+
+test "no part of a time is left in the station's name" {
+  expect described("A_2027-02-09_12h34m56s.raw") == "A_*s.raw 2027-02-09T12:34:56.000Z"
+  expect described("A_20270209t123456.raw") == "A_*.raw 2027-02-09T12:34:56.000Z"
+  expect described("A_2027-02-09__12-34-56.raw") == "A_*.raw 2027-02-09T12:34:56.000Z"
+  expect described("A_20270209_123456250.raw") == "A_*.raw 2027-02-09T12:34:56.250Z"
+}
