@@ -50,3 +50,25 @@ test "no part of a time is left in the station's name" {
   expect described("A_2027-02-09__12-34-56.raw") == "A_*.raw 2027-02-09T12:34:56.000Z"
   expect described("A_20270209_123456250.raw") == "A_*.raw 2027-02-09T12:34:56.250Z"
 }
+
+test "any usual date goes with any usual time of day" {
+  date = each("20270209", "2027-02-09", "2027_02_09", "2027.040", "2027040")
+  between = each("T", "t", "_", " ", ".", "__", " - ", "_T")
+  (clock, read) = each(
+    ("123456", "12:34:56.000"),
+    ("12-34-56", "12:34:56.000"),
+    ("1234-56", "12:34:56.000"),
+    ("12h34m56", "12:34:56.000"),
+    ("12H34M56", "12:34:56.000"),
+    ("12:34:56.25", "12:34:56.250"),
+    ("12:34:56,25", "12:34:56.250"),
+    ("123456250", "12:34:56.250"),
+    ("123456250999", "12:34:56.250"),
+  )
+  expect described("A_{date}{between}{clock}.raw") == "A_*.raw 2027-02-09T{read}Z"
+}
+
+test "a station's number after a date isn't an hour" {
+  station = each("_T01", "__01", "__1001", "_h01")
+  expect described("20270209{station}.raw") == "*{station}.raw 2027-02-09T00:00:00.000Z"
+}
