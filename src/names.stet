@@ -25,7 +25,10 @@ const layouts = [
 ]
 
 const digits = ascii_set("0123456789")
-pub const separators = ascii_set("-_.:T ")
+pub const separators = ascii_set("-_.:Tt ")
+
+// What may come before the hour, the minute and the second, as in 12h34m56.
+const clock_separators = [separators, ascii_set("-_.:T hH"), ascii_set("-_.:T mM")]
 
 // A time as it's written, which may not exist. Without a month, `day` counts from 1 January.
 data Stamp { year: Int, month: Int?, day: Int, clock: [Int; 3], ms: Int?, end: Int }
@@ -56,29 +59,41 @@ fn read_longest_stamp(text: [u8], at: Int) -> Stamp? {
 
 fn read_stamp(text: [u8], from: Int, layout: Layout) -> Stamp? {
   var at = from, clock = [0; 3]
-  year = try read_field(text, edit at, 4)
-  month: Int? = if layout.has_month { try read_field(text, edit at, 2) } else { none }
-  day = try read_field(text, edit at, if layout.has_month { 2 } else { 3 })
-  for field in 0..layout.clock_fields { clock[field] = try read_field(text, edit at, 2) }
-  ms = if layout.clock_fields == 3 { read_fraction(text, edit at) } else { none }
+  year = try read_field(text, edit at, 4, separators)
+  month: Int? = if layout.has_month { try read_field(text, edit at, 2, separators) } else { none }
+  day = try read_field(text, edit at, if layout.has_month { 2 } else { 3 }, separators)
+
+  // A shorter number that stands so far from the date is likelier to be a station's.
+  has_seconds = layout.clock_fields == 3
+  if has_seconds { at = text.skip(at, separators) }
+  for field in 0..layout.clock_fields {
+    clock[field] = try read_field(text, edit at, 2, clock_separators[field])
+  }
+
+  // With no separator at all, more digits could as well make it a date with a month.
+  may_run_on = layout.has_month or text.skip(from, digits) < at
+  ms = if has_seconds { read_fraction(text, edit at, may_run_on) } else { none }
   if text.skip(at, digits) > at { return none }
   Stamp { year, month, day, clock, ms, end: at }
 }
 
-// Reads `width` digits, which may follow one separator.
-fn read_field(text: [u8], edit at: Int, width: Int) -> Int? {
-  if separators.has(try text.get(at)) { at += 1 }
+// Reads `width` digits, which may follow one of `allowed`.
+fn read_field(text: [u8], edit at: Int, width: Int, allowed: AsciiSet) -> Int? {
+  if allowed.has(try text.get(at)) { at += 1 }
   field = try text.slice(at, at + width)
   at += width
   field.parse_digits(10)
 }
 
-// Reads a fraction of a second, if there is one, and returns its whole milliseconds.
-fn read_fraction(text: [u8], edit at: Int) -> Int? {
-  if text.get(at) != '.' { return none }
-  fraction = text[at + 1..text.skip(at + 1, digits)]
+// Reads a fraction of a second, if there is one, and returns its whole milliseconds. If it
+// `may_run_on`, three or six digits need no point before them.
+fn read_fraction(text: [u8], edit at: Int, may_run_on: Bool) -> Int? {
+  has_point = (try text.get(at)) is '.' | ','
+  from = at + Int(has_point)
+  fraction = text[from..text.skip(from, digits)]
+  if not has_point and not (may_run_on and fraction.size is 3 | 6) { return none }
   ms = try fraction.first_items(3).parse_digits(10)
-  at += 1 + fraction.size
+  at = from + fraction.size
   ms * 10.pow(3 - min(fraction.size, 3))
 }
 
