@@ -72,3 +72,9 @@ test "a station's number after a date isn't an hour" {
   station = each("_T01", "__01", "__1001", "_h01")
   expect described("20270209{station}.raw") == "*{station}.raw 2027-02-09T00:00:00.000Z"
 }
+
+test "other digits in a name aren't taken for its time" {
+  expect described("SN2001123_20270209T123456.raw") == "SN2001123_*.raw 2027-02-09T12:34:56.000Z"
+  expect described("453001212.2027.02.09.12.34.56.Z") == "453001212.*.Z 2027-02-09T12:34:56.000Z"
+  expect described("A_270209_120000.raw") == "none"
+}
