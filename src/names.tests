@@ -1,3 +1,6 @@
+import random
+import zone
+
 fn described(path: Str) -> Text {
   name = parse(path) else return "none"
   "{name.pattern} {time.format_ms(Moment.from_ms(name.start))}"
@@ -77,4 +80,25 @@ test "other digits in a name aren't taken for its time" {
   expect described("SN2001123_20270209T123456.raw") == "SN2001123_*.raw 2027-02-09T12:34:56.000Z"
   expect described("453001212.2027.02.09.12.34.56.Z") == "453001212.*.Z 2027-02-09T12:34:56.000Z"
   expect described("A_270209_120000.raw") == "none"
+}
+
+type RecentSecond = Int where 1_609_459_200 <= it < 4_102_444_800  // from 2021 to 2099
+
+test "a number before the time is part of the station's name" (second: RecentSecond, seed: u64) {
+  var rng = random.new(seed)
+  start = Moment.from_seconds(second)
+  written = zone.format(each("%Y%m%dT%H%M%S", "%Y-%m-%d_%H-%M-%S", "%Y.%j.%H.%M.%S"), start)
+
+  // These begin like a date, and often go on like one, but none is a whole time to the second.
+  var number = "{rng.between(1990, 2030)}"
+  for _ in 0..rng.below(9) { number.add("{rng.below(3)}") }
+  prefix = each("{number}_", "SN{number}.", "{number.first_bytes(10)}_01_", "{number}_ANMO_")
+  name = parse("{prefix}{written}.raw") else panic("it has a time")
+  expect name.pattern == "{prefix}*.raw" and name.start == start.ms()
+}
+
+test "a time with a two-digit year is skipped, and never misread" (second: RecentSecond) {
+  written =
+    zone.format(each("%y%m%d_%H%M%S", "%y%m%d%H%M%S", "%y%m%d%H"), Moment.from_seconds(second))
+  expect described("A_{written}.raw") == "none"
 }
