@@ -38,7 +38,8 @@
 - If barely half of the files fit a setup to the byte, and ruling out a tie would mean trying over 64 kinds of file, the setups are matched within the tolerance instead.
 - If over 2,000 rates fit a drifting or rounded series, the roundest are listed and the rest are given as a range.
 - A sample's size is inferred only from three or more files that end at different fractions of a second. Otherwise a file is called partial "if" samples have 2, 3 or 4 bytes.
+- If a name has several times, the one that goes on furthest towards the second is its start, and then the first.
 - Folders of digits are dates if nearly all of them at one level hold the recordings of the year, month, day or hour that they spell. Days may be those of another zone. Otherwise each is a station, as the folders of weeks or seasons are. One small number with no date above it is a station too.
 - A folder that's a whole date, such as that of a visit, never divides a station if it has a recording from within two years of that date.
-- Times and days are those of the clock that named the files. A zone in a name isn't applied, years run from 1900 to 9999, and fractions are cut to milliseconds.
+- Times and days are those of the clock that named the files. A zone in a name isn't applied, years run from 1900 to 2099, and fractions are cut to milliseconds.
 - Days run from a station's first start to its last recorded moment, and shares are rounded down.

@@ -24,6 +24,9 @@ const layouts = [
   Layout { has_month: false, clock_fields: 0 },
 ]
 
+// A later one is likelier to be a serial number, or a two-digit year and a month.
+const last_year = 2099
+
 const digits = ascii_set("0123456789")
 pub const separators = ascii_set("-_.:Tt ")
 
@@ -31,22 +34,39 @@ pub const separators = ascii_set("-_.:Tt ")
 const clock_separators = [separators, ascii_set("-_.:T hH"), ascii_set("-_.:T mM")]
 
 // A time as it's written, which may not exist. Without a month, `day` counts from 1 January.
-data Stamp { year: Int, month: Int?, day: Int, clock: [Int; 3], ms: Int?, end: Int }
+data Stamp {
+  year: Int,
+  month: Int?,
+  day: Int,
+  clock: [Int; 3],
+  clock_fields: Int,
+  ms: Int?,
+  from: Int,
+  end: Int,
+}
 
-// Returns none if the name has no time in it.
+// Returns none if the name has no time in it. A serial number may look like a date too, so the
+// fullest time is taken, and of those the first that doesn't run on into another.
 pub fn parse(name: Str) -> Name? {
+  var best: Stamp? = none
   for at in 0..name.size {
     if not name[at].is_digit() or (at > 0 and name[at - 1].is_digit()) { continue }
     stamp = read_longest_stamp(name, at) else continue
-    start = stamp.instant() else continue
-    return Name {
-      pattern: "{name[..at]}*{name[stamp.end..]}",
-      start,
-      has_fraction: stamp.ms is not none,
-    }
+    if stamp.instant() is none { continue }
+    if best.map(earlier => stamp.outranks(earlier)) else true { best = stamp }
   }
 
-  none
+  stamp = try best
+  Name {
+    pattern: "{name[..stamp.from]}*{name[stamp.end..]}",
+    start: try stamp.instant(),
+    has_fraction: stamp.ms is not none,
+  }
+}
+
+fn Stamp.outranks(self, earlier: Stamp) -> Bool {
+  @clock_fields > earlier.clock_fields
+    or (@clock_fields == earlier.clock_fields and @from < earlier.end)
 }
 
 fn read_longest_stamp(text: [u8], at: Int) -> Stamp? {
@@ -74,7 +94,7 @@ fn read_stamp(text: [u8], from: Int, layout: Layout) -> Stamp? {
   may_run_on = layout.has_month or text.skip(from, digits) < at
   ms = if has_seconds { read_fraction(text, edit at, may_run_on) } else { none }
   if text.skip(at, digits) > at { return none }
-  Stamp { year, month, day, clock, ms, end: at }
+  Stamp { year, month, day, clock, clock_fields: layout.clock_fields, ms, from, end: at }
 }
 
 // Reads `width` digits, which may follow one of `allowed`.
@@ -99,6 +119,7 @@ fn read_fraction(text: [u8], edit at: Int, may_run_on: Bool) -> Int? {
 
 fn Stamp.instant(self) -> Instant? {
   (hour, minute, second) = (@clock[0], @clock[1], @clock[2])
+  if @year > last_year { return none }
   if hour > 23 or minute > 59 or second > 60 { return none }  // 60 is a leap second.
   day = (try @date()).day_number()
   Instant.of(day * ms_per_day + ((hour * 60 + minute) * 60 + second) * 1000 + (@ms else 0))

@@ -34,15 +34,18 @@ test "a time that doesn't exist isn't read as a shorter one" {
     "2027.366.raw",
     "2027.000.raw",
     "18991231.raw",
+    "21000101.raw",
     "99991231T235960",
     "",
   )
   expect described(path) == "none"
 }
 
-test "a time reads back" (start: Instant) {
-  expect parse("é_{time.format_ms(Moment.from_ms(start))}")
-    == Name { pattern: "é_*Z", start, has_fraction: true }
+test "a time reads back, up to 2099" (start: Instant) {
+  moment = Moment.from_ms(start)
+  expected = Name { pattern: "é_*Z", start, has_fraction: true }
+  expect parse("é_{time.format_ms(moment)}")
+    == if time.date(moment).year <= 2099 { some(expected) } else { none }
 }
 
 test "no path makes it panic" (before: Text, after: Text) { _ = parse("{before}20270209{after}") }
