@@ -142,3 +142,9 @@ test "a day's folder may hold a backlog, or go by another zone" {
 
   expect station_names([]) == ["*.raw"]
 }
+
+test "a station's folder that mostly matches the month doesn't divide it" {
+  add("20261231/01/20261231.raw", 1)
+  for day in 10..22 { add("202701{day}/01/202701{day}.raw", 1) }
+  expect station_names([]).size == 1
+}
