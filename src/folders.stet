@@ -63,10 +63,9 @@ pub fn without_dates(starts: Map<Text, List<Instant>>) -> Map<Text, Text> {
   for level in by_depth(starts) {
     alike = level.values().group_by(folder => (place_of(places, folder.parent), folder.digits.size))
     for (above, _), folders in alike {
-      reading = shared_reading(folders, above.is_dated)
+      dates = date_names(folders, above.is_dated)
       for folder in folders {
-        is_date = folder.is_visit() or (reading is some(known) and folder.holds_any(known))
-        places[folder.path] = if is_date {
+        places[folder.path] = if dates.has(folder.name) {
           Place { ..above, is_dated: true }
         } else {
           Place { ..above, station: "{above.station}{folder.name}/" }
@@ -106,6 +105,19 @@ fn digits_of(name: Str) -> Text {
   numbers = name.split_in(names.separators).filter(number => not number.is_empty())
   if not numbers.all(number => number.bytes.all(byte => byte.is_digit())) { return "" }
   numbers.map(number => number.pad_start(2, '0')).join("")
+}
+
+// Folders of one name are judged alike, so that no station is divided between two answers.
+fn date_names(folders: [Folder], is_below_a_date: Bool) -> Set<Text> {
+  reading = shared_reading(folders, is_below_a_date)
+  var dates = Set<Text>()
+  for folder in folders {
+    if folder.is_visit() or (reading is some(known) and folder.holds_any(known)) {
+      dates.add(folder.name)
+    }
+  }
+
+  dates
 }
 
 // Two stations that record at the same time can't both fit one reading, so neither is a date.
