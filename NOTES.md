@@ -1,11 +1,14 @@
 # Notes
 
 ## Open questions about the spec
-- **How are recordings named, and what makes a station?** The spec doesn't say. The survey takes the usual ways of writing a date and time, and files belong to one station when their paths differ only in that.
+- **How are recordings named, and what makes a station?** The spec doesn't say. The survey takes the usual ways of writing a date and time, and files belong to one station when their paths differ only in that and in date folders. So a name with a file's number or an end time, one with its time of day apart from its date (`20270209_ANMO_123456`), and folders such as `Jan/` or `ANMO_20270209/` divide a station, with no warning. `20270209_01` is an hour and never a channel, and a two-digit year of 19 or 20 can be misread. An option that gives the pattern would settle all of these.
 - **Which setups count as possible?** If every file has the same length and spacing, any rate fits with some header, so the search needs bounds. They are a header of up to 16,384 bytes and a drift of up to 1,000 ppm, and options change both.
-- **May one short file choose among setups that others establish?** If it fits one of them to the byte, that one is put first. The rest stay in the report, and in each day's range, until a second file agrees.
+- **May one short file choose among setups that others establish?** If it fits one of them to the byte, that one is put first. The rest stay in the report, and in each day's range, until a second file agrees. A gap that only they leave after that file isn't listed.
 - **Should a file at a change that misses a setup by under a second go to that setup?** If the others fit to the byte it isn't certain, so it usually goes to the old setup. A change with no stop, at a moment that the names round off, can then show a gap whose range starts near 0s. The one exception is a file of the setup's usual length whose next name is off by no more than the tolerance. It's uncertain but stays with that setup, because a slight drift makes such files, and rule 5 comes first.
 - **Are two like files and one odd file enough for a rate?** They're three files, so today they are, if an allowed setup fits all three. But the odd file then chooses the rate, and it may have been cut short. Asking for a fourth would make more short periods unknown.
+- **Should a setup that fits to the byte hide those that fit within the drift?** Today it does. Daily files at 400 B/s that are cut by the clock, from a digitizer that's 20 ppm fast, give a header of 1,204 B with no range, though it's 512. Listing both kinds would put ranges on nearly every report.
+- **Are three short files enough for a change that's undone straight away?** Today they are. About one burst in 40 of eight brief restarts gives a false low rate, which hides some of the stops. Asking for five would miss real setups that lasted three or four files.
+- **Is a sudden change of drift a change of setup?** It's reported as one if it moves each file by twice the tolerance or more, as 2 s a day does to daily files. The rate and header are then the same on both sides.
 
 ## Rules that must always hold
 1. No recording is ever opened, and nothing on the drive is changed.
