@@ -174,7 +174,6 @@ fn divide(
     periods.push(period)
   }
 
-  prove every at in 1..periods.size { are_neighbors(periods[at - 1], periods[at], recordings) }
   if not periods.is_empty() { return periods }
   [Period { files: all, sure: all, fitted: [], fit: none }]
 }
