@@ -349,3 +349,66 @@ test "an unbroken record has no breaks, whatever errors its names are allowed" (
     expect not result.stdout.contains("Gaps") and not result.stdout.contains("New setup")
   })
 }
+
+test "a burst of restarts is four gaps, and no new setup" with scenarios {
+  expected = """
+    Station A_*.raw, 16 recordings
+      Setup from 2026-03-01 00:00:00, 16 recordings
+        8 B/s, header 64 B
+      Gaps and overlaps
+        2026-03-01 01:00:31  gap of 2m22s after A_20260301T010000.raw, 1,136 bytes lost
+        2026-03-01 01:03:47  gap of 23s after A_20260301T010253.raw, 184 bytes lost
+        2026-03-01 01:04:39  gap of 2m2s after A_20260301T010410.raw, 976 bytes lost
+        2026-03-01 01:07:36  gap of 6m23s after A_20260301T010641.raw, 3,064 bytes lost
+      Recorded share of each day
+        2026-03-01    8.52%  2h2m49s
+
+    """
+  burst = one_each([(1h, 312), (62m + 53s, 496), (64m + 10s, 296), (66m + 41s, 504)])
+  expect_report([(0s, 6, 10m, 4864)] + burst + [(73m + 59s, 6, 10m, 4864)], expected)
+}
+
+test "a burst of restarts at the end of a record" with scenarios {
+  expected = """
+    Station A_*.raw, 11 recordings
+      Setup from 2026-03-01 00:00:00, 11 recordings
+        8 B/s, header 64 B
+      Gaps and overlaps
+        2026-03-01 01:00:16  gap of 2m1s after A_20260301T010000.raw, 968 bytes lost
+        2026-03-01 01:03:36  gap of 7m37s after A_20260301T010217.raw, 3,656 bytes lost
+        2026-03-01 01:12:08  gap of 5m30s after A_20260301T011113.raw, 2,640 bytes lost
+        2026-03-01 01:18:05  gap of 5m24s after A_20260301T011738.raw, 2,592 bytes lost
+      Recorded share of each day
+        2026-03-01    4.39%  1h3m17s
+
+    """
+  burst =
+    one_each([(1h, 192), (62m + 17s, 696), (71m + 13s, 504), (77m + 38s, 280), (83m + 29s, 224)])
+  expect_report([(0s, 6, 10m, 4864)] + burst, expected)
+}
+
+test "three files that are alike, or fit to the byte, still make a setup" with scenarios {
+  (files, resumes, day) = each(
+    (one_each([(1h, 1864), (75m, 1864), (90m, 1864)]), 105m, "11.45%  2h45m"),
+    (one_each([(1h, 564), (64m + 10s, 884), (71m, 1524)]), 83m + 10s, " 9.94%  2h23m10s"),
+  )
+
+  expected = """
+    Station A_*.raw, 15 recordings
+      Setup from 2026-03-01 00:00:00, 6 recordings
+        4 B/s, header 64 B
+      New setup from 2026-03-01 01:00:00, 3 recordings
+        2 B/s, header 64 B
+      New setup from 2026-03-01 {time.format(Moment.epoch() + resumes)[11..19]}, 6 recordings
+        4 B/s, header 64 B
+      Recorded share of each day
+        2026-03-01   {day}
+
+    """
+  expect_report([(0s, 6, 10m, 2464)] + files + [(resumes, 6, 10m, 2464)], expected)
+}
+
+// Makes a run of each start and length.
+fn one_each(files: [(Duration, Int)]) -> List<(Duration, Int, Duration, Int)> {
+  files.map(((start, bytes)) => (start, 1, 0s, bytes))
+}
