@@ -7,7 +7,6 @@
 - **Should a file at a change that misses a setup by under a second go to that setup?** If the others fit to the byte it isn't certain, so it usually goes to the old setup. A change with no stop, at a moment that the names round off, can then show a gap whose range starts near 0s. The one exception is a file of the setup's usual length whose next name is off by no more than the tolerance. It's uncertain but stays with that setup, because a slight drift makes such files, and rule 5 comes first.
 - **Are two like files and one odd file enough for a rate?** They're three files, so today they are, if an allowed setup fits all three. But the odd file then chooses the rate, and it may have been cut short. Asking for a fourth would make more short periods unknown.
 - **Should a setup that fits to the byte hide those that fit within the drift?** Today it does. Daily files at 400 B/s that are cut by the clock, from a digitizer that's 20 ppm fast, give a header of 1,204 B with no range, though it's 512. Listing both kinds would put ranges on nearly every report.
-- **Are three short files enough for a change that's undone straight away?** Today they are. About one burst in 40 of eight brief restarts gives a false low rate, which hides some of the stops. Asking for five would miss real setups that lasted three or four files.
 - **Is a sudden change of drift a change of setup?** It's reported as one if it moves each file by twice the tolerance or more, as 2 s a day does to daily files. The rate and header are then the same on both sides.
 
 ## Rules that must always hold
@@ -19,11 +18,14 @@
 6. If the survey couldn't read or work out part of the drive, it says so, and doesn't guess.
 7. When a recorder is stopped and restarted with another setup, the true outage and the day's true share lie within the ranges that I'm given, except for the limits that README.md names.
 8. A file that fits neither setup never makes the time of a change look certain.
+9. A few brief files with stops between them never make a new setup, unless three fit it to the byte or have lengths within 1% of the longest of the three.
 
 ## Other rules
 - A setup needs three files that each ran until the next one started, so a station needs four files. Without a setup, its days are unknown and no gap is claimed.
 - Those files must include five in a row, or be a quarter of the files around them. Otherwise they're taken as a coincidence.
 - A change needs three such files on each side that don't fit the other side. Its time is given as a range if uncertain files lie between.
+- A burst of restarts is held against the likeliest setup on each side, passing over any other burst. It goes to the old setup if both explain it. One of its files may end just as the next starts, so long as none overruns.
+- Brief files that suggest a line but establish no rate are judged as a burst too. The station's last file may then be one of the three like lengths.
 - A file at a change is held against the setup that the other files give. It has to fit to the byte if they do, or all but one. Otherwise it may miss by twice as much as the worst of them, within the tolerance, or by the whole tolerance if the clock drifts.
 - If it fits both setups equally, it's the old one's, unless it has the length of the new one's first files and not of the old one's last.
 - Such a file may choose among setups that tie only if it's next to the setup's files, and the time to the next start is shorter than some of theirs.

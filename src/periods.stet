@@ -1,5 +1,6 @@
 // Gives each of a station's files to a period with one setup.
-import ./changes
+import ./bursts { Bursts }
+import ./changes { Settled }
 import ./drive { Recording }
 import ./lines { Point, Range }
 import ./samples { Samples }
@@ -143,8 +144,21 @@ fn divide(
   claim every period in result { period.is_established(recordings, tolerance, search) }
 
   all = Range { low: 0, high: recordings.size - 1 }
-  found = stretches.divide(points, tolerance, search.headers)
-  all_settled = changes.settle(found, points, all, tolerance, search)
+  var kept = copy points, all_settled = List<Settled>(), for_next_setup = Set<Int>()
+  loop {
+    invariant is_series_of(kept, recordings)
+
+    found = stretches.divide(kept, tolerance, search.headers)
+    all_settled = changes.settle(found, kept, all, tolerance, search)
+    Bursts { stopped, for_next } =
+      bursts.find(found, all_settled, recordings[all.high].bytes, search)
+    if stopped.is_empty() { break }
+
+    // Without a burst, its neighbors may be one setup, or other brief files may pass for another.
+    kept.retain(point => not stopped.has(point.file))
+    for_next_setup.add_all(for_next)
+  }
+
   spec turns = all_settled
   var periods = List<Period>()
   for done, settled in take all_settled {
@@ -162,12 +176,12 @@ fn divide(
       or (periods[0].files.low == 0 and periods[done - 1].files.high == turns[done - 1].own.high)
     invariant every at in 1..done { periods[at - 1].files.high + 1 == periods[at].files.low }
 
-    changes.Settled { own, sure, fitted, fit } = take settled
+    Settled { own, sure, fitted, fit } = take settled
     var period = Period { files: own, sure, fitted, fit }
     period.samples = period.infer_samples(recordings, search)
     if not periods.is_empty() {
       edit earlier = periods[periods.size - 1]
-      period.files.low = first_file_after_change(recordings, earlier, period)
+      period.files.low = first_file_after_change(recordings, earlier, period, for_next_setup)
       earlier.files.high = period.files.low - 1
     }
 
@@ -212,12 +226,19 @@ pub fn time_of_change(recordings: [Recording], earlier: Period, later: Period) -
 }
 
 // A recorder is usually stopped to change its setup, so a file between two periods is taken to be
-// the old setup's last. But not if that makes it overrun, and the new setup would shorten it.
-fn first_file_after_change(recordings: [Recording], earlier: Period, later: Period) -> Int {
+// the old setup's last. But not if that makes it overrun, and the new setup would shorten it,
+// or if it's one of a burst that only the new setup explains.
+fn first_file_after_change(
+  recordings: [Recording],
+  earlier: Period,
+  later: Period,
+  for_next_setup: Set<Int>,
+) -> Int {
   claim result == later.files.low or earlier.files.high < result < later.files.low
 
-  (some(old_fit), some(new_fit)) = (earlier.fit, later.fit) else return later.files.low
   for file in earlier.files.high + 1..later.files.low {
+    if for_next_setup.has(file) { return file }
+    (some(old_fit), some(new_fit)) = (earlier.fit, later.fit) else continue
     bytes = recordings[file].bytes
     duration = old_fit.likeliest().line.duration(bytes)
     overrun = recordings[file].start + duration - recordings[file + 1].start

@@ -88,3 +88,73 @@ test "a burst at a change makes no third setup, and each stop is within a gap's 
     }
   }
 }
+
+// Adds files by their lengths and the seconds to the next start.
+fn add_files(edit post: Recorder, files: [(Int, Int)]) {
+  for (bytes, seconds) in files {
+    post.record(1s * seconds)
+    post.files[post.files.size - 1].bytes = bytes
+  }
+}
+
+// Puts the files between eight of ten minutes at each rate. Returns the size of each period.
+fn periods_around(before: Int, files: [(Int, Int)], after: Int) -> List<Int> {
+  var post = Recorder { rate: before, header: 64 }
+  post.record(10m, 8)
+  add_files(edit post, files)
+  post.rate = after
+  post.record(10m, 8)
+  surveyed(post).periods.map(period => period.recordings)
+}
+
+// These are within a second of 100 B/s, and no three fit any setup to the byte.
+const rounded = [(20_091, 200), (31_033, 310), (15_102, 150), (42_047, 420), (26_088, 260)]
+
+test "it takes five files that are neither alike nor exact to make a lower rate" {
+  expect periods_around(400, rounded[..each(3, 4)], 400).size == 1
+  expect periods_around(400, rounded, 400) == [8, 5, 8]
+}
+
+test "three files still make a setup if the neighbors would have them overrun" {
+  expect periods_around(40, rounded[..3], 40) == [8, 3, 8]
+}
+
+test "three lengths are alike if they're within 1% of the longest of the three" {
+  expect periods_around(400, [(59_400, 593), (59_731, 597), (60_000, 599)], 400) == [8, 3, 8]
+  expect periods_around(400, [(59_399, 593), (59_731, 597), (60_000, 599)], 400) == [19]
+
+  with_longer = [(59_400, 593), (59_731, 597), (70_021, 700), (60_000, 599)]
+  expect periods_around(400, with_longer, 400) == [8, 4, 8]
+}
+
+test "three files that fit to the byte make a setup, even if a rounder rate comes close" {
+  // The rate is 93.75 B/s.
+  expect periods_around(400, [(18_814, 200), (22_564, 240), (29_314, 312)], 400) == [8, 3, 8]
+}
+
+test "a burst goes to the setup under which all of its files stop, and to the old one if both do" {
+  // These pass for 3 B/s. At 2 B/s the first has a stop after it, but the others overrun.
+  burst = [(121, 40), (449, 150), (782, 260)]
+  expect periods_around(2, burst, 8) == [8, 11]
+  expect periods_around(8, burst, 2) == [11, 8]
+  expect periods_around(4, burst, 8) == [11, 8]
+}
+
+test "bursts in a row aren't neighbors to each other" {
+  // At the slower burst's rate, the faster one's files would overrun.
+  slower = [(1091, 200), (1633, 310), (2207, 420)]
+  files = each(slower + rounded[..3], rounded[..3] + slower)
+  expect periods_around(400, files, 400) == [22]
+
+  var post = Recorder { header: 64 }
+  add_files(edit post, files)
+  post.record(10m, 8)
+  expect surveyed(post).periods.size == 1
+}
+
+test "a station's only setup may rest on three such files" {
+  var post = Recorder {}
+  add_files(edit post, rounded[..4])
+  [period] = surveyed(post).periods else panic("there's no change")
+  expect period.setups.first()?.bytes_per_second == 100
+}

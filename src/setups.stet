@@ -178,6 +178,19 @@ pub fn fit(points: [Point], tolerance: Int, search: Search) -> Fit? {
   drifting
 }
 
+// Whether an allowed setup fits most of the files to the byte, and at least three. `fit` may give
+// a rounder one that only comes close.
+pub fn has_exact_fit(points: [Point], search: Search) -> Bool {
+  families = exact.families(points, search.headers)
+  for thousandths in rate_steps {
+    step = thousandths * (search.sample_bytes else 1)
+    matches = exact.matches(families, points, proof_only(search.headers), step)
+    if not matches.is_empty() { return true }
+  }
+
+  false
+}
+
 // A few short stops can pass for an uneven drift, so that needs many names to miss the exact line.
 fn shows_drift(rough: Fit, exact_line: Line, points: [Point]) -> Bool {
   if rough.timekeeping != :uneven_drift { return rough.timekeeping == :steady_drift }

@@ -4,10 +4,12 @@ import ./lines { Line, Point, Range, are_among, come_before, is_series }
 // Any two files lie on some line, so it takes a third to show that the line is real.
 pub const min_files = 3
 
+// This many in a row don't lie on a line by chance.
+pub const files_beyond_chance = 5
+
 const files_watched = 5        // A new line has to fit three of this many files in a row.
 const files_sampled = 32       // This many stand for a stretch when it's compared with another.
 const files_to_slow_down = 10  // See `is_out_of_step_with`.
-const files_beyond_chance = 5  // This many in a row don't lie on a line by chance.
 
 // `fitted` has the files that ran until the next one started.
 pub type Stretch { pub readonly line: Line, pub readonly fitted: List<Point> }
