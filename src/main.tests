@@ -412,3 +412,81 @@ test "three files that are alike, or fit to the byte, still make a setup" with s
 fn one_each(files: [(Duration, Int)]) -> List<(Duration, Int, Duration, Int)> {
   files.map(((start, bytes)) => (start, 1, 0s, bytes))
 }
+
+// Each run is a folder, the first start in it, and a number of ten-minute files at 2 B/s.
+fn expect_report_of_folders(runs: [(Str, Str, Int)], expected: Str) {
+  with_post([], () => {
+    for (folder, first, count) in runs {
+      for at in 0..count {
+        start = (time.parse("{first}:00Z") else panic("it's a time")) + 10m * at
+        name = time.format(start)[..19].replace("-", "").replace(":", "")
+        write_file("post/{folder}/{name}.raw", List.filled(1264, u8(0)))
+      }
+    }
+
+    expect run_command("post --max-header 512") == CommandResult { stdout: expected }
+  })
+}
+
+test "a lost week is a gap between the folders of weeks" with scenarios {
+  expected = """
+    Station ANMO/*.raw, 10 recordings
+      Setup from 2026-03-08 23:00:00, 10 recordings
+        2 B/s, header 64 B
+      Gaps and overlaps
+        2026-03-08 23:50:00  gap of 168h40m after ANMO/2026/10/20260308T234000.raw, 1,214,400 bytes lost
+      Recorded share of each day
+        2026-03-08    3.47%  50m
+        2026-03-09    0.00%  and every day to 2026-03-15
+        2026-03-16    3.47%  50m
+
+    """
+  runs = [("ANMO/2026/10", "2026-03-08T23:00", 5), ("ANMO/2026/12", "2026-03-16T00:30", 5)]
+  expect_report_of_folders(runs, expected)
+}
+
+test "the last files of March in April's folder don't divide a station" with scenarios {
+  expected = """
+    Station ANMO/*.raw, 10 recordings
+      Setup from 2026-03-31 06:00:00, 10 recordings
+        2 B/s, header 64 B
+      Gaps and overlaps
+        2026-03-31 06:50:00  gap of 10m after ANMO/2026/03/20260331T064000.raw, 1,200 bytes lost
+        2026-03-31 07:30:00  gap of 34h30m after ANMO/2026/04/20260331T072000.raw, 248,400 bytes lost
+      Recorded share of each day
+        2026-03-31    5.55%  1h20m
+        2026-04-01    1.38%  20m
+
+    """
+  runs = [
+    ("ANMO/2026/03", "2026-03-31T06:00", 5),
+    ("ANMO/2026/04", "2026-03-31T07:00", 3),
+    ("ANMO/2026/04", "2026-04-01T18:00", 2),
+  ]
+  expect_report_of_folders(runs, expected)
+}
+
+test "numbered stations that record side by side stay apart" with scenarios {
+  expected = """
+    Station 10/*.raw, 9 recordings
+      Setup from 2026-03-08 06:00:00, 9 recordings
+        2 B/s, header 64 B
+      Recorded share of each day
+        2026-03-08    6.25%  1h30m
+
+    Station 11/*.raw, 7 recordings
+      Setup from 2026-03-08 06:00:00, 7 recordings
+        2 B/s, header 64 B
+      Gaps and overlaps
+        2026-03-08 06:40:00  gap of 20m after 2026/11/20260308T063000.raw, 2,400 bytes lost
+      Recorded share of each day
+        2026-03-08    4.86%  1h10m
+
+    """
+  runs = [
+    ("2026/10", "2026-03-08T06:00", 9),
+    ("2026/11", "2026-03-08T06:00", 4),
+    ("2026/11", "2026-03-08T07:00", 3),
+  ]
+  expect_report_of_folders(runs, expected)
+}
