@@ -148,3 +148,47 @@ test "a station's folder that mostly matches the month doesn't divide it" {
   for day in 10..22 { add("202701{day}/01/202701{day}.raw", 1) }
   expect station_names([]).size == 1
 }
+
+// N stands for a numbered folder, which is in the year of its first recording.
+const numbered_layouts = ["S/Y/N", "Y/N/S", "S/Y/N/%j"]
+
+test "numbered folders that follow one another hide no outage, whatever their numbers" (seed: u64) {
+  var rng = random.new(seed), numbers = List.filled_by(100, at => at)
+  rng.shuffle(edit numbers)
+  layout = rng.choice(numbered_layouts) else panic("the list isn't empty")
+  (width, spacing) =
+    (rng.between(1, 2), 1h * (rng.choice([1, 5, 24, 500]) else panic("it has some")))
+  var start = Moment.from_ms(recorder.new_year) - spacing * rng.below(40), count = 0
+  for number in numbers[..rng.between(2, 6)] {
+    folder = layout.replace("Y", zone.format("%Y", start)).replace("N", number.zero_pad(width))
+    for _ in 0..rng.between(1, 8) {
+      path = zone.format("{folder}/%Y%m%dT%H.raw", start)
+      add(path.replace("S", "ANMO"), 1)
+      add(path.replace("S", "COLA"), 2)
+      start += spacing * rng.between(1, 3)
+      count += 1
+    }
+  }
+
+  expect list("post", "").stations.map(summary)
+    == ["ANMO/*.raw {List.filled(count, 1)}", "COLA/*.raw {List.filled(count, 2)}"]
+}
+
+// Each folder is a station for a few days. Their numbers can't be read as dates.
+test "stations that record at the same time aren't merged as numbered folders" (seed: u64) {
+  var rng = random.new(seed), days = List<(Int, Int)>()
+  fourth = rng.choice(["2027/74/", "2027/", ""]) else panic("the list isn't empty")
+  for at, folder in ["2027/71/", "2027/72/", "2027/73/", fourth] {
+    first = rng.between(1, 25)
+    days.push((first, first + rng.below(4)))
+    for day in [days[at].0, days[at].1] { add("{folder}202701{day.zero_pad(2)}.raw", at) }
+  }
+
+  // A file's length tells whose it is.
+  for station in list("post", "").stations {
+    owners = Set.of(station.recordings.map(file => file.bytes)).keys()
+    for day in 1..=31 {
+      expect owners.count(owner => days[owner].0 <= day <= days[owner].1) <= 1
+    }
+  }
+}
