@@ -19,6 +19,7 @@
 7. When a recorder is stopped and restarted with another setup, the true outage and the day's true share lie within the ranges that I'm given, except for the limits that README.md names.
 8. A file that fits neither setup never makes the time of a change look certain.
 9. A few brief files with stops between them never make a new setup, unless three fit it to the byte or have lengths within 1% of the longest of the three.
+10. Two stations that record at the same time, going by their starts, are never merged by the rule for numbered folders in a year.
 
 ## Other rules
 - A setup needs three files that each ran until the next one started, so a station needs four files. Without a setup, its days are unknown and no gap is claimed.
@@ -44,7 +45,9 @@
 - If over 2,000 rates fit a drifting or rounded series, the roundest are listed and the rest are given as a range.
 - A sample's size is inferred only from three or more files that end at different fractions of a second. Otherwise a file is called partial "if" samples have 2, 3 or 4 bytes.
 - If a name has several times, the one that goes on furthest towards the second is its start, and then the first.
-- Folders of digits are dates if nearly all of them at one level hold the recordings of the year, month, day or hour that they spell. Days may be those of another zone. Otherwise each is a station, as the folders of weeks or seasons are. One small number with no date above it is a station too.
+- Folders of digits are dates if nearly all of them at one level hold the recordings of the year, month, day or hour that they spell. Days may be those of another zone. Otherwise each is a station, unless they're numbered folders in a year that follow one another. One small number with no date above it is a station too.
+- For that rule, a folder's starts are those of every recording below it, and there have to be two different numbers, so `2026/10/` and `2027/10/` are station 10. A year's folder that fails as a date still counts, if it and those beside it follow one another and each has a recording from within a week of its year.
+- Numbered folders stay apart if, without their numbers, they'd join other recordings that are made during one of them, such as files directly in the year's folder.
 - A folder that's a whole date, such as that of a visit, never divides a station if it has a recording from within two years of that date.
 - Times and days are those of the clock that named the files. A zone in a name isn't applied, years run from 1900 to 2099, and fractions are cut to milliseconds.
 - Days run from a station's first start to its last recorded moment, and shares are rounded down.

@@ -53,16 +53,14 @@ pub fn list(folder: Path, suffix: Str) -> Listing {
 
 // Series belong to one station if they differ only in their date folders.
 fn by_station(take series: Map<(Text, Text), List<Recording>>) -> List<Station> {
-  var starts = Map<Text, List<Instant>>()
-  for (folder, _), recordings in series {
-    starts.get_or_insert(folder, []).extend(recordings.map(recording => recording.start))
-  }
+  station_names = folders.station_names(series.map(((folder, pattern), recordings) => {
+    folders.Series { folder, pattern, starts: recordings.map(recording => recording.start) }
+  }))
 
-  undated = folders.without_dates(starts)
-  var by_name = Map<Text, List<Recording>>()
-  for (folder, pattern), edit recordings in series {
-    place = undated.get(folder) else panic("every folder is judged")
-    by_name.get_or_insert("{place}{pattern}", []).append(replace(edit recordings, []))
+  var by_name = Map<Text, List<Recording>>(), at = 0
+  for _, edit recordings in series {
+    by_name.get_or_insert(station_names[at], []).append(replace(edit recordings, []))
+    at += 1
   }
 
   var stations = List<Station>()

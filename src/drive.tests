@@ -192,3 +192,53 @@ test "stations that record at the same time aren't merged as numbered folders" (
     }
   }
 }
+
+// Each file is a folder and a date.
+fn stations_of(files: [(Str, Str)]) -> List<Text> {
+  for (folder, date) in files { add("{folder}/{date}.raw", 1) }
+  station_names([])
+}
+
+test "only folders of one or two digits, directly inside a year, take turns" {
+  (one, other, stations) = each(
+    ("2026/9", "2026/7", "*.raw"),
+    ("2026/101", "2026/102", "101/*.raw 102/*.raw"),
+    ("2026/T1", "2026/T2", "T1/*.raw T2/*.raw"),
+    ("2026/A/10", "2026/A/12", "A/10/*.raw A/12/*.raw"),
+    ("2026/03/40", "2026/03/42", "40/*.raw 42/*.raw"),
+    ("4711/10", "4711/12", "4711/10/*.raw 4711/12/*.raw"),
+    ("A/2026/10", "B/2026/13", "A/10/*.raw B/13/*.raw"),
+  )
+  expect stations_of([(one, "20260308"), (other, "20260316")]).join(" ") == stations
+}
+
+test "a station that has one number in every year keeps it" {
+  expect stations_of([("2026/10", "20260308"), ("2027/10", "20270308")]) == ["10/*.raw"]
+}
+
+test "folders have to follow one another in every year, and a tie doesn't" {
+  earlier = [("2026/10", "20260308"), ("2026/11", "20260309")]
+  later = [
+    ("2027/10", "20270308"),
+    ("2027/11", "20270309"),
+    ("2027/10", each("20270309", "20270310")),
+  ]
+  expect stations_of(earlier[..] + later) == ["10/*.raw", "11/*.raw"]
+}
+
+test "a new year's first folder may hold the old year's last files" {
+  files = [("A/2025/52", "20251223"), ("A/2026/01", "20251229"), ("A/2026/01", "20251230")]
+  expect stations_of(files) == ["A/*.raw"]
+}
+
+test "numbered folders stay apart if they'd join a station that records during one of them" {
+  weeks = [("2026/10", "20260303"), ("2026/10", "20260308"), ("2026/12", "20260316")]
+  (path, stations) = each(
+    ("2026/20260305.raw", "*.raw 10/*.raw 12/*.raw"),
+    ("2026/064/20260305.raw", "*.raw 10/*.raw 12/*.raw"),
+    ("2026/20260312.raw", "*.raw"),
+    ("2026/20260305.log", "*.log *.raw"),
+  )
+  add(path, 1)
+  expect stations_of(weeks).join(" ") == stations
+}

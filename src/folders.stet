@@ -1,9 +1,10 @@
 // Tells the folders that stand for dates from those that name stations.
 //
 // A name alone can't do that, since 2027/101/ may be a day or a station. But a date folder holds
-// the recordings of its date, and so do the folders beside it.
+// the recordings of its date, and so do the folders beside it. Numbered folders in a year, such as
+// those of weeks, count as dates too if they follow one another in time.
 import time
-import ./lines { is_nearly_all }
+import ./lines { Range, is_nearly_all }
 import ./names { Instant, ms_per_day }
 
 const starts_sampled = 10
@@ -13,6 +14,9 @@ const hours_ahead = [0, 3, -3, 6, -6, 9, -9, 12, -12]
 
 // A folder that's named for a visit or a restart holds recordings from at most this far off.
 const max_days_from_visit = 730
+
+// A year's first or last week may lie in another year.
+const days_beyond_year = 7
 
 // What a folder's number may stand for.
 type Part =
@@ -52,20 +56,97 @@ fn Reading.number_at(self, start: Instant) -> Int {
 // `digits` is empty unless the name is all numbers. `starts` has every recording below the folder.
 data Folder { path: Text, parent: Text, name: Text, digits: Text, starts: List<Instant> }
 
-// What the folders down to some depth amount to.
-data Place { station: Text, is_dated: Bool }
+// A folder that's taken for a date because it follows others. `span` is from its first start to its
+// last.
+data Turn { path: Text, span: Range }
 
-// `starts` has the recordings that are directly in each folder, whose path is empty or ends with a
-// slash. Returns each of those paths without its date folders.
-pub fn without_dates(starts: Map<Text, List<Instant>>) -> Map<Text, Text> {
-  var places = Map<Text, Place>()
+// What the folders down to some depth amount to.
+data Place { station: Text, is_dated: Bool, turn: Turn? = none }
+
+// The recordings that are directly in one folder, and whose names differ only in their time. The
+// folder's path is empty or ends with a slash.
+pub data Series { folder: Text, pattern: Text, starts: List<Instant> }
+
+// A series, as a part of the station that has this name.
+data Member { name: Text, span: Range, turn: Turn? }
+
+// Returns the station of each series, which is its path without the date folders.
+pub fn station_names(series: [Series]) -> List<Text> {
+  levels = by_depth(series)
+  (apart, joined) = (judge(levels, joins_turns: false), judge(levels, joins_turns: true))
+  var members = series.map(each => each.member(joined))
+
+  // Without its number, a folder may have the name of a station that records at the same time.
+  loop {
+    var clashing = Set<Text>()
+    for name, group in members.group_by(member => member.name) {
+      if has_clash(group) { clashing.add(name) }
+    }
+
+    if clashing.is_empty() { return members.map(member => member.name) }
+    for at, each in series {
+      if clashing.has(members[at].name) { members[at] = each.member(apart) }
+    }
+  }
+}
+
+fn Series.member(self, places: Map<Text, Place>) -> Member {
+  place = place_of(places, @folder)
+  Member { name: "{place.station}{@pattern}", span: span_of(@starts), turn: place.turn }
+}
+
+// Whether something else in the station records during a folder's turn.
+fn has_clash(members: [Member]) -> Bool {
+  turns = Set.of(members.filter_map(member => member.turn)).map(turn => turn.span)
+  not are_in_turn(turns)
+    or members.any(member => member.turn is none and turns.any(span => span.meets(member.span)))
+}
+
+// Whether, in order of time, each span starts after the one before it ends.
+fn are_in_turn(spans: [Range]) -> Bool {
+  // No moment is in two of them.
+  claim if result {
+    every moment: Int { spans.count(span => span.has(moment)) <= 1 }
+  }
+
+  ordered = spans.sorted_by(span => span.low)
+  for at in 1..ordered.size {
+    if ordered[at].low <= ordered[at - 1].high { return false }
+  }
+
+  true
+}
+
+fn span_of(starts: [Instant]) -> Range {
+  (some(low), some(high)) = (starts.min(), starts.max()) else panic("a folder has a recording")
+  Range { low, high }
+}
+
+// Returns the place of each folder by its path.
+fn judge(levels: [Map<Text, Folder>], joins_turns: Bool) -> Map<Text, Place> {
+  var places = Map<Text, Place>(), turns = Set<Text>()
   places[""] = Place { station: "", is_dated: false }
-  for level in by_depth(starts) {
-    alike = level.values().group_by(folder => (place_of(places, folder.parent), folder.digits.size))
-    for (above, _), folders in alike {
-      dates = date_names(folders, above.is_dated)
+  for depth, level in levels {
+    below = if joins_turns and levels.get(depth + 1) is some(next) {
+      next.values().filter(folder => folder.is_numbered()).group_by(folder => folder.parent)
+    } else {
+      Map()
+    }
+
+    alike = level.values().group_by(folder => {
+      above = place_of(places, folder.parent)
+      (above.station, above.is_dated, folder.digits.size)
+    })
+
+    for (_, is_below_a_date, _), folders in alike {
+      dates = date_names(folders, is_below_a_date)
+      turns.extend(taking_turns(folders, dates, below))
       for folder in folders {
-        places[folder.path] = if dates.has(folder.name) {
+        above = place_of(places, folder.parent)
+        places[folder.path] = if turns.has(folder.path) {
+          turn = Turn { path: folder.path, span: span_of(folder.starts) }
+          Place { ..above, is_dated: true, turn }
+        } else if dates.has(folder.name) {
           Place { ..above, is_dated: true }
         } else {
           Place { ..above, station: "{above.station}{folder.name}/" }
@@ -74,25 +155,64 @@ pub fn without_dates(starts: Map<Text, List<Instant>>) -> Map<Text, Text> {
     }
   }
 
-  Map.of(starts.keys(), path => (path, place_of(places, path).station))
+  places
+}
+
+// If these are a station's years, and their numbered folders follow one another, returns the paths
+// of those and of any of the years that `dates` lacks. `numbered` is by parent.
+fn taking_turns(
+  folders: [Folder],
+  dates: Set<Text>,
+  numbered: Map<Text, List<Folder>>,
+) -> List<Text> {
+  // A year may have too many files from the one before it to pass for a date.
+  are_all_years = folders.all(folder => folder.is_year())
+    and are_in_turn(folders.map(folder => span_of(folder.starts)))
+  var paths = List<Text>(), spans = List<Range>(), numbers = Set<Text>()
+  for year in folders {
+    inside = numbered.get(year.path) else continue
+    if not dates.has(year.name) {
+      if not are_all_years { continue }
+      paths.push(year.path)
+    } else if not year.is_year() {
+      continue
+    }
+
+    for folder in inside {
+      paths.push(folder.path)
+      spans.push(span_of(folder.starts))
+      numbers.add(folder.name)
+    }
+  }
+
+  // One number by itself divides nothing, and is likelier to be a station.
+  if numbers.size >= 2 and are_in_turn(spans) { paths } else { [] }
+}
+
+fn Folder.is_numbered(self) -> Bool { @name.size <= 2 and @name.parse_digits(10) is not none }
+
+fn Folder.is_year(self) -> Bool {
+  @name.size == 4 and [0, days_beyond_year, -days_beyond_year].any(days => {
+    @holds_any(Reading { part: :year, hours_ahead: 24 * days })
+  })
 }
 
 fn place_of(places: Map<Text, Place>, path: Str) -> Place {
   places.get(path) else panic("a folder is judged before what it holds")
 }
 
-fn by_depth(starts: Map<Text, List<Instant>>) -> List<Map<Text, Folder>> {
+fn by_depth(series: [Series]) -> List<Map<Text, Folder>> {
   var levels = List<Map<Text, Folder>>()
-  for direct, times in starts {
+  for each in series {
     var parent = ""
-    for depth, name in direct.split('/').filter(name => not name.is_empty()) {
+    for depth, name in each.folder.split('/').filter(name => not name.is_empty()) {
       path = "{parent}{name}/"
       levels.grow_to(depth + 1, Map())
       edit folder = levels[depth].get_or_insert_by(path, () => {
         Folder { path, parent, name, digits: digits_of(name), starts: [] }
       })
 
-      folder.starts.extend(times)
+      folder.starts.extend(each.starts)
       parent = path
     }
   }

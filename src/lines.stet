@@ -11,6 +11,7 @@ pub fn Range.of(low: Int, high: Int) -> Range? {
 
 pub fn Range.only(value: Int) -> Range { Range { low: value, high: value } }
 pub fn Range.has(self, value: Int) -> Bool { @low <= value <= @high }
+pub fn Range.meets(self, other: Range) -> Bool { @low <= other.high and other.low <= @high }
 pub fn Range.middle(self) -> Int { @low + (@high - @low) / 2 }
 
 pub fn Range.joined(self, other: Range) -> Range {
