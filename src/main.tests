@@ -419,8 +419,7 @@ fn expect_report_of_folders(runs: [(Str, Str, Int)], expected: Str) {
     for (folder, first, count) in runs {
       for at in 0..count {
         start = (time.parse("{first}:00Z") else panic("it's a time")) + 10m * at
-        name = time.format(start)[..19].replace("-", "").replace(":", "")
-        write_file("post/{folder}/{name}.raw", List.filled(1264, u8(0)))
+        write_file("post/{folder}/{stamp(start)}.raw", List.filled(1264, u8(0)))
       }
     }
 
@@ -489,4 +488,62 @@ test "numbered stations that record side by side stay apart" with scenarios {
     ("2026/11", "2026-03-08T07:00", 3),
   ]
   expect_report_of_folders(runs, expected)
+}
+
+// Writes 130 ten-minute files at 1 B/s, with a stop of one second after some of them.
+fn with_short_stops(stopped_after: [Int], scene: fn()) {
+  with_post([], () => {
+    var start = time.parse("2026-03-01T00:00:00Z") else panic("it's a time")
+    for at in 0..130 {
+      write_file("post/A_{stamp(start)}.raw", List.filled(664, u8(0)))
+      start += 10m + 1s * Int(stopped_after.has(at))
+    }
+
+    scene()
+  })
+}
+
+fn stamp(start: Moment) -> Text { time.format(start)[..19].replace("-", "").replace(":", "") }
+
+const every_fourth = [3, 7, 11, 15, 19, 23, 27, 31, 35, 39]
+
+test "ten one-second stops are an uneven drift, with a word of doubt" with scenarios {
+  expected = """
+    Station A_*.raw, 130 recordings
+      Setup from 2026-03-01 00:00:00, 130 recordings
+        1 B/s, header 64 B, drift +129.2 ppm (+116.3 ppm to +142.1 ppm)
+        uneven clock drift: the names gain 11.162s a day
+        short stops would look the same: try --max-drift 0
+      Recorded share of each day
+        2026-03-01   90.28%  21h40m10.077s
+
+    """
+  with_short_stops(every_fourth, () => {
+    expect run_command("post --header 64") == CommandResult { stdout: expected }
+  })
+}
+
+test "with no drift allowed, ten one-second stops are ten gaps" with scenarios {
+  expected = """
+    Station A_*.raw, 130 recordings
+      Setup from 2026-03-01 00:00:00, 130 recordings
+        1 B/s, header 64 B
+      Gaps and overlaps
+        2026-03-01 00:40:00  gap of 1s after A_20260301T003000.raw, 1 byte lost
+        2026-03-01 01:20:01  gap of 1s after A_20260301T011001.raw, 1 byte lost
+        2026-03-01 02:00:02  gap of 1s after A_20260301T015002.raw, 1 byte lost
+        2026-03-01 02:40:03  gap of 1s after A_20260301T023003.raw, 1 byte lost
+        2026-03-01 03:20:04  gap of 1s after A_20260301T031004.raw, 1 byte lost
+        2026-03-01 04:00:05  gap of 1s after A_20260301T035005.raw, 1 byte lost
+        2026-03-01 04:40:06  gap of 1s after A_20260301T043006.raw, 1 byte lost
+        2026-03-01 05:20:07  gap of 1s after A_20260301T051007.raw, 1 byte lost
+        2026-03-01 06:00:08  gap of 1s after A_20260301T055008.raw, 1 byte lost
+        2026-03-01 06:40:09  gap of 1s after A_20260301T063009.raw, 1 byte lost
+      Recorded share of each day
+        2026-03-01   90.27%  21h40m
+
+    """
+  with_short_stops(every_fourth, () => {
+    expect run_command("post --header 64 --max-drift 0") == CommandResult { stdout: expected }
+  })
 }
