@@ -373,3 +373,27 @@ test "under a drifting clock, a small change of header isn't put a file late" {
   periods = surveyed(post.files).periods
   expect periods.map(period => period.recordings) == [97, 103]
 }
+
+// The stops are among the first so many files, and come after fewer than half of all.
+fn random_stops(edit rng: random.Rng) -> List<Int> {
+  var files = List.filled_by(rng.between(60, 129), at => at)
+  rng.shuffle(edit files)
+  files[..rng.between(1, 60)].sorted()
+}
+
+test "just an uneven drift by which the names gain has a word of doubt under it" (seed: u64) {
+  var rng = random.new(seed), post = Recorder {}
+  (stops, sign) = (random_stops(edit rng), each(1, -1))
+  for file in 0..130 {
+    post.record(1h)
+    if stops.has(file) { post.pause(1s * sign) }
+  }
+
+  text =
+    report.text(Survey { stations: [surveyed(post.files)], skipped: [], unreadable: [] }, false)
+  rows = text.lines()
+  for at in 1..rows.size {
+    expect rows[at - 1].starts_with("    uneven clock drift: the names gain")
+      == (rows[at] == "    short stops would look the same: try --max-drift 0")
+  }
+}
