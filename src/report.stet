@@ -60,6 +60,9 @@ fn setup_lines(period: Period, lists_all: Bool) -> List<Text> {
   }
 
   if drift_line(period) is some(row) { rows.push(row) }
+  if period.timekeeping == :uneven_drift and likeliest.drift_ppm.likeliest > 0 {
+    rows.push("short stops would look the same: try --max-drift 0")
+  }
 
   others = period.setups[1..].sorted_by(setup => -setup.bytes_per_second)
   ties = others.filter(setup => setup.files_fitted >= likeliest.files_fitted)
