@@ -397,3 +397,24 @@ test "just an uneven drift by which the names gain has a word of doubt under it"
       == (rows[at] == "    short stops would look the same: try --max-drift 0")
   }
 }
+
+fn surveyed_with_stops(lasts: Duration, stops: [Int], max_drift_ppm: Int) -> Station {
+  var post = Recorder {}
+  for file in 0..130 {
+    post.record(lasts)
+    if stops.has(file) { post.pause(1s) }
+  }
+
+  search = Search { headers: Range { low: 0, high: 16_384 }, max_drift_ppm }
+  survey_station(drive.Station("A", post.files), search, 1000)
+}
+
+fn expect_gaps_without_drift(lasts: Duration, stops: [Int]) {
+  breaks = surveyed_with_stops(lasts, stops, 0).breaks
+  expect breaks.all(found => found.kind == :gap and found.seconds.likeliest == 1)
+  expect breaks.map(gap => gap.file) == stops.map(file => "file{file}")
+}
+
+test "with no drift allowed, neither another header nor a steady drift hides one-second stops" {
+  expect_gaps_without_drift(1h, each(List.filled_by(14, at => 4 * at), copy [20, 60, 100][..]))
+}
