@@ -418,3 +418,19 @@ fn expect_gaps_without_drift(lasts: Duration, stops: [Int]) {
 test "with no drift allowed, neither another header nor a steady drift hides one-second stops" {
   expect_gaps_without_drift(1h, each(List.filled_by(14, at => 4 * at), copy [20, 60, 100][..]))
 }
+
+test "with no drift allowed, stops that are few or that passed for an uneven drift are gaps" (
+  seed: u64,
+) {
+  var rng = random.new(seed)
+  (stops, lasts) = (random_stops(edit rng), each(1m, 10m, 1h))
+  is_uneven = surveyed_with_stops(lasts, stops, 1000).periods[0].timekeeping == :uneven_drift
+  if is_uneven or stops.size <= 12 { expect_gaps_without_drift(lasts, stops) }
+}
+
+test "with no drift allowed, rounded names are still no stops" (seed: u64) {
+  var rng = random.new(seed), post = Recorder { elapsed: rng.below(1000) }
+  post.record(10m + 10ms * rng.between(15, 85), rng.between(60, 200))
+  search = Search { headers: Range { low: 0, high: 16_384 }, max_drift_ppm: 0 }
+  expect survey_station(drive.Station("A", post.files), search, 1000).breaks == []
+}
