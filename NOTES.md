@@ -40,6 +40,7 @@
 - A file is no evidence of a rate if it implies a gigabyte a second or more, or if the next starts within the tolerance.
 - If nine files in ten fit a setup to the byte, only such setups are listed, and a mismatch of one sample is a gap or an overlap, unless `--tolerance` is wider than its default. Otherwise a mismatch has to be about one and a half times the tolerance, and more in a short series.
 - Drift is reported once it has added up to about three times the tolerance. Before that, its steps may show as one-second gaps or overlaps. It's steady if each third of the files has its share. If it's uneven, and nine files in ten fit to the byte, it also needs ten steps. Steps in opposite directions cancel out. Positive drift means that the names' clock is the faster.
+- With `--max-drift 0`, names that gain about three tolerances on a setup that fits most files to the byte are stops, if they gain unevenly or nine files in ten fit. Otherwise they may be taken as rounded, under another header.
 - Of setups that tie, the likeliest has files of a round duration, and then a round rate and a small header. One that fits only two files may be listed, but never comes first.
 - If barely half of the files fit a setup to the byte, and ruling out a tie would mean trying over 64 kinds of file, the setups are matched within the tolerance instead.
 - If over 2,000 rates fit a drifting or rounded series, the roundest are listed and the rest are given as a range.

@@ -155,6 +155,7 @@ pub fn fit(points: [Point], tolerance: Int, search: Search) -> Fit? {
     matches = exact.matches(families, points, proof_only(search.headers), step)
     if drifting is none
         and trend is some(known)
+        and not (search.max_drift_ppm == 0 and shows_stops(known, matches, points.size))
         and approximate_fit(known, points, step, headers, search) is some((rough, is_round)) {
       if matches.first_where(each => lines.is_nearly_all(each.fitted, points.size)) is some(rival) {
         // Under a slowly drifting clock, nearly all intervals can still be alike.
@@ -197,6 +198,16 @@ fn shows_drift(rough: Fit, exact_line: Line, points: [Point]) -> Bool {
   usual = lines.commonest(points)[0]
   points.count(point => point.ms != usual.ms and not exact_line.fits(point, 0))
     >= steps_of_uneven_drift
+}
+
+// Whether the names gain on an exact line in a way that their rounding can't explain. That takes a
+// drift or short stops, though another header may suit the files' average.
+fn shows_stops(trend: Trend, matches: [exact.Match], files: Int) -> Bool {
+  best = matches.max_by(each => each.fitted) else return false
+  (clocks, rate, header) = (trend.clocks, best.rate, best.line.header)
+  clocks.has_drift(rate, header)
+    and clocks.drift(rate, header) > 0
+    and (lines.is_nearly_all(best.fitted, files) or not clocks.is_steady(rate, header))
 }
 
 // If nearly all files fit just one header to the byte, there's no need to allow for others.
