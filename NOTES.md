@@ -1,13 +1,7 @@
 # Notes
 
 ## Open questions about the spec
-- **How are recordings named, and what makes a station?** The spec doesn't say. The survey takes the usual ways of writing a date and time, and files belong to one station when their paths differ only in that and in date folders. So a name with a file's number or an end time, one with its time of day apart from its date (`20270209_ANMO_123456`), and folders such as `Jan/` or `ANMO_20270209/` divide a station, with no warning. `20270209_01` is an hour and never a channel, and a two-digit year of 19 or 20 can be misread. An option that gives the pattern would settle all of these.
-- **Which setups count as possible?** If every file has the same length and spacing, any rate fits with some header, so the search needs bounds. They are a header of up to 16,384 bytes and a drift of up to 1,000 ppm, and options change both.
-- **May one short file choose among setups that others establish?** If it fits one of them to the byte, that one is put first. The rest stay in the report, and in each day's range, until a second file agrees. A gap that only they leave after that file isn't listed.
-- **Should a file at a change that misses a setup by under a second go to that setup?** If the others fit to the byte it isn't certain, so it usually goes to the old setup. A change with no stop, at a moment that the names round off, can then show a gap whose range starts near 0s. The one exception is a file of the setup's usual length whose next name is off by no more than the tolerance. It's uncertain but stays with that setup, because a slight drift makes such files, and rule 5 comes first.
-- **Are two like files and one odd file enough for a rate?** They're three files, so today they are, if an allowed setup fits all three. But the odd file then chooses the rate, and it may have been cut short. Asking for a fourth would make more short periods unknown.
-- **Should a setup that fits to the byte hide those that fit within the drift?** Today it does. Daily files at 400 B/s that are cut by the clock, from a digitizer that's 20 ppm fast, give a header of 1,204 B with no range, though it's 512. Listing both kinds would put ranges on nearly every report.
-- **Is a sudden change of drift a change of setup?** It's reported as one if it moves each file by twice the tolerance or more, as 2 s a day does to daily files. The rate and header are then the same on both sides.
+- **Should the setups that fit two like files be listed if the odd file fits only roughly?** Two like files and an odd one give a rate so long as those setups are listed, and they are if all three fit to the byte. If the odd file is a few seconds off, today's answer lists only setups that suit the average of the three. At 8 B/s that can give a header of 40 to 62 B, though it's 64. Listing the others too would widen the ranges of such periods.
 
 ## Rules that must always hold
 1. No recording is ever opened, and nothing on the drive is changed.
@@ -23,12 +17,15 @@
 
 ## Other rules
 - A setup needs three files that each ran until the next one started, so a station needs four files. Without a setup, its days are unknown and no gap is claimed.
-- Those files must include five in a row, or be a quarter of the files around them. Otherwise they're taken as a coincidence.
+- Two like files and one odd file are three, if an allowed setup fits them all. If it does so to the byte, the setups that fit only the two are listed too.
+- One short file may choose among setups that others establish. If it fits one of them to the byte, that one is put first. The rest stay in the report, and in each day's range, until a second file agrees. A gap that only they leave after that file isn't listed.
+- A setup's files must include five in a row, or be a quarter of the files around them. Otherwise they're taken as a coincidence.
 - A change needs three such files on each side that don't fit the other side. Its time is given as a range if uncertain files lie between.
 - A burst of restarts is held against the likeliest setup on each side, passing over any other burst. It goes to the old setup if both explain it. One of its files may end just as the next starts, so long as none overruns.
 - Brief files that suggest a line but establish no rate are judged as a burst too. The station's last file may then be one of the three like lengths.
 - A file at a change is held against the setup that the other files give. It has to fit to the byte if they do, or all but one. Otherwise it may miss by twice as much as the worst of them, within the tolerance, or by the whole tolerance if the clock drifts.
-- If it fits both setups equally, it's the old one's, unless it has the length of the new one's first files and not of the old one's last.
+- So if the others fit to the byte, one that misses by under a second isn't certain, and usually goes to the old setup. A change with no stop, at a moment that the names round off, can then show a gap whose range starts near 0s. But a file of the setup's usual length, whose next name is off by no more than the tolerance, stays with that setup though it's uncertain, because a slight drift makes such files.
+- If a file at a change fits both setups equally, it's the old one's, unless it has the length of the new one's first files and not of the old one's last.
 - Such a file may choose among setups that tie only if it's next to the setup's files, and the time to the next start is shorter than some of theirs.
 - A length is a setup's usual one if half of its files have it, or half of those by the change: the old setup's last 5, or the new one's first 20.
 - An uncertain file is no evidence of a setup, unless it's within the tolerance and is needed to make three. A period that's left with fewer has no setup, and nor has one whose final files fit none.

@@ -137,3 +137,18 @@ test "the rates of digitizers that halve 1,000 Hz are exact, and a round rate's 
   expect likeliest_with_header(hours_at(round_rate + round_rate / 4000))
     == (round_rate, :steady_drift)
 }
+
+test "two like files and an odd one give a rate, and the setups that fit only the two are listed" {
+  // With its stop, the third file fits 450 B/s and a header of 1,096 bytes, as the first two do.
+  var post = Recorder { header: 4096 }
+  post.record(1m, 2)
+  post.record(15s)
+  post.pause(5s)
+  post.record(1m)
+
+  expect described(post) == ["0-3 450 1096"]
+  fit = find(post.files, 1000, usual_search)[0].fit else panic("there's a setup")
+  expect fit.setups.any(
+    setup => (setup.rate, setup.line.header, setup.fitted) == (400_000, 4096, 2)
+  )
+}
