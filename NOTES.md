@@ -1,7 +1,7 @@
 # Notes
 
 ## Open questions about the spec
-- **Should the setups that fit two like files be listed if the odd file fits only roughly?** Two like files and an odd one give a rate so long as those setups are listed, and they are if all three fit to the byte. If the odd file is a few seconds off, today's answer lists only setups that suit the average of the three. At 8 B/s that can give a header of 40 to 62 B, though it's 64. Listing the others too would widen the ranges of such periods.
+- **What should a window say of a day that an earlier, overlong file reaches, after a last file with no setup has started?** Every day from that start onward is to be unknown, with no gap. But such a day has figures without a window, so rule 11 has it keep them, and only the days after it are unknown. If the window then has no unknown day, rule 12 needs a gap for the rest of it, so one is listed, with no loss.
 
 ## Rules that must always hold
 1. No recording is ever opened, and nothing on the drive is changed.
@@ -14,9 +14,12 @@
 8. A file that fits neither setup never makes the time of a change look certain.
 9. A few brief files with stops between them never make a new setup, unless three fit it to the byte or have lengths within 1% of the longest of the three.
 10. Two stations that record at the same time, going by their starts, are never merged by the rule for numbered folders in a year.
+11. A window never changes a station's setups, or the figures of a day that's listed without it.
+12. Unless one of its days is unknown, a station's likeliest recorded time and gaps add up to exactly the window.
+13. The share of all stations at once is never above any station's.
 
 ## Other rules
-- A setup needs three files that each ran until the next one started, so a station needs four files. Without a setup, its days are unknown and no gap is claimed.
+- A setup needs three files that each ran until the next one started, so a station needs four files. Without a setup, its days are unknown and no gap is claimed after its files.
 - Two like files and one odd file are three, if an allowed setup fits them all. If it does so to the byte, the setups that fit only the two are listed too.
 - One short file may choose among setups that others establish. If it fits one of them to the byte, that one is put first. The rest stay in the report, and in each day's range, until a second file agrees. A gap that only they leave after that file isn't listed.
 - A setup's files must include five in a row, or be a quarter of the files around them. Otherwise they're taken as a coincidence.
@@ -48,4 +51,10 @@
 - Numbered folders stay apart if, without their numbers, they'd join other recordings that are made during one of them, such as files directly in the year's folder.
 - A folder that's a whole date, such as that of a visit, never divides a station if it has a recording from within two years of that date.
 - Times and days are those of the clock that named the files. A zone in a name isn't applied, years run from 1900 to 2099, and fractions are cut to milliseconds.
-- Days run from a station's first start to its last recorded moment, and shares are rounded down.
+- Without a window, days run from a station's first start to its last recorded moment. With one, every station has just the window's days. Shares are rounded down.
+- A window's missing end is the first or last day that any station has without one, or the given end if that would leave no days.
+- A gap or an overlap is cut to the window, and is left out if no reading puts any of it inside. If only a less likely reading does, it's listed as `0s` with a range, and starts at the window's nearer edge. That goes for the gap after the last file too.
+- In a window, the time before a station's first start is a gap with no loss, and the time after its last recorded moment is a gap however short. If its last file has no setup, no gap follows, and the days from then on are unknown.
+- The summary counts an unknown day as empty at the low end of a range and as full at the high end, whatever gaps are listed in it. The range of an unknown share is left out too if its ends round to the same figure.
+- The summary's stations are in order of the low end of their recorded time, before it's rounded, and then of their names.
+- `--summary` leaves the skipped entries out of the text, even links.
