@@ -1,8 +1,10 @@
 // Adds up how much of each day was recorded.
-import ./names { Instant, ms_per_day }
+import ./names { ms_per_day }
 
 // The time from `from` up to, but not including, `to`.
-pub data Span { from: Instant, to: Instant } where from <= to
+pub data Span { from: Int, to: Int } where from <= to
+
+pub fn Span.has(self, moment: Int) -> Bool { @from <= moment < @to }
 
 pub spec fn is_recorded(spans: [Span], moment: Int) -> Bool {
   any span in spans { span.from <= moment < span.to }
@@ -39,7 +41,7 @@ pub proof fn longer_spans_record_more(inner: [Span], outer: [Span], from: Int, t
 
 // Returns how far recording has reached after each span. If the next one starts later than that,
 // the time between is a gap.
-pub fn reaches(spans: [Span]) -> List<Instant> {
+pub fn reaches(spans: [Span]) -> List<Int> {
   require every at in 1..spans.size { spans[at - 1].from <= spans[at].from }
   claim result.size == spans.size
 
@@ -55,7 +57,7 @@ pub fn reaches(spans: [Span]) -> List<Instant> {
     }
   }
 
-  var ends = List<Instant>()
+  var ends = List<Int>()
   for span in spans {
     invariant every at, end in ends {
       every a in 0..=at { spans[a].to <= end }

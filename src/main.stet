@@ -4,11 +4,13 @@ import file_trees
 import io
 import json
 import system
+import time
 import ./drive
 import ./lines { Range }
 import ./report
 import ./setups { Search }
 import ./survey
+import ./window { Dates }
 
 // No recording is opened, and nothing is changed: the program only opens and lists folders, and
 // looks up what they hold.
@@ -18,6 +20,7 @@ type HeaderBytes = Int where 0 <= it <= 16_777_216
 type SampleBytes = Int where 1 <= it <= 16_777_216
 type DriftPpm = Int where 0 <= it <= 100_000
 type Tolerance = Duration where 1ms <= it <= 24h, "has to be from 1ms to 24h"
+type Date = time.Date where 1900 <= it.year <= 2099, "has to be from 1900 to 2099"
 
 // Works out how much time the recordings below a folder hold, from their names and lengths alone.
 data Options {
@@ -28,16 +31,25 @@ data Options {
   sample_size: SampleBytes?,  // the size of a sample with all its channels, if you know it
   max_drift: DriftPpm = 1000,  // the largest clock drift to consider, in parts per million
   tolerance: Tolerance?,  // names are off by less than this (1s, or 100ms if they have fractions)
+  from: Date?,  // the first day to report on, such as 2026-03-01
+  to: Date?,  // the last day to report on
   json: Bool,  // write the survey as JSON
   all_setups: Bool,  // list tied setups one by one, however many there are
-}
+} where is_in_order(from, to), "--from is after --to"
 
 Options is cli.Cli {
   folder as "FOLDER",
   header as "--header BYTES",
   max_header as "--max-header BYTES",
   sample_size as "--sample-size BYTES",
-  max_drift as "--max-drift PPM"
+  max_drift as "--max-drift PPM",
+  from as "--from DATE",
+  to as "--to DATE"
+}
+
+fn is_in_order(from: Date?, to: Date?) -> Bool {
+  (some(first), some(last)) = (from, to) else return true
+  first <= last
 }
 
 fn Options.search(self) -> Search {
@@ -46,6 +58,10 @@ fn Options.search(self) -> Search {
     max_drift_ppm: @max_drift,
     sample_bytes: @sample_size,
   }
+}
+
+fn Options.dates(self) -> Dates? {
+  if @from is none and @to is none { none } else { Dates { from: @from, to: @to } }
 }
 
 fn report_error(exit_code: u8, message: Str) -> u8 {
@@ -58,7 +74,7 @@ fn main() -> u8 {
     return report_error(2, "{e}")
   }
 
-  found = survey.of(listing, options.search(), options.tolerance?.ms())
+  found = survey.of(listing, options.search(), options.tolerance?.ms(), options.dates())
   output = if options.json {
     "{json.encode(found)}\n"
   } else {

@@ -547,3 +547,64 @@ test "with no drift allowed, ten one-second stops are ten gaps" with scenarios {
     expect run_command("post --header 64 --max-drift 0") == CommandResult { stdout: expected }
   })
 }
+
+// Each run is a station's name, its first file's start, a count of ten-minute files and a length.
+fn with_stations(runs: [(Str, Str, Int, Int)], scene: fn()) {
+  with_post([], () => {
+    for (name, first, count, bytes) in runs {
+      start = time.parse("{first}:00Z") else panic("it's a time")
+      for at in 0..count {
+        write_file("post/{name}_{stamp(start + 10m * at)}.raw", List.filled(bytes, u8(0)))
+      }
+    }
+
+    scene()
+  })
+}
+
+test "a window has just its own days, in the record or outside it" with scenarios {
+  with_stations([("A", "2026-03-01T23:00", 18, 1264), ("B", "2026-03-03T01:00", 2, 1264)], () => {
+    output = run_command("post --header 64 --from 2026-03-02 --to 2026-03-04").stdout
+    expect output.contains("day\n    2026-03-02    8.33%  2h\n    2026-03-03    0.00%  and every")
+    expect output.ends_with("""
+        Recorded share of each day
+          2026-03-02    0.00%  0s
+          2026-03-03  unknown
+          2026-03-04  unknown
+
+      """)
+  })
+}
+
+test "a partial sample is listed only if its file starts in the window" with scenarios {
+  runs = [("A", "2026-03-01T23:00", 5, 2464), ("A", "2026-03-01T23:50", 2, 1267)]
+  with_stations(runs + [("A", "2026-03-02T00:10", 5, 2464)], () => {
+    for (window, file) in [("--to 2026-03-01", "01T235000"), ("--from 2026-03-02", "02T000000")] {
+      lines = run_command("post --header 64 --sample-size 4 {window}").stdout.lines()
+      expect lines.filter(line => line.contains("ends with"))
+        == ["    A_202603{file}.raw ends with 3 of 4 B"]
+    }
+  })
+}
+
+test "a bad date is refused, and its option is named" with scenarios {
+  option = each("--from", "--to")
+  with_post(hourly, () => {
+    for date in [
+      "1899-12-31", "2100-01-01", "2026-02-29", "2026-3-1", "20260301", "2026-03-01T00", "",
+    ] {
+      refused = run_command("post {option}={date}")
+      expect refused.exit_code == 2 and refused.stdout == ""
+      expect refused.stderr.lines()[0].contains(option)
+    }
+  })
+}
+
+test "a window may be any days from 1900 to 2099, but can't end before it starts" with scenarios {
+  with_post(hourly, () => {
+    expect run_command("post --from 1900-01-01 --to 2099-12-31").exit_code == 0
+    refused = run_command("post --from 2026-03-02 --to 2026-03-01")
+    expect refused.exit_code == 2 and refused.stdout == ""
+    expect refused.stderr.contains("--from is after --to")
+  })
+}

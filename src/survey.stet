@@ -8,6 +8,7 @@ import ./periods
 import ./samples { Cut }
 import ./setups { Search, Timekeeping }
 import ./timeline { Timeline }
+import ./window { Dates, Window }
 
 pub type Seconds = Decimal(3)
 pub type Rate = Decimal(3)
@@ -73,6 +74,10 @@ pub data PartialSample { file: Text, is_size_known: Bool, cuts: List<Cut> }
 // The amounts are none if a file of unknown duration may reach into the day.
 pub data Day { date: time.Date, seconds: Estimate<Seconds>?, percent: Estimate<Percent>? }
 
+// What a station's whole record shows. It's worked out before any window is.
+type Findings { history: List<periods.Period>, periods: List<Period>, times: Timeline }
+  claim every period in @periods { period.is_in_order() }
+
 spec fn Period.is_in_order(self) -> Bool {
   opaque
 
@@ -93,15 +98,21 @@ spec fn Day.is_in_order(self) -> Bool {
   }) and if @percent is some(share) { 0 <= share.low <= share.likeliest <= share.high <= 100 }
 }
 
-// `tolerance` is in milliseconds. Without one, it's judged from each station's names.
-pub fn of(listing: Listing, search: Search, tolerance: Int?) -> Survey {
+// `tolerance` is in milliseconds. Without one, it's judged from each station's names. Without
+// `dates`, each station has the days of its own record.
+pub fn of(listing: Listing, search: Search, tolerance: Int?, dates: Dates? = none) -> Survey {
   claim result.stations.size == listing.stations.size
   claim result.unreadable == listing.unreadable and result.skipped == listing.skipped
 
-  stations = listing.stations.map(station => {
+  findings = listing.stations.map(station => {
     usual = usual_tolerance(station.recordings)
     chosen = tolerance else usual
-    survey_station(station, Search { ..search, has_loose_names: chosen > usual }, chosen)
+    examine(station.recordings, Search { ..search, has_loose_names: chosen > usual }, chosen)
+  })
+
+  window = dates?.window(findings.map(each => each.times.extent()))
+  stations = List.filled_by(findings.size, at => {
+    describe_station(listing.stations[at], findings[at], window)
   })
 
   Survey { stations, skipped: listing.skipped, unreadable: listing.unreadable }
@@ -114,22 +125,32 @@ fn usual_tolerance(recordings: [Recording]) -> Int {
   if is_fine { 100 } else { 1000 }
 }
 
-fn survey_station(station: drive.Station, search: Search, tolerance: Int) -> Station {
+fn examine(recordings: [Recording], search: Search, tolerance: Int) -> Findings {
+  proved require drive.is_in_order(recordings)
+
+  history = periods.find(recordings, tolerance, search)
+  Findings {
+    periods: describe_periods(recordings, history, proof_only(tolerance), search),
+    times: Timeline.of(recordings, history),
+    history,
+  }
+}
+
+fn describe_station(station: drive.Station, findings: Findings, window: Window?) -> Station {
   // The low, likeliest and high figures are in that order.
   claim every period in result.periods { period.is_in_order() }
   claim every found in result.breaks { found.is_in_order() }
   claim every day in result.days { day.is_in_order() }
 
-  recordings = station.recordings
-  history = periods.find(recordings, tolerance, search)
-  times = Timeline.of(recordings, history)
+  (recordings, history, times) = (station.recordings, findings.history, findings.times)
+  shown = window else times.extent()
   Station {
     name: station.name,
     recordings: recordings.size,
-    periods: describe_periods(recordings, history, proof_only(tolerance), search),
+    periods: findings.periods,
     breaks: times.breaks().map(found => describe_break(recordings, history, found)),
-    partial_samples: history.flat_map(period => partial_samples(recordings, period)),
-    days: times.days().map(describe_day),
+    partial_samples: history.flat_map(period => partial_samples(recordings, period, shown)),
+    days: times.days(shown).map(describe_day),
   }
 }
 
@@ -251,9 +272,14 @@ fn count_lost(found: timeline.Break, period: periods.Period, unit_bytes: Int?) -
   found.length.ms.mul_div(rate, rate_scale * (try unit_bytes), :half_even)
 }
 
-fn partial_samples(recordings: [Recording], period: periods.Period) -> List<PartialSample> {
+fn partial_samples(
+  recordings: [Recording],
+  period: periods.Period,
+  window: Window,
+) -> List<PartialSample> {
   (some(fit), some(sizes)) = (period.fit, period.samples) else return []
   recordings[period.files.low..period.files.high + 1].filter_map(recording => {
+    if not window.span().has(recording.start) { return none }
     cuts = sizes.cuts(recording.bytes)
     if cuts.is_empty() or recording.bytes <= fit.likeliest().line.header { return none }
     PartialSample { file: recording.path, is_size_known: sizes.size is not none, cuts }

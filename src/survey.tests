@@ -70,6 +70,10 @@ fn History.add_file(edit self, edit rng: random.Rng, cutting: Cutting, may_fail:
   }
 }
 
+fn survey_station(station: drive.Station, search: Search, tolerance: Int) -> Station {
+  describe_station(station, examine(station.recordings, search, tolerance), none)
+}
+
 fn surveyed(files: [Recording]) -> Station {
   search = Search { headers: Range { low: 0, high: 16_384 } }
   survey_station(drive.Station("A", files), search, usual_tolerance(files))

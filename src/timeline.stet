@@ -5,6 +5,7 @@ import ./drive { Recording }
 import ./lines { Line, Point, Range }
 import ./names { Instant, ms_per_day }
 import ./periods { Period }
+import ./window { Window }
 
 // The time that each file holds, in the order of the files.
 pub type Timeline {
@@ -13,6 +14,7 @@ pub type Timeline {
   longest: List<Span> = [],
   unknown: List<Span> = [],      // the time that files without a setup might hold
   at_changes: Set<Int> = Set(),  // the files that could belong to either of two setups
+  has_unknown_end: Bool,         // the last file has no setup, so it may last for any time
 }
   claim coverage.lie_within(@shortest, @likeliest) and coverage.lie_within(@likeliest, @longest)
 
@@ -41,7 +43,7 @@ pub fn Timeline.of(recordings: [Recording], history: [Period]) -> Timeline {
     result.has_files_of(period, period.files.high + 1, recordings)
   }
 
-  var timeline = Timeline {}
+  var timeline = Timeline { has_unknown_end: history[history.size - 1].fit is none }
   for at, period in history {
     invariant timeline.likeliest.size == if at == 0 { 0 } else { history[at - 1].files.high + 1 }
 
@@ -217,22 +219,31 @@ pub fn Timeline.breaks(self) -> List<Break> {
   found
 }
 
-// Returns every day from the first file's start to the last recorded moment.
-pub fn Timeline.days(self) -> List<Day> {
+// Returns the days from the first file's start to the last recorded moment.
+pub fn Timeline.extent(self) -> Window {
+  claim result.first == @likeliest[0].from.floor_div(ms_per_day)
+
+  // The last is late enough for every file.
+  claim every span in @likeliest { span.to <= (result.last + 1) * ms_per_day }
+
+  last_moment =
+    @likeliest.map(span => max(span.from, span.to - 1)).max() else panic("there's a file")
+  Window {
+    first: @likeliest[0].from.floor_div(ms_per_day),
+    last: last_moment.floor_div(ms_per_day),
+  }
+}
+
+pub fn Timeline.days(self, window: Window) -> List<Day> {
   claim every day in result {
     if day.recorded is some(recorded) {
       0 <= recorded.range.low and recorded.range.high <= ms_per_day
     }
   }
 
-  // No date is skipped or repeated, and the last is late enough for every file.
-  claim every at, day in result {
-    day.date.day_number() == @likeliest[0].from.floor_div(ms_per_day) + at
-  }
-
-  claim every span in @likeliest {
-    span.to <= (@likeliest[0].from.floor_div(ms_per_day) + result.size) * ms_per_day
-  }
+  // No date is skipped or repeated.
+  claim result.size == window.day_count()
+  claim every at, day in result { day.date.day_number() == window.first + at }
 
   // A day is either the time that the files hold on that date, or unknown because one of them is.
   claim every day in result {
@@ -241,13 +252,11 @@ pub fn Timeline.days(self) -> List<Day> {
         and coverage.recorded_on(@unknown, day.date.day_number()) == 0
     } else {
       coverage.recorded_on(@unknown, day.date.day_number()) > 0
+        or (@has_unknown_end and day.date.day_number() > @extent().last)
     }
   }
 
-  first = @likeliest[0].from.floor_div(ms_per_day)
-  last_moment =
-    @likeliest.map(span => max(span.from, span.to - 1)).max() else panic("there's a file")
-  count = last_moment.floor_div(ms_per_day) - first + 1
+  (first, count, last_of_record) = (window.first, window.day_count(), @extent().last)
   likeliest = coverage.by_day(@likeliest, first, count)
   least = coverage.by_day(@shortest, first, count)
   most = coverage.by_day(@longest, first, count)
@@ -257,9 +266,12 @@ pub fn Timeline.days(self) -> List<Day> {
     proof coverage.longer_spans_record_more(@shortest, @likeliest, midnight, midnight + ms_per_day)
     proof coverage.longer_spans_record_more(@likeliest, @longest, midnight, midnight + ms_per_day)
     recorded = Estimate.of(least[at], likeliest[at], most[at])
+
+    // An unknown end reaches only the days after the record, whose own days no window may change.
+    is_unknown = unknown[at] > 0 or (@has_unknown_end and first + at > last_of_record)
     Day {
       date: time.Date.from_day_number(first + at),
-      recorded: if unknown[at] == 0 { recorded } else { none },
+      recorded: if is_unknown { none } else { recorded },
     }
   })
 }

@@ -16,7 +16,8 @@ fn breaks(post: Recorder) -> List<Text> {
 }
 
 fn minutes_by_day(post: Recorder) -> List<Int?> {
-  timeline_of(post).days().map(day => day.recorded.map(recorded => recorded.ms / 60_000))
+  times = timeline_of(post)
+  times.days(times.extent()).map(day => day.recorded.map(recorded => recorded.ms / 60_000))
 }
 
 test "an unbroken record has no breaks, and ends with its last day" {
@@ -79,7 +80,8 @@ test "a short file that fits another rate by chance leaves its day in doubt" {
   post.pause(18s)
   post.record(1h)
 
-  recorded = timeline_of(post, 5000).days()[0].recorded else panic("there's a setup")
+  times = timeline_of(post, 5000)
+  recorded = times.days(times.extent())[0].recorded else panic("there's a setup")
   expect recorded.range == Range { low: (330m - 18s).ms(), high: 330m.ms() }
 }
 
