@@ -6,6 +6,12 @@ pub data Span { from: Int, to: Int } where from <= to
 
 pub fn Span.has(self, moment: Int) -> Bool { @from <= moment < @to }
 
+// Returns the moment itself if it's inside, or else the nearer edge.
+pub fn Span.nearest(self, moment: Int) -> Int { moment.clamp(@from, @to) }
+
+// How much of the time from `from` to `to` is inside.
+pub fn Span.ms_inside(self, from: Int, to: Int) -> Int { max(min(to, @to) - max(from, @from), 0) }
+
 pub spec fn is_recorded(spans: [Span], moment: Int) -> Bool {
   any span in spans { span.from <= moment < span.to }
 }
@@ -71,6 +77,10 @@ pub fn reaches(spans: [Span]) -> List<Int> {
   }
 
   ends
+}
+
+pub fn last_end(spans: [Span]) -> Int {
+  spans.map(span => span.to).max() else panic("there's a span")
 }
 
 // Returns the milliseconds that were recorded on each of `day_count` days.

@@ -608,3 +608,18 @@ test "a window may be any days from 1900 to 2099, but can't end before it starts
     expect refused.stderr.contains("--from is after --to")
   })
 }
+
+test "the gap before a record names its first file and has no loss" with scenarios {
+  with_post(hourly, () => {
+    command = "post --header 64 --from 2026-12-31"
+    expect run_command(command).stdout.contains("""
+        Gaps and overlaps
+          2026-12-31 00:00:00  gap of 24h before A_20270101T00.raw
+          2027-01-01 03:30:00  gap of 30m after A_20270101T03.raw, 7,200 bytes lost
+          2027-01-01 05:00:00  gap of 19h after A_20270101T04.raw, 273,600 bytes lost
+
+      """)
+    expect run_command("{command} --json").stdout
+      .contains(`"high":86400.000},"next_file":"A_20270101T00.raw"}`)
+  })
+}

@@ -117,13 +117,13 @@ fn drift_line(period: Period) -> Text? {
 }
 
 fn break_line(found: Break) -> Text {
-  place = match found.kind {
-    :gap => "after"
-    :overlap => "in"
+  place = match (found.kind, found.file) {
+    (:gap, some(file)) => "after {file}"
+    (:overlap, some(file)) => "in {file}"
+    (_, none) => "before {found.next_file else panic("a break names one file or the other")}"
   }
 
-  line =
-    "{moment(found.start)}  {found.kind} of {ranged(found.seconds, duration)} {place} {found.file}"
+  line = "{moment(found.start)}  {found.kind} of {ranged(found.seconds, duration)} {place}"
   lost = found.lost_samples?.with_noun("sample") else found.lost_bytes?.with_noun("byte")
   "{line}, {lost else return line} lost"
 }

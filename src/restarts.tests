@@ -65,7 +65,7 @@ test "a burst of restarts makes no setup, and each of its stops is a gap" {
     expect station.periods.size == 1
     expect station.breaks.all(found => found.kind == :gap)
     expect station.breaks.map(gap => (gap.file, gap.seconds.likeliest.units))
-      == burst.map(file => (file.path, file.stop * 1000))
+      == burst.map(file => (some(file.path), file.stop * 1000))
   }
 }
 

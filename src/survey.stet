@@ -58,14 +58,15 @@ pub data Setup {
 pub data Estimate<T> { likeliest: T, low: T, high: T }
 
 // `file` is the one before a gap, or the one that starts an overlap. A gap's losses are at that
-// file's likeliest rate.
+// file's likeliest rate. A gap before the first file has `next_file` instead, and no losses.
 pub data Break {
   kind: timeline.BreakKind,
   start: Moment,
   seconds: Estimate<Seconds>,
-  file: Text,
-  lost_bytes: Int?,
-  lost_samples: Int?,
+  file: Text? = none,
+  next_file: Text? = none,
+  lost_bytes: Int? = none,
+  lost_samples: Int? = none,
 }
 
 // If the size of a sample isn't known, `cuts` has each likely size that would make it partial.
@@ -144,11 +145,12 @@ fn describe_station(station: drive.Station, findings: Findings, window: Window?)
 
   (recordings, history, times) = (station.recordings, findings.history, findings.times)
   shown = window else times.extent()
+  breaks = window.map(days => times.breaks_in(days)) else times.breaks()
   Station {
     name: station.name,
     recordings: recordings.size,
     periods: findings.periods,
-    breaks: times.breaks().map(found => describe_break(recordings, history, found)),
+    breaks: breaks.map(found => describe_break(recordings, history, found)),
     partial_samples: history.flat_map(period => partial_samples(recordings, period, shown)),
     days: times.days(shown).map(describe_day),
   }
@@ -254,12 +256,17 @@ fn describe_break(
   claim shows(result.seconds, found.length)
   claim if found.length.range.low >= 0 { result.is_in_order() }
 
+  (start, seconds) = (Moment.from_ms(found.from), in_seconds(found.length))
   file = if found.kind == :gap { found.file - 1 } else { found.file }
+  if file < 0 {
+    return Break { kind: found.kind, start, seconds, next_file: recordings[0].path }
+  }
+
   period = history[history.partition_point(each => each.files.high < file)]
   Break {
     kind: found.kind,
-    start: Moment.from_ms(found.from),
-    seconds: in_seconds(found.length),
+    start,
+    seconds,
     file: recordings[file].path,
     lost_bytes: count_lost(found, period, 1),
     lost_samples: count_lost(found, period, period.samples?.size),

@@ -96,7 +96,7 @@ fn expect_true_history(seed: u64, cutting: Cutting, drift_ppm: Int) {
   is_slight = 0 < drift_ppm.abs() < 50
   breaks = station.breaks.filter(found => not (is_slight and found.seconds.likeliest == 1))
   expect breaks.map(found => (found.kind, found.file))
-    == history.faults.map(fault => (fault.kind, fault.file))
+    == history.faults.map(fault => (fault.kind, some(fault.file)))
 
   // Both of the names around a break are rounded, and so is the setup that's drawn from them.
   for at, fault in history.faults {
@@ -416,7 +416,7 @@ fn surveyed_with_stops(lasts: Duration, stops: [Int], max_drift_ppm: Int) -> Sta
 fn expect_gaps_without_drift(lasts: Duration, stops: [Int]) {
   breaks = surveyed_with_stops(lasts, stops, 0).breaks
   expect breaks.all(found => found.kind == :gap and found.seconds.likeliest == 1)
-  expect breaks.map(gap => gap.file) == stops.map(file => "file{file}")
+  expect breaks.map(gap => gap.file) == stops.map(file => some("file{file}"))
 }
 
 test "with no drift allowed, neither another header nor a steady drift hides one-second stops" {

@@ -29,8 +29,9 @@ fn Estimate.of(low: Int, ms: Int, high: Int) -> Estimate {
   Estimate { ms, range: Range { low, high } }
 }
 
-// `file` is the one that starts at the end of a gap, or at the start of an overlap.
-pub data Break { kind: BreakKind, file: Int, from: Instant, length: Estimate }
+// `file` is the one that starts at the end of a gap, or at the start of an overlap. For the gap
+// after the last file, it's the number of files.
+pub data Break { kind: BreakKind, file: Int, from: Int, length: Estimate }
 pub type BreakKind = gap | overlap
 
 // `recorded` is none if a file of unknown duration may reach into the day.
@@ -217,6 +218,56 @@ pub fn Timeline.breaks(self) -> List<Break> {
   }
 
   found
+}
+
+// Returns the parts of the gaps and overlaps that are in the window, with the gaps before and after
+// the record.
+pub fn Timeline.breaks_in(self, window: Window) -> List<Break> {
+  claim every found in result { found.length.range.low >= 0 }
+
+  edges = window.span()
+  var all = [@gap_before(edges)] + @breaks()
+
+  // No gap follows a file of unknown duration. But if an earlier file outlasts the day on which
+  // that one starts, a window can have only known days, and then all of its time has to be
+  // accounted for.
+  if not @has_unknown_end or @days(window).all(day => day.recorded is not none) {
+    all.push(@gap_after(edges))
+  }
+
+  all.map(found => found.cut_to(edges)).filter(found => found.length.range.high > 0)
+}
+
+fn Timeline.gap_before(self, edges: Span) -> Break {
+  ms = max(@likeliest[0].from - edges.from, 0)
+  Break { kind: :gap, file: 0, from: edges.from, length: Estimate.of(ms, ms, ms) }
+}
+
+fn Timeline.gap_after(self, edges: Span) -> Break {
+  least = min(coverage.last_end(@shortest), edges.to)
+  reached = min(coverage.last_end(@likeliest), edges.to)
+  most = min(coverage.last_end(@longest), edges.to)
+  length = Estimate.of(edges.to - most, edges.to - reached, edges.to - least)
+  Break { kind: :gap, file: @likeliest.size, from: reached, length }
+}
+
+fn Break.cut_to(self, edges: Span) -> Break {
+  length = Estimate.of(
+    @ms_inside(edges, @length.range.low),
+    @ms_inside(edges, @length.ms),
+    @ms_inside(edges, @length.range.high),
+  )
+
+  Break { ..self, from: edges.nearest(@from), length }
+}
+
+// How much of it is inside if it lasts `ms`. A gap ends as a file starts, whatever its length, and
+// an overlap begins as one does.
+fn Break.ms_inside(self, edges: Span, ms: Int) -> Int {
+  match @kind {
+    :gap => edges.ms_inside(@from + @length.ms - ms, @from + @length.ms)
+    :overlap => edges.ms_inside(@from, @from + ms)
+  }
 }
 
 // Returns the days from the first file's start to the last recorded moment.

@@ -395,7 +395,7 @@ test "no stop after a full file is hidden, though the two together fit the new s
   // Names are rounded to a second, and the drift stretches a stop by up to four.
   lost = seconds * (slowdown - 1)
   gaps = surveyed(post).stations[0].breaks.filter(found => found.seconds.high > 5)
-  expect gaps.map(gap => gap.file) == stopped_after
+  expect gaps.map(gap => gap.file) == stopped_after.map(file => some(file))
   for gap in gaps {
     expect gap.kind == :gap and (gap.seconds.likeliest.units - lost * 1000).abs() <= 5000
     expect gap.seconds.low <= 2
