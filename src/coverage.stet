@@ -83,6 +83,19 @@ pub fn last_end(spans: [Span]) -> Int {
   spans.map(span => span.to).max() else panic("there's a span")
 }
 
+// Returns the time between the edges that no span holds. The spans may be in any order.
+pub fn holes(spans: [Span], edges: Span) -> List<Span> {
+  var found = List<Span>(), reach = edges.from
+  for span in spans.sorted_by(each => each.from) {
+    start = edges.nearest(span.from)
+    if reach < start { found.push(Span { from: reach, to: start }) }
+    reach = max(reach, edges.nearest(span.to))
+  }
+
+  if reach < edges.to { found.push(Span { from: reach, to: edges.to }) }
+  found
+}
+
 // Returns the milliseconds that were recorded on each of `day_count` days.
 pub fn by_day(spans: [Span], first_day: Int, day_count: Size) -> List<Int> {
   require every at in 1..spans.size { spans[at - 1].from <= spans[at].from }

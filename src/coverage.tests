@@ -19,3 +19,12 @@ test "matches a count of the hours" (starts_and_lengths: List<(u8, u8)>) {
 
   expect hours_by_day(spans, 0, 12) == expected
 }
+
+test "the holes are the moments that no span holds" (starts_and_lengths: List<(u8, u8)>) {
+  spans = starts_and_lengths.map(((from, length)) => Span { from, to: Int(from) + length / 8 })
+  found = holes(spans, Span { from: 20, to: 200 })
+  for moment in 0..300 {
+    is_hole = 20 <= moment < 200 and not spans.any(span => span.from <= moment < span.to)
+    expect found.count(hole => hole.has(moment)) == Int(is_hole)
+  }
+}

@@ -9,9 +9,9 @@ import ./window { Window }
 
 // The time that each file holds, in the order of the files.
 pub type Timeline {
-  likeliest: List<Span> = [],
-  shortest: List<Span> = [],  // the least under any setup that fits
-  longest: List<Span> = [],
+  pub readonly likeliest: List<Span> = [],
+  pub readonly shortest: List<Span> = [],  // the least under any setup that fits
+  pub readonly longest: List<Span> = [],
   unknown: List<Span> = [],      // the time that files without a setup might hold
   at_changes: Set<Int> = Set(),  // the files that could belong to either of two setups
   has_unknown_end: Bool,         // the last file has no setup, so it may last for any time
@@ -23,7 +23,7 @@ pub type Estimate { pub readonly ms: Int, pub readonly range: Range }
   claim @range.low <= @ms <= @range.high
 
 // A Range only tests its ends as the program runs, so this has callers prove that they're in order.
-fn Estimate.of(low: Int, ms: Int, high: Int) -> Estimate {
+pub fn Estimate.of(low: Int, ms: Int, high: Int) -> Estimate {
   proved require low <= ms <= high
 
   Estimate { ms, range: Range { low, high } }
@@ -231,9 +231,7 @@ pub fn Timeline.breaks_in(self, window: Window) -> List<Break> {
   // No gap follows a file of unknown duration. But if an earlier file outlasts the day on which
   // that one starts, a window can have only known days, and then all of its time has to be
   // accounted for.
-  if not @has_unknown_end or @days(window).all(day => day.recorded is not none) {
-    all.push(@gap_after(edges))
-  }
+  if not @has_unknown_end or @unknown_days(window).is_empty() { all.push(@gap_after(edges)) }
 
   all.map(found => found.cut_to(edges)).filter(found => found.length.range.high > 0)
 }
@@ -285,6 +283,25 @@ pub fn Timeline.extent(self) -> Window {
   }
 }
 
+// Returns the window's days that a file without a setup may reach into. Some may be there twice.
+pub fn Timeline.unknown_days(self, window: Window) -> List<Span> {
+  edges = window.span()
+  var unknown = @unknown.filter(span => span.from < span.to)
+
+  // An unknown end adds only the days after the record, whose own days no window may change.
+  after_record = @extent().span().to
+  if @has_unknown_end and after_record < edges.to {
+    unknown.push(Span { from: after_record, to: edges.to })
+  }
+
+  unknown
+    .map(span => Span {
+      from: edges.nearest(span.from.round_down(ms_per_day)),
+      to: edges.nearest(span.to.round_up(ms_per_day)),
+    })
+    .filter(span => span.from < span.to)
+}
+
 pub fn Timeline.days(self, window: Window) -> List<Day> {
   claim every day in result {
     if day.recorded is some(recorded) {
@@ -307,22 +324,19 @@ pub fn Timeline.days(self, window: Window) -> List<Day> {
     }
   }
 
-  (first, count, last_of_record) = (window.first, window.day_count(), @extent().last)
+  (first, count) = (window.first, window.day_count())
   likeliest = coverage.by_day(@likeliest, first, count)
   least = coverage.by_day(@shortest, first, count)
   most = coverage.by_day(@longest, first, count)
-  unknown = coverage.by_day(@unknown, first, count)
+  unknown = coverage.by_day(@unknown_days(window), first, count)
   List.filled_by(count, at => {
     spec midnight = (first + at) * ms_per_day
     proof coverage.longer_spans_record_more(@shortest, @likeliest, midnight, midnight + ms_per_day)
     proof coverage.longer_spans_record_more(@likeliest, @longest, midnight, midnight + ms_per_day)
     recorded = Estimate.of(least[at], likeliest[at], most[at])
-
-    // An unknown end reaches only the days after the record, whose own days no window may change.
-    is_unknown = unknown[at] > 0 or (@has_unknown_end and first + at > last_of_record)
     Day {
       date: time.Date.from_day_number(first + at),
-      recorded: if is_unknown { none } else { recorded },
+      recorded: if unknown[at] == 0 { recorded } else { none },
     }
   })
 }
