@@ -623,3 +623,208 @@ test "the gap before a record names its first file and has no loss" with scenari
       .contains(`"high":86400.000},"next_file":"A_20270101T00.raw"}`)
   })
 }
+
+test "a station that died comes first in the summary, and has a gap to the window's end"
+    with scenarios {
+  expected = """
+    Summary of 2026-03-01 to 2026-03-01
+        4.51%  B_*.raw, 1 gap, longest 22h55m
+      100.00%  A_*.raw, no gaps
+        4.51%  all stations at once
+
+    Station A_*.raw, 7 recordings
+      Setup from 2026-02-28 22:00:00, 7 recordings
+        1 B/s, header 64 B
+      Recorded share of each day
+        2026-03-01  100.00%  24h
+
+    Station B_*.raw, 9 recordings
+      Setup from 2026-02-28 23:35:00, 9 recordings
+        2 B/s, header 64 B
+      Gaps and overlaps
+        2026-03-01 01:05:00  gap of 22h55m after B_20260301T005500.raw, 165,000 bytes lost
+      Recorded share of each day
+        2026-03-01    4.51%  1h5m
+
+    """
+  with_stations([("B", "2026-02-28T23:35", 9, 1264)], () => {
+    for start in ["0228T22", "0301T02", "0301T06", "0301T10", "0301T14", "0301T18", "0301T22"] {
+      write_file("post/A_2026{start}0000.raw", List.filled(14_464, u8(0)))
+    }
+
+    expect run_command("post --max-header 512 --from 2026-03-01 --to 2026-03-01")
+      == CommandResult { stdout: expected }
+  })
+}
+
+test "an overlap, a gap and the partial samples are cut to the window" with scenarios {
+  expected = """
+    Summary of 2026-03-01 to 2026-03-01
+        3.61%  A_*.raw, 1 gap, longest 23h8m
+        3.61%  all stations at once
+
+    Station A_*.raw, 18 recordings
+      Setup from 2026-02-28 22:55:00, 18 recordings
+        4 B/s, header 64 B
+        samples of 4 B
+      Gaps and overlaps
+        2026-03-01 00:00:00  overlap of 5m in A_20260228T235800.raw
+        2026-03-01 00:52:00  gap of 23h8m after A_20260301T004800.raw, 83,280 samples lost
+      Partial final samples
+        A_20260301T004800.raw ends with 3 of 4 B
+      Recorded share of each day
+        2026-03-01    3.61%  52m
+
+    """
+  runs = [
+    ("A", "2026-02-28T22:55", 1, 2464),
+    ("A", "2026-02-28T23:05", 1, 1265),
+    ("A", "2026-02-28T23:15", 5, 2464),
+    ("A", "2026-02-28T23:58", 5, 2464),
+    ("A", "2026-03-01T00:48", 1, 1027),
+    ("A", "2026-03-02T01:00", 5, 2464),
+  ]
+  with_stations(runs, () => {
+    expect run_command("post --max-header 512 --sample-size 4 --from 2026-03-01 --to 2026-03-01")
+      == CommandResult { stdout: expected }
+  })
+}
+
+test "a station with no file in the window is listed, with its whole record's setups"
+    with scenarios {
+  expected = """
+    Summary of 2026-03-01 to 2026-03-03
+        0.00%  B_*.raw, 1 gap, longest 72h
+        0.00%  C_*.raw, 1 gap, longest 72h
+        0.23%  A_*.raw, 1 gap, longest 71h50m
+        0.00%  all stations at once
+
+    Station A_*.raw, 12 recordings
+      Setup from 2026-02-28 22:10:00, 6 recordings
+        2 B/s, header 64 B
+      New setup from 2026-02-28 23:10:00, 6 recordings
+        4 B/s, header 64 B
+      Gaps and overlaps
+        2026-03-01 00:10:00  gap of 71h50m after A_20260301T000000.raw, 1,034,400 bytes lost
+      Recorded share of each day
+        2026-03-01    0.69%  10m
+        2026-03-02    0.00%  and every day to 2026-03-03
+
+    Station B_*.raw, 5 recordings
+      Setup from 2026-02-26 00:00:00, 5 recordings
+        2 B/s, header 64 B
+      Gaps and overlaps
+        2026-03-01 00:00:00  gap of 72h after B_20260226T004000.raw, 518,400 bytes lost
+      Recorded share of each day
+        2026-03-01    0.00%  and every day to 2026-03-03
+
+    Station C_*.raw, 5 recordings
+      Setup from 2026-03-06 00:00:00, 5 recordings
+        2 B/s, header 64 B
+      Gaps and overlaps
+        2026-03-01 00:00:00  gap of 72h before C_20260306T000000.raw
+      Recorded share of each day
+        2026-03-01    0.00%  and every day to 2026-03-03
+
+    """
+  runs = [
+    ("A", "2026-02-28T22:10", 6, 1264),
+    ("A", "2026-02-28T23:10", 6, 2464),
+    ("B", "2026-02-26T00:00", 5, 1264),
+    ("C", "2026-03-06T00:00", 5, 1264),
+  ]
+  with_stations(runs, () => {
+    expect run_command("post --max-header 512 --from 2026-03-01 --to 2026-03-03")
+      == CommandResult { stdout: expected }
+  })
+}
+
+test "an unknown day makes a share unknown, and counts as empty and as full" with scenarios {
+  expected = """
+    Summary of 2026-03-01 to 2026-03-03
+      unknown  B_*.raw, 1 gap, longest 25h (0.00% to 66.66%)
+        4.16%  A_*.raw, 2 gaps, longest 46h
+      unknown  all stations at once (0.00% to 2.77%)
+
+    Station A_*.raw, 18 recordings
+      Setup from 2026-03-01 23:00:00, 18 recordings
+        2 B/s, header 64 B
+      Gaps and overlaps
+        2026-03-01 00:00:00  gap of 23h before A_20260301T230000.raw
+        2026-03-02 02:00:00  gap of 46h after A_20260302T015000.raw, 331,200 bytes lost
+      Recorded share of each day
+        2026-03-01    4.16%  1h
+        2026-03-02    8.33%  2h
+        2026-03-03    0.00%  0s
+
+    Station B_*.raw, 2 recordings
+      Setup from 2026-03-02 01:00:00, 2 recordings
+        unknown: the lengths don't establish a rate
+      Gaps and overlaps
+        2026-03-01 00:00:00  gap of 25h before B_20260302T010000.raw
+      Recorded share of each day
+        2026-03-01    0.00%  0s
+        2026-03-02  unknown
+        2026-03-03  unknown
+
+    """
+  with_stations([("A", "2026-03-01T23:00", 18, 1264), ("B", "2026-03-02T01:00", 2, 1264)], () => {
+    expect run_command("post --max-header 512 --from 2026-03-01 --to 2026-03-03")
+      == CommandResult { stdout: expected }
+  })
+}
+
+test "a share's range covers the setups that tie" with scenarios {
+  expected = """
+    Summary of 2026-03-01 to 2026-03-01
+        2.43%  A_*.raw, 1 gap, longest 23h25m (2.08% to 2.43%)
+        2.43%  all stations at once (2.08% to 2.43%)
+
+    Station A_*.raw, 7 recordings
+      Setup from 2026-02-28 23:30:00, 7 recordings
+        2 B/s, header 64 B
+        1 other setup fits equally well:
+          1 B/s, header 664 B
+      Gaps and overlaps
+        2026-03-01 00:35:00  gap of 23h25m (23h25m to 23h30m) after A_20260301T003000.raw, 168,600 bytes lost
+      Recorded share of each day
+        2026-03-01    2.43%  35m (2.08% to 2.43%)
+
+    """
+  with_stations([("A", "2026-02-28T23:30", 6, 1264), ("A", "2026-03-01T00:30", 1, 664)], () => {
+    expect run_command("post --max-header 700 --from 2026-03-01")
+      == CommandResult { stdout: expected }
+  })
+}
+
+test "the JSON begins with the summary" with scenarios {
+  expected = [
+    `{"summary":{"from":"2026-03-01","to":"2026-03-01","stations":[{"name":"B_*.raw",`,
+    `"percent":{"low":0.00,"high":100.00},"gaps":1,"longest_gap_seconds":82800.000},`,
+    `{"name":"A_*.raw","percent":{"likeliest":4.16,"low":4.16,"high":4.16},"gaps":2,`,
+    `"longest_gap_seconds":79200.000}],"all_at_once":{"low":0.00,"high":4.16}},`,
+    `"stations":[{"name":"A_*.raw","recordings":6,`,
+    `"periods":[{"start":"2026-03-01T01:00:00.000Z","recordings":6,"may_be_bare_headers":false,`,
+    `"is_sample_size_inferred":false,"timekeeping":"no_drift",`,
+    `"setups":[{"bytes_per_second":2.000,"header_bytes":{"likeliest":64,"low":64,"high":64},`,
+    `"drift_ppm":{"likeliest":0.000,"low":0.000,"high":0.000},"files_fitted":5}]}],`,
+    `"breaks":[{"kind":"gap","start":"2026-03-01T00:00:00.000Z",`,
+    `"seconds":{"likeliest":3600.000,"low":3600.000,"high":3600.000},`,
+    `"next_file":"A_20260301T010000.raw"},{"kind":"gap","start":"2026-03-01T02:00:00.000Z",`,
+    `"seconds":{"likeliest":79200.000,"low":79200.000,"high":79200.000},`,
+    `"file":"A_20260301T015000.raw","lost_bytes":158400}],"partial_samples":[],`,
+    `"days":[{"date":"2026-03-01","seconds":{"likeliest":3600.000,"low":3600.000,`,
+    `"high":3600.000},"percent":{"likeliest":4.16,"low":4.16,"high":4.16}}]},{"name":"B_*.raw",`,
+    `"recordings":3,"periods":[{"start":"2026-03-01T23:00:00.000Z","recordings":3,`,
+    `"may_be_bare_headers":false,"is_sample_size_inferred":false,"setups":[]}],`,
+    `"breaks":[{"kind":"gap","start":"2026-03-01T00:00:00.000Z",`,
+    `"seconds":{"likeliest":82800.000,"low":82800.000,"high":82800.000},`,
+    `"next_file":"B_20260301T230000.raw"}],"partial_samples":[],`,
+    `"days":[{"date":"2026-03-01"}]}],"skipped":[],"unreadable":[]}`,
+    "\n",
+  ].join("")
+  with_stations([("A", "2026-03-01T01:00", 6, 1264), ("B", "2026-03-01T23:00", 3, 1264)], () => {
+    expect run_command("post --max-header 512 --json --to 2026-03-01")
+      == CommandResult { stdout: expected }
+  })
+}

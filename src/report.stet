@@ -1,6 +1,7 @@
 // Writes a survey for people to read.
 import printf
 import time
+import ./summary { Share, Summary }
 import ./survey {
   Break, Day, Estimate, PartialSample, Period, Ppm, Seconds, Setup, Station, Survey,
 }
@@ -9,6 +10,7 @@ const setups_listed = 6  // More than this are described as a range, unless all 
 
 pub fn text(found: Survey, lists_all_setups: Bool) -> Text {
   var sections = found.stations.map(station => station_lines(station, lists_all_setups))
+  if found.summary is some(sums) { sections.insert(0, summary_lines(sums)) }
   if found.stations.is_empty() { sections.push(["No recordings were found."]) }
   if not found.skipped.is_empty() {
     heading: List<Text> = ["Skipped"]
@@ -22,6 +24,27 @@ pub fn text(found: Survey, lists_all_setups: Bool) -> Text {
 
   // Names come from the drive, and mustn't be able to add a line or control the terminal.
   sections.map(rows => rows.map(row => "{printf.replace_control_chars(row)}\n").join("")).join("\n")
+}
+
+fn summary_lines(sums: Summary) -> List<Text> {
+  var rows: List<Text> = ["Summary of {sums.from} to {sums.to}"]
+  for station in sums.stations {
+    gaps = match station.longest_gap_seconds {
+      some(longest) => "{station.gaps.with_noun("gap")}, longest {duration(longest)}"
+      none => "no gaps"
+    }
+
+    rows.push("  {share_line(station.percent, "{station.name}, {gaps}")}")
+  }
+
+  rows.push("  {share_line(sums.all_at_once, "all stations at once")}")
+  rows
+}
+
+fn share_line(share: Share, label: Str) -> Text {
+  figure = share.likeliest.map(percent => "{percent}%") else "unknown"
+  line = "{figure.pad_start(7)}  {label}"
+  if share.low == share.high { line } else { "{line} ({share.low}% to {share.high}%)" }
 }
 
 fn station_lines(station: Station, lists_all_setups: Bool) -> List<Text> {

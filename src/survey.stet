@@ -7,6 +7,7 @@ import ./names { ms_per_day }
 import ./periods
 import ./samples { Cut }
 import ./setups { Search, Timekeeping }
+import ./summary { Summary }
 import ./timeline { Timeline }
 import ./window { Dates, Window }
 
@@ -15,7 +16,13 @@ pub type Rate = Decimal(3)
 pub type Percent = Decimal(2)
 pub type Ppm = Decimal(3)
 
-pub data Survey { stations: List<Station>, skipped: List<Skipped>, unreadable: List<Text> }
+// `summary` is none unless there's a window.
+pub data Survey {
+  summary: Summary? = none,
+  stations: List<Station>,
+  skipped: List<Skipped>,
+  unreadable: List<Text>,
+}
 
 pub Survey is Json
 
@@ -76,7 +83,12 @@ pub data PartialSample { file: Text, is_size_known: Bool, cuts: List<Cut> }
 pub data Day { date: time.Date, seconds: Estimate<Seconds>?, percent: Estimate<Percent>? }
 
 // What a station's whole record shows. It's worked out before any window is.
-type Findings { history: List<periods.Period>, periods: List<Period>, times: Timeline }
+pub type Findings {
+  pub readonly name: Text,
+  pub readonly times: Timeline,
+  history: List<periods.Period>,
+  periods: List<Period>,
+}
   claim every period in @periods { period.is_in_order() }
 
 spec fn Period.is_in_order(self) -> Bool {
@@ -108,7 +120,7 @@ pub fn of(listing: Listing, search: Search, tolerance: Int?, dates: Dates? = non
   findings = listing.stations.map(station => {
     usual = usual_tolerance(station.recordings)
     chosen = tolerance else usual
-    examine(station.recordings, Search { ..search, has_loose_names: chosen > usual }, chosen)
+    examine(station, Search { ..search, has_loose_names: chosen > usual }, chosen)
   })
 
   window = dates?.window(findings.map(each => each.times.extent()))
@@ -116,7 +128,12 @@ pub fn of(listing: Listing, search: Search, tolerance: Int?, dates: Dates? = non
     describe_station(listing.stations[at], findings[at], window)
   })
 
-  Survey { stations, skipped: listing.skipped, unreadable: listing.unreadable }
+  Survey {
+    summary: window.map(days => summary.of(findings, days)),
+    stations,
+    skipped: listing.skipped,
+    unreadable: listing.unreadable,
+  }
 }
 
 // It has to allow for the coarsest name. Fractions that are all zero may be just padding.
@@ -126,11 +143,11 @@ fn usual_tolerance(recordings: [Recording]) -> Int {
   if is_fine { 100 } else { 1000 }
 }
 
-fn examine(recordings: [Recording], search: Search, tolerance: Int) -> Findings {
-  proved require drive.is_in_order(recordings)
-
+fn examine(station: drive.Station, search: Search, tolerance: Int) -> Findings {
+  recordings = station.recordings
   history = periods.find(recordings, tolerance, search)
   Findings {
+    name: station.name,
     periods: describe_periods(recordings, history, proof_only(tolerance), search),
     times: Timeline.of(recordings, history),
     history,

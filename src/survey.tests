@@ -71,7 +71,7 @@ fn History.add_file(edit self, edit rng: random.Rng, cutting: Cutting, may_fail:
 }
 
 fn survey_station(station: drive.Station, search: Search, tolerance: Int) -> Station {
-  describe_station(station, examine(station.recordings, search, tolerance), none)
+  describe_station(station, examine(station, search, tolerance), none)
 }
 
 fn surveyed(files: [Recording]) -> Station {
