@@ -5,7 +5,7 @@ import io
 import json
 import system
 import time
-import ./drive
+import ./drive { Listing }
 import ./lines { Range }
 import ./report
 import ./setups { Search }
@@ -33,6 +33,7 @@ data Options {
   tolerance: Tolerance?,  // names are off by less than this (1s, or 100ms if they have fractions)
   from: Date?,  // the first day to report on, such as 2026-03-01
   to: Date?,  // the last day to report on
+  summary: Bool,  // sum up each station's share of those days, and leave the rest out of the text
   json: Bool,  // write the survey as JSON
   all_setups: Bool,  // list tied setups one by one, however many there are
 } where is_in_order(from, to), "--from is after --to"
@@ -61,7 +62,21 @@ fn Options.search(self) -> Search {
 }
 
 fn Options.dates(self) -> Dates? {
-  if @from is none and @to is none { none } else { Dates { from: @from, to: @to } }
+  if @from is none and @to is none and not @summary { return none }
+  Dates { from: @from, to: @to }
+}
+
+fn report_on(listing: Listing, options: Options) -> Text {
+  (search, tolerance, dates) = (options.search(), options.tolerance?.ms(), options.dates())
+  if options.summary
+      and not options.json
+      and dates is some(asked)
+      and survey.summary_of(listing, search, tolerance, asked) is some(sums) {
+    return report.summary_text(sums, listing.unreadable)
+  }
+
+  found = survey.of(listing, search, tolerance, dates)
+  if options.json { "{json.encode(found)}\n" } else { report.text(found, options.all_setups) }
 }
 
 fn report_error(exit_code: u8, message: Str) -> u8 {
@@ -74,13 +89,7 @@ fn main() -> u8 {
     return report_error(2, "{e}")
   }
 
-  found = survey.of(listing, options.search(), options.tolerance?.ms(), options.dates())
-  output = if options.json {
-    "{json.encode(found)}\n"
-  } else {
-    report.text(found, options.all_setups)
-  }
-
+  output = report_on(listing, options)
   io.with_stdout(add => add(output)) catch e {
     return report_error(3, "the report is incomplete: {e}")
   }

@@ -828,3 +828,73 @@ test "the JSON begins with the summary" with scenarios {
       == CommandResult { stdout: expected }
   })
 }
+
+test "the summary alone covers every station's days, and ties keep their order" with scenarios {
+  expected = """
+    Summary of 2026-03-01 to 2026-03-02
+        2.08%  B_*.raw, 2 gaps, longest 23h30m
+        2.08%  C_*.raw, 3 gaps, longest 23h30m
+        4.16%  A_*.raw, 2 gaps, longest 23h
+        1.73%  all stations at once
+
+    """
+  runs = [
+    ("A", "2026-03-01T23:00", 12, 1264),
+    ("B", "2026-03-01T23:30", 6, 1264),
+    ("C", "2026-03-01T23:20", 5, 1264),
+    ("C", "2026-03-02T00:20", 1, 1264),
+  ]
+  with_stations(runs, () => {
+    expect run_command("post --max-header 512 --summary") == CommandResult { stdout: expected }
+  })
+}
+
+test "the summary alone has what couldn't be read, but not what was skipped" with scenarios {
+  expected = """
+    Summary of 2027-01-01 to 2027-01-01
+       14.58%  A_*.raw, 1 gap, longest 20h30m
+       14.58%  all stations at once
+
+    Couldn't be read, so some gaps may not be real
+      "A_20270101T04.raw": access is denied
+
+    """
+  with_post(hourly, () => {
+    write_file("post/notes.txt", "")
+    main_host().edit_disk(disk => { disk.denied = ["post/A_20270101T04.raw"] })
+    partial = run_command("post --header 64 --summary")
+    expect partial.exit_code == 1 and partial.stdout == expected
+  })
+}
+
+test "--summary doesn't shorten the JSON" with scenarios {
+  with_post(hourly, () => {
+    write_file("post/notes.txt", "")
+    expect run_command("post --json --summary") == run_command("post --json --from 2027-01-01")
+  })
+}
+
+test "with no recordings, a window changes nothing" with scenarios {
+  format = each("", " --json")
+  with_post([], () => {
+    write_file("post/notes.txt", "")
+    for window in ["--summary", "--from 2026-03-01 --to 2026-03-02"] {
+      expect run_command("post {window}{format}") == run_command("post{format}")
+    }
+  })
+}
+
+test "the worst station goes by the low end of its time, before that's rounded" with scenarios {
+  // The shares of two centuries are all 0.00%. C's low end is 60m, and its likeliest is 70m.
+  runs = [
+    ("A", "2026-03-01T00:00", 8, 1264),
+    ("B", "2026-03-01T00:00", 7, 1264),
+    ("C", "2026-03-01T00:00", 6, 1264),
+    ("C", "2026-03-01T01:00", 2, 664),
+  ]
+  with_stations(runs, () => {
+    lines = run_command("post --max-header 700 --summary --from 1900-01-01 --to 2099-12-31").stdout
+      .lines()
+    expect lines[1..4].map(line => line[..12]) == ["    0.00%  C", "    0.00%  B", "    0.00%  A"]
+  })
+}

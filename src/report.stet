@@ -17,9 +17,18 @@ pub fn text(found: Survey, lists_all_setups: Bool) -> Text {
     sections.push(heading + found.skipped.map(entry => "  {entry.path}: {entry.reason}"))
   }
 
-  if not found.unreadable.is_empty() {
+  join_sections(sections, found.unreadable)
+}
+
+pub fn summary_text(sums: Summary, unreadable: [Text]) -> Text {
+  join_sections([summary_lines(sums)], unreadable)
+}
+
+// Every report ends with what couldn't be read.
+fn join_sections(take sections: List<List<Text>>, unreadable: [Text]) -> Text {
+  if not unreadable.is_empty() {
     heading: List<Text> = ["Couldn't be read, so some gaps may not be real"]
-    sections.push(heading + found.unreadable.map(problem => "  {problem}"))
+    sections.push(heading + unreadable.map(problem => "  {problem}"))
   }
 
   // Names come from the drive, and mustn't be able to add a line or control the terminal.

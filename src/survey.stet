@@ -117,12 +117,7 @@ pub fn of(listing: Listing, search: Search, tolerance: Int?, dates: Dates? = non
   claim result.stations.size == listing.stations.size
   claim result.unreadable == listing.unreadable and result.skipped == listing.skipped
 
-  findings = listing.stations.map(station => {
-    usual = usual_tolerance(station.recordings)
-    chosen = tolerance else usual
-    examine(station, Search { ..search, has_loose_names: chosen > usual }, chosen)
-  })
-
+  findings = examine_all(listing, search, tolerance)
   window = dates?.window(findings.map(each => each.times.extent()))
   stations = List.filled_by(findings.size, at => {
     describe_station(listing.stations[at], findings[at], window)
@@ -134,6 +129,21 @@ pub fn of(listing: Listing, search: Search, tolerance: Int?, dates: Dates? = non
     skipped: listing.skipped,
     unreadable: listing.unreadable,
   }
+}
+
+// Returns just the summary, which takes no room for each station's days. It's none if there are no
+// recordings.
+pub fn summary_of(listing: Listing, search: Search, tolerance: Int?, dates: Dates) -> Summary? {
+  findings = examine_all(listing, search, tolerance)
+  summary.of(findings, try dates.window(findings.map(each => each.times.extent())))
+}
+
+fn examine_all(listing: Listing, search: Search, tolerance: Int?) -> List<Findings> {
+  listing.stations.map(station => {
+    usual = usual_tolerance(station.recordings)
+    chosen = tolerance else usual
+    examine(station, Search { ..search, has_loose_names: chosen > usual }, chosen)
+  })
 }
 
 // It has to allow for the coarsest name. Fractions that are all zero may be just padding.
