@@ -1,12 +1,15 @@
 // Surveys short histories that are full of faults. Their truth often can't be recovered, so these
 // tests hold the report against the lengths instead, using only the figures that a reader is given.
 import random
+import time
 import ./drive { Listing, Recording }
 import ./lines { Range }
-import ./recorder { Recorder }
+import ./names { ms_per_day }
+import ./recorder { Recorder, new_year }
 import ./report
 import ./setups { Search }
 import ./survey { Break, Period, Setup, Station, Survey }
+import ./window { Dates }
 
 const max_header = 1024
 
@@ -162,4 +165,77 @@ fn rates_in(text: Str) -> List<Range> {
   }
 
   rates
+}
+
+// Moves the history so that the new year begins near one of its files. One file may last for days.
+fn around_midnight(edit rng: random.Rng) -> List<Recording> {
+  var files = messy_history(edit rng)
+  if rng.below(4) == 0 { files[rng.below(files.size)].bytes += 40_000_000 }
+  midnight = files[rng.below(files.size)].start + 1000 * one_of(edit rng, [0, 1, 5, 60, 600])
+  files.map(file => Recording { ..file, start: file.start - midnight + new_year })
+}
+
+// Passes the surveys of some stations without a window and with one.
+fn for_each_window(seed: u64, inspect: fn(Survey, Survey)) {
+  var rng = random.new(seed)
+  for _ in 0..8 {
+    stations = List.filled_by(2, at => drive.Station("S{at}", around_midnight(edit rng)))
+    listing = Listing { stations, skipped: [], unreadable: [] }
+    search = Search { headers: Range { low: 0, high: max_header } }
+    first = new_year / ms_per_day + rng.between(-2, 1)
+    dates = Dates {
+      from: time.Date.from_day_number(first),
+      to: time.Date.from_day_number(first + rng.below(3)),
+    }
+
+    inspect(survey.of(listing, search, none), survey.of(listing, search, none, dates))
+  }
+}
+
+test "a window changes no setup, and no day that's listed without it" (seed: u64) {
+  for_each_window(seed, (whole, cut) => {
+    for at, station in cut.stations {
+      expect station.periods == whole.stations[at].periods
+      for day in station.days {
+        listed = whole.stations[at].days.first_where(each => each.date == day.date) else continue
+        expect day == listed
+      }
+    }
+  })
+}
+
+test "known days and gaps add up to the window, and the share is that of the days" (seed: u64) {
+  for_each_window(seed, (_, cut) => {
+    sums = cut.summary else panic("there's a window")
+    for station in cut.stations {
+      share = sums.stations.first_where(each => each.name == station.name)?.percent
+        else panic("every station is summed up")
+      (known, window_ms) =
+        (station.days.filter_map(day => day.seconds), station.days.size * ms_per_day)
+      unknown_ms = window_ms - known.size * ms_per_day
+      expect share.low.units == known.sum(day => day.low.units) * 10_000 / window_ms
+      expect share.high.units
+        == (known.sum(day => day.high.units) + unknown_ms) * 10_000 / window_ms
+      expect (share.likeliest is none) == (unknown_ms > 0)
+      if unknown_ms > 0 { continue }
+
+      recorded = known.sum(day => day.likeliest.units)
+      gaps = station.breaks.filter(each => each.kind == :gap)
+      expect share.likeliest?.units == recorded * 10_000 / window_ms
+      expect recorded + gaps.sum(gap => gap.seconds.likeliest.units) == window_ms
+    }
+  })
+}
+
+test "all stations at once never have more than any one" (seed: u64) {
+  for_each_window(seed, (_, cut) => {
+    sums = cut.summary else panic("there's a window")
+    all = sums.all_at_once
+    expect (all.likeliest is none) == sums.stations.any(each => each.percent.likeliest is none)
+    for station in sums.stations {
+      own = station.percent
+      expect all.low <= own.low and all.high <= own.high
+      if (all.likeliest, own.likeliest) is (some(of_all), some(of_one)) { expect of_all <= of_one }
+    }
+  })
 }

@@ -37,3 +37,26 @@ assert not_full == ["2025-01-11", "2025-01-21"], not_full
 
 with open("/dev/full", "w") as full:
     assert subprocess.run(command, stdout=full, stderr=subprocess.DEVNULL).returncode == 3
+
+january = subprocess.check_output(command + ["--summary", "--to", "2025-01-31"], text=True)
+assert january.splitlines()[:2] == [
+    "Summary of 2025-01-01 to 2025-01-31",
+    "   99.98%  ANMO/*.raw, 2 gaps, longest 5m",
+], january
+
+# The widest window has 73,049 days.
+widest = ["--from", "1900-01-01", "--to", "2099-12-31"]
+[station] = json.loads(subprocess.check_output(command + widest + ["--json"]))["stations"]
+assert len(station["days"]) == 73_049 and len(station["breaks"]) == 4
+times = [part["seconds"]["likeliest"] for part in station["days"] + station["breaks"]]
+assert sum(round(seconds * 1000) for seconds in times) == 73_049 * 86_400_000
+
+# The summary alone doesn't go through each station's days, of which there would be 365 million.
+os.mkdir("many")
+for number in range(5000):
+    for hour in range(5):
+        with open(f"many/S{number}_20260301T{hour:02}0000.raw", "wb") as file:
+            file.truncate(512 + 400 * 3600)
+
+lines = subprocess.check_output([os.environ["PROGRAM"], "many", "--summary"] + widest).splitlines()
+assert len(lines) == 5002 and lines[-1] == b"    0.00%  all stations at once", lines[-1]
