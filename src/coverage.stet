@@ -45,6 +45,48 @@ pub proof fn longer_spans_record_more(inner: [Span], outer: [Span], from: Int, t
   if from < to { longer_spans_record_more(inner, outer, from, to - 1) }
 }
 
+// Every moment that `inner` holds is in `outer` too.
+pub spec fn are_covered_by(inner: [Span], outer: [Span]) -> Bool {
+  every moment: Int {
+    if is_recorded(inner, moment) { is_recorded(outer, moment) }
+  }
+}
+
+pub proof fn more_moments_record_more(inner: [Span], outer: [Span], from: Int, to: Int) {
+  require are_covered_by(inner, outer)
+  claim recorded_ms(inner, from, to) <= recorded_ms(outer, from, to)
+  decreases to - from
+
+  if from < to { more_moments_record_more(inner, outer, from, to - 1) }
+}
+
+pub proof fn opposites_add_up(spans: [Span], others: [Span], from: Int, to: Int) {
+  require from <= to
+  require every moment in from..to { is_recorded(spans, moment) != is_recorded(others, moment) }
+  claim recorded_ms(spans, from, to) + recorded_ms(others, from, to) == to - from
+  decreases to - from
+
+  if from < to { opposites_add_up(spans, others, from, to - 1) }
+}
+
+pub proof fn some_span_reaches_in(spans: [Span], from: Int, to: Int) {
+  claim (recorded_ms(spans, from, to) > 0)
+    == any span in spans { max(span.from, from) < min(span.to, to) }
+  decreases to - from
+
+  if from < to { some_span_reaches_in(spans, from, to - 1) }
+}
+
+// From `from` to `to`, nothing is recorded before `start` and everything is from then on.
+proof fn adds_a_run(spans: [Span], first: Int, from: Int, start: Int, to: Int) {
+  require first <= from <= to and from <= start
+  require every moment in from..to { is_recorded(spans, moment) == (start <= moment) }
+  claim recorded_ms(spans, first, to) == recorded_ms(spans, first, from) + max(to - start, 0)
+  decreases to - from
+
+  if from < to { adds_a_run(spans, first, from, start, to - 1) }
+}
+
 // Returns how far recording has reached after each span. If the next one starts later than that,
 // the time between is a gap.
 pub fn reaches(spans: [Span]) -> List<Int> {
@@ -80,18 +122,47 @@ pub fn reaches(spans: [Span]) -> List<Int> {
 }
 
 pub fn last_end(spans: [Span]) -> Int {
+  claim (every span in spans { span.to <= result }) and any span in spans { span.to == result }
+
   spans.map(span => span.to).max() else panic("there's a span")
 }
 
 // Returns the time between the edges that no span holds. The spans may be in any order.
 pub fn holes(spans: [Span], edges: Span) -> List<Span> {
+  claim every moment: Int {
+    is_recorded(result, moment) == (edges.has(moment) and not is_recorded(spans, moment))
+  }
+
+  claim result.sum(hole => hole.to - hole.from)
+    == edges.to - edges.from - recorded_ms(spans, edges.from, edges.to)
+
+  sorted = spans.sorted_by(each => each.from)
+  prove every moment: Int { is_recorded(sorted, moment) == is_recorded(spans, moment) }
   var found = List<Span>(), reach = edges.from
-  for span in spans.sorted_by(each => each.from) {
+  for done, span in sorted {
+    invariant edges.from <= reach <= edges.to
+    invariant every earlier in sorted[..done] { edges.nearest(earlier.to) <= reach }
+    invariant every moment: Int {
+      is_recorded(found, moment)
+        == (edges.from <= moment < reach and not is_recorded(sorted, moment))
+    }
+
+    invariant found.sum(hole => hole.to - hole.from)
+      == reach - edges.from - recorded_ms(spans, edges.from, reach)
+
     start = edges.nearest(span.from)
+    proof adds_a_run(
+      spans,
+      edges.from,
+      reach,
+      max(start, reach),
+      max(reach, edges.nearest(span.to)),
+    )
     if reach < start { found.push(Span { from: reach, to: start }) }
     reach = max(reach, edges.nearest(span.to))
   }
 
+  proof adds_a_run(spans, edges.from, reach, edges.to, edges.to)
   if reach < edges.to { found.push(Span { from: reach, to: edges.to }) }
   found
 }

@@ -1,4 +1,6 @@
 // Works out when each of a station's files ends, and from that its gaps, overlaps and days.
+part proofs/timeline
+
 import time
 import ./coverage { Span }
 import ./drive { Recording }
@@ -17,6 +19,9 @@ pub type Timeline {
   has_unknown_end: Bool,         // the last file has no setup, so it may last for any time
 }
   claim coverage.lie_within(@shortest, @likeliest) and coverage.lie_within(@likeliest, @longest)
+  claim every later in 0..@likeliest.size {
+    every earlier in 0..later { @likeliest[earlier].from <= @likeliest[later].from }
+  }
 
 // A time or an amount of time under the likeliest setups, and its range under all that fit.
 pub type Estimate { pub readonly ms: Int, pub readonly range: Range }
@@ -163,6 +168,15 @@ pub spec fn Break.is_gap_at(self, moment: Int) -> Bool {
   @kind == :gap and @from <= moment < @from + @length.ms
 }
 
+pub spec fn gaps_at(breaks: [Break], moment: Int) -> Int {
+  breaks.count(found => found.is_gap_at(moment))
+}
+
+// The likeliest lengths of the gaps, added up.
+pub spec fn gap_ms(breaks: [Break]) -> Int {
+  breaks.sum(found => if found.kind == :gap { found.length.ms } else { 0 })
+}
+
 pub fn Timeline.breaks(self) -> List<Break> {
   claim every found in result { found.length.range.low >= 0 }
 
@@ -179,11 +193,27 @@ pub fn Timeline.breaks(self) -> List<Break> {
     }
   }
 
+  // No moment is in two gaps, and none is outside the record.
+  claim every moment: Int { gaps_at(result, moment) <= 1 }
+  claim every found in result {
+    @likeliest[0].from <= found.from
+      and if found.kind == :gap {
+        found.from + found.length.ms <= @likeliest[@likeliest.size - 1].from
+      }
+  }
+
   reach = coverage.reaches(@likeliest)
   (least_reach, most_reach) = (coverage.reaches(@shortest), coverage.reaches(@longest))
   var found = List<Break>()
   for file in 1..@likeliest.size {
     invariant every listed in found { listed.length.range.low >= 0 }
+    invariant every moment: Int { gaps_at(found, moment) <= 1 }
+
+    invariant every listed in found {
+      @likeliest[0].from <= listed.from
+        and if listed.kind == :gap { listed.from + listed.length.ms <= @likeliest[file - 1].from }
+    }
+
     invariant every listed in found {
       every moment: Int {
         not (listed.is_gap_at(moment) and coverage.is_recorded(@likeliest, moment))
@@ -225,15 +255,30 @@ pub fn Timeline.breaks(self) -> List<Break> {
 pub fn Timeline.breaks_in(self, window: Window) -> List<Break> {
   claim every found in result { found.length.range.low >= 0 }
 
+  // The likeliest recorded time and gaps add up to the window, unless a day is unknown.
+  claim if @is_known_throughout(window) {
+    window.recorded_ms(@likeliest) + gap_ms(result) == window.ms()
+  }
+
   edges = window.span()
   var all = [@gap_before(edges)] + @breaks()
 
   // No gap follows a file of unknown duration. But if an earlier file outlasts the day on which
   // that one starts, a window can have only known days, and then all of its time has to be
   // accounted for.
-  if not @has_unknown_end or @unknown_days(window).is_empty() { all.push(@gap_after(edges)) }
+  if not @has_unknown_end or @unknown_days(window).is_empty() {
+    all.push(@gap_after(edges))
+    proof gaps_add_up(all, @likeliest, edges.from, edges.to)
+  }
 
-  all.map(found => found.cut_to(edges)).filter(found => found.length.range.high > 0)
+  cut_all(all, edges)
+}
+
+fn cut_all(breaks: [Break], edges: Span) -> List<Break> {
+  claim every found in result { found.length.range.low >= 0 }
+  claim gap_ms(result) == gap_ms_between(breaks, edges.from, edges.to)
+
+  breaks.map(found => found.cut_to(edges)).filter(found => found.length.range.high > 0)
 }
 
 fn Timeline.gap_before(self, edges: Span) -> Break {
@@ -283,23 +328,44 @@ pub fn Timeline.extent(self) -> Window {
   }
 }
 
+// A file without a setup lasts into the day, or the day follows a record that ends with one.
+pub spec fn Timeline.is_unknown_on(self, day: Int) -> Bool {
+  coverage.recorded_on(@unknown, day) > 0 or (@has_unknown_end and day > @extent().last)
+}
+
+pub spec fn Timeline.is_known_throughout(self, window: Window) -> Bool {
+  every day in window.first..=window.last { not @is_unknown_on(day) }
+}
+
 // Returns the window's days that a file without a setup may reach into. Some may be there twice.
 pub fn Timeline.unknown_days(self, window: Window) -> List<Span> {
-  edges = window.span()
-  var unknown = @unknown.filter(span => span.from < span.to)
-
-  // An unknown end adds only the days after the record, whose own days no window may change.
-  after_record = @extent().span().to
-  if @has_unknown_end and after_record < edges.to {
-    unknown.push(Span { from: after_record, to: edges.to })
+  claim result.is_empty() == @is_known_throughout(window)
+  claim every day in window.first..=window.last {
+    (coverage.recorded_on(result, day) > 0) == @is_unknown_on(day)
   }
 
-  unknown
-    .map(span => Span {
-      from: edges.nearest(span.from.round_down(ms_per_day)),
-      to: edges.nearest(span.to.round_up(ms_per_day)),
-    })
-    .filter(span => span.from < span.to)
+  // An unknown end adds only the days after the record, whose own days no window may change.
+  last = @extent().last
+  after_record: List<Span> = if @has_unknown_end and last < window.last {
+    [Window { first: last + 1, last: window.last }.span()]
+  } else {
+    []
+  }
+
+  days = window.days_reached_by(@unknown + after_record)
+  prove every day in window.first..=window.last {
+    (coverage.recorded_on(days, day) > 0) == @is_unknown_on(day)
+  } by {
+    coverage.some_span_reaches_in(days, day * ms_per_day, (day + 1) * ms_per_day)
+    coverage.some_span_reaches_in(@unknown, day * ms_per_day, (day + 1) * ms_per_day)
+  }
+
+  prove if days.first() is some(span) { @is_unknown_on(span.from.floor_div(ms_per_day)) } by {
+    spec midnight = days[0].from.round_down(ms_per_day)
+    coverage.some_span_reaches_in(days, midnight, midnight + ms_per_day)
+  }
+
+  days
 }
 
 pub fn Timeline.days(self, window: Window) -> List<Day> {
@@ -315,13 +381,13 @@ pub fn Timeline.days(self, window: Window) -> List<Day> {
 
   // A day is either the time that the files hold on that date, or unknown because one of them is.
   claim every day in result {
-    if day.recorded is some(recorded) {
-      recorded.ms == coverage.recorded_on(@likeliest, day.date.day_number())
-        and coverage.recorded_on(@unknown, day.date.day_number()) == 0
-    } else {
-      coverage.recorded_on(@unknown, day.date.day_number()) > 0
-        or (@has_unknown_end and day.date.day_number() > @extent().last)
-    }
+    number = day.date.day_number()
+    (day.recorded is none) == @is_unknown_on(number)
+      and if day.recorded is some(recorded) {
+        recorded.ms == coverage.recorded_on(@likeliest, number)
+          and recorded.range.low == coverage.recorded_on(@shortest, number)
+          and recorded.range.high == coverage.recorded_on(@longest, number)
+      }
   }
 
   (first, count) = (window.first, window.day_count())
@@ -339,4 +405,13 @@ pub fn Timeline.days(self, window: Window) -> List<Day> {
       recorded: if unknown[at] == 0 { recorded } else { none },
     }
   })
+}
+
+// A day has the same figures in any two windows, one of which may be the record's own extent.
+pub proof fn no_window_changes_a_day(times: Timeline, one: Window, other: Window) {
+  claim every day in times.days(one) {
+    every same in times.days(other) {
+      if day.date == same.date { day == same }
+    }
+  }
 }
