@@ -107,14 +107,6 @@ pub fn reaches(spans: [Span]) -> List<Int> {
 
   var ends = List<Int>()
   for span in spans {
-    invariant every at, end in ends {
-      every a in 0..=at { spans[a].to <= end }
-    }
-
-    invariant every at, end in ends {
-      any a in 0..=at { spans[a].to == end }
-    }
-
     ends.push(if ends.last() is some(end) and end > span.to { end } else { span.to })
   }
 
@@ -137,10 +129,8 @@ pub fn holes(spans: [Span], edges: Span) -> List<Span> {
     == edges.to - edges.from - recorded_ms(spans, edges.from, edges.to)
 
   sorted = spans.sorted_by(each => each.from)
-  prove every moment: Int { is_recorded(sorted, moment) == is_recorded(spans, moment) }
   var found = List<Span>(), reach = edges.from
   for done, span in sorted {
-    invariant edges.from <= reach <= edges.to
     invariant every earlier in sorted[..done] { edges.nearest(earlier.to) <= reach }
     invariant every moment: Int {
       is_recorded(found, moment)

@@ -34,11 +34,6 @@ pub proof fn more_outages_leave_less(all: Outages, own: Outages, window: Window)
   claim all.low_ms(window) <= own.low_ms(window)
   claim all.likeliest_ms(window) <= own.likeliest_ms(window)
   claim all.high_ms(window) <= own.high_ms(window)
-
-  edges = window.span()
-  coverage.more_moments_record_more(own.least, all.least, edges.from, edges.to)
-  coverage.more_moments_record_more(own.likeliest, all.likeliest, edges.from, edges.to)
-  coverage.more_moments_record_more(own.most, all.most, edges.from, edges.to)
 }
 
 pub fn Outages.new() -> Outages { Outages {} }
@@ -73,6 +68,8 @@ pub fn Outages.recorded(self, window: Window) -> Estimate {
   claim result.range.low == @low_ms(window) and result.range.high == @high_ms(window)
 
   edges = window.span()
+
+  // The three times are in order because each list of outages covers the one before.
   proof coverage.more_moments_record_more(@least, @likeliest, edges.from, edges.to)
   proof coverage.more_moments_record_more(@likeliest, @most, edges.from, edges.to)
   Estimate.of(ms_without(@most, edges), ms_without(@likeliest, edges), ms_without(@least, edges))

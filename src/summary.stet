@@ -41,6 +41,8 @@ pub fn of(findings: [Findings], window: Window) -> Summary {
   spec var counted = List<Outages>()
   for done, found in findings {
     invariant stations.size == done and counted.size == done
+
+    // Each station's share comes from its own outages, which are among those of all the stations.
     invariant every at in 0..done {
       of_all.include(counted[at]) and stations[at].1.percent.is_left_by(counted[at], window)
     }

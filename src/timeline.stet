@@ -54,7 +54,6 @@ pub fn Timeline.of(recordings: [Recording], history: [Period]) -> Timeline {
     invariant timeline.likeliest.size == if at == 0 { 0 } else { history[at - 1].files.high + 1 }
 
     for file in period.files.low..period.files.high + 1 {
-      invariant timeline.likeliest.size == file
       invariant every done in history[..at] {
         timeline.has_files_of(done, done.files.high + 1, recordings)
       }
@@ -206,18 +205,11 @@ pub fn Timeline.breaks(self) -> List<Break> {
   (least_reach, most_reach) = (coverage.reaches(@shortest), coverage.reaches(@longest))
   var found = List<Break>()
   for file in 1..@likeliest.size {
-    invariant every listed in found { listed.length.range.low >= 0 }
     invariant every moment: Int { gaps_at(found, moment) <= 1 }
 
     invariant every listed in found {
       @likeliest[0].from <= listed.from
         and if listed.kind == :gap { listed.from + listed.length.ms <= @likeliest[file - 1].from }
-    }
-
-    invariant every listed in found {
-      every moment: Int {
-        not (listed.is_gap_at(moment) and coverage.is_recorded(@likeliest, moment))
-      }
     }
 
     invariant every done in 1..file {
@@ -357,13 +349,12 @@ pub fn Timeline.unknown_days(self, window: Window) -> List<Span> {
     (coverage.recorded_on(days, day) > 0) == @is_unknown_on(day)
   } by {
     coverage.some_span_reaches_in(days, day * ms_per_day, (day + 1) * ms_per_day)
+
+    // The same spans reach into a day before and after they're rounded out.
     coverage.some_span_reaches_in(@unknown, day * ms_per_day, (day + 1) * ms_per_day)
   }
 
-  prove if days.first() is some(span) { @is_unknown_on(span.from.floor_div(ms_per_day)) } by {
-    spec midnight = days[0].from.round_down(ms_per_day)
-    coverage.some_span_reaches_in(days, midnight, midnight + ms_per_day)
-  }
+  prove if days.first() is some(span) { @is_unknown_on(span.from.floor_div(ms_per_day)) }
 
   days
 }

@@ -28,12 +28,7 @@ pub fn Window.days_reached_by(self, spans: [Span]) -> List<Span> {
 
   edges = @span()
   var found = List<Span>()
-  for done, span in spans {
-    invariant every days in found { edges.from <= days.from < days.to <= edges.to }
-    invariant every day in @first..=@last {
-      is_reached(found, day) == is_reached(spans[..done], day)
-    }
-
+  for span in spans {
     (from, to) = (max(span.from, edges.from), min(span.to, edges.to))
     if from < to {
       found.push(Span { from: from.round_down(ms_per_day), to: to.round_up(ms_per_day) })

@@ -5,6 +5,7 @@ proof fn shares_keep_order(less: Share, all: Outages, more: Share, own: Outages,
   require all.include(own), less.is_left_by(all, window), more.is_left_by(own, window)
   claim less.is_at_most(more)
 
+  // The times are in order, and so their shares are.
   outages.more_outages_leave_less(all, own, window)
   rounding_keeps_order(all.low_ms(window), own.low_ms(window), window.ms())
   rounding_keeps_order(all.likeliest_ms(window), own.likeliest_ms(window), window.ms())
