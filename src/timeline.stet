@@ -45,6 +45,7 @@ pub data Day { date: time.Date, recorded: Estimate? }
 pub fn Timeline.of(recordings: [Recording], history: [Period]) -> Timeline {
   proved require drive.is_in_order(recordings), periods.is_history_of(history, recordings)
   claim result.likeliest.size == recordings.size
+  claim result.has_unknown_end == (history[history.size - 1].fit is none)
   claim every period in history {
     result.has_files_of(period, period.files.high + 1, recordings)
   }
@@ -309,8 +310,9 @@ fn Break.ms_inside(self, edges: Span, ms: Int) -> Int {
 pub fn Timeline.extent(self) -> Window {
   claim result.first == @likeliest[0].from.floor_div(ms_per_day)
 
-  // The last is late enough for every file.
+  // The last is late enough for every file, and no later.
   claim every span in @likeliest { span.to <= (result.last + 1) * ms_per_day }
+  claim any span in @likeliest { max(span.from, span.to - 1) >= result.last * ms_per_day }
 
   last_moment =
     @likeliest.map(span => max(span.from, span.to - 1)).max() else panic("there's a file")
