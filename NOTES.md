@@ -51,10 +51,7 @@
 - Numbered folders stay apart if, without their numbers, they'd join other recordings that are made during one of them, such as files directly in the year's folder.
 - A folder that's a whole date, such as that of a visit, never divides a station if it has a recording from within two years of that date.
 - Times and days are those of the clock that named the files. A zone in a name isn't applied, years run from 1900 to 2099, and fractions are cut to milliseconds.
-- Without a window, days run from a station's first start to its last recorded moment. With one, every station has just the window's days. Shares are rounded down.
-- A window's missing end is the first or last day that any station has without one, or the given end if that would leave no days.
-- A gap or an overlap is cut to the window, and is left out if no reading puts any of it inside. If only a less likely reading does, it's listed as `0s` with a range, and starts at the window's nearer edge. That goes for the gap after the last file too.
-- In a window, the time before a station's first start is a gap with no loss, and the time after its last recorded moment is a gap however short. If its last file has no setup, no gap follows, and the days from then on are unknown.
-- The summary counts an unknown day as empty at the low end of a range and as full at the high end, whatever gaps are listed in it. The range of an unknown share is left out too if its ends round to the same figure.
-- The summary's stations are in order of the low end of their recorded time, before it's rounded, and then of their names.
-- `--summary` leaves the skipped entries out of the text, even links.
+- Without a window, days run from a station's first start to its last recorded moment. Shares are rounded down.
+- A gap or an overlap is left out of a window if no reading puts any of it inside. If only a less likely reading does, it starts at the window's nearer edge. The gap after the last file is treated the same, and is listed however short it is.
+- An unknown day counts as full at the high end of a summary's range, even if a gap is listed in it. The range of an unknown share is left out too if its ends round to the same figure.
+- The summary's stations are in order of the low end of their recorded time, before it's rounded, and then of their names. Their longest gaps go by likeliest lengths.
