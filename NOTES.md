@@ -1,7 +1,7 @@
 # Notes
 
 ## Open questions about the spec
-- **What should a window say of a day that an earlier, overlong file reaches, after a last file with no setup has started?** Every day from that start onward is to be unknown, with no gap. But such a day has figures without a window, so rule 11 has it keep them, and only the days after it are unknown. If the window then has no unknown day, rule 12 needs a gap for the rest of it, so one is listed, with no loss.
+- **May `--output` save the report inside the surveyed folder?** The ticket puts no limit on where FILE is, but rule 1 says that nothing on the drive is changed, and a slip of the hand could replace a recording. So rule 1 comes first: such a FILE is refused with exit code 3, as a place where the report can't be saved. That includes `survey . --output report.txt`. "The drive" is taken to be the surveyed folder and all that's below it, so a FILE elsewhere on the same disk is saved.
 
 ## Rules that must always hold
 1. No recording is ever opened, and nothing on the drive is changed.
@@ -17,6 +17,8 @@
 11. A window never changes a station's setups, or the figures of a day that's listed without it.
 12. Unless one of its days is unknown, a station's likeliest recorded time and gaps add up to exactly the window.
 13. The share of all stations at once is never above any station's.
+14. A saved report has exactly the bytes that the same run without `--output` would have printed.
+15. Whoever reads the saved report gets the whole old one or the whole new one, even if the run is killed or the disk fills up.
 
 ## Other rules
 - A setup needs three files that each ran until the next one started, so a station needs four files. Without a setup, its days are unknown and no gap is claimed after its files.
@@ -55,3 +57,5 @@
 - A gap or an overlap is left out of a window if no reading puts any of it inside. If only a less likely reading does, it starts at the window's nearer edge. The gap after the last file is treated the same, and is listed however short it is.
 - An unknown day counts as full at the high end of a summary's range, even if a gap is listed in it. The range of an unknown share is left out too if its ends round to the same figure.
 - The summary's stations are in order of the low end of their recorded time, before it's rounded, and then of their names. Their longest gaps go by likeliest lengths.
+- FILE is looked at only once the survey is done. So a folder that can't be opened exits with 2 whatever FILE is, and a report that can't be saved exits with 3 even if part of the folder couldn't be read.
+- `--output -` is a wrong option, and so is a separate value that starts with a dash. Write `./-x` for such a name.
