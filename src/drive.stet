@@ -1,4 +1,4 @@
-// Lists the recordings on a drive from its folders and inodes. No other module touches a file.
+// Lists the recordings on a drive from its folders and inodes.
 import file_trees
 import io
 import system

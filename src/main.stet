@@ -8,13 +8,19 @@ import time
 import ./drive { Listing }
 import ./lines { Range }
 import ./report
+import ./saving
 import ./setups { Search }
 import ./survey
 import ./window { Dates }
 
-// No recording is opened, and nothing is changed: the program only opens and lists folders, and
-// looks up what they hold.
-claim never uses files except [io.Folder.open_to_read, file_trees.walk_in, file_trees.metadata_of]
+// No recording is opened, and nothing is changed: apart from saving its report, the program only
+// opens and lists folders, and looks up what they hold.
+claim never uses files except [
+  io.Folder.open_to_read,
+  file_trees.walk_in,
+  file_trees.metadata_of,
+  saving.save,
+]
 
 type HeaderBytes = Int where 0 <= it <= 16_777_216
 type SampleBytes = Int where 1 <= it <= 16_777_216
@@ -36,6 +42,7 @@ data Options {
   summary: Bool,  // sum up each station's share of those days, and leave the rest out of the text
   json: Bool,  // write the survey as JSON
   all_setups: Bool,  // list tied setups one by one, however many there are
+  output: cli.File?,  // save the report to this file, outside FOLDER, in place of printing it
 } where is_in_order(from, to), "--from is after --to"
 
 Options is cli.Cli {
@@ -45,7 +52,8 @@ Options is cli.Cli {
   sample_size as "--sample-size BYTES",
   max_drift as "--max-drift PPM",
   from as "--from DATE",
-  to as "--to DATE"
+  to as "--to DATE",
+  output as "--output FILE"
 }
 
 fn is_in_order(from: Date?, to: Date?) -> Bool {
@@ -90,8 +98,19 @@ fn main() -> u8 {
   }
 
   output = report_on(listing, options)
-  io.with_stdout(add => add(output)) catch e {
-    return report_error(3, "the report is incomplete: {e}")
+  if options.output is some(file) {
+    saving.save(file.path(), output, options.folder.path()) catch e {
+      reason = match e {
+        saving.OnDrive(_) => "that would change the surveyed folder"
+        io.Error(failure) => "{failure.reason}"
+      }
+
+      return report_error(3, "the report wasn't saved to \"{file}\": {reason}")
+    }
+  } else {
+    io.with_stdout(add => add(output)) catch e {
+      return report_error(3, "the report is incomplete: {e}")
+    }
   }
 
   for problem in listing.unreadable { _ = report_error(1, problem) }

@@ -1,7 +1,7 @@
 // These tests run the real main on a simulated machine.
 import random
 import time
-import server/scenarios { CommandResult, main_host, run_command, write_file }
+import server/scenarios { CommandResult, main_host, read_file, run_command, write_file }
 
 // Each file is a time on 1 January 2027 and a length. Station A writes 64 bytes and then 4 B/s.
 fn with_post(files: [(Str, Int)], scene: fn()) {
@@ -896,5 +896,112 @@ test "the worst station goes by the low end of its time, before that's rounded" 
     lines = run_command("post --max-header 700 --summary --from 1900-01-01 --to 2099-12-31").stdout
       .lines()
     expect lines[1..4].map(line => line[..12]) == ["    0.00%  C", "    0.00%  B", "    0.00%  A"]
+  })
+}
+
+// Station A has one gap, and the status page has last night's report.
+fn with_status_page(scene: fn()) {
+  with_stations([("A", "2026-03-01T00:00", 5, 1264), ("A", "2026-03-01T01:10", 1, 1264)], () => {
+    write_file("status/index.html", "<p>Status</p>\n")
+    write_file("status/old.txt", "last night\n")
+    scene()
+  })
+}
+
+fn all_files() -> Map<Text, List<u8>> { main_host().edit_disk(disk => copy disk.files) }
+
+// The command has to print nothing, mention `named` on standard error and change no file.
+fn expect_refusal(command: Str, exit_code: Int, named: Str) {
+  before = all_files()
+  refused = run_command(command)
+  expect refused.exit_code == exit_code and refused.stdout == ""
+  expect refused.stderr.contains(named)
+  expect all_files() == before
+}
+
+test "reports are saved beside a status page, and failed runs leave nothing there" with scenarios {
+  skipped = """
+    No recordings were found.
+
+    Skipped
+      index.html: no start time in its name
+      index.json: no start time in its name
+      old.txt: no start time in its name
+      report.txt: no start time in its name
+
+    """
+  with_status_page(() => {
+    expect run_command("post --header 64 --output status/report.txt") == CommandResult {}
+    write_file("status/index.json", "\{}\n")
+    options = "--header 64 --json --from 2026-03-01 --to 2026-03-02"
+    expect run_command("post {options} --output status/index.json") == CommandResult {}
+    expect_refusal("gone --output status/never.txt", 2, "gone")
+    expect_refusal("post --header 64 --summary --output status/march/report.txt", 3, "report.txt")
+    expect_refusal("post --header 64 --output status", 3, "status")
+    expect run_command("status") == CommandResult { stdout: skipped }
+    expect not main_host().edit_disk(disk => disk.is_folder("status/march"))
+  })
+}
+
+test "a saved report is what would have been printed, with the same messages" with scenarios {
+  options = each("", "--json", "--summary", "--summary --json", "--all-setups", "--suffix .wav")
+  file = each("status/old.txt", "new.txt")
+  denied: List<Text> = each([], ["post/A_20260301T004000.raw"])
+  with_status_page(() => {
+    write_file("post/two\nlinés", "")
+    main_host().edit_disk(disk => { disk.denied = denied })
+    printed = run_command("post {options}")
+    var expected = all_files()
+    expected[file] = copy printed.stdout.bytes
+
+    expect run_command("post --output {file} {options}") == CommandResult { ..printed, stdout: "" }
+    expect all_files() == expected
+  })
+}
+
+test "a wrong option, or a folder that can't be opened, leaves the old report" with scenarios {
+  with_status_page(() => {
+    expect_refusal("post --output ''", 2, "--output")
+    expect_refusal("post --output=", 2, "--output")
+    expect_refusal("post --output", 2, "--output")
+    expect_refusal("post --output --json", 2, "--output")
+    expect_refusal("post --output status/old.txt --tolerance 0s", 2, "--tolerance")
+    expect_refusal("gone --output status/old.txt", 2, "gone")
+    expect_refusal("gone --output status", 2, "gone")
+    expect run_command("--help").stdout.contains("--output FILE")
+  })
+}
+
+test "a report that can't be saved exits with 3, and its file is named" with scenarios {
+  denied: List<Text> = each([], ["post/A_20260301T004000.raw"])
+  with_status_page(() => {
+    write_file("/dev/printer", "")
+    main_host().edit_disk(disk => { disk.denied = denied })
+    for file in ["status/", "status/new/", "status/old.txt/new.txt", "/dev/printer"] {
+      expect_refusal("post --output {file}", 3, file)
+    }
+
+    expect run_command("post --output none/new.txt").stderr
+      == "survey: the report wasn't saved to \"none/new.txt\": no such file or folder\n"
+  })
+}
+
+test "a report is never saved in the surveyed folder" with scenarios {
+  with_status_page(() => {
+    write_file("post/B/notes.txt", "")
+    for file in [
+      "post/new.txt", "post/A_20260301T000000.raw", "post/B/notes.txt", "status/../post/new.txt",
+      "/here/post/new.txt",
+    ] {
+      expect_refusal("post --output {file}", 3, "{file}\": that would change the surveyed folder")
+    }
+
+    expect_refusal(". --output new.txt", 3, "new.txt")
+    for file in ["post.txt", "post/../new.txt"] {
+      expect run_command("post --output {file}") == CommandResult {}
+    }
+
+    expect read_file("post.txt") == run_command("post").stdout
+    expect read_file("new.txt") == run_command("post").stdout
   })
 }
