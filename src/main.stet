@@ -99,7 +99,7 @@ fn main() -> u8 {
 
   output = report_on(listing, options)
   if options.output is some(file) {
-    saving.save(file.path(), output, options.folder.path()) catch e {
+    saving.save(file.path(), output, options.folder.path(), listing) catch e {
       reason = match e {
         saving.OnDrive(_) => "that would change the surveyed folder"
         io.Error(failure) => "{failure.reason}"

@@ -1,4 +1,5 @@
 // These tests run the real main on a simulated machine.
+import file_details
 import random
 import time
 import server/scenarios { CommandResult, main_host, read_file, run_command, write_file }
@@ -1003,5 +1004,46 @@ test "a report is never saved in the surveyed folder" with scenarios {
 
     expect read_file("post.txt") == run_command("post").stdout
     expect read_file("new.txt") == run_command("post").stdout
+  })
+}
+
+fn make_link(at: Path, target: Path) {
+  main_host().run_function(() => file_details.make_symlink(target, at))
+}
+
+test "no link leads a report into the surveyed folder" with scenarios {
+  with_status_page(() => {
+    make_link("drive", "post")
+    make_link("status/recording", "../post/A_20260301T000000.raw")
+    make_link("status/dangling", "../post/new.txt")
+    make_link("status/twice", "dangling")
+    main_host().run_function(() => {
+      file_details.make_hard_link("post/A_20260301T011000.raw", "status/hard")
+    })
+
+    for folder in ["post", "drive"] {
+      for file in [
+        "post/new.txt", "drive/new.txt", "status/recording", "status/dangling", "status/twice",
+        "status/hard",
+      ] {
+        expect_refusal("{folder} --output {file}", 3, "{file}\": that would change the surveyed")
+      }
+    }
+  })
+}
+
+test "a link to anywhere else is followed, and a backup's hard link is left as it was"
+    with scenarios {
+  with_status_page(() => {
+    make_link("latest", "status/new.txt")
+    write_file("status/old.txt", "x".repeat(1264))
+    main_host().run_function(() => file_details.make_hard_link("status/old.txt", "backup.txt"))
+    for file in ["latest", "status/old.txt"] {
+      expect run_command("post --output {file}") == CommandResult {}
+    }
+
+    report = run_command("post").stdout
+    expect read_file("status/new.txt") == report and read_file("status/old.txt") == report
+    expect read_file("backup.txt") == "x".repeat(1264)
   })
 }

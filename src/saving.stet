@@ -1,13 +1,32 @@
 // Saves the report. No other module changes a file.
+import file_details
 import io
+import ./drive { Listing }
 
 // The report's file is one that the survey has to leave alone.
 pub type OnDrive {}
 
-// Replaces `file` in one step, unless it's in `folder`, which is the one that was surveyed.
-pub fn save(file: Path, report: Str, folder: Path) {
-  if io.is_within(file, folder) { fail OnDrive {} }
+// Replaces `file` in one step, unless it's in `folder`, which `listing` is of.
+pub fn save(file: Path, report: Str, folder: Path, listing: Listing) {
+  // `is_within` wouldn't follow a link to a file that isn't there yet, though a save does.
+  target = file_details.resolve_link(file)
+  if io.is_within(target, folder) or is_recording(target, folder, listing) { fail OnDrive {} }
 
   // Unlike `io.save`, this refuses a device, which can't be replaced in one step.
-  io.save_with(file, add => add(report))
+  io.save_with(target, add => add(report))
+}
+
+// A hard link gives a recording a name outside the folder, and a save opens what it replaces.
+fn is_recording(file: Path, folder: Path, listing: Listing) -> Bool {
+  found = file_details.metadata(file, follow: true) else return false
+  if found.links == 1 { return false }
+  for station in listing.stations {
+    for recording in station.recordings {
+      if recording.bytes != found.size { continue }
+      path = folder.inside(recording.path) else panic("a listed path is below its folder")
+      if io.is_same_file(file, path) { return true }
+    }
+  }
+
+  false
 }
