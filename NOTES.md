@@ -60,3 +60,4 @@
 - FILE is looked at only once the survey is done. So a folder that can't be opened exits with 2 whatever FILE is, and a report that can't be saved exits with 3 even if part of the folder couldn't be read.
 - `--output -` is a wrong option, and so is a separate value that starts with a dash. Write `./-x` for such a name.
 - If FILE is a symbolic link, the file that it leads to is replaced or created, and the link stays. It's refused if that file is in the surveyed folder, and so is a hard link to one of the survey's recordings.
+- If the disk fails once the new report is in FILE, the report counts as saved, with a warning on standard error. A power cut may then bring the old one back.

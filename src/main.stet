@@ -99,13 +99,17 @@ fn main() -> u8 {
 
   output = report_on(listing, options)
   if options.output is some(file) {
-    saving.save(file.path(), output, options.folder.path(), listing) catch e {
+    saved = saving.save(file.path(), output, options.folder.path(), listing) catch e {
       reason = match e {
         saving.OnDrive(_) => "that would change the surveyed folder"
         io.Error(failure) => "{failure.reason}"
       }
 
       return report_error(3, "the report wasn't saved to \"{file}\": {reason}")
+    }
+
+    if saved == :unconfirmed {
+      _ = report_error(0, "the report is in \"{file}\", but the disk didn't confirm it")
     }
   } else {
     io.with_stdout(add => add(output)) catch e {

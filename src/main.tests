@@ -2,7 +2,10 @@
 import file_details
 import random
 import time
-import server/scenarios { CommandResult, main_host, read_file, run_command, write_file }
+import server/scenarios {
+  CommandResult, check_all_or_nothing, check_concurrent, main_host, read_file, run_command,
+  write_file,
+}
 
 // Each file is a time on 1 January 2027 and a length. Station A writes 64 bytes and then 4 B/s.
 fn with_post(files: [(Str, Int)], scene: fn()) {
@@ -1045,5 +1048,64 @@ test "a link to anywhere else is followed, and a backup's hard link is left as i
     report = run_command("post").stdout
     expect read_file("status/new.txt") == report and read_file("status/old.txt") == report
     expect read_file("backup.txt") == "x".repeat(1264)
+  })
+}
+
+// An error while listing rightly saves a third report, of what could be read. The tests below have
+// the errors.
+test "a kill or a power cut leaves the old report or the new one" with scenarios {
+  file = each("status/old.txt", "status/new.txt")
+  with_status_page(() => check_all_or_nothing("post --header 64 --output {file}", except: [:error]))
+}
+
+test "two runs that save at once leave one whole report" with scenarios {
+  file = each("status/old.txt", "status/new.txt")
+  with_status_page(() => check_concurrent("post --output {file}", "post --json --output {file}"))
+}
+
+test "a full disk leaves the old report, and nothing beside it" with scenarios {
+  (file, room) = (each("status/old.txt", "status/new.txt"), each(0, 1, 100))
+  with_status_page(() => {
+    main_host().edit_disk(disk => { disk.free_bytes = room })
+    expect_refusal("post --output {file}", 3, file)
+  })
+}
+
+test "whichever call the disk fails, the exit code says which report is there" with scenarios {
+  (file, calls_before) = (each("status/old.txt", "status/new.txt"), each(0..=80))
+  with_status_page(() => {
+    var expected = all_files()
+    report = run_command("post").stdout
+    main_host().edit_disk(disk => { disk.failing_calls = [calls_before] })
+
+    run = run_command("post --output {file}")
+    saved = read_file(file) else ""
+    match run.exit_code {
+      0 => expect saved == report
+      1 => {
+        problem = run.stderr.trim_prefix("survey: ")
+        expect saved.starts_with("Station") or saved.starts_with("No recordings")
+        expect saved.ends_with("Couldn't be read, so some gaps may not be real\n  {problem}")
+      }
+      2 => expect run.stderr.contains("post")
+      else => expect run.exit_code == 3 and run.stderr.contains(file)
+    }
+
+    if run.exit_code <= 1 { expected[file] = copy saved.bytes }
+    expect run.stdout == "" and all_files() == expected
+
+    // The last choice is past the run's last call, so each has had its turn.
+    if calls_before == 80 {
+      expect main_host().edit_disk(disk => disk.failing_calls.size) == 1
+    }
+  })
+}
+
+test "a report is saved with a warning if only its folder's sync fails" with scenarios {
+  with_status_page(() => {
+    main_host().edit_disk(disk => { disk.syncs_before_failure = 1 })
+    warning = "survey: the report is in \"status/old.txt\", but the disk didn't confirm it\n"
+    expect run_command("post --output status/old.txt") == CommandResult { stderr: warning }
+    expect read_file("status/old.txt") == run_command("post").stdout
   })
 }

@@ -6,14 +6,33 @@ import ./drive { Listing }
 // The report's file is one that the survey has to leave alone.
 pub type OnDrive {}
 
-// Replaces `file` in one step, unless it's in `folder`, which `listing` is of.
-pub fn save(file: Path, report: Str, folder: Path, listing: Listing) {
+// A report that's `unconfirmed` is in its file, but a power cut may bring the old one back.
+pub type Saved = durable | unconfirmed
+
+// Replaces `file` in one step, unless it's in `folder`, which `listing` is of. A failure leaves
+// `file` as it was.
+pub fn save(file: Path, report: Str, folder: Path, listing: Listing) -> Saved {
   // `is_within` wouldn't follow a link to a file that isn't there yet, though a save does.
   target = file_details.resolve_link(file)
   if io.is_within(target, folder) or is_recording(target, folder, listing) { fail OnDrive {} }
 
   // Unlike `io.save`, this refuses a device, which can't be replaced in one step.
-  io.save_with(target, add => add(report))
+  io.save_with(target, add => add(report)) catch e {
+    if e.reason is not :other { fail e }
+
+    // A failing disk can strand the save's hidden file. Starting another save removes it.
+    io.save_with(target, _ => fail io.error(target, :canceled)) catch _ {}
+
+    // The folder is synced last, so the file may have been replaced by now.
+    if holds(target, report) { return :unconfirmed }
+    fail e
+  }
+
+  :durable
+}
+
+fn holds(file: Path, report: Str) -> Bool {
+  io.stat(file)?.size == report.size and io.read(file) == report.bytes
 }
 
 // A hard link gives a recording a name outside the folder, and a save opens what it replaces.
