@@ -19,6 +19,7 @@ claim never uses files except [
   io.Folder.open_to_read,
   file_trees.walk_in,
   file_trees.metadata_of,
+  saving.is_folder,
   saving.save,
 ]
 
@@ -91,21 +92,28 @@ fn report_error(exit_code: u8, message: Str) -> u8 {
   io.report(exit_code, "survey: {system.unquoted_line(message)}")
 }
 
+fn report_unsaved(file: cli.File, reason: Str) -> u8 {
+  report_error(3, "the report wasn't saved to \"{file}\": {reason}")
+}
+
 fn main() -> u8 {
   options = cli.read<Options>("survey") catch e { return cli.report(e) }
   listing = drive.list(options.folder.path(), options.suffix) catch e {
+    // If FILE is a folder, the limits deny the links in it, and one may lead to the recordings.
+    if e.reason is :denied and options.output is some(file) and saving.is_folder(file.path()) {
+      return report_unsaved(file, "it's a folder")
+    }
+
     return report_error(2, "{e}")
   }
 
   output = report_on(listing, options)
   if options.output is some(file) {
     saved = saving.save(file.path(), output, options.folder.path(), listing) catch e {
-      reason = match e {
-        saving.OnDrive(_) => "that would change the surveyed folder"
-        io.Error(failure) => "{failure.reason}"
+      return match e {
+        saving.OnDrive(_) => report_unsaved(file, "that would change the surveyed folder")
+        io.Error(failure) => report_unsaved(file, "{failure.reason}")
       }
-
-      return report_error(3, "the report wasn't saved to \"{file}\": {reason}")
     }
 
     if saved == :unconfirmed {

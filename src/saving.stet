@@ -49,3 +49,8 @@ fn is_recording(file: Path, folder: Path, listing: Listing) -> Bool {
 
   false
 }
+
+// It's false if the file can't be looked up.
+pub fn is_folder(file: Path) -> Bool {
+  (io.stat(file) catch _ { none })?.kind == :folder
+}

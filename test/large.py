@@ -46,10 +46,15 @@ assert january.splitlines()[:2] == [
 
 # The widest window has 73,049 days.
 widest = ["--from", "1900-01-01", "--to", "2099-12-31"]
-[station] = json.loads(subprocess.check_output(command + widest + ["--json"]))["stations"]
+printed = subprocess.check_output(command + widest + ["--json"])
+[station] = json.loads(printed)["stations"]
 assert len(station["days"]) == 73_049 and len(station["breaks"]) == 4
 times = [part["seconds"]["likeliest"] for part in station["days"] + station["breaks"]]
 assert sum(round(seconds * 1000) for seconds in times) == 73_049 * 86_400_000
+
+assert subprocess.check_output(command + widest + ["--json", "--output", "saved.json"]) == b""
+with open("saved.json", "rb") as saved:
+    assert saved.read() == printed
 
 # The summary alone doesn't go through each station's days, of which there would be 365 million.
 os.mkdir("many")

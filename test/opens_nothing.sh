@@ -12,11 +12,19 @@ for hour in 00 01 02 03 04; do truncate -s 1440512 "post/A/2027/20270101T${hour}
 mkfifo post/A/2027/20270101T050000.raw
 ln -s post link
 
+check_calls() {
+  grep '\.raw' calls > on_recordings
+  test "$(grep -c 'T0[0-4]0000' on_recordings)" = 5
+  if grep -Ev '^[0-9]+ +(statx|newfstatat|fstatat64)\(' on_recordings; then
+    echo "those calls do more than look up a length"
+    exit 1
+  fi
+}
+
 strace -f -s 200 -e trace=%file -o calls "$PROGRAM" link > out
 grep -qF 'A/*.raw' out
-grep '\.raw' calls > on_recordings
-test "$(grep -c 'T0[0-4]0000' on_recordings)" = 5
-if grep -Ev '^[0-9]+ +(statx|newfstatat|fstatat64)\(' on_recordings; then
-  echo "those calls do more than look up a length"
-  exit 1
-fi
+check_calls
+
+strace -f -s 200 -e trace=%file -o calls "$PROGRAM" link --output saved
+cmp out saved
+check_calls
