@@ -19,7 +19,7 @@ claim never uses files except [
   io.Folder.open_to_read,
   file_trees.walk_in,
   file_trees.metadata_of,
-  saving.is_folder,
+  io.stat,
   saving.save,
 ]
 
@@ -97,6 +97,16 @@ fn report_unsaved(file: cli.File, reason: Str) -> u8 {
 }
 
 fn main() -> u8 {
+  // What's saved is the run's one report, and the folder that it's kept out of is the listed one.
+  claim report_on.calls.size <= 1
+  claim before saving.save(_, text, folder, listed) {
+    report_on(listed) returned text and drive.list(folder) returned listed
+  }
+
+  // A run that exits with 2 hasn't touched FILE, and one that saves prints no report.
+  claim if result == 2 { saving.save never called }
+  claim saving.save never called or io.with_stdout never called
+
   options = cli.read<Options>("survey") catch e { return cli.report(e) }
   listing = drive.list(options.folder.path(), options.suffix) catch e {
     // If FILE is a folder, the limits deny the links in it, and one may lead to the recordings.

@@ -12,6 +12,19 @@ pub type Saved = durable | unconfirmed
 // Replaces `file` in one step, unless it's in `folder`, which `listing` is of. A failure leaves
 // `file` as it was.
 pub fn save(file: Path, report: Str, folder: Path, listing: Listing) -> Saved {
+  // Apart from lookups, it saves and reads back one file, which was found not to be on the drive.
+  claim never uses files except [
+    file_details.metadata,
+    file_details.resolve_link,
+    io.is_same_file,
+    io.is_within,
+    io.stat,
+    io.read,
+    io.save_with,
+  ]
+  claim before io.save_with(path, _, _) { was_cleared(path, file, folder, listing) }
+  claim before io.read(path, _) { was_cleared(path, file, folder, listing) }
+
   // `is_within` wouldn't follow a link to a file that isn't there yet, though a save does.
   target = file_details.resolve_link(file)
   if io.is_within(target, folder) or is_recording(target, folder, listing) { fail OnDrive {} }
@@ -29,6 +42,12 @@ pub fn save(file: Path, report: Str, folder: Path, listing: Listing) -> Saved {
   }
 
   :durable
+}
+
+spec fn was_cleared(path: Path, file: Path, folder: Path, listing: Listing) -> Bool {
+  file_details.resolve_link(file) returned path
+    and io.is_within(path, folder) returned false
+    and is_recording(path, folder, listing) returned false
 }
 
 fn holds(file: Path, report: Str) -> Bool {
