@@ -57,7 +57,7 @@
 - A gap or an overlap is left out of a window if no reading puts any of it inside. If only a less likely reading does, it starts at the window's nearer edge. The gap after the last file is treated the same, and is listed however short it is.
 - An unknown day counts as full at the high end of a summary's range, even if a gap is listed in it. The range of an unknown share is left out too if its ends round to the same figure.
 - The summary's stations are in order of the low end of their recorded time, before it's rounded, and then of their names. Their longest gaps go by likeliest lengths.
-- FILE is looked at only once the survey is done. So a folder that can't be opened exits with 2 whatever FILE is, and a report that can't be saved exits with 3 even if part of the folder couldn't be read.
+- The place for `--output FILE` is checked only once the survey is done. So a folder that can't be opened exits with 2 first, unless access to it is denied and FILE is a folder. And a report that can't be saved exits with 3 even if part of the folder couldn't be read.
 - `--output -` is a wrong option, and so is a separate value that starts with a dash. Write `./-x` for such a name.
-- If FILE is a symbolic link, the file that it leads to is replaced or created, and the link stays. It's refused if that file is in the surveyed folder, and so is a hard link to one of the survey's recordings.
+- If FILE is a symbolic link, the file that it leads to is replaced or created, and the link stays. A hard link to one of the survey's recordings is refused.
 - If the disk fails once the new report is in FILE, the report counts as saved, with a warning on standard error. A power cut may then bring the old one back.
