@@ -60,3 +60,90 @@ Each of these follows a rule or a limit in README.md or NOTES.md, but could misl
 7. **An unbroken record can show gaps.** Ten-minute files at 150 B/s, written in blocks of 512 B, have 32 gaps of 3.41 s in a day. Hourly files that are cut by the clock, from a digitizer that's 0.2 ppm slow, show a lost sample every 14 hours. A restart partway through a second shows as a second gap, of that fraction, after the next file.
 8. **A short record with drift can list only a wrong setup.** Take 100 one-minute files at 1,200 B/s with a header of 1,024 B, named to the millisecond by a clock that gains 50 ppm. The one setup that's listed is `1000 B/s, header 13021 B`. With 1,440 files it's right.
 9. **A lost file just after a doubled rate is hidden.** The new setup's first file and the lost one look like one file of the old setup, so the change gets an exact time that's too late, and no gap is listed.
+
+## 2027-01-09, of 04a18bc
+
+Five more bugs, numbered on from the review above. The code hasn't changed, so bugs 1 and 2 are still open.
+
+Tried with the built program, where that review didn't look:
+- 55,000 made-up histories whose truth is known, with files cut by size, changes of header, brief reboots and partial samples. Sample sizes and drift were checked as well as gaps.
+- 3,000 of them again, with every file copied into a second visit's folder.
+- Day folders in every zone, folders with serial numbers, names that aren't UTF-8, and folders 3,000 deep with only 20 open files allowed.
+- Eleven awkward kinds of record, such as triggered, compressed and weak-battery ones, at up to 200,000 files. None took over 3 s, and nothing panicked.
+
+### Bug 3: two stations in folders with a date and a serial number are merged, and a dead one is 100%
+Two recorders are put out on March 1, each with a folder named for that day and its eight-digit serial number. The second dies at 06:00.
+
+    mkdir -p d/20260301_45300123 d/20260301_45300124
+    for h in {00..23}; do truncate -s 1440512 d/20260301_45300123/20260301T$h.raw; done
+    for h in {00..05}; do truncate -s 1440512 d/20260301_45300124/20260301T$h.raw; done
+    tmp/main d --summary
+
+**Right:** two stations, the second at 25.00% with a gap of 18h, and 25.00% for all at once. `45300123` is neither a date nor a time, and README.md says that anything else that varies in a path divides a station. Serial numbers of seven digits give this answer.
+
+**Got:** one station, as `100.00%  *.raw, no gaps`, and 100.00% for all at once. The full text has six overlaps, and no gap.
+
+### Bug 4: a second copy of the files hides a change of rate, and half of the recorded time is called lost
+A recorder cuts its files at a fixed size, and goes from 400 to 200 B/s on March 2, with no stop. Its card isn't erased after the first visit, so the second visit's folder has the same files.
+
+    mkdir -p e/20260401
+    for h in {00..23}; do truncate -s 1440512 e/20260401/A_20260301T$h.raw; done
+    for t in {02,03}T{00..22..2}; do truncate -s 1440512 e/20260401/A_202603$t.raw; done
+    cp -r e/20260401 e/20260501
+    tmp/main e --header 512
+
+**Right:** two setups, no gap and 100.00% on all three days, which is what it gives before the `cp`. The copies should add only overlaps, since overlapping time is counted once, and rule 5 says that an unbroken record shows no gap. NOTES.md says that ten files in a row make a slower rate, and here there are 23.
+
+**Got:** 400 B/s as the only setup, 23 gaps of 1h, and 50.00% with no range for March 2 and 3. A doubled rate is missed too, with its files read as twice their true duration.
+
+### Bug 5: one brief reboot gives a drift that isn't there, hides the stop, and drops the true setup
+A station writes daily files of 20 samples of 4 B a second, with a header of 4,096 B and a perfect clock. On March 7 it stops at 06:00:00 for 30 s.
+
+    mkdir f
+    for d in {01..14}; do truncate -s 6916096 f/A_202603${d}T000000.raw; done
+    truncate -s 1732096 f/A_20260307T000000.raw
+    truncate -s 5185696 f/A_20260307T060030.raw
+    tmp/main f
+
+**Right:** 80 B/s with a header of 4096 B, no drift, and one gap of 30s. That setup fits 13 of the 14 files that have a next start, to the byte. NOTES.md says that if nine files in ten do so, "only such setups are listed", and that when one short file chooses among setups, the rest stay in the report. Rule 5 says that the stop shows as a gap. `--header 4096` or `--max-drift 0` gives this answer.
+
+**Got:** one setup, `80 B/s, header 1056 B (0 B to 3004 B)`, and `steady clock drift: the names lose 37.859s a day`, with no word of doubt. There's no gap, March 7 is 100.00%, and March 8 starts with a false overlap of 9.601s. The last file also spills 0.123 s into March 15, so `--summary` gives 93.33% and a gap of almost 24h.
+
+It happened for all 60 times of that reboot that I tried, and for none with 31 files. At 40 B/s with a stop of 60 s, it happened for all 75 with 31 files. I saw it only with daily files, at up to 160 B/s.
+
+### Bug 6: files that end on a disk block give a wrong sample size, and so wrong partial samples and losses
+A station writes 100 samples of 3 B a second, with a header of 512 B. Three power cuts leave files that end on a block of 4,096 B.
+
+    mkdir g
+    for h in {00..23}; do truncate -s 1080512 g/A_20260301T$h.raw; done
+    truncate -s 204800 g/A_20260301T05.raw
+    truncate -s 532480 g/A_20260301T11.raw
+    truncate -s 823296 g/A_20260301T17.raw
+    tmp/main g --header 512
+
+**Right:** the files of 11:00 and 17:00 end with partial samples, and the first gap loses 291,904 samples, as `--sample-size 3` shows. Without that option, the size should be left open, as rule 6 says. Lengths that are all multiples of 4,096 are no evidence for it, and README.md names no such limit.
+
+**Got:** `samples of 4 B, or a factor of that`, which rules out 3, no partial samples, and `218,928 samples lost`.
+
+It goes the other way too. Make the full files 1440512 B, for samples of 4 B, and the one of 20:00 a clean stop at 400516 B. The report has `samples of 16 B, or a factor of that`, but then treats 16 as certain. It says that this file `ends with 4 of 16 B`, with no "if" and with `is_size_known` true in the JSON, though the listed factor 4 leaves it whole. Each loss is a quarter of the true count, with no range.
+
+### Bug 7: day folders of a zone that's over 12 hours ahead make each day a station
+A station in New Zealand's summer (UTC+13) cuts its files at local midnight, names them in UTC, and keeps them in folders by local date.
+
+    for d in {10..19}; do
+      mkdir -p h/2026/01/$((d + 1))
+      truncate -s 34560512 h/2026/01/$((d + 1))/A_202601${d}T1100.raw
+    done
+    tmp/main h
+
+**Right:** one station with an unbroken record. NOTES.md says that the days of date folders "may be those of another zone". Every zone from -12 to +12 gives that, as does `T1200` in these names.
+
+**Got:** ten stations of one recording each, and every day unknown. Files of 12 hours are divided in the same way, but those of 6 hours or less aren't.
+
+### For the owner to decide
+These follow README.md or NOTES.md too, and are numbered on from the list above.
+
+10. **A station's number that could be a time of day merges stations.** Folders `20260301_1001/` and `20260301_1002/` are read as visits at 10:01 and 10:02, with the result of bug 3. `20260301_4530/` and `20260301_4531/` stay apart. Should folders that record at the same time for hours be merged with no warning?
+11. **Files that are cut by size usually show a drift under a perfect clock.** Without `--header`, the likeliest setup is the one whose files last whole seconds, which these don't. Thirty files of 512 KiB at 1,000 B/s with no header give `header 288 B` and `the names gain 45.485s a day`. The text adds that another header fits with no drift, but the JSON has `steady_drift`. If the files do last nearly whole seconds, only a wrong header may be listed, with false gaps of 1s, as with 256 MiB at 9,000 B/s and a header of 1,024 B.
+12. **A gap that only a tied setup has isn't listed, though the likeliest needs an overlap to avoid it.** Take hourly files at 4 B/s with a header of 4,096 B, one of which holds 10 minutes and is followed by a stop of 5. The likeliest is 5 B/s with an overlap of 5m, and the day is `100.00% (98.95% to 100.00%)`. The true setup is listed as a tie, but no gap is.
+13. **One copy of the old setup's last file moves it to the new setup.** Take daily files at 200 B/s, the last of which holds 18h, and then files at 1,200 B/s. That day is 75.00%. If the next visit's folder has that one file again, it counts as overrunning its own copy, and the day is 12.50%. The range covers both.
