@@ -1,7 +1,7 @@
 # Notes
 
 ## Open questions about the spec
-- **May `--output` save the report inside the surveyed folder?** The ticket puts no limit on where FILE is, but rule 1 says that nothing on the drive is changed, and a slip of the hand could replace a recording. So rule 1 comes first: such a FILE is refused with exit code 3, as a place where the report can't be saved. That includes `survey . --output report.txt`. "The drive" is taken to be the surveyed folder and all that's below it, so a FILE elsewhere on the same disk is saved.
+None.
 
 ## Rules that must always hold
 1. No recording is ever opened, and nothing on the drive is changed.
@@ -57,6 +57,7 @@
 - A gap or an overlap is left out of a window if no reading puts any of it inside. If only a less likely reading does, it starts at the window's nearer edge. The gap after the last file is treated the same, and is listed however short it is.
 - An unknown day counts as full at the high end of a summary's range, even if a gap is listed in it. The range of an unknown share is left out too if its ends round to the same figure.
 - The summary's stations are in order of the low end of their recorded time, before it's rounded, and then of their names. Their longest gaps go by likeliest lengths.
+- `--output` never saves in the surveyed folder or below it, since rule 1 comes first. A FILE elsewhere on the same disk is saved.
 - The place for `--output FILE` is checked only once the survey is done. So a folder that can't be opened exits with 2 first, unless access to it is denied and FILE is a folder. And a report that can't be saved exits with 3 even if part of the folder couldn't be read.
 - `--output -` is a wrong option, and so is a separate value that starts with a dash. Write `./-x` for such a name.
 - If FILE is a symbolic link, the file that it leads to is replaced or created, and the link stays. A hard link to one of the survey's recordings is refused.
