@@ -1109,3 +1109,55 @@ test "a report is saved with a warning if only its folder's sync fails" with sce
     expect read_file("status/old.txt") == run_command("post").stdout
   })
 }
+
+// Each run is the start of some paths, how long after the start of 1 March 2026 the first file is,
+// and the files' count, spacing and length.
+fn expect_survey(options: Str, runs: [(Str, Duration, Int, Duration, Int)], expected: Str) {
+  march = time.parse("2026-03-01T00:00:00Z") else panic("it's a time")
+  with_post([], () => {
+    for (prefix, first, count, spacing, bytes) in runs {
+      for at in 0..count {
+        path = "post/{prefix}{stamp(march + first + spacing * at)}.raw"
+        write_file(path, List.filled(bytes, u8(0)))
+      }
+    }
+
+    expect run_command("post {options}") == CommandResult { stdout: expected }
+  })
+}
+
+test "three lost files are three gaps, and don't halve the rate" with scenarios {
+  expected = """
+    Station A_*.raw, 8 recordings
+      Setup from 2026-03-01 00:00:00, 8 recordings
+        8 B/s, header 64 B
+      Gaps and overlaps
+        2026-03-01 00:30:00  gap of 10m after A_20260301T002000.raw, 4,800 bytes lost
+        2026-03-01 00:50:00  gap of 10m after A_20260301T004000.raw, 4,800 bytes lost
+        2026-03-01 01:10:00  gap of 10m after A_20260301T010000.raw, 4,800 bytes lost
+      Recorded share of each day
+        2026-03-01    5.55%  1h20m
+
+    """
+  runs = [("A_", 0m, 2, 10m, 4864), ("A_", 20m, 3, 20m, 4864), ("A_", 80m, 3, 10m, 4864)]
+  expect_survey("--header 64", runs, expected)
+}
+
+test "files that are lost just after a change make no third setup" with scenarios {
+  expected = """
+    Station A_*.raw, 15 recordings
+      Setup from 2026-03-01 00:00:00, 6 recordings
+        2 B/s, header 64 B
+      New setup from 2026-03-01 01:00:00, 9 recordings (it began between 2026-03-01 01:00:00 and 2026-03-01 02:00:00)
+        8 B/s, header 64 B
+      Gaps and overlaps
+        2026-03-01 01:10:00  gap of 10m (0s to 10m) after A_20260301T010000.raw, 4,800 bytes lost
+        2026-03-01 01:30:00  gap of 10m (0s to 10m) after A_20260301T012000.raw, 4,800 bytes lost
+        2026-03-01 01:50:00  gap of 10m (0s to 10m) after A_20260301T014000.raw, 4,800 bytes lost
+      Recorded share of each day
+        2026-03-01   10.41%  2h30m (10.41% to 12.50%)
+
+    """
+  runs = [("A_", 0m, 6, 10m, 1264), ("A_", 1h, 3, 20m, 4864), ("A_", 2h, 6, 10m, 4864)]
+  expect_survey("--header 64", runs, expected)
+}
