@@ -19,6 +19,7 @@ None.
 13. The share of all stations at once is never above any station's.
 14. A saved report has exactly the bytes that the same run without `--output` would have printed.
 15. Whoever reads the saved report gets the whole old one or the whole new one, even if the run is killed or the disk fills up.
+16. Fewer than ten lost files never make a slower setup of files that have the usual length, if the rest establish the true one.
 
 ## Other rules
 - A setup needs three files that each ran until the next one started, so a station needs four files. Without a setup, its days are unknown and no gap is claimed after its files.
@@ -35,7 +36,10 @@ None.
 - A length is a setup's usual one if half of its files have it, or half of those by the change: the old setup's last 5, or the new one's first 20.
 - An uncertain file is no evidence of a setup, unless it's within the tolerance and is needed to make three. A period that's left with fewer has no setup, and nor has one whose final files fit none.
 - A file at a change is uncertain if it misses the likeliest setup that's finally reported, even if it fitted a trial one. A change to or from an unknown setup never has an exact time: its range takes in one more file on that side.
-- Files of the usual length that are further apart are gaps, and not a slower rate, until there are ten in a row. Those that are closer together are overlaps, as after a clock is set back, until there are three in a row.
+- For the rule on lost files, lengths are one if they differ by at most a thousandth of what they hold beyond the largest allowed header. A slower setup that has its ten in a row also has the other files of that spacing, back to the nearest closer one.
+- Closer spacings that each add up with one beside them to a wider one, which three files have, are a clock that was set back. But they're losses if that would be fewer than ten lost files.
+- A file with a loss after it, just after a change, goes to the new setup if the old one would hide that loss.
+- Where that rule doesn't apply, files of the usual length that are further apart are still gaps if they're no more than the usual ones, until there are ten in a row. Those that are closer together are overlaps, as after a clock is set back, until there are three in a row.
 - If the files keep their length and their spacing shifts by under twice the tolerance, that's the clock and not a change of setup.
 - Files that are just the size of a neighboring setup's header hold no time. If all of a setup's files could be bare headers, the report warns of that.
 - Rates are whole bytes per second, or whole samples with `--sample-size`. Tenths, hundredths and thousandths are tried only if no coarser rate fits, or if that needs a drift and leaves the files with no round duration. A finer rate then has to fit to the byte, and be the likelier.

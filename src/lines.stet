@@ -312,3 +312,7 @@ pub fn run_lengths(points: [Point]) -> List<Int> {
 
   lengths
 }
+
+pub fn has_run_of(points: [Point], files: Int) -> Bool {
+  run_lengths(points).any(length => length >= files)
+}

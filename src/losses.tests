@@ -143,3 +143,46 @@ test "losses just before a slower setup aren't part of it" {
   expect station.periods.map(period => period.recordings) == [25, 30]
   expect_gaps(station, gaps)
 }
+
+test "a slower setup keeps the files between its own losses" {
+  var post = Recorder {}
+  post.record(10m, 20)
+  post.rate = 200
+  gaps = lose(edit post, 20m, [0, 0, 0, 0, 1] + List.filled(12, 0) + [1, 0, 0, 0])
+
+  station = surveyed(post)
+  expect station.periods.map(period => period.recordings) == [20, 21]
+  expect_gaps(station, gaps)
+}
+
+test "files of the same length beyond another setup are judged by themselves" {
+  var post = Recorder {}
+  for (rate, lasts, count) in [(400, 10m, 12), (100, 800s, each(3, 4, 40)), (200, 20m, 6)] {
+    post.rate = rate
+    post.record(lasts, count)
+  }
+
+  expect rates(surveyed(post)).last() == 200
+}
+
+test "a clock that's set back in a short record makes overlaps, and no faster rate" {
+  var post = Recorder {}
+  post.record(10m, 10)
+  post.pause(0s - each(42m, 45m - 100s, 40m + 5s))
+  post.record(10m, 10)
+
+  station = surveyed(post)
+  expect rates(station) == [400] and station.breaks.all(found => found.kind == :overlap)
+}
+
+test "files that are cut by the clock have one length, give or take a sample" {
+  var post = Recorder {}, gaps = List<(Text, Int)>()
+  for (lost, extra) in [(0, 4), (0, -4), (1, 0), (1, 4), (1, -4), (0, 0), (0, 4), (0, 0)] {
+    gaps += lose(edit post, 10m, [lost])
+    post.add_bytes(extra)
+  }
+
+  station = surveyed(post)
+  expect rates(station) == [400]
+  expect_gaps(station, gaps)
+}

@@ -3,6 +3,7 @@ import ./bursts { Bursts }
 import ./changes { Settled }
 import ./drive { Recording }
 import ./lines { Point, Range }
+import ./losses
 import ./samples { Samples }
 import ./setups { Fit, Search }
 import ./stretches
@@ -145,10 +146,18 @@ fn divide(
 
   all = Range { low: 0, high: recordings.size - 1 }
   var kept = copy points, all_settled = List<Settled>(), for_next_setup = Set<Int>()
+  var before_losses = Set<Int>()
   loop {
     invariant is_series_of(kept, recordings)
 
     found = stretches.divide(kept, tolerance, search.headers)
+    widely_spaced = losses.find(found, kept, tolerance, search.headers)
+    if not widely_spaced.is_empty() {
+      kept.retain(point => not widely_spaced.has(point.file))
+      before_losses.add_all(widely_spaced)
+      continue
+    }
+
     all_settled = changes.settle(found, kept, all, tolerance, search)
     Bursts { stopped, for_next } =
       bursts.find(found, all_settled, recordings[all.high].bytes, search)
@@ -181,7 +190,8 @@ fn divide(
     period.samples = period.infer_samples(recordings, search)
     if not periods.is_empty() {
       edit earlier = periods[periods.size - 1]
-      period.files.low = first_file_after_change(recordings, earlier, period, for_next_setup)
+      period.files.low =
+        first_file_after_change(recordings, earlier, period, for_next_setup, before_losses)
       earlier.files.high = period.files.low - 1
     }
 
@@ -226,13 +236,15 @@ pub fn time_of_change(recordings: [Recording], earlier: Period, later: Period) -
 }
 
 // A recorder is usually stopped to change its setup, so a file between two periods is taken to be
-// the old setup's last. But not if that makes it overrun, and the new setup would shorten it,
-// or if it's one of a burst that only the new setup explains.
+// the old setup's last. But not if that makes it overrun or hides the files that were lost after
+// it, and the new setup would shorten it. Nor if it's one of a burst that only the new setup
+// explains.
 fn first_file_after_change(
   recordings: [Recording],
   earlier: Period,
   later: Period,
   for_next_setup: Set<Int>,
+  before_losses: Set<Int>,
 ) -> Int {
   claim result == later.files.low or earlier.files.high < result < later.files.low
 
@@ -242,9 +254,9 @@ fn first_file_after_change(
     bytes = recordings[file].bytes
     duration = old_fit.likeliest().line.duration(bytes)
     overrun = recordings[file].start + duration - recordings[file + 1].start
-    if overrun >= old_fit.tolerance and new_fit.likeliest().line.duration(bytes) < duration {
-      return file
-    }
+    is_too_long =
+      overrun >= old_fit.tolerance or (before_losses.has(file) and overrun > -3 * old_fit.tolerance)
+    if is_too_long and new_fit.likeliest().line.duration(bytes) < duration { return file }
   }
 
   later.files.low

@@ -7,9 +7,11 @@ pub const min_files = 3
 // This many in a row don't lie on a line by chance.
 pub const files_beyond_chance = 5
 
-const files_watched = 5        // A new line has to fit three of this many files in a row.
-const files_sampled = 32       // This many stand for a stretch when it's compared with another.
-const files_to_slow_down = 10  // See `is_out_of_step_with`.
+// Files that keep their length but are further apart are gaps, until there are this many in a row.
+pub const files_to_slow_down = 10
+
+const files_watched = 5   // A new line has to fit three of this many files in a row.
+const files_sampled = 32  // This many stand for a stretch when it's compared with another.
 
 // `fitted` has the files that ran until the next one started.
 pub type Stretch { pub readonly line: Line, pub readonly fitted: List<Point> }
@@ -262,9 +264,7 @@ fn Stretch.is_out_of_step_with(self, neighbor: Stretch, slack: Int) -> Bool {
     and (is_smaller or neighbor.has_run_of(files_to_slow_down))
 }
 
-fn Stretch.has_run_of(self, files: Int) -> Bool {
-  lines.run_lengths(@fitted).any(length => length >= files)
-}
+fn Stretch.has_run_of(self, files: Int) -> Bool { lines.has_run_of(@fitted, files) }
 
 fn Stretch.typical_file(self) -> Point { lines.commonest(lines.spread(@fitted, files_sampled))[0] }
 
