@@ -1161,3 +1161,15 @@ test "files that are lost just after a change make no third setup" with scenario
   runs = [("A_", 0m, 6, 10m, 1264), ("A_", 1h, 3, 20m, 4864), ("A_", 2h, 6, 10m, 4864)]
   expect_survey("--header 64", runs, expected)
 }
+
+test "a dead station isn't merged with one whose folder has the same date" with scenarios {
+  expected = """
+    Summary of 2026-03-01 to 2026-03-01
+       25.00%  20260301_45300124/*.raw, 1 gap, longest 18h
+       50.00%  20260301_45300123/*.raw, 1 gap, longest 12h
+       25.00%  all stations at once
+
+    """
+  runs = [("20260301_45300123/", 0h, 12, 1h, 3664), ("20260301_45300124/", 0h, 6, 1h, 3664)]
+  expect_survey("--header 64 --summary", runs, expected)
+}
