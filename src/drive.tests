@@ -242,3 +242,50 @@ test "numbered folders stay apart if they'd join a station that records during o
   add(path, 1)
   expect stations_of(weeks).join(" ") == stations
 }
+
+// N stands for the number, and the rest is a format for the date.
+const dated_folders = ["%Y%m%d_N", "%Y-%m-%d_N", "%Y-%-m-%-d N", "%Y%j_N", "%Y.%j.N"]
+
+// Whether the digits are an hour that may go on to the millisecond, or a date in either form.
+fn is_time_or_date(digits: Str) -> Bool {
+  field = digits.bytes.chunks(2).map(pair => pair.parse_digits(10) else panic("they're digits"))
+  year = digits.first_bytes(4).to_int() else panic("they're digits")
+  match digits.size {
+    1 | 2 | 4 | 6 => field[0] < 24 and field[1..].all(number => number <= 60)
+    9 => is_time_or_date(digits[..6])
+    7 => 1900 <= year <= 2099
+    8 => 1900 <= year <= 2099 and 1 <= field[2] <= 12 and 1 <= field[3] <= 31
+    else => false
+  }
+}
+
+test "a date and then any number that's no time or date is a station's folder" (seed: u64) {
+  var rng = random.new(seed), expected = Set<Text>()
+  for _ in 0..40 {
+    start = Moment.from_ms(recorder.new_year) + 24h * rng.below(365)
+    width = rng.between(1, 10)
+    number = rng.below(10.pow(width)).zero_pad(width)
+    if is_time_or_date(number) { continue }
+    layout = rng.choice(dated_folders) else panic("the list isn't empty")
+    folder = zone.format(layout, start).replace("N", number)
+    add(zone.format("{folder}/%Y%m%dT05.raw", start + 24h), 1)
+    expected.add("{folder}/*.raw")
+  }
+
+  expect Set.of(station_names([])) == expected
+}
+
+test "a date and then a time of day or another date is a visit's folder" {
+  folder = each(
+    "20260301_1001",
+    "20260301_100159",
+    "202603011001",
+    "2026-03-01T10-01-59",
+    "20260301T100159.25",
+    "20260301_0800-1700",
+    "20260301_20260331",
+    "2026-03-01_1999-12-31",
+    "2026030120260331",
+  )
+  expect stations_of([(folder, "20260301"), ("20260401", "20260302")]) == ["*.raw"]
+}
