@@ -55,7 +55,7 @@ None.
 - Folders of digits are dates if nearly all of them at one level hold the recordings of the year, month, day or hour that they spell. Days may be those of another zone. Otherwise each is a station, unless they're numbered folders in a year that follow one another. One small number with no date above it is a station too.
 - For that rule, a folder's starts are those of every recording below it, and there have to be two different numbers, so `2026/10/` and `2027/10/` are station 10. A year's folder that fails as a date still counts, if it and those beside it follow one another and each has a recording from within a week of its year.
 - Numbered folders stay apart if, without their numbers, they'd join other recordings that are made during one of them, such as files directly in the year's folder.
-- A folder that's a whole date, such as that of a visit, never divides a station if it has a recording from within two years of that date.
+- A folder that's a whole date, such as that of a visit, never divides a station if it has a recording from within two years of that date. A number after that date could be a time or a date if a file's name would be read so. So `12345678` is a serial number, since hundredths need a point.
 - Times and days are those of the clock that named the files. A zone in a name isn't applied, years run from 1900 to 2099, and fractions are cut to milliseconds.
 - Without a window, days run from a station's first start to its last recorded moment. Shares are rounded down.
 - A gap or an overlap is left out of a window if no reading puts any of it inside. If only a less likely reading does, it starts at the window's nearer edge. The gap after the last file is treated the same, and is listed however short it is.

@@ -209,7 +209,7 @@ fn by_depth(series: [Series]) -> List<Map<Text, Folder>> {
       path = "{parent}{name}/"
       levels.grow_to(depth + 1, Map())
       edit folder = levels[depth].get_or_insert_by(path, () => {
-        Folder { path, parent, name, digits: digits_of(name), starts: [] }
+        Folder { path, parent, name, digits: numbers_of(name).join(""), starts: [] }
       })
 
       folder.starts.extend(each.starts)
@@ -220,11 +220,12 @@ fn by_depth(series: [Series]) -> List<Map<Text, Folder>> {
   levels
 }
 
-// Each number gets at least two digits, so that 2027-2-9 is the same as 20270209.
-fn digits_of(name: Str) -> Text {
+// It's empty unless the name is all numbers. Each gets at least two digits, so that 2027-2-9 is the
+// same as 20270209.
+fn numbers_of(name: Str) -> List<Text> {
   numbers = name.split_in(names.separators).filter(number => not number.is_empty())
-  if not numbers.all(number => number.bytes.all(byte => byte.is_digit())) { return "" }
-  numbers.map(number => number.pad_start(2, '0')).join("")
+  if not numbers.all(number => number.bytes.all(byte => byte.is_digit())) { return [] }
+  numbers.map(number => number.pad_start(2, '0'))
 }
 
 // Folders of one name are judged alike, so that no station is divided between two answers.
@@ -232,6 +233,7 @@ fn date_names(folders: [Folder], is_below_a_date: Bool) -> Set<Text> {
   reading = shared_reading(folders, is_below_a_date)
   var dates = Set<Text>()
   for folder in folders {
+    if folder.has_serial_number() { continue }
     if folder.is_visit() or (reading is some(known) and folder.holds_any(known)) {
       dates.add(folder.name)
     }
@@ -286,3 +288,17 @@ fn Folder.is_visit(self) -> Bool {
   visit = names.parse(written) else return false
   @starts.any(start => (start - visit.start).abs() <= max_days_from_visit * ms_per_day)
 }
+
+// Whether the date that the name may start with is followed by neither a time of day nor a date.
+fn Folder.has_serial_number(self) -> Bool {
+  var ends = List<Int>()
+  for number in numbers_of(@name) { ends.push((ends.last() else 0) + number.size) }
+
+  // A year and a day of the year have seven digits.
+  date_end = if ends.has(7) { 7 } else { 8 }
+  number_end = ends.first_where(end => end > date_end) else return false
+  (date, number) = (@digits[..date_end], @digits[date_end..number_end])
+  not is_just_a_time("{date}T{number}") and not is_just_a_time(@digits[date_end..])
+}
+
+fn is_just_a_time(text: Str) -> Bool { names.parse(text)?.pattern == "*" }
