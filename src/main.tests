@@ -1173,3 +1173,56 @@ test "a dead station isn't merged with one whose folder has the same date" with 
   runs = [("20260301_45300123/", 0h, 12, 1h, 3664), ("20260301_45300124/", 0h, 6, 1h, 3664)]
   expect_survey("--header 64 --summary", runs, expected)
 }
+
+test "a second copy of the files hides no change of rate" with scenarios {
+  expected = """
+    Station A_*.raw, 36 recordings
+      Setup from 2026-03-01 00:00:00, 12 recordings
+        4 B/s, header 64 B
+      New setup from 2026-03-01 01:00:00, 24 recordings
+        2 B/s, header 64 B
+      Gaps and overlaps
+        2026-03-01 00:00:00  overlap of 10m in 20260501/A_20260301T000000.raw
+        2026-03-01 00:10:00  overlap of 10m in 20260501/A_20260301T001000.raw
+        2026-03-01 00:20:00  overlap of 10m in 20260501/A_20260301T002000.raw
+        2026-03-01 00:30:00  overlap of 10m in 20260501/A_20260301T003000.raw
+        2026-03-01 00:40:00  overlap of 10m in 20260501/A_20260301T004000.raw
+        2026-03-01 00:50:00  overlap of 10m in 20260501/A_20260301T005000.raw
+        2026-03-01 01:00:00  overlap of 20m in 20260501/A_20260301T010000.raw
+        2026-03-01 01:20:00  overlap of 20m in 20260501/A_20260301T012000.raw
+        2026-03-01 01:40:00  overlap of 20m in 20260501/A_20260301T014000.raw
+        2026-03-01 02:00:00  overlap of 20m in 20260501/A_20260301T020000.raw
+        2026-03-01 02:20:00  overlap of 20m in 20260501/A_20260301T022000.raw
+        2026-03-01 02:40:00  overlap of 20m in 20260501/A_20260301T024000.raw
+        2026-03-01 03:00:00  overlap of 20m in 20260501/A_20260301T030000.raw
+        2026-03-01 03:20:00  overlap of 20m in 20260501/A_20260301T032000.raw
+        2026-03-01 03:40:00  overlap of 20m in 20260501/A_20260301T034000.raw
+        2026-03-01 04:00:00  overlap of 20m in 20260501/A_20260301T040000.raw
+        2026-03-01 04:20:00  overlap of 20m in 20260501/A_20260301T042000.raw
+        2026-03-01 04:40:00  overlap of 20m in 20260501/A_20260301T044000.raw
+      Recorded share of each day
+        2026-03-01   20.83%  5h
+
+    """
+  runs = ["20260401/A_", "20260501/A_"].flat_map(visit => {
+    [(visit, 0h, 6, 10m, 2464), (visit, 1h, 12, 20m, 2464)]
+  })
+
+  expect_survey("--header 64", runs, expected)
+}
+
+test "a copy of the old setup's last file doesn't move it to the new one" with scenarios {
+  expected = """
+    Summary of 2026-03-01 to 2026-03-01
+        8.85%  A_*.raw, 2 gaps, longest 21h50m (8.42% to 8.85%)
+        8.85%  all stations at once (8.42% to 8.85%)
+
+    """
+  runs = [
+    ("20260401/A_", 0m, 6, 10m, 1264),
+    ("20260401/A_", 1h, 1, 10m, 964),
+    ("20260501/A_", 1h, 1, 10m, 964),
+    ("20260501/A_", 70m, 6, 10m, 7264),
+  ]
+  expect_survey("--header 64 --summary", runs, expected)
+}
