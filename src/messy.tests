@@ -239,3 +239,48 @@ test "all stations at once never have more than any one" (seed: u64) {
     }
   })
 }
+
+fn surveyed(files: [Recording], dates: Dates?) -> Station {
+  stations: List<drive.Station> = [drive.Station("A", files)]
+  search = Search { headers: Range { low: 0, high: max_header } }
+  survey.of(Listing { stations, skipped: [], unreadable: [] }, search, none, dates).stations[0]
+}
+
+// Copies one file, some or all of them, once or twice. The copies' paths end with a +.
+fn with_copies(edit rng: random.Rng, files: [Recording]) -> List<Recording> {
+  var copies = files.map(file => Recording { ..file, path: "{file.path}+" })
+  rng.shuffle(edit copies)
+  copies.truncate(one_of(edit rng, [1, files.size / 3, files.size]))
+  again = copies.first_items(rng.below(3)).map(file => Recording { ..file, path: "{file.path}+" })
+  files + copies + again
+}
+
+// Leaves out the overlaps in copies, and names each gap's original file.
+fn without_copies(breaks: [Break]) -> List<Break> {
+  breaks
+    .filter(found => found.kind == :gap or found.file?.ends_with("+") == false)
+    .map(found => Break { ..found, file: found.file.map(path => "{path.trim_chars("+")}") })
+}
+
+test "copies are counted, and change no setup, gap or day" (seed: u64) {
+  var rng = random.new(seed)
+  for _ in 0..20 {
+    var files = around_midnight(edit rng)
+    files.dedup_by(file => (file.start, file.bytes))
+    all = with_copies(edit rng, files)
+    first = time.Date.from_day_number(new_year / ms_per_day - rng.below(2))
+    dates: Dates? = if rng.below(2) == 0 { Dates { from: first, to: first } } else { none }
+
+    (alone, copied) = (surveyed(files, dates), surveyed(all, dates))
+    expect copied.periods.map(period => Period { ..period, recordings: 0 })
+      == alone.periods.map(period => Period { ..period, recordings: 0 })
+    expect without_copies(copied.breaks) == alone.breaks
+    expect copied.days == alone.days
+
+    expect copied.recordings == all.size
+    expect copied.periods.sum(period => period.recordings) == all.size
+    expect copied.partial_samples.size == all.count(file => {
+      alone.partial_samples.any(partial => partial.file == file.path.trim_chars("+"))
+    })
+  }
+}
