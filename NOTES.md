@@ -20,6 +20,7 @@ None.
 14. A saved report has exactly the bytes that the same run without `--output` would have printed.
 15. Whoever reads the saved report gets the whole old one or the whole new one, even if the run is killed or the disk fills up.
 16. Fewer than ten lost files never make a slower setup of files that have the usual length, if the rest establish the true one.
+17. A copy of a recording never changes a station's setups, the times of its gaps, or its days. Rule 10 comes first, so a copy in a second numbered folder still divides a station.
 
 ## Other rules
 - A setup needs three files that each ran until the next one started, so a station needs four files. Without a setup, its days are unknown and no gap is claimed after its files.
@@ -56,6 +57,7 @@ None.
 - For that rule, a folder's starts are those of every recording below it, and there have to be two different numbers, so `2026/10/` and `2027/10/` are station 10. A year's folder that fails as a date still counts, if it and those beside it follow one another and each has a recording from within a week of its year.
 - Numbered folders stay apart if, without their numbers, they'd join other recordings that are made during one of them, such as files directly in the year's folder.
 - A folder that's a whole date, such as that of a visit, never divides a station if it has a recording from within two years of that date. A number after that date could be a time or a date if a file's name would be read so. So `12345678` is a serial number, since hundredths need a point.
+- Of copies, the first that's listed is named in an overlap with another file, and the last in a gap after them. Their name has a fraction if any of theirs does. A setup's count of fitted files leaves copies out.
 - Times and days are those of the clock that named the files. A zone in a name isn't applied, years run from 1900 to 2099, and fractions are cut to milliseconds.
 - Without a window, days run from a station's first start to its last recorded moment. Shares are rounded down.
 - A gap or an overlap is left out of a window if no reading puts any of it inside. If only a less likely reading does, it starts at the window's nearer edge. The gap after the last file is treated the same, and is listed however short it is.

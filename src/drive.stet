@@ -6,11 +6,24 @@ import ./folders
 import ./names { Instant }
 
 // `path` is relative to the folder that is surveyed. `has_fraction` is about the time in its name.
-pub data Recording { path: Text, start: Instant, bytes: Int, has_fraction: Bool = false }
+// `copies` has the paths of the station's other files with the same start and length.
+pub data Recording {
+  path: Text,
+  start: Instant,
+  bytes: Int,
+  has_fraction: Bool = false,
+  copies: List<Text> = [],
+}
 
-// The recordings are in order of their start, and then of their length.
+pub fn Recording.paths(self) -> List<Text> { [@path] + @copies }
+
+// The recordings are in order of their start, and then of their length. Copies are there just once,
+// so that nothing that's worked out from starts and lengths can be changed by them.
 pub type Station { pub readonly name: Text, pub readonly recordings: List<Recording> }
   claim is_in_order(@recordings)
+  claim every later in 0..@recordings.size {
+    every earlier in 0..later { comes_before(@recordings[earlier], @recordings[later]) }
+  }
 
 pub spec fn is_in_order(recordings: [Recording]) -> Bool {
   every later in 0..recordings.size {
@@ -18,10 +31,66 @@ pub spec fn is_in_order(recordings: [Recording]) -> Bool {
   }
 }
 
-pub fn Station.new(name: Str, take recordings: List<Recording>) -> Station {
-  claim is_permutation(result.recordings, old recordings)
+spec fn are_copies(one: Recording, other: Recording) -> Bool {
+  one.start == other.start and one.bytes == other.bytes
+}
 
-  recordings.sort_by(recording => (recording.start, recording.bytes))
+spec fn comes_before(one: Recording, other: Recording) -> Bool {
+  one.start < other.start or (one.start == other.start and one.bytes < other.bytes)
+}
+
+// The file is the recording's first, or one of its copies.
+spec fn Recording.stands_for(self, file: Recording) -> Bool {
+  are_copies(self, file) and (@path == file.path or @copies.has(file.path))
+}
+
+pub fn Station.new(name: Str, take files: List<Recording>) -> Station {
+  // No file is lost, made up or counted twice.
+  claim every file in old files {
+    any recording in result.recordings { recording.stands_for(file) }
+  }
+
+  claim every recording in result.recordings {
+    any file in old files { are_copies(recording, file) and recording.path == file.path }
+  }
+
+  claim result.recordings.sum(each => 1 + each.copies.size)
+    == (old files).sum(each => 1 + each.copies.size)
+
+  files.sort_by(file => (file.start, file.bytes))
+  spec sorted = files
+  var recordings = List<Recording>()
+  for done, file in take files {
+    invariant every later in 0..recordings.size {
+      every earlier in 0..later { comes_before(recordings[earlier], recordings[later]) }
+    }
+
+    invariant every recording in recordings {
+      every next in sorted[done..] { not comes_before(next, recording) }
+    }
+
+    invariant recordings.sum(each => 1 + each.copies.size)
+      == sorted[..done].sum(each => 1 + each.copies.size)
+
+    invariant every earlier in sorted[..done] {
+      any recording in recordings { recording.stands_for(earlier) }
+    }
+
+    invariant every recording in recordings {
+      any earlier in sorted[..done] {
+        are_copies(recording, earlier) and recording.path == earlier.path
+      }
+    }
+
+    if recordings.last() is some(last) and (last.start, last.bytes) == (file.start, file.bytes) {
+      edit original = recordings[recordings.size - 1]
+      original.copies.extend(file.paths())
+      original.has_fraction = original.has_fraction or file.has_fraction
+    } else {
+      recordings.push(file)
+    }
+  }
+
   Station { name, recordings }
 }
 

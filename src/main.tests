@@ -1226,3 +1226,49 @@ test "a copy of the old setup's last file doesn't move it to the new one" with s
   ]
   expect_survey("--header 64 --summary", runs, expected)
 }
+
+test "each copy is an overlap, which is cut to the window" with scenarios {
+  with_post([], () => {
+    for at in 0..6 {
+      start = (time.parse("2026-03-01T23:05:00Z") else panic("it's a time")) + 10m * at
+      for visit in ["20260401", "20260501", "20260601"].first_items(if at == 5 { 3 } else { 1 }) {
+        write_file("post/{visit}/A_{stamp(start)}.raw", List.filled(1264, u8(0)))
+      }
+    }
+
+    expected = """
+        Gaps and overlaps
+          2026-03-02 00:00:00  overlap of 5m in 20260501/A_20260301T235500.raw
+          2026-03-02 00:00:00  overlap of 5m in 20260601/A_20260301T235500.raw
+          2026-03-02 00:05:00  gap of 23h55m after 20260601/A_20260301T235500.raw, 172,200 bytes lost
+      """
+    expect run_command("post --header 64 --from 2026-03-02").stdout.contains(expected)
+  })
+}
+
+test "copies establish no setup, and their overlaps aren't guessed" with scenarios {
+  expected = """
+    Station A_*.raw, 6 recordings
+      Setup from 2026-03-01 00:00:00, 6 recordings
+        unknown: the lengths don't establish a rate
+      Recorded share of each day
+        2026-03-01  unknown
+
+    """
+  runs = ["20260401/A_", "20260501/A_"].map(visit => (visit, 0h, 3, 10m, 2464))
+  expect_survey("", runs, expected)
+}
+
+test "a hard link to a copy is a recording too" with scenarios {
+  with_status_page(() => {
+    write_file("post/20260401/A_20260301T011000.raw", all_files()["post/A_20260301T011000.raw"])
+    main_host().run_function(() => {
+      file_details.make_hard_link("post/A_20260301T011000.raw", "status/one")
+      file_details.make_hard_link("post/20260401/A_20260301T011000.raw", "status/other")
+    })
+
+    for file in ["status/one", "status/other"] {
+      expect_refusal("post --output {file}", 3, "that would change the surveyed")
+    }
+  })
+}

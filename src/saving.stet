@@ -61,8 +61,10 @@ fn is_recording(file: Path, folder: Path, listing: Listing) -> Bool {
   for station in listing.stations {
     for recording in station.recordings {
       if recording.bytes != found.size { continue }
-      path = folder.inside(recording.path) else panic("a listed path is below its folder")
-      if io.is_same_file(file, path) { return true }
+      for listed in recording.paths() {
+        path = folder.inside(listed) else panic("a listed path is below its folder")
+        if io.is_same_file(file, path) { return true }
+      }
     }
   }
 

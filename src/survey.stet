@@ -172,15 +172,21 @@ fn describe_station(station: drive.Station, findings: Findings, window: Window?)
 
   (recordings, history, times) = (station.recordings, findings.history, findings.times)
   shown = window else times.extent()
-  breaks = window.map(days => times.breaks_in(days)) else times.breaks()
+  var breaks = window.map(days => times.breaks_in(days)) else times.breaks()
+  breaks.append(times.overlaps_of_copies(recordings, history, window))
+  breaks.sort_by(found => found.file)
   Station {
     name: station.name,
-    recordings: recordings.size,
+    recordings: count_files(recordings),
     periods: findings.periods,
     breaks: breaks.map(found => describe_break(recordings, history, found)),
     partial_samples: history.flat_map(period => partial_samples(recordings, period, shown)),
     days: times.days(shown).map(describe_day),
   }
+}
+
+fn count_files(recordings: [Recording]) -> Int {
+  recordings.sum(recording => 1 + recording.copies.size)
 }
 
 fn describe_periods(
@@ -224,7 +230,7 @@ fn describe_period(
 
   Period {
     start: Moment.from_ms(recordings[period.files.low].start),
-    recordings: period.files.high - period.files.low + 1,
+    recordings: count_files(recordings[period.files.low..period.files.high + 1]),
     change,
     may_be_bare_headers: period.fitted.first() is some(first)
       and search.headers.has(first.bytes)
@@ -289,12 +295,15 @@ fn describe_break(
     return Break { kind: found.kind, start, seconds, next_file: recordings[0].path }
   }
 
+  // A gap comes after all of a file's copies.
+  Recording { path, copies, .. } = recordings[file]
+  named = if found.kind == :gap { copies.last() } else { found.copy_number.map(at => copies[at]) }
   period = history[history.partition_point(each => each.files.high < file)]
   Break {
     kind: found.kind,
     start,
     seconds,
-    file: recordings[file].path,
+    file: named else path,
     lost_bytes: count_lost(found, period, 1),
     lost_samples: count_lost(found, period, period.samples?.size),
   }
@@ -312,11 +321,12 @@ fn partial_samples(
   window: Window,
 ) -> List<PartialSample> {
   (some(fit), some(sizes)) = (period.fit, period.samples) else return []
-  recordings[period.files.low..period.files.high + 1].filter_map(recording => {
-    if not window.span().has(recording.start) { return none }
+  recordings[period.files.low..period.files.high + 1].flat_map(recording => {
+    if not window.span().has(recording.start) { return [] }
     cuts = sizes.cuts(recording.bytes)
-    if cuts.is_empty() or recording.bytes <= fit.likeliest().line.header { return none }
-    PartialSample { file: recording.path, is_size_known: sizes.size is not none, cuts }
+    if cuts.is_empty() or recording.bytes <= fit.likeliest().line.header { return [] }
+    is_size_known = sizes.size is not none
+    recording.paths().map(file => PartialSample { file, is_size_known, cuts })
   })
 }
 

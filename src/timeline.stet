@@ -35,8 +35,9 @@ pub fn Estimate.of(low: Int, ms: Int, high: Int) -> Estimate {
 }
 
 // `file` is the one that starts at the end of a gap, or at the start of an overlap. For the gap
-// after the last file, it's the number of files.
-pub data Break { kind: BreakKind, file: Int, from: Int, length: Estimate }
+// after the last file, it's the number of files. If an overlap is one of that file's copies,
+// `copy_number` says which.
+pub data Break { kind: BreakKind, file: Int, from: Int, length: Estimate, copy_number: Int? = none }
 pub type BreakKind = gap | overlap
 
 // `recorded` is none if a file of unknown duration may reach into the day.
@@ -265,6 +266,31 @@ pub fn Timeline.breaks_in(self, window: Window) -> List<Break> {
   }
 
   cut_all(all, edges)
+}
+
+// Each copy overlaps the whole of its original. That isn't listed if its duration is unknown.
+pub fn Timeline.overlaps_of_copies(
+  self,
+  recordings: [Recording],
+  history: [Period],
+  window: Window?,
+) -> List<Break> {
+  claim every found in result { found.kind == :overlap and found.length.range.low >= 0 }
+
+  var found = List<Break>()
+  for period in history {
+    if period.fit is none { continue }
+    for file in period.files.low..period.files.high + 1 {
+      Span { from, to } = @likeliest[file]
+      if to == from { continue }
+      length = Estimate.of(@shortest[file].to - from, to - from, @longest[file].to - from)
+      for copy_number in 0..recordings[file].copies.size {
+        found.push(Break { kind: :overlap, file, from, length, copy_number })
+      }
+    }
+  }
+
+  if window is some(days) { cut_all(found, days.span()) } else { found }
 }
 
 fn cut_all(breaks: [Break], edges: Span) -> List<Break> {
