@@ -1272,3 +1272,25 @@ test "a hard link to a copy is a recording too" with scenarios {
     }
   })
 }
+
+test "one reboot under a perfect clock is a gap, and no drift" with scenarios {
+  expected = """
+    Station A_*.raw, 13 recordings
+      Setup from 2026-03-01 00:00:00, 13 recordings
+        1 B/s, header 64 B
+      Gaps and overlaps
+        2026-03-02 07:30:00  gap of 30s after A_20260302T060000.raw, 30 bytes lost
+      Recorded share of each day
+        2026-03-01  100.00%  24h
+        2026-03-02   99.96%  23h59m30s
+        2026-03-03  100.00%  24h
+
+    """
+  runs = [
+    ("A_", 0h, 5, 6h, 21_664),
+    ("A_", 30h, 1, 6h, 5464),
+    ("A_", 31h + 30m + 30s, 1, 6h, 16_234),
+    ("A_", 36h, 6, 6h, 21_664),
+  ]
+  expect_survey("", runs, expected)
+}

@@ -438,3 +438,17 @@ test "with no drift allowed, rounded names are still no stops" (seed: u64) {
   search = Search { headers: Range { low: 0, high: 16_384 }, max_drift_ppm: 0 }
   expect survey_station(drive.Station("A", post.files), search, 1000).breaks == []
 }
+
+test "a short last file before a change doesn't turn a steady drift into gaps" {
+  var post = Recorder { rate: 80, header: 1024, drift_ppm: 100 }
+  post.record(10m, 79)
+  post.record(5m)
+  post.rate = 400
+  post.record(10m, 8)
+
+  station = surveyed(post.files)
+  expect station.periods.map(period => period.recordings) == [80, 8]
+  expect station.periods[0].timekeeping == :steady_drift
+  expect station.periods[0].setups[0].bytes_per_second == 80
+  expect station.breaks.all(found => found.start > station.periods[1].start)
+}
