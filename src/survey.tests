@@ -452,3 +452,84 @@ test "a short last file before a change doesn't turn a steady drift into gaps" {
   expect station.periods[0].setups[0].bytes_per_second == 80
   expect station.breaks.all(found => found.start > station.periods[1].start)
 }
+
+// After a stop, a recorder finishes its file in a new one, or waits for the next, or starts afresh.
+type Reboot = resumes | waits | starts_afresh | follows_a_full_file
+
+fn one_of(edit rng: random.Rng, choices: [Int]) -> Int {
+  rng.choice(choices) else panic("the list isn't empty")
+}
+
+fn reboot(edit post: Recorder, kind: Reboot, usual: Duration, cut: Duration, stop: Duration) {
+  post.record(match kind {
+    :resumes | :starts_afresh => cut
+    :waits => usual - stop
+    :follows_a_full_file => usual
+  })
+
+  post.pause(stop)
+  if kind == :resumes { post.record(usual - cut - stop) }
+}
+
+fn has_drift(station: Station) -> Bool {
+  station.periods.any(period => period.timekeeping != :no_drift)
+}
+
+test "one stop under a perfect clock is a gap, and never a drift" (seed: u64) {
+  var rng = random.new(seed)
+  for _ in 0..20 {
+    rate = one_of(edit rng, [1, 2, 8, 20, 40, 80, 160, 400])
+    var post = Recorder { rate, header: one_of(edit rng, headers) }
+    seconds = one_of(edit rng, [600, 3600, 10_000, 21_600, 86_400, 86_400])
+    stop = 1s * one_of(edit rng, [1, 3, 10, 30, 60, rng.between(1, 120)])
+    cut = 1s * one_of(edit rng, [seconds / 4, seconds / 2, rng.between(1, seconds - 121)])
+    (count, kind) = (rng.between(12, 40), Reboot.all[rng.below(4)])
+    before = rng.below(count)
+    post.record(1s * seconds, before)
+    reboot(edit post, kind, 1s * seconds, cut, stop)
+    post.record(1s * seconds, count - before)
+
+    station = surveyed(post.files)
+    expect not has_drift(station)
+    expect station.periods.size == 1 and has_setup(station.periods[0], rate, post.header)
+
+    // The file and its stop may fit a setup that ties, by luck. The true one is then listed after
+    // it.
+    likeliest = station.periods[0].setups[0]
+    if likeliest.bytes_per_second == Rate.units(rate * 1000) {
+      expect station.breaks.map(gap => (gap.file, gap.seconds.likeliest.units))
+        == [(some("file{before}"), stop.ms())]
+    }
+  }
+}
+
+// The names take a step of a second every so many files, and no step falls in the short file.
+test "one short file hides no drift that the rest show, wherever it is" (seed: u64) {
+  var rng = random.new(seed)
+  for _ in 0..20 {
+    rate = one_of(edit rng, [20, 40, 80, 160, 400])
+    var alone = Recorder { rate, header: one_of(edit rng, headers) }, with_short = copy alone
+    (files_per_step, step) = (rng.between(3, 20), 1s * one_of(edit rng, [1, -1]))
+    count = files_per_step * rng.between(4, 12)
+    place = one_of(edit rng, [0, count - 1, count - 1, rng.below(count)])
+    for file in 0..count {
+      alone.record(10m)
+      with_short.record(10m)
+      if file % files_per_step == files_per_step / 2 {
+        alone.pause(step)
+        with_short.pause(step)
+      }
+
+      if file == place { with_short.record(1s * rng.between(1, 599)) }
+    }
+
+    alone.record(10m)
+    if rng.below(2) == 0 { with_short.rate *= 5 }
+    with_short.record(10m, if with_short.rate == rate { 1 } else { 8 })
+
+    expect surveyed(alone.files).periods[0].timekeeping == :steady_drift
+    station = surveyed(with_short.files)
+    expect station.periods[0].timekeeping == :steady_drift
+    expect station.breaks.all(found => found.seconds.likeliest == 0)
+  }
+}
