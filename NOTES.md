@@ -21,6 +21,7 @@ None.
 15. Whoever reads the saved report gets the whole old one or the whole new one, even if the run is killed or the disk fills up.
 16. Fewer than ten lost files never make a slower setup of files that have the usual length, if the rest establish the true one.
 17. A copy of a recording never changes a station's setups, the times of its gaps, or its days. Rule 10 comes first, so a copy in a second numbered folder still divides a station.
+18. One stop under a perfect clock is never reported as drift, if nine files in ten fit the true setup to the byte.
 
 ## Other rules
 - A setup needs three files that each ran until the next one started, so a station needs four files. Without a setup, its days are unknown and no gap is claimed after its files.
@@ -47,6 +48,7 @@ None.
 - A file is no evidence of a rate if it implies a gigabyte a second or more, or if the next starts within the tolerance.
 - If nine files in ten fit a setup to the byte, only such setups are listed, and a mismatch of one sample is a gap or an overlap, unless `--tolerance` is wider than its default. Otherwise a mismatch has to be about one and a half times the tolerance, and more in a short series.
 - Drift is reported once it has added up to about three times the tolerance. Before that, its steps may show as one-second gaps or overlaps. It's steady if each third of the files has its share. If it's uneven, and nine files in ten fit to the byte, it also needs ten steps. Steps in opposite directions cancel out. Positive drift means that the names' clock is the faster.
+- If nearly all files have one length and spacing and fit a setup to the byte, there's a drift only if an unbroken series of such files would show one. If a setup shows a drift only in the files of the usual length, its figures come from those.
 - With `--max-drift 0`, names that gain about three tolerances on a setup that fits most files to the byte are stops, if they gain unevenly or nine files in ten fit. Otherwise they may be taken as rounded, under another header.
 - Of setups that tie, the likeliest has files of a round duration, and then a round rate and a small header. One that fits only two files may be listed, but never comes first.
 - If barely half of the files fit a setup to the byte, and ruling out a tie would mean trying over 64 kinds of file, the setups are matched within the tolerance instead.

@@ -20,6 +20,7 @@ data Grid { bytes: Int, spacing: Int }
 
 pub type Trend {
   pub readonly clocks: Sample,
+  usual_clocks: Sample?,    // the same for just the files of the usual length
   pub readonly slack: Int,  // how many milliseconds a file may miss a line by
   tallies: List<Tally>,
   headers: Range,  // those that fit the most files, or one fewer
@@ -114,7 +115,26 @@ fn trend_through(
   most = try tallies.map(tally => tally.fitted).max()
   good = tallies.filter(tally => tally.fitted >= most - 1)
   headers = good[0].headers.joined(good[good.size - 1].headers)
-  if most >= min_files { Trend { clocks, slack, tallies: good, headers, grid } } else { none }
+  if most < min_files { return none }
+  usual_clocks = stepping_files(regular, grid).map(usual => Sample.of(usual, tolerance))
+  Trend { clocks, usual_clocks, slack, tallies: good, headers, grid }
+}
+
+// Returns the files of the usual length, if there are others and if their names take steps. One
+// step may be just a stop.
+fn stepping_files(points: [Point], grid: Grid) -> List<Point>? {
+  if grid.spacing != 0 { return none }
+  usual = points.filter(point => grid.has(point.bytes))
+  if not min_files <= usual.size < points.size { return none }
+  if usual.size - lines.kinds(usual)[0].files > 1 { usual } else { none }
+}
+
+// Returns the files that show a drift under this setup, if any do. Under a wrong rate, one file of
+// another length can be off by as much as all the usual ones gain, which mustn't hide their drift.
+pub fn Trend.drifting_clocks(self, rate: Int, header: Int, in_whole_seconds: Bool) -> Sample? {
+  if @clocks.has_drift(rate, header, in_whole_seconds) { return @clocks }
+  usual = try @usual_clocks
+  if in_whole_seconds and usual.has_drift(rate, header, in_whole_seconds) { usual } else { none }
 }
 
 // Besides the rounding of names, one of the files may be a moment short.

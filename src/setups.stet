@@ -159,7 +159,11 @@ pub fn fit(points: [Point], tolerance: Int, search: Search) -> Fit? {
         and approximate_fit(known, points, step, headers, search) is some((rough, is_round)) {
       if matches.first_where(each => lines.is_nearly_all(each.fitted, points.size)) is some(rival) {
         // Under a slowly drifting clock, nearly all intervals can still be alike.
-        if is_round and shows_drift(rough, rival.line, points) { return rough }
+        if is_round
+            and shows_drift(rough, rival.line, points)
+            and not is_drift_only_in_odd_files(points, tolerance, step, headers, search) {
+          return rough
+        }
       } else if is_round or rough.timekeeping == :no_drift {
         return rough
       } else {
@@ -198,6 +202,27 @@ fn shows_drift(rough: Fit, exact_line: Line, points: [Point]) -> Bool {
   usual = lines.commonest(points)[0]
   points.count(point => point.ms != usual.ms and not exact_line.fits(point, 0))
     >= steps_of_uneven_drift
+}
+
+// Whether nearly all files are alike, and an unbroken series of such files would show no drift. One
+// file and the stop after it can fit another header, under which all the rest seem to drift.
+fn is_drift_only_in_odd_files(
+  points: [Point],
+  tolerance: Int,
+  step: Int,
+  headers: Range,
+  search: Search,
+) -> Bool {
+  lines.Kind { point: usual, files } = lines.kinds(points)[0]
+  steps = points.count(point => point.bytes == usual.bytes) - files
+  if files == points.size or steps > 1 or not lines.is_nearly_all(files, points.size) {
+    return false
+  }
+
+  unbroken = List.filled_by(points.size, file => Point { ..usual, file })
+  trend = Trend.of(unbroken, tolerance, headers) else return false
+  approximate_fit(trend, unbroken, step, headers, search) is some((rough, _))
+    and rough.timekeeping == :no_drift
 }
 
 // Whether the names gain on an exact line in a way that their rounding can't explain. That takes a
@@ -281,13 +306,7 @@ fn approximate_fit(
   }
 
   (unit, likeliest) = ranked[0]
-  timekeeping: Timekeeping = if likeliest.drift == 0 {
-    :no_drift
-  } else if trend.clocks.is_steady(likeliest.rate, likeliest.line.header) {
-    :steady_drift
-  } else {
-    :uneven_drift
-  }
+  timekeeping = timekeeping_of(likeliest, trend, in_whole_seconds: unit is not none)
 
   setups = ranked.map(((_, setup)) => setup)
   prove every at, entry in ranked { setups[at] == entry.1 }
@@ -312,6 +331,13 @@ fn approximate_fit(
   (rough, unit is not none)
 }
 
+fn timekeeping_of(setup: Setup, trend: Trend, in_whole_seconds: Bool) -> Timekeeping {
+  if setup.drift == 0 { return :no_drift }
+  clocks = trend.drifting_clocks(setup.rate, setup.line.header, in_whole_seconds)
+    else panic("a setup's drift comes from some files")
+  if clocks.is_steady(setup.rate, setup.line.header) { :steady_drift } else { :uneven_drift }
+}
+
 fn Setup.fits_three_of(self, points: [Point], tolerance: Int) -> Bool {
   claim result
     == (@fitted >= 3 and count_on_time(points, @line.pivot, @line.header, tolerance) >= 3)
@@ -331,9 +357,9 @@ fn with_drift(found: approximate.Match, trend: Trend) -> Setup {
   claim result.headers == found.headers and result.fitted == found.fitted
 
   approximate.Match { rate, line, headers, fitted, unit } = found
-  clocks = trend.clocks
-  has_drift = clocks.has_drift(rate, line.header, in_whole_seconds: unit is not none)
-  drift = if has_drift { clocks.drift(rate, line.header) } else { 0 }
+  drifting = trend.drifting_clocks(rate, line.header, in_whole_seconds: unit is not none)
+  drift = drifting?.drift(rate, line.header) else 0
+  clocks = drifting else trend.clocks
   drifts = Range {
     low: clocks.drift(rate, headers.low) - clocks.drift_error(),
     high: clocks.drift(rate, headers.high) + clocks.drift_error(),
