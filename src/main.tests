@@ -1294,3 +1294,77 @@ test "one reboot under a perfect clock is a gap, and no drift" with scenarios {
   ]
   expect_survey("", runs, expected)
 }
+
+// Makes a run of each file, one a minute. Each odd file is a minute and a length.
+fn minutes(
+  prefix: Str,
+  count: Int,
+  usual: Int,
+  odd: [(Int, Int)],
+) -> List<(Str, Duration, Int, Duration, Int)> {
+  List.filled_by(count, at => {
+    (prefix, 1m * at, 1, 0s, odd.first_where(file => file.0 == at)?.1 else usual)
+  })
+}
+
+const power_cuts = [(2, 1536), (5, 2048), (8, 3072)]
+
+test "files that end on a disk block leave the size of a sample open" with scenarios {
+  expected = """
+    Station A_*.raw, 12 recordings
+      Setup from 2026-03-01 00:00:00, 12 recordings
+        60 B/s, header 64 B
+      Gaps and overlaps
+        2026-03-01 00:02:24.533  gap of 35.467s after A_20260301T000200.raw, 2,128 bytes lost
+        2026-03-01 00:05:33.066  gap of 26.934s after A_20260301T000500.raw, 1,616 bytes lost
+        2026-03-01 00:08:50.133  gap of 9.867s after A_20260301T000800.raw, 592 bytes lost
+      Partial final samples
+        A_20260301T000200.raw ends with 2 of 3 B, if that's the size of a sample
+        A_20260301T000500.raw ends with 1 of 3 B, if that's the size of a sample
+        A_20260301T000800.raw ends with 2 of 3 B, if that's the size of a sample
+      Recorded share of each day
+        2026-03-01    0.74%  10m47.732s
+
+    Station B_*.raw, 12 recordings
+      Setup from 2026-03-01 00:00:00, 12 recordings
+        80 B/s, header 64 B
+      Gaps and overlaps
+        2026-03-01 00:02:18.400  gap of 41.6s after B_20260301T000200.raw, 3,328 bytes lost
+        2026-03-01 00:05:24.800  gap of 35.2s after B_20260301T000500.raw, 2,816 bytes lost
+        2026-03-01 00:08:37.600  gap of 22.4s after B_20260301T000800.raw, 1,792 bytes lost
+        2026-03-01 00:09:20.050  gap of 39.95s after B_20260301T000900.raw, 3,196 bytes lost
+      Recorded share of each day
+        2026-03-01    0.67%  9m40.85s
+
+    """
+  runs = minutes("A_", 12, 3664, power_cuts) + minutes("B_", 12, 4864, power_cuts[..] + [(9, 1668)])
+  expect_survey("--header 64", runs, expected)
+}
+
+test "other files show the size of a sample, despite those that end on a block" with scenarios {
+  expected = """
+    Station A_*.raw, 24 recordings
+      Setup from 2026-03-01 00:00:00, 24 recordings
+        60 B/s, header 64 B
+        samples of 3 B, or a factor of that
+      Gaps and overlaps
+        2026-03-01 00:02:24.500  gap of 35.5s after A_20260301T000200.raw, 710 samples lost
+        2026-03-01 00:05:33.050  gap of 26.95s after A_20260301T000500.raw, 539 samples lost
+        2026-03-01 00:08:50.100  gap of 9.9s after A_20260301T000800.raw, 198 samples lost
+        2026-03-01 00:11:15.050  gap of 44.95s after A_20260301T001100.raw, 899 samples lost
+        2026-03-01 00:13:25.150  gap of 34.85s after A_20260301T001300.raw, 697 samples lost
+        2026-03-01 00:16:40.350  gap of 19.65s after A_20260301T001600.raw, 393 samples lost
+        2026-03-01 00:18:50.550  gap of 9.45s after A_20260301T001800.raw, 189 samples lost
+        2026-03-01 00:21:07.450  gap of 52.55s after A_20260301T002100.raw, 1,051 samples lost
+      Partial final samples
+        A_20260301T000200.raw ends with 2 of 3 B
+        A_20260301T000500.raw ends with 1 of 3 B
+        A_20260301T000800.raw ends with 2 of 3 B
+        A_20260301T002100.raw ends with 1 of 3 B
+      Recorded share of each day
+        2026-03-01    1.39%  20m6.2s
+
+    """
+  stops = [(11, 967), (13, 1573), (16, 2485), (18, 3097), (21, 512)]
+  expect_survey("--header 64", minutes("A_", 24, 3664, power_cuts[..] + stops), expected)
+}
