@@ -533,3 +533,38 @@ test "one short file hides no drift that the rest show, wherever it is" (seed: u
     expect station.breaks.all(found => found.seconds.likeliest == 0)
   }
 }
+
+// A power cut leaves a file at a whole number of disk blocks, wherever its samples end.
+test "power cuts neither give a sample's size nor hide it, and are checked against it" (seed: u64) {
+  var rng = random.new(seed)
+  for _ in 0..10 {
+    size = one_of(edit rng, [2, 3, 4, 6, 12])
+    (rate, header) = (size * one_of(edit rng, [20, 100, 250]), one_of(edit rng, headers))
+    var post = Recorder { rate, header, drift_ppm: one_of(edit rng, [0, 0, 100]) }
+    post.record(1h, 60)
+
+    // A clean stop leaves whole samples. The faults are apart, so that none make a line.
+    for stop in 0..rng.below(8) {
+      post.files[4 * stop + 1].bytes = header + size * rng.between(1, 3000 * rate / size)
+    }
+
+    var cut = copy post.files, power_cuts = List<Int>()
+    for file in List.filled_by(rng.between(1, 7), at => 4 * at + 31) {
+      block = one_of(edit rng, [512, 4096])
+      bytes = (header + rng.between(1, 3000 * rate)).round_up(block)
+      if (bytes - header) % rate == 0 { continue }
+      cut[file].bytes = bytes
+      power_cuts.push(file)
+    }
+
+    station = surveyed(cut)
+    found = station.periods[0].sample_bytes
+    expect found == surveyed(post.files).periods[0].sample_bytes
+    if found != size and (found is not none or size > 4) { continue }
+    for file in power_cuts {
+      cuts = station.partial_samples.first_where(partial => partial.file == cut[file].path)?.cuts
+      stray = cuts?.first_where(each => each.sample_bytes == size)?.stray_bytes else 0
+      expect stray == (cut[file].bytes - header) % size
+    }
+  }
+}
