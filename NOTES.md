@@ -53,7 +53,7 @@ None.
 - Of setups that tie, the likeliest has files of a round duration, and then a round rate and a small header. One that fits only two files may be listed, but never comes first.
 - If barely half of the files fit a setup to the byte, and ruling out a tie would mean trying over 64 kinds of file, the setups are matched within the tolerance instead.
 - If over 2,000 rates fit a drifting or rounded series, the roundest are listed and the rest are given as a range.
-- A sample's size is inferred only from three or more files that end at different fractions of a second. Otherwise a file is called partial "if" samples have 2, 3 or 4 bytes.
+- A sample's size is inferred only from three or more files that end at different fractions of a second, and not on a disk block. Otherwise a file is called partial "if" samples have 2, 3 or 4 bytes.
 - If a name has several times, the one that goes on furthest towards the second is its start, and then the first.
 - Folders of digits are dates if nearly all of them at one level hold the recordings of the year, month, day or hour that they spell. Days may be those of another zone. Otherwise each is a station, unless they're numbered folders in a year that follow one another. One small number with no date above it is a station too.
 - For that rule, a folder's starts are those of every recording below it, and there have to be two different numbers, so `2026/10/` and `2027/10/` are station 10. A year's folder that fails as a date still counts, if it and those beside it follow one another and each has a recording from within a week of its year.

@@ -215,7 +215,7 @@ fn Period.infer_samples(self, recordings: [Recording], search: Search) -> Sample
     lines.commonest(@fitted).first_items(3).map(point => point.bytes)
   }
 
-  samples.infer(lengths, anchors, setup.rate, search.sample_bytes)
+  samples.infer(lengths, anchors, setup.rate, setup.line.header, search.sample_bytes)
 }
 
 // Returns the times between which the first file with the later period's setup started.

@@ -1,10 +1,13 @@
 // Works out the size of a sample, and so which files end partway through one.
 //
 // A file that holds whole seconds says nothing about that size. The evidence is in the leftovers,
-// which are the bytes that other files have beyond a whole second.
+// which are the bytes that other files have beyond a whole second. But a power cut leaves a file at
+// a whole number of disk blocks, so such a file's leftover says nothing either.
 
 // If the size can't be told, a file is tested against these sizes of one number.
 const word_sizes = [2, 3, 4]
+
+const block_bytes = 512  // Every disk's blocks are a multiple of this.
 
 const min_leftovers = 3   // A size needs this many different ones that are whole samples.
 const min_evidence = 5.0  // in bits, so a size must be 32 times likelier than chance
@@ -20,7 +23,8 @@ pub data Samples {
 pub data Cut { sample_bytes: Int, stray_bytes: Int }
 
 // `rate` is in thousandths of a byte per second. Some of `anchors` is a length with whole samples.
-pub fn infer(lengths: [Int], anchors: [Int], rate: Int, given: Int?) -> Samples {
+// `header` is the likeliest.
+pub fn infer(lengths: [Int], anchors: [Int], rate: Int, header: Int, given: Int?) -> Samples {
   require not anchors.is_empty(), rate > 0
 
   if given is some(size) {
@@ -28,6 +32,17 @@ pub fn infer(lengths: [Int], anchors: [Int], rate: Int, given: Int?) -> Samples 
     return Samples { size, possible_sizes: [size], whole_length }
   }
 
+  // If every anchor may be cut, there's still nothing better to measure from.
+  whole = anchors.filter(bytes => not may_be_cut_at_a_block(bytes, rate, header))
+  telling = lengths.filter(bytes => not may_be_cut_at_a_block(bytes, rate, header))
+  from_evidence(telling, if whole.is_empty() { anchors } else { whole }, rate)
+}
+
+fn may_be_cut_at_a_block(bytes: Int, rate: Int, header: Int) -> Bool {
+  bytes % block_bytes == 0 and (i128(bytes) - header) * 1000 % rate != 0
+}
+
+fn from_evidence(lengths: [Int], anchors: [Int], rate: Int) -> Samples {
   // The bytes in a second, or in 10, 100 or 1,000 if the rate has decimals.
   var cycle = rate
   for _ in 0..3 {
@@ -52,7 +67,8 @@ pub fn infer(lengths: [Int], anchors: [Int], rate: Int, given: Int?) -> Samples 
   best else Samples {
     size: none,
     possible_sizes: word_sizes.filter(size => {
-      cycle % size == 0 and count_whole(lengths, anchors[0], size) * 2 > lengths.size
+      cycle % size == 0
+        and (lengths.is_empty() or count_whole(lengths, anchors[0], size) * 2 > lengths.size)
     }),
     whole_length: anchors[0],
   }
