@@ -63,7 +63,7 @@ fn doubtful_files(
 }
 
 // Whether three of the lengths are within 1% of the longest of those three.
-fn has_like_lengths(lengths: [Int]) -> Bool {
+pub fn has_like_lengths(lengths: [Int]) -> Bool {
   rising = lengths.sorted()
   for at in min_files - 1..rising.size {
     if rising[at] - rising[at - (min_files - 1)] <= rising[at] / 100 { return true }

@@ -3,6 +3,7 @@
 // If every other file is lost, the rest lie on the line of half the rate. That line may have more
 // files than the true one, or the only three in a row, so comparing stretches can't settle it. This
 // looks at the spacings of like files instead, whichever stretches they fell into.
+import ./bursts
 import ./lines { Point, Range }
 import ./stretches { Stretch, files_beyond_chance, files_to_slow_down, min_files, position }
 
@@ -44,7 +45,7 @@ pub fn find(found: [Stretch], points: [Point], tolerance: Int, headers: Range) -
     if wide.is_empty() or not division.makes_a_setup(close, group) { continue }
     if division.is_interleaved(close, wide) { continue }
     for member in wide {
-      if not division.may_be_another_setups(member.at, model) {
+      if not division.may_be_at_a_change(member.at, model) {
         before_losses.add(points[member.at].file)
       }
     }
@@ -91,13 +92,22 @@ fn Division.group_beside(self, model: Int, step: Int) -> Group {
       (others, of_other_setups) = (0, 0)
     } else {
       others += 1
-      of_other_setups += Int(@owners[at] is not none and @owners[at] != @owners[model])
+      of_other_setups += Int(@is_another_setups(at, model))
     }
 
     at += step
   }
 
   Group { members, meets_slower_setup: false }
+}
+
+// A stretch of a few unlike files may be just a burst of restarts, which divides nothing.
+fn Division.is_another_setups(self, at: Int, model: Int) -> Bool {
+  owner = @owners[at] else return false
+  fitted = @found[owner].fitted
+  owner != @owners[model]
+    and (fitted.size >= files_beyond_chance
+      or bursts.has_like_lengths(fitted.map(file => file.bytes)))
 }
 
 // The slower setup may have lost files too, so it has all of its spacing beyond the last close
@@ -113,7 +123,11 @@ fn without_slower_setup(members: [Member], spacings: Int) -> List<Member> {
 // the odd ones separately, so that nine losses are never too many if the rest make a setup.
 fn Division.makes_a_setup(self, close: [Member], group: Group) -> Bool {
   (files, members) = (close.map(member => @points[member.at]), group.members)
-  odd = members[members.size - 1].at - members[0].at + 1 - members.size
+
+  // Briefer files may be the same setup's, after restarts.
+  shortest = members.map(member => @points[member.at].bytes).min() else panic("there's a model")
+  span = @points[members[0].at..members[members.size - 1].at + 1]
+  odd = span.count(point => point.bytes >= shortest) - members.size
   is_a_quarter = close.size * 3 >= max(members.size - close.size, odd)
   close.size >= min_files
     and (is_a_quarter or lines.has_run_of(files, files_beyond_chance))
@@ -137,7 +151,7 @@ fn Division.is_interleaved(self, close: [Member], wide: [Member]) -> Bool {
 
 // Whether the file is next to another setup's, and could be that one's short first or last file, or
 // is needed to make its three. It's then judged as any file at a change is.
-fn Division.may_be_another_setups(self, at: Int, model: Int) -> Bool {
+fn Division.may_be_at_a_change(self, at: Int, model: Int) -> Bool {
   owner = @owners[at] else return false
   [at - 1, at + 1].any(beside => {
     0 <= beside < @points.size

@@ -186,3 +186,26 @@ test "files that are cut by the clock have one length, give or take a sample" {
   expect rates(station) == [400]
   expect_gaps(station, gaps)
 }
+
+// Each brief file is how many seconds it lasts, and how many the stop after it does.
+fn rates_with_restarts(before: [Int], brief: [(Int, Int)], after: [Int]) -> List<Int> {
+  var post = Recorder {}
+  _ = lose(edit post, 10m, before)
+  for (lasts, stop) in brief {
+    post.record(1s * lasts)
+    post.pause(1s * stop)
+  }
+
+  _ = lose(edit post, 10m, after)
+  post.record(10m)
+  rates(surveyed(post))
+}
+
+test "restarts among the losses hide none, even if they're many or fall near a line" {
+  near_a_line = [(165, 435), (404, 196), (103, 11), (306, 294), (84, 0)]
+  expect rates_with_restarts([1, 0, 0, 1, 1, 1], near_a_line, [1, 0, 1, 0]) == [400]
+
+  many = [(487, 9), (586, 323), (339, 136), (527, 73), (545, 0)]
+  more = [(157, 0), (176, 206), (503, 97), (307, 293), (145, 455)]
+  expect rates_with_restarts(List.filled(7, 1), many[..] + more, [0, 0, 0]) == [400]
+}
