@@ -77,18 +77,14 @@ fn Division.group_around(self, model: Int) -> Group {
 
 // Goes from the model in the direction of `step`, as far as another setup.
 fn Division.group_beside(self, model: Int, step: Int) -> Group {
-  var members = List<Member>(), at = model + step, in_a_row = 0, others = 0, of_other_setups = 0
+  var members = List<Member>(), at = model + step, others = 0, of_other_setups = 0
   while 0 <= at < @points.size and others <= max_files_between and of_other_setups < min_files {
     if @spacings(at, model) is some(spacings) {
-      follows_on = members.last() is some(last)
-        and last.spacings == spacings
-        and @points[last.at].file + step == @points[at].file
-      in_a_row = if follows_on { in_a_row + 1 } else { 1 }
-      members.push(Member { at, spacings })
-      if spacings > 1 and in_a_row == files_to_slow_down {
-        return Group { members: without_slower_setup(members, spacings), meets_slower_setup: true }
+      if spacings > 1 and @is_in_a_long_run(at) {
+        return Group { members: @without_slower_setup(members, at), meets_slower_setup: true }
       }
 
+      members.push(Member { at, spacings })
       (others, of_other_setups) = (0, 0)
     } else {
       others += 1
@@ -110,13 +106,29 @@ fn Division.is_another_setups(self, at: Int, model: Int) -> Bool {
       or bursts.has_like_lengths(fitted.map(file => file.bytes)))
 }
 
+// Whether it's one of enough files in a row with its spacing to make a slower setup. They're held
+// against each other, since rounded names may put only some of them at a multiple of a model's.
+fn Division.is_in_a_long_run(self, at: Int) -> Bool {
+  var files = 1
+  for step in [-1, 1] {
+    var next = at + step
+    while files < files_to_slow_down
+        and @points.get(next)?.file == @points[at].file + (next - at)
+        and @spacings(next, at) == 1 {
+      files += 1
+      next += step
+    }
+  }
+
+  files == files_to_slow_down
+}
+
 // The slower setup may have lost files too, so it has all of its spacing beyond the last close
 // file.
-fn without_slower_setup(members: [Member], spacings: Int) -> List<Member> {
+fn Division.without_slower_setup(self, members: [Member], slower: Int) -> List<Member> {
   from = members.find_last_where(member => member.spacings == 1) else 0
-  first = members[from..].find_where(member => member.spacings == spacings)
-    else panic("the members end with the slower setup's")
-  copy members[..from + first]
+  first = members[from..].find_where(member => @spacings(member.at, slower) == 1)
+  copy members[..first.map(at => from + at) else members.size]
 }
 
 // Whether the close files are as many as any setup needs. They're held against the wider ones and

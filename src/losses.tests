@@ -209,3 +209,19 @@ test "restarts among the losses hide none, even if they're many or fall near a l
   more = [(157, 0), (176, 206), (503, 97), (307, 293), (145, 455)]
   expect rates_with_restarts(List.filled(7, 1), many[..] + more, [0, 0, 0]) == [400]
 }
+
+// The files are cut by size, so rounded names make their spacings differ by a second.
+test "a long slower setup stays, whatever its spacing is a multiple of" {
+  (faster, slower) = (each(20_000, 40_000), each(380..420))
+  var post = Recorder {}
+  for (rate, count) in [(faster, 60), (slower, 30)] {
+    for _ in 0..count {
+      post.record(1ms * (524_000_000 / rate))
+      post.files[post.files.size - 1].bytes = 524_512
+    }
+  }
+
+  station = surveyed(post)
+  expect station.periods.map(period => period.recordings) == [60, 30]
+  expect_gaps(station, [])
+}
