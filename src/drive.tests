@@ -275,6 +275,10 @@ test "a date and then any number that's no time or date is a station's folder" (
   expect Set.of(station_names([])) == expected
 }
 
+test "a serial number that only begins like a date is none" {
+  expect stations_of([("2027121_196432701", "20270502")]) == ["2027121_196432701/*.raw"]
+}
+
 test "a date and then a time of day or another date is a visit's folder" {
   folder = each(
     "20260301_1001",

@@ -297,8 +297,9 @@ fn Folder.has_serial_number(self) -> Bool {
   // A year and a day of the year have seven digits.
   date_end = if ends.has(7) { 7 } else { 8 }
   number_end = ends.first_where(end => end > date_end) else return false
-  (date, number) = (@digits[..date_end], @digits[date_end..number_end])
-  not is_just_a_time("{date}T{number}") and not is_just_a_time(@digits[date_end..])
+  (date, number, rest) = (@digits[..date_end], @digits[date_end..number_end], @digits[date_end..])
+  is_second_date = rest.size <= 8 and is_just_a_time(rest)
+  not is_second_date and not is_just_a_time("{date}T{number}")
 }
 
 fn is_just_a_time(text: Str) -> Bool { names.parse(text)?.pattern == "*" }
