@@ -41,7 +41,7 @@ None.
 - For the rule on lost files, lengths are one if they differ by at most a thousandth of what they hold beyond the largest allowed header. A slower setup that has its ten in a row also has the other files of that spacing, back to the nearest closer one.
 - Closer spacings that each add up with one beside them to a wider one, which three files have, are a clock that was set back. But they're losses if that would be fewer than ten lost files.
 - A file with a loss after it, just after a change, goes to the new setup if the old one would hide that loss.
-- Where that rule doesn't apply, files of the usual length that are further apart are still gaps if they're no more than the usual ones, until there are ten in a row. Those that are closer together are overlaps, as after a clock is set back, until there are three in a row.
+- Where the rule on lost files doesn't apply, files of the usual length that are further apart are still gaps if they're no more than the usual ones, until there are ten in a row. Those that are closer together are overlaps, as after a clock is set back, until there are three in a row.
 - If the files keep their length and their spacing shifts by under twice the tolerance, that's the clock and not a change of setup.
 - Files that are just the size of a neighboring setup's header hold no time. If all of a setup's files could be bare headers, the report warns of that.
 - Rates are whole bytes per second, or whole samples with `--sample-size`. Tenths, hundredths and thousandths are tried only if no coarser rate fits, or if that needs a drift and leaves the files with no round duration. A finer rate then has to fit to the byte, and be the likelier.
@@ -58,7 +58,7 @@ None.
 - Folders of digits are dates if nearly all of them at one level hold the recordings of the year, month, day or hour that they spell. Days may be those of another zone. Otherwise each is a station, unless they're numbered folders in a year that follow one another. One small number with no date above it is a station too.
 - For that rule, a folder's starts are those of every recording below it, and there have to be two different numbers, so `2026/10/` and `2027/10/` are station 10. A year's folder that fails as a date still counts, if it and those beside it follow one another and each has a recording from within a week of its year.
 - Numbered folders stay apart if, without their numbers, they'd join other recordings that are made during one of them, such as files directly in the year's folder.
-- A folder that's a whole date, such as that of a visit, never divides a station if it has a recording from within two years of that date. A number after that date could be a time or a date if a file's name would be read so. So `12345678` is a serial number, since hundredths need a point.
+- A folder that's a whole date, such as that of a visit, never divides a station if it has a recording from within two years of that date. A number after that date could be a time of day or a date if it would be read as just that in a file's name. So `12345678` is a serial number, since hundredths need a point.
 - Of copies, the first that's listed is named in an overlap with another file, and the last in a gap after them. Their name has a fraction if any of theirs does. A setup's count of fitted files leaves copies out.
 - Times and days are those of the clock that named the files. A zone in a name isn't applied, years run from 1900 to 2099, and fractions are cut to milliseconds.
 - Without a window, days run from a station's first start to its last recorded moment. Shares are rounded down.
