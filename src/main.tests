@@ -2,28 +2,50 @@
 import file_details
 import random
 import time
+import zone
 import server/scenarios {
   CommandResult, check_all_or_nothing, check_concurrent, main_host, read_file, run_command,
   write_file,
 }
 
-// Each file is a time on 1 January 2027 and a length. Station A writes 64 bytes and then 4 B/s.
-fn with_post(files: [(Str, Int)], scene: fn()) {
+// Recordings of one length, at one spacing. Most tests have a header of 64 bytes, so ten minutes
+// are 1,264 bytes at 2 B/s, 2,464 at 4 B/s and 4,864 at 8 B/s.
+data Run {
+  prefix: Text = "A_",  // each path is this, the time and ".raw"
+  time_format: Text = "%Y%m%dT%H%M%S",
+  start: Moment,
+  count: Int = 1,
+  spacing: Duration = 10m,
+  bytes: Int,
+}
+
+// Reads a time such as "2026-03-01T23:00".
+fn moment(text: Str) -> Moment { time.parse("{text}:00Z") else panic("it's a time") }
+
+const march_1 = moment("2026-03-01T00:00")
+const january_1 = moment("2027-01-01T00:00")
+
+// Plays the scene on a machine that has these recordings in the folder post/.
+fn with_post(runs: [Run], scene: fn()) {
   scenarios.run(main, autostart: false, () => {
-    for (clock, bytes) in files {
-      write_file("post/A_20270101T{clock}.raw", List.filled(bytes, u8(0)))
+    for run in runs {
+      for at in 0..run.count {
+        stamp = zone.format(run.time_format, run.start + run.spacing * at)
+        write_file("post/{run.prefix}{stamp}.raw", List.filled(run.bytes, u8(0)))
+      }
     }
 
     scene()
   })
 }
 
-const hourly: [(Str, Int); 5] = [
-  ("00", 14_464),
-  ("01", 14_464),
-  ("02", 14_464),
-  ("03", 7264),
-  ("04", 14_464),
+const to_the_hour = "%Y%m%dT%H"
+
+// Five hours at 4 B/s, of which the fourth is half lost.
+const hourly = [
+  Run { time_format: to_the_hour, start: january_1, count: 3, spacing: 1h, bytes: 14_464 },
+  Run { time_format: to_the_hour, start: january_1 + 3h, bytes: 7264 },
+  Run { time_format: to_the_hour, start: january_1 + 4h, bytes: 14_464 },
 ]
 
 test "a report lists the setups that tie, and what they leave open" with scenarios {
@@ -60,7 +82,8 @@ test "the same survey as JSON" with scenarios {
 }
 
 test "many ties are given as a range, unless all are asked for" with scenarios {
-  with_post([("0000", 664), ("0001", 664), ("0002", 664), ("0003", 664)], () => {
+  run = Run { time_format: "%Y%m%dT%H%M", start: january_1, count: 4, spacing: 1m, bytes: 664 }
+  with_post([run], () => {
     brief = run_command("post").stdout
     expect brief.contains("10 other setups fit equally well")
     expect brief.contains("from 11 B/s, header 4 B\n      to 1 B/s, header 604 B")
@@ -70,11 +93,7 @@ test "many ties are given as a range, unless all are asked for" with scenarios {
 }
 
 test "a drifting clock is reported as drift, and not as gaps" with scenarios {
-  with_post([], () => {
-    for at in 0..7 {
-      write_file("post/A_20270101T0{at}000{at}.raw", List.filled(14_464, u8(0)))
-    }
-
+  with_post([Run { start: january_1, count: 7, spacing: 1h + 1s, bytes: 14_464 }], () => {
     expected = """
       Station A_*.raw, 7 recordings
         Setup from 2027-01-01 00:00:00, 7 recordings
@@ -90,13 +109,12 @@ test "a drifting clock is reported as drift, and not as gaps" with scenarios {
 }
 
 test "a clock that loses time unevenly isn't called steady" with scenarios {
-  with_post([], () => {
-    // The names lose a second an hour, but only for the first five.
-    for at in 0..10 {
-      clock = time.format(Moment.epoch() + 1h * at + 1s * max(5 - at, 0))[11..19].replace(":", "")
-      write_file("post/A_20270101T{clock}.raw", List.filled(14_464, u8(0)))
-    }
-
+  // The names lose a second an hour, but only for the first five.
+  runs = [
+    Run { start: january_1 + 5s, count: 5, spacing: 1h - 1s, bytes: 14_464 },
+    Run { start: january_1 + 5h, count: 5, spacing: 1h, bytes: 14_464 },
+  ]
+  with_post(runs, () => {
     output = run_command("post --header 64").stdout
     expect output.contains("    uneven clock drift: the names lose 13.333s a day\n")
     expect not output.contains("Gaps")
@@ -104,11 +122,12 @@ test "a clock that loses time unevenly isn't called steady" with scenarios {
 }
 
 test "a name that's late is a gap and an overlap, unless it's within the tolerance" with scenarios {
-  with_post([], () => {
-    for at, late in [0, 0, 0, 0, 0, 20, 0, 0, 30, 0] {
-      write_file("post/A_20270101T0{at}00{late.zero_pad(2)}.raw", List.filled(14_464, u8(0)))
-    }
+  seconds_late = [0, 0, 0, 0, 0, 20, 0, 0, 30, 0]
+  runs = List.filled_by(10, at => {
+    Run { start: january_1 + 1h * at + 1s * seconds_late[at], bytes: 14_464 }
+  })
 
+  with_post(runs, () => {
     strict = run_command("post --header 64").stdout
     expect strict.contains("05:00:00  gap of 20s") and strict.contains("06:00:00  overlap of 20s")
     expect not run_command("post --header 64 --tolerance 1m").stdout.contains("Gaps")
@@ -128,15 +147,20 @@ test "a partial last sample is certain only if the size is known" with scenarios
 }
 
 test "an inferred sample size could be any of its factors" with scenarios {
-  with_post(hourly, () => {
-    for at, bytes in [3070, 3076, 3082, 3088] {
-      write_file("post/B_20270101T0{at}.raw", List.filled(bytes, u8(0)))
-    }
+  full = Run {
+    prefix: "B_",
+    time_format: to_the_hour,
+    start: january_1 + 10h,
+    count: 5,
+    spacing: 1h,
+    bytes: 64 + 30 * 3600,
+  }
 
-    for at in 10..15 {
-      write_file("post/B_20270101T{at}.raw", List.filled(64 + 30 * 3600, u8(0)))
-    }
+  short = List.filled_by(4, at => {
+    Run { ..full, start: january_1 + 1h * at, count: 1, bytes: 3070 + 6 * at }
+  })
 
+  with_post(hourly + short + [full], () => {
     expect run_command("post").stdout.contains("samples of 6 B, or a factor of that\n")
   })
 }
@@ -303,27 +327,24 @@ test "two setups can have the same usual length" with scenarios {
 }
 
 test "one late name within the tolerance that's given is no gap" with scenarios {
-  with_post([], () => {
-    for at in 10..22 {
-      write_file(
-        "post/A_20270101T{at}00{if at == 15 { 20 } else { 10 }}.raw",
-        List.filled(14_464, u8(0)),
-      )
-    }
-
+  runs = [
+    Run { start: january_1 + 10h + 10s, count: 5, spacing: 1h, bytes: 14_464 },
+    Run { start: january_1 + 15h + 20s, bytes: 14_464 },
+    Run { start: january_1 + 16h + 10s, count: 6, spacing: 1h, bytes: 14_464 },
+  ]
+  with_post(runs, () => {
     expect run_command("post --header 64").stdout.contains("gap of 10s")
     expect not run_command("post --header 64 --tolerance 1m").stdout.contains("Gaps")
   })
 }
 
 test "one name with a fraction doesn't make the others look exact" with scenarios {
-  with_post([], () => {
-    for at in 0..30 {
-      start = Moment.epoch() + 600_250ms * at
-      clock = time.format_ms(start)[11..if at == 29 { 23 } else { 19 }].replace(":", "")
-      write_file("post/A_20270101T{clock}.raw", List.filled(64 + 2401, u8(0)))
-    }
-
+  spacing = 600_250ms
+  runs = [
+    Run { start: january_1, count: 29, spacing, bytes: 64 + 2401 },
+    Run { time_format: "%Y%m%dT%H%M%S%.3f", start: january_1 + spacing * 29, bytes: 64 + 2401 },
+  ]
+  with_post(runs, () => {
     expect not run_command("post --header 64").stdout.contains("Gaps")
   })
 }
@@ -340,13 +361,13 @@ test "an unbroken record has no breaks, whatever errors its names are allowed" (
   var rng = random.new(seed), delays = List.filled(30, 0s)
   for _ in 0..late_names { delays[rng.below(30)] = 1s * rng.between(1, 19) }
   quarters = rng.between(2400, 2403)
-  with_post([], () => {
-    for at, delay in delays {
-      start = Moment.epoch() + 250ms * quarters * at + delay
-      clock = time.format_ms(start)[11..if at < 30 - with_fractions { 19 } else { 23 }]
-      write_file("post/A_20270101T{clock}.raw", List.filled(64 + quarters, u8(0)))
-    }
+  runs = List.filled_by(30, at => Run {
+    time_format: if at < 30 - with_fractions { "%Y%m%dT%T" } else { "%Y%m%dT%T%.3f" },
+    start: january_1 + 250ms * quarters * at + delays[at],
+    bytes: 64 + quarters,
+  })
 
+  with_post(runs, () => {
     result = run_command("post --header 64{if late_names > 0 { " --tolerance 20s" } else { "" }}")
     expect result.stdout.contains("Setup from 2027-01-01 00:00:")
       and result.stdout.contains(" 4 B/s")
@@ -494,22 +515,12 @@ test "numbered stations that record side by side stay apart" with scenarios {
   expect_report_of_folders(runs, expected)
 }
 
-// Writes 130 ten-minute files at 1 B/s, with a stop of one second after some of them.
-fn with_short_stops(stopped_after: [Int], scene: fn()) {
-  with_post([], () => {
-    var start = time.parse("2026-03-01T00:00:00Z") else panic("it's a time")
-    for at in 0..130 {
-      write_file("post/A_{stamp(start)}.raw", List.filled(664, u8(0)))
-      start += 10m + 1s * Int(stopped_after.has(at))
-    }
-
-    scene()
-  })
-}
-
 fn stamp(start: Moment) -> Text { time.format(start)[..19].replace("-", "").replace(":", "") }
 
-const every_fourth = [3, 7, 11, 15, 19, 23, 27, 31, 35, 39]
+// These are 130 files at 1 B/s. Each of the first ten runs has a stop of one second after it.
+const with_ten_stops = List.filled_by(11, at => {
+  Run { start: march_1 + (40m + 1s) * at, count: if at < 10 { 4 } else { 90 }, bytes: 664 }
+})
 
 test "ten one-second stops are an uneven drift, with a word of doubt" with scenarios {
   expected = """
@@ -522,7 +533,7 @@ test "ten one-second stops are an uneven drift, with a word of doubt" with scena
         2026-03-01   90.28%  21h40m10.077s
 
     """
-  with_short_stops(every_fourth, () => {
+  with_post(with_ten_stops, () => {
     expect run_command("post --header 64") == CommandResult { stdout: expected }
   })
 }
@@ -547,27 +558,17 @@ test "with no drift allowed, ten one-second stops are ten gaps" with scenarios {
         2026-03-01   90.27%  21h40m
 
     """
-  with_short_stops(every_fourth, () => {
+  with_post(with_ten_stops, () => {
     expect run_command("post --header 64 --max-drift 0") == CommandResult { stdout: expected }
   })
 }
 
-// Each run is a station's name, its first file's start, a count of ten-minute files and a length.
-fn with_stations(runs: [(Str, Str, Int, Int)], scene: fn()) {
-  with_post([], () => {
-    for (name, first, count, bytes) in runs {
-      start = time.parse("{first}:00Z") else panic("it's a time")
-      for at in 0..count {
-        write_file("post/{name}_{stamp(start + 10m * at)}.raw", List.filled(bytes, u8(0)))
-      }
-    }
-
-    scene()
-  })
-}
-
 test "a window has just its own days, in the record or outside it" with scenarios {
-  with_stations([("A", "2026-03-01T23:00", 18, 1264), ("B", "2026-03-03T01:00", 2, 1264)], () => {
+  runs = [
+    Run { start: moment("2026-03-01T23:00"), count: 18, bytes: 1264 },
+    Run { prefix: "B_", start: moment("2026-03-03T01:00"), count: 2, bytes: 1264 },
+  ]
+  with_post(runs, () => {
     output = run_command("post --header 64 --from 2026-03-02 --to 2026-03-04").stdout
     expect output.contains("day\n    2026-03-02    8.33%  2h\n    2026-03-03    0.00%  and every")
     expect output.ends_with("""
@@ -581,8 +582,12 @@ test "a window has just its own days, in the record or outside it" with scenario
 }
 
 test "a partial sample is listed only if its file starts in the window" with scenarios {
-  runs = [("A", "2026-03-01T23:00", 5, 2464), ("A", "2026-03-01T23:50", 2, 1267)]
-  with_stations(runs + [("A", "2026-03-02T00:10", 5, 2464)], () => {
+  runs = [
+    Run { start: moment("2026-03-01T23:00"), count: 5, bytes: 2464 },
+    Run { start: moment("2026-03-01T23:50"), count: 2, bytes: 1267 },
+    Run { start: moment("2026-03-02T00:10"), count: 5, bytes: 2464 },
+  ]
+  with_post(runs, () => {
     for (window, file) in [("--to 2026-03-01", "01T235000"), ("--from 2026-03-02", "02T000000")] {
       lines = run_command("post --header 64 --sample-size 4 {window}").stdout.lines()
       expect lines.filter(line => line.contains("ends with"))
@@ -651,11 +656,11 @@ test "a station that died comes first in the summary, and has a gap to the windo
         2026-03-01    4.51%  1h5m
 
     """
-  with_stations([("B", "2026-02-28T23:35", 9, 1264)], () => {
-    for start in ["0228T22", "0301T02", "0301T06", "0301T10", "0301T14", "0301T18", "0301T22"] {
-      write_file("post/A_2026{start}0000.raw", List.filled(14_464, u8(0)))
-    }
-
+  runs = [
+    Run { start: moment("2026-02-28T22:00"), count: 7, spacing: 4h, bytes: 14_464 },
+    Run { prefix: "B_", start: moment("2026-02-28T23:35"), count: 9, bytes: 1264 },
+  ]
+  with_post(runs, () => {
     expect run_command("post --max-header 512 --from 2026-03-01 --to 2026-03-01")
       == CommandResult { stdout: expected }
   })
@@ -681,14 +686,14 @@ test "an overlap, a gap and the partial samples are cut to the window" with scen
 
     """
   runs = [
-    ("A", "2026-02-28T22:55", 1, 2464),
-    ("A", "2026-02-28T23:05", 1, 1265),
-    ("A", "2026-02-28T23:15", 5, 2464),
-    ("A", "2026-02-28T23:58", 5, 2464),
-    ("A", "2026-03-01T00:48", 1, 1027),
-    ("A", "2026-03-02T01:00", 5, 2464),
+    Run { start: moment("2026-02-28T22:55"), bytes: 2464 },
+    Run { start: moment("2026-02-28T23:05"), bytes: 1265 },
+    Run { start: moment("2026-02-28T23:15"), count: 5, bytes: 2464 },
+    Run { start: moment("2026-02-28T23:58"), count: 5, bytes: 2464 },
+    Run { start: moment("2026-03-01T00:48"), bytes: 1027 },
+    Run { start: moment("2026-03-02T01:00"), count: 5, bytes: 2464 },
   ]
-  with_stations(runs, () => {
+  with_post(runs, () => {
     expect run_command("post --max-header 512 --sample-size 4 --from 2026-03-01 --to 2026-03-01")
       == CommandResult { stdout: expected }
   })
@@ -732,12 +737,12 @@ test "a station with no file in the window is listed, with its whole record's se
 
     """
   runs = [
-    ("A", "2026-02-28T22:10", 6, 1264),
-    ("A", "2026-02-28T23:10", 6, 2464),
-    ("B", "2026-02-26T00:00", 5, 1264),
-    ("C", "2026-03-06T00:00", 5, 1264),
+    Run { start: moment("2026-02-28T22:10"), count: 6, bytes: 1264 },
+    Run { start: moment("2026-02-28T23:10"), count: 6, bytes: 2464 },
+    Run { prefix: "B_", start: moment("2026-02-26T00:00"), count: 5, bytes: 1264 },
+    Run { prefix: "C_", start: moment("2026-03-06T00:00"), count: 5, bytes: 1264 },
   ]
-  with_stations(runs, () => {
+  with_post(runs, () => {
     expect run_command("post --max-header 512 --from 2026-03-01 --to 2026-03-03")
       == CommandResult { stdout: expected }
   })
@@ -772,7 +777,11 @@ test "an unknown day makes a share unknown, and counts as empty and as full" wit
         2026-03-03  unknown
 
     """
-  with_stations([("A", "2026-03-01T23:00", 18, 1264), ("B", "2026-03-02T01:00", 2, 1264)], () => {
+  runs = [
+    Run { start: moment("2026-03-01T23:00"), count: 18, bytes: 1264 },
+    Run { prefix: "B_", start: moment("2026-03-02T01:00"), count: 2, bytes: 1264 },
+  ]
+  with_post(runs, () => {
     expect run_command("post --max-header 512 --from 2026-03-01 --to 2026-03-03")
       == CommandResult { stdout: expected }
   })
@@ -795,7 +804,11 @@ test "a share's range covers the setups that tie" with scenarios {
         2026-03-01    2.43%  35m (2.08% to 2.43%)
 
     """
-  with_stations([("A", "2026-02-28T23:30", 6, 1264), ("A", "2026-03-01T00:30", 1, 664)], () => {
+  runs = [
+    Run { start: moment("2026-02-28T23:30"), count: 6, bytes: 1264 },
+    Run { start: moment("2026-03-01T00:30"), bytes: 664 },
+  ]
+  with_post(runs, () => {
     expect run_command("post --max-header 700 --from 2026-03-01")
       == CommandResult { stdout: expected }
   })
@@ -827,7 +840,11 @@ test "the JSON begins with the summary" with scenarios {
     `"days":[{"date":"2026-03-01"}]}],"skipped":[],"unreadable":[]}`,
     "\n",
   ].join("")
-  with_stations([("A", "2026-03-01T01:00", 6, 1264), ("B", "2026-03-01T23:00", 3, 1264)], () => {
+  runs = [
+    Run { start: moment("2026-03-01T01:00"), count: 6, bytes: 1264 },
+    Run { prefix: "B_", start: moment("2026-03-01T23:00"), count: 3, bytes: 1264 },
+  ]
+  with_post(runs, () => {
     expect run_command("post --max-header 512 --json --to 2026-03-01")
       == CommandResult { stdout: expected }
   })
@@ -843,12 +860,12 @@ test "the summary alone covers every station's days, and ties keep their order" 
 
     """
   runs = [
-    ("A", "2026-03-01T23:00", 12, 1264),
-    ("B", "2026-03-01T23:30", 6, 1264),
-    ("C", "2026-03-01T23:20", 5, 1264),
-    ("C", "2026-03-02T00:20", 1, 1264),
+    Run { start: moment("2026-03-01T23:00"), count: 12, bytes: 1264 },
+    Run { prefix: "B_", start: moment("2026-03-01T23:30"), count: 6, bytes: 1264 },
+    Run { prefix: "C_", start: moment("2026-03-01T23:20"), count: 5, bytes: 1264 },
+    Run { prefix: "C_", start: moment("2026-03-02T00:20"), bytes: 1264 },
   ]
-  with_stations(runs, () => {
+  with_post(runs, () => {
     expect run_command("post --max-header 512 --summary") == CommandResult { stdout: expected }
   })
 }
@@ -891,12 +908,12 @@ test "with no recordings, a window changes nothing" with scenarios {
 test "the worst station goes by the low end of its time, before that's rounded" with scenarios {
   // The shares of two centuries are all 0.00%. C's low end is 60m, and its likeliest is 70m.
   runs = [
-    ("A", "2026-03-01T00:00", 8, 1264),
-    ("B", "2026-03-01T00:00", 7, 1264),
-    ("C", "2026-03-01T00:00", 6, 1264),
-    ("C", "2026-03-01T01:00", 2, 664),
+    Run { start: moment("2026-03-01T00:00"), count: 8, bytes: 1264 },
+    Run { prefix: "B_", start: moment("2026-03-01T00:00"), count: 7, bytes: 1264 },
+    Run { prefix: "C_", start: moment("2026-03-01T00:00"), count: 6, bytes: 1264 },
+    Run { prefix: "C_", start: moment("2026-03-01T01:00"), count: 2, bytes: 664 },
   ]
-  with_stations(runs, () => {
+  with_post(runs, () => {
     lines = run_command("post --max-header 700 --summary --from 1900-01-01 --to 2099-12-31").stdout
       .lines()
     expect lines[1..4].map(line => line[..12]) == ["    0.00%  C", "    0.00%  B", "    0.00%  A"]
@@ -905,7 +922,11 @@ test "the worst station goes by the low end of its time, before that's rounded" 
 
 // Station A has one gap, and the status page has last night's report.
 fn with_status_page(scene: fn()) {
-  with_stations([("A", "2026-03-01T00:00", 5, 1264), ("A", "2026-03-01T01:10", 1, 1264)], () => {
+  runs = [
+    Run { start: moment("2026-03-01T00:00"), count: 5, bytes: 1264 },
+    Run { start: moment("2026-03-01T01:10"), bytes: 1264 },
+  ]
+  with_post(runs, () => {
     write_file("status/index.html", "<p>Status</p>\n")
     write_file("status/old.txt", "last night\n")
     scene()
