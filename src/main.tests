@@ -39,6 +39,12 @@ fn with_post(runs: [Run], scene: fn()) {
   })
 }
 
+fn expect_report(runs: [Run], options: Str, expected: Str) {
+  with_post(runs, () => {
+    expect run_command("post {options}") == CommandResult { stdout: expected }
+  })
+}
+
 const to_the_hour = "%Y%m%dT%H"
 
 // Five hours at 4 B/s, of which the fourth is half lost.
@@ -204,20 +210,6 @@ test "each exit code" with scenarios {
   })
 }
 
-// Each run is some files on 1 March 2026: when the first starts, their count, spacing and length.
-fn expect_report(runs: [(Duration, Int, Duration, Int)], expected: Str) {
-  with_post([], () => {
-    for (first, count, spacing, bytes) in runs {
-      for at in 0..count {
-        clock = time.format(Moment.epoch() + first + spacing * at)[11..19].replace(":", "")
-        write_file("post/A_20260301T{clock}.raw", List.filled(bytes, u8(0)))
-      }
-    }
-
-    expect run_command("post --max-header 512") == CommandResult { stdout: expected }
-  })
-}
-
 test "a full file before a stop, which the new rate would make longer" with scenarios {
   expected = """
     Station A_*.raw, 12 recordings
@@ -231,7 +223,11 @@ test "a full file before a stop, which the new rate would make longer" with scen
         2026-03-01    8.33%  2h (8.33% to 9.02%)
 
     """
-  expect_report([(0s, 6, 10m, 2464), (75m, 6, 10m, 1264)], expected)
+  runs = [
+    Run { start: march_1, count: 6, bytes: 2464 },
+    Run { start: march_1 + 75m, count: 6, bytes: 1264 },
+  ]
+  expect_report(runs, "--max-header 512", expected)
 }
 
 test "a file that a stop cut short" with scenarios {
@@ -247,7 +243,12 @@ test "a file that a stop cut short" with scenarios {
         2026-03-01    7.91%  1h54m (7.91% to 8.75%)
 
     """
-  expect_report([(0s, 5, 10m, 4864), (50m, 1, 4m, 1984), (68m, 6, 10m, 1264)], expected)
+  runs = [
+    Run { start: march_1, count: 5, bytes: 4864 },
+    Run { start: march_1 + 50m, bytes: 1984 },
+    Run { start: march_1 + 68m, count: 6, bytes: 1264 },
+  ]
+  expect_report(runs, "--max-header 512", expected)
 }
 
 test "a short first file that fits the new setup to the byte" with scenarios {
@@ -263,7 +264,12 @@ test "a short first file that fits the new setup to the byte" with scenarios {
         2026-03-01    8.34%  2h10s (7.82% to 8.34%)
 
     """
-  expect_report([(0s, 6, 10m, 1264), (69m + 50s, 1, 10s, 144), (70m, 6, 10m, 4864)], expected)
+  runs = [
+    Run { start: march_1, count: 6, bytes: 1264 },
+    Run { start: march_1 + 69m + 50s, bytes: 144 },
+    Run { start: march_1 + 70m, count: 6, bytes: 4864 },
+  ]
+  expect_report(runs, "--max-header 512", expected)
 }
 
 test "a short first file makes no overlap" with scenarios {
@@ -279,7 +285,12 @@ test "a short first file makes no overlap" with scenarios {
         2026-03-01    7.67%  1h50m30s (7.25% to 7.67%)
 
     """
-  expect_report([(0s, 5, 10m, 2464), (59m + 30s, 1, 30s, 364), (1h, 6, 10m, 6064)], expected)
+  runs = [
+    Run { start: march_1, count: 5, bytes: 2464 },
+    Run { start: march_1 + 59m + 30s, bytes: 364 },
+    Run { start: march_1 + 1h, count: 6, bytes: 6064 },
+  ]
+  expect_report(runs, "--max-header 512", expected)
 }
 
 test "a change with no stop has an exact time and no gap" with scenarios {
@@ -293,7 +304,11 @@ test "a change with no stop has an exact time and no gap" with scenarios {
         2026-03-01    8.33%  2h
 
     """
-  expect_report([(0s, 6, 10m, 2464), (1h, 6, 10m, 1264)], expected)
+  runs = [
+    Run { start: march_1, count: 6, bytes: 2464 },
+    Run { start: march_1 + 1h, count: 6, bytes: 1264 },
+  ]
+  expect_report(runs, "--max-header 512", expected)
 }
 
 test "a stop that makes the old setup's last file fit the new one" with scenarios {
@@ -309,7 +324,11 @@ test "a stop that makes the old setup's last file fit the new one" with scenario
         2026-03-01    8.33%  2h (8.33% to 9.02%)
 
     """
-  expect_report([(0s, 6, 10m, 2464), (70m, 6, 10m, 1264)], expected)
+  runs = [
+    Run { start: march_1, count: 6, bytes: 2464 },
+    Run { start: march_1 + 70m, count: 6, bytes: 1264 },
+  ]
+  expect_report(runs, "--max-header 512", expected)
 }
 
 test "two setups can have the same usual length" with scenarios {
@@ -323,7 +342,11 @@ test "two setups can have the same usual length" with scenarios {
         2026-03-01   20.83%  5h
 
     """
-  expect_report([(0s, 6, 10m, 2464), (1h, 12, 20m, 2464)], expected)
+  runs = [
+    Run { start: march_1, count: 6, bytes: 2464 },
+    Run { start: march_1 + 1h, count: 12, spacing: 20m, bytes: 2464 },
+  ]
+  expect_report(runs, "--max-header 512", expected)
 }
 
 test "one late name within the tolerance that's given is no gap" with scenarios {
@@ -389,8 +412,15 @@ test "a burst of restarts is four gaps, and no new setup" with scenarios {
         2026-03-01    8.52%  2h2m49s
 
     """
-  burst = one_each([(1h, 312), (62m + 53s, 496), (64m + 10s, 296), (66m + 41s, 504)])
-  expect_report([(0s, 6, 10m, 4864)] + burst + [(73m + 59s, 6, 10m, 4864)], expected)
+  runs = [
+    Run { start: march_1, count: 6, bytes: 4864 },
+    Run { start: march_1 + 1h, bytes: 312 },
+    Run { start: march_1 + 62m + 53s, bytes: 496 },
+    Run { start: march_1 + 64m + 10s, bytes: 296 },
+    Run { start: march_1 + 66m + 41s, bytes: 504 },
+    Run { start: march_1 + 73m + 59s, count: 6, bytes: 4864 },
+  ]
+  expect_report(runs, "--max-header 512", expected)
 }
 
 test "a burst of restarts at the end of a record" with scenarios {
@@ -407,16 +437,26 @@ test "a burst of restarts at the end of a record" with scenarios {
         2026-03-01    4.39%  1h3m17s
 
     """
-  burst =
-    one_each([(1h, 192), (62m + 17s, 696), (71m + 13s, 504), (77m + 38s, 280), (83m + 29s, 224)])
-  expect_report([(0s, 6, 10m, 4864)] + burst, expected)
+  runs = [
+    Run { start: march_1, count: 6, bytes: 4864 },
+    Run { start: march_1 + 1h, bytes: 192 },
+    Run { start: march_1 + 62m + 17s, bytes: 696 },
+    Run { start: march_1 + 71m + 13s, bytes: 504 },
+    Run { start: march_1 + 77m + 38s, bytes: 280 },
+    Run { start: march_1 + 83m + 29s, bytes: 224 },
+  ]
+  expect_report(runs, "--max-header 512", expected)
 }
 
 test "three files that are alike, or fit to the byte, still make a setup" with scenarios {
-  (files, resumes, day) = each(
-    (one_each([(1h, 1864), (75m, 1864), (90m, 1864)]), 105m, "11.45%  2h45m"),
-    (one_each([(1h, 564), (64m + 10s, 884), (71m, 1524)]), 83m + 10s, " 9.94%  2h23m10s"),
-  )
+  alike: List<Run> = [Run { start: march_1 + 1h, count: 3, spacing: 15m, bytes: 1864 }]
+  exact: List<Run> = [
+    Run { start: march_1 + 1h, bytes: 564 },
+    Run { start: march_1 + 64m + 10s, bytes: 884 },
+    Run { start: march_1 + 71m, bytes: 1524 },
+  ]
+  (files, resumes, day) =
+    each((alike, march_1 + 105m, "11.45%  2h45m"), (exact, march_1 + 83m + 10s, " 9.94%  2h23m10s"))
 
   expected = """
     Station A_*.raw, 15 recordings
@@ -424,32 +464,14 @@ test "three files that are alike, or fit to the byte, still make a setup" with s
         4 B/s, header 64 B
       New setup from 2026-03-01 01:00:00, 3 recordings
         2 B/s, header 64 B
-      New setup from 2026-03-01 {time.format(Moment.epoch() + resumes)[11..19]}, 6 recordings
+      New setup from 2026-03-01 {zone.format("%T", resumes)}, 6 recordings
         4 B/s, header 64 B
       Recorded share of each day
         2026-03-01   {day}
 
     """
-  expect_report([(0s, 6, 10m, 2464)] + files + [(resumes, 6, 10m, 2464)], expected)
-}
-
-// Makes a run of each start and length.
-fn one_each(files: [(Duration, Int)]) -> List<(Duration, Int, Duration, Int)> {
-  files.map(((start, bytes)) => (start, 1, 0s, bytes))
-}
-
-// Each run is a folder, the first start in it, and a number of ten-minute files at 2 B/s.
-fn expect_report_of_folders(runs: [(Str, Str, Int)], expected: Str) {
-  with_post([], () => {
-    for (folder, first, count) in runs {
-      for at in 0..count {
-        start = (time.parse("{first}:00Z") else panic("it's a time")) + 10m * at
-        write_file("post/{folder}/{stamp(start)}.raw", List.filled(1264, u8(0)))
-      }
-    }
-
-    expect run_command("post --max-header 512") == CommandResult { stdout: expected }
-  })
+  usual = Run { start: march_1, count: 6, bytes: 2464 }
+  expect_report([usual] + files + [Run { ..usual, start: resumes }], "--max-header 512", expected)
 }
 
 test "a lost week is a gap between the folders of weeks" with scenarios {
@@ -465,8 +487,11 @@ test "a lost week is a gap between the folders of weeks" with scenarios {
         2026-03-16    3.47%  50m
 
     """
-  runs = [("ANMO/2026/10", "2026-03-08T23:00", 5), ("ANMO/2026/12", "2026-03-16T00:30", 5)]
-  expect_report_of_folders(runs, expected)
+  runs = [
+    Run { prefix: "ANMO/2026/10/", start: moment("2026-03-08T23:00"), count: 5, bytes: 1264 },
+    Run { prefix: "ANMO/2026/12/", start: moment("2026-03-16T00:30"), count: 5, bytes: 1264 },
+  ]
+  expect_report(runs, "--max-header 512", expected)
 }
 
 test "the last files of March in April's folder don't divide a station" with scenarios {
@@ -483,11 +508,11 @@ test "the last files of March in April's folder don't divide a station" with sce
 
     """
   runs = [
-    ("ANMO/2026/03", "2026-03-31T06:00", 5),
-    ("ANMO/2026/04", "2026-03-31T07:00", 3),
-    ("ANMO/2026/04", "2026-04-01T18:00", 2),
+    Run { prefix: "ANMO/2026/03/", start: moment("2026-03-31T06:00"), count: 5, bytes: 1264 },
+    Run { prefix: "ANMO/2026/04/", start: moment("2026-03-31T07:00"), count: 3, bytes: 1264 },
+    Run { prefix: "ANMO/2026/04/", start: moment("2026-04-01T18:00"), count: 2, bytes: 1264 },
   ]
-  expect_report_of_folders(runs, expected)
+  expect_report(runs, "--max-header 512", expected)
 }
 
 test "numbered stations that record side by side stay apart" with scenarios {
@@ -508,14 +533,12 @@ test "numbered stations that record side by side stay apart" with scenarios {
 
     """
   runs = [
-    ("2026/10", "2026-03-08T06:00", 9),
-    ("2026/11", "2026-03-08T06:00", 4),
-    ("2026/11", "2026-03-08T07:00", 3),
+    Run { prefix: "2026/10/", start: moment("2026-03-08T06:00"), count: 9, bytes: 1264 },
+    Run { prefix: "2026/11/", start: moment("2026-03-08T06:00"), count: 4, bytes: 1264 },
+    Run { prefix: "2026/11/", start: moment("2026-03-08T07:00"), count: 3, bytes: 1264 },
   ]
-  expect_report_of_folders(runs, expected)
+  expect_report(runs, "--max-header 512", expected)
 }
-
-fn stamp(start: Moment) -> Text { time.format(start)[..19].replace("-", "").replace(":", "") }
 
 // These are 130 files at 1 B/s. Each of the first ten runs has a stop of one second after it.
 const with_ten_stops = List.filled_by(11, at => {
@@ -533,9 +556,7 @@ test "ten one-second stops are an uneven drift, with a word of doubt" with scena
         2026-03-01   90.28%  21h40m10.077s
 
     """
-  with_post(with_ten_stops, () => {
-    expect run_command("post --header 64") == CommandResult { stdout: expected }
-  })
+  expect_report(with_ten_stops, "--header 64", expected)
 }
 
 test "with no drift allowed, ten one-second stops are ten gaps" with scenarios {
@@ -558,9 +579,7 @@ test "with no drift allowed, ten one-second stops are ten gaps" with scenarios {
         2026-03-01   90.27%  21h40m
 
     """
-  with_post(with_ten_stops, () => {
-    expect run_command("post --header 64 --max-drift 0") == CommandResult { stdout: expected }
-  })
+  expect_report(with_ten_stops, "--header 64 --max-drift 0", expected)
 }
 
 test "a window has just its own days, in the record or outside it" with scenarios {
@@ -660,10 +679,7 @@ test "a station that died comes first in the summary, and has a gap to the windo
     Run { start: moment("2026-02-28T22:00"), count: 7, spacing: 4h, bytes: 14_464 },
     Run { prefix: "B_", start: moment("2026-02-28T23:35"), count: 9, bytes: 1264 },
   ]
-  with_post(runs, () => {
-    expect run_command("post --max-header 512 --from 2026-03-01 --to 2026-03-01")
-      == CommandResult { stdout: expected }
-  })
+  expect_report(runs, "--max-header 512 --from 2026-03-01 --to 2026-03-01", expected)
 }
 
 test "an overlap, a gap and the partial samples are cut to the window" with scenarios {
@@ -693,10 +709,11 @@ test "an overlap, a gap and the partial samples are cut to the window" with scen
     Run { start: moment("2026-03-01T00:48"), bytes: 1027 },
     Run { start: moment("2026-03-02T01:00"), count: 5, bytes: 2464 },
   ]
-  with_post(runs, () => {
-    expect run_command("post --max-header 512 --sample-size 4 --from 2026-03-01 --to 2026-03-01")
-      == CommandResult { stdout: expected }
-  })
+  expect_report(
+    runs,
+    "--max-header 512 --sample-size 4 --from 2026-03-01 --to 2026-03-01",
+    expected,
+  )
 }
 
 test "a station with no file in the window is listed, with its whole record's setups"
@@ -742,10 +759,7 @@ test "a station with no file in the window is listed, with its whole record's se
     Run { prefix: "B_", start: moment("2026-02-26T00:00"), count: 5, bytes: 1264 },
     Run { prefix: "C_", start: moment("2026-03-06T00:00"), count: 5, bytes: 1264 },
   ]
-  with_post(runs, () => {
-    expect run_command("post --max-header 512 --from 2026-03-01 --to 2026-03-03")
-      == CommandResult { stdout: expected }
-  })
+  expect_report(runs, "--max-header 512 --from 2026-03-01 --to 2026-03-03", expected)
 }
 
 test "an unknown day makes a share unknown, and counts as empty and as full" with scenarios {
@@ -781,10 +795,7 @@ test "an unknown day makes a share unknown, and counts as empty and as full" wit
     Run { start: moment("2026-03-01T23:00"), count: 18, bytes: 1264 },
     Run { prefix: "B_", start: moment("2026-03-02T01:00"), count: 2, bytes: 1264 },
   ]
-  with_post(runs, () => {
-    expect run_command("post --max-header 512 --from 2026-03-01 --to 2026-03-03")
-      == CommandResult { stdout: expected }
-  })
+  expect_report(runs, "--max-header 512 --from 2026-03-01 --to 2026-03-03", expected)
 }
 
 test "a share's range covers the setups that tie" with scenarios {
@@ -808,10 +819,7 @@ test "a share's range covers the setups that tie" with scenarios {
     Run { start: moment("2026-02-28T23:30"), count: 6, bytes: 1264 },
     Run { start: moment("2026-03-01T00:30"), bytes: 664 },
   ]
-  with_post(runs, () => {
-    expect run_command("post --max-header 700 --from 2026-03-01")
-      == CommandResult { stdout: expected }
-  })
+  expect_report(runs, "--max-header 700 --from 2026-03-01", expected)
 }
 
 test "the JSON begins with the summary" with scenarios {
@@ -844,10 +852,7 @@ test "the JSON begins with the summary" with scenarios {
     Run { start: moment("2026-03-01T01:00"), count: 6, bytes: 1264 },
     Run { prefix: "B_", start: moment("2026-03-01T23:00"), count: 3, bytes: 1264 },
   ]
-  with_post(runs, () => {
-    expect run_command("post --max-header 512 --json --to 2026-03-01")
-      == CommandResult { stdout: expected }
-  })
+  expect_report(runs, "--max-header 512 --json --to 2026-03-01", expected)
 }
 
 test "the summary alone covers every station's days, and ties keep their order" with scenarios {
@@ -865,9 +870,7 @@ test "the summary alone covers every station's days, and ties keep their order" 
     Run { prefix: "C_", start: moment("2026-03-01T23:20"), count: 5, bytes: 1264 },
     Run { prefix: "C_", start: moment("2026-03-02T00:20"), bytes: 1264 },
   ]
-  with_post(runs, () => {
-    expect run_command("post --max-header 512 --summary") == CommandResult { stdout: expected }
-  })
+  expect_report(runs, "--max-header 512 --summary", expected)
 }
 
 test "the summary alone has what couldn't be read, but not what was skipped" with scenarios {
@@ -1131,22 +1134,6 @@ test "a report is saved with a warning if only its folder's sync fails" with sce
   })
 }
 
-// Each run is the start of some paths, how long after the start of 1 March 2026 the first file is,
-// and the files' count, spacing and length.
-fn expect_survey(options: Str, runs: [(Str, Duration, Int, Duration, Int)], expected: Str) {
-  march = time.parse("2026-03-01T00:00:00Z") else panic("it's a time")
-  with_post([], () => {
-    for (prefix, first, count, spacing, bytes) in runs {
-      for at in 0..count {
-        path = "post/{prefix}{stamp(march + first + spacing * at)}.raw"
-        write_file(path, List.filled(bytes, u8(0)))
-      }
-    }
-
-    expect run_command("post {options}") == CommandResult { stdout: expected }
-  })
-}
-
 test "three lost files are three gaps, and don't halve the rate" with scenarios {
   expected = """
     Station A_*.raw, 8 recordings
@@ -1160,8 +1147,12 @@ test "three lost files are three gaps, and don't halve the rate" with scenarios 
         2026-03-01    5.55%  1h20m
 
     """
-  runs = [("A_", 0m, 2, 10m, 4864), ("A_", 20m, 3, 20m, 4864), ("A_", 80m, 3, 10m, 4864)]
-  expect_survey("--header 64", runs, expected)
+  runs = [
+    Run { start: march_1, count: 2, bytes: 4864 },
+    Run { start: march_1 + 20m, count: 3, spacing: 20m, bytes: 4864 },
+    Run { start: march_1 + 80m, count: 3, bytes: 4864 },
+  ]
+  expect_report(runs, "--header 64", expected)
 }
 
 test "files that are lost just after a change make no third setup" with scenarios {
@@ -1179,8 +1170,12 @@ test "files that are lost just after a change make no third setup" with scenario
         2026-03-01   10.41%  2h30m (10.41% to 12.50%)
 
     """
-  runs = [("A_", 0m, 6, 10m, 1264), ("A_", 1h, 3, 20m, 4864), ("A_", 2h, 6, 10m, 4864)]
-  expect_survey("--header 64", runs, expected)
+  runs = [
+    Run { start: march_1, count: 6, bytes: 1264 },
+    Run { start: march_1 + 1h, count: 3, spacing: 20m, bytes: 4864 },
+    Run { start: march_1 + 2h, count: 6, bytes: 4864 },
+  ]
+  expect_report(runs, "--header 64", expected)
 }
 
 test "a dead station isn't merged with one whose folder has the same date" with scenarios {
@@ -1191,8 +1186,11 @@ test "a dead station isn't merged with one whose folder has the same date" with 
        25.00%  all stations at once
 
     """
-  runs = [("20260301_45300123/", 0h, 12, 1h, 3664), ("20260301_45300124/", 0h, 6, 1h, 3664)]
-  expect_survey("--header 64 --summary", runs, expected)
+  runs = [
+    Run { prefix: "20260301_45300123/", start: march_1, count: 12, spacing: 1h, bytes: 3664 },
+    Run { prefix: "20260301_45300124/", start: march_1, count: 6, spacing: 1h, bytes: 3664 },
+  ]
+  expect_report(runs, "--header 64 --summary", expected)
 }
 
 test "a second copy of the files hides no change of rate" with scenarios {
@@ -1225,11 +1223,12 @@ test "a second copy of the files hides no change of rate" with scenarios {
         2026-03-01   20.83%  5h
 
     """
-  runs = ["20260401/A_", "20260501/A_"].flat_map(visit => {
-    [(visit, 0h, 6, 10m, 2464), (visit, 1h, 12, 20m, 2464)]
-  })
+  runs = ["20260401/A_", "20260501/A_"].flat_map(prefix => [
+    Run { prefix, start: march_1, count: 6, bytes: 2464 },
+    Run { prefix, start: march_1 + 1h, count: 12, spacing: 20m, bytes: 2464 },
+  ])
 
-  expect_survey("--header 64", runs, expected)
+  expect_report(runs, "--header 64", expected)
 }
 
 test "a copy of the old setup's last file doesn't move it to the new one" with scenarios {
@@ -1240,23 +1239,21 @@ test "a copy of the old setup's last file doesn't move it to the new one" with s
 
     """
   runs = [
-    ("20260401/A_", 0m, 6, 10m, 1264),
-    ("20260401/A_", 1h, 1, 10m, 964),
-    ("20260501/A_", 1h, 1, 10m, 964),
-    ("20260501/A_", 70m, 6, 10m, 7264),
+    Run { prefix: "20260401/A_", start: march_1, count: 6, bytes: 1264 },
+    Run { prefix: "20260401/A_", start: march_1 + 1h, bytes: 964 },
+    Run { prefix: "20260501/A_", start: march_1 + 1h, bytes: 964 },
+    Run { prefix: "20260501/A_", start: march_1 + 70m, count: 6, bytes: 7264 },
   ]
-  expect_survey("--header 64 --summary", runs, expected)
+  expect_report(runs, "--header 64 --summary", expected)
 }
 
 test "each copy is an overlap, which is cut to the window" with scenarios {
-  with_post([], () => {
-    for at in 0..6 {
-      start = (time.parse("2026-03-01T23:05:00Z") else panic("it's a time")) + 10m * at
-      for visit in ["20260401", "20260501", "20260601"].first_items(if at == 5 { 3 } else { 1 }) {
-        write_file("post/{visit}/A_{stamp(start)}.raw", List.filled(1264, u8(0)))
-      }
-    }
-
+  runs = [
+    Run { prefix: "20260401/A_", start: moment("2026-03-01T23:05"), count: 6, bytes: 1264 },
+    Run { prefix: "20260501/A_", start: moment("2026-03-01T23:55"), bytes: 1264 },
+    Run { prefix: "20260601/A_", start: moment("2026-03-01T23:55"), bytes: 1264 },
+  ]
+  with_post(runs, () => {
     expected = """
         Gaps and overlaps
           2026-03-02 00:00:00  overlap of 5m in 20260501/A_20260301T235500.raw
@@ -1276,8 +1273,11 @@ test "copies establish no setup, and their overlaps aren't guessed" with scenari
         2026-03-01  unknown
 
     """
-  runs = ["20260401/A_", "20260501/A_"].map(visit => (visit, 0h, 3, 10m, 2464))
-  expect_survey("", runs, expected)
+  runs = ["20260401/A_", "20260501/A_"].map(prefix => {
+    Run { prefix, start: march_1, count: 3, bytes: 2464 }
+  })
+
+  expect_report(runs, "", expected)
 }
 
 test "a hard link to a copy is a recording too" with scenarios {
@@ -1308,27 +1308,30 @@ test "one reboot under a perfect clock is a gap, and no drift" with scenarios {
 
     """
   runs = [
-    ("A_", 0h, 5, 6h, 21_664),
-    ("A_", 30h, 1, 6h, 5464),
-    ("A_", 31h + 30m + 30s, 1, 6h, 16_234),
-    ("A_", 36h, 6, 6h, 21_664),
+    Run { start: march_1, count: 5, spacing: 6h, bytes: 21_664 },
+    Run { start: march_1 + 30h, bytes: 5464 },
+    Run { start: march_1 + 31h + 30m + 30s, bytes: 16_234 },
+    Run { start: march_1 + 36h, count: 6, spacing: 6h, bytes: 21_664 },
   ]
-  expect_survey("", runs, expected)
+  expect_report(runs, "", expected)
 }
 
-// Makes a run of each file, one a minute. Each odd file is a minute and a length.
-fn minutes(
-  prefix: Str,
-  count: Int,
-  usual: Int,
-  odd: [(Int, Int)],
-) -> List<(Str, Duration, Int, Duration, Int)> {
-  List.filled_by(count, at => {
-    (prefix, 1m * at, 1, 0s, odd.first_where(file => file.0 == at)?.1 else usual)
+// A file that starts so many minutes into a run.
+data OddFile { minute: Int, bytes: Int }
+
+// Gives some files of a run of minutes another length.
+fn with_odd_files(run: Run, odd: [OddFile]) -> List<Run> {
+  List.filled_by(run.count, at => {
+    bytes = odd.first_where(file => file.minute == at)?.bytes else run.bytes
+    Run { ..run, start: run.start + 1m * at, count: 1, bytes }
   })
 }
 
-const power_cuts = [(2, 1536), (5, 2048), (8, 3072)]
+const power_cuts = [
+  OddFile { minute: 2, bytes: 1536 },
+  OddFile { minute: 5, bytes: 2048 },
+  OddFile { minute: 8, bytes: 3072 },
+]
 
 test "files that end on a disk block leave the size of a sample open" with scenarios {
   expected = """
@@ -1358,8 +1361,11 @@ test "files that end on a disk block leave the size of a sample open" with scena
         2026-03-01    0.67%  9m40.85s
 
     """
-  runs = minutes("A_", 12, 3664, power_cuts) + minutes("B_", 12, 4864, power_cuts[..] + [(9, 1668)])
-  expect_survey("--header 64", runs, expected)
+  usual = Run { start: march_1, count: 12, spacing: 1m, bytes: 3664 }
+  clean_stop = OddFile { minute: 9, bytes: 1668 }
+  runs = with_odd_files(usual, power_cuts)
+    + with_odd_files(Run { ..usual, prefix: "B_", bytes: 4864 }, power_cuts[..] + [clean_stop])
+  expect_report(runs, "--header 64", expected)
 }
 
 test "other files show the size of a sample, despite those that end on a block" with scenarios {
@@ -1386,6 +1392,13 @@ test "other files show the size of a sample, despite those that end on a block" 
         2026-03-01    1.39%  20m6.2s
 
     """
-  stops = [(11, 967), (13, 1573), (16, 2485), (18, 3097), (21, 512)]
-  expect_survey("--header 64", minutes("A_", 24, 3664, power_cuts[..] + stops), expected)
+  stops = [
+    OddFile { minute: 11, bytes: 967 },
+    OddFile { minute: 13, bytes: 1573 },
+    OddFile { minute: 16, bytes: 2485 },
+    OddFile { minute: 18, bytes: 3097 },
+    OddFile { minute: 21, bytes: 512 },
+  ]
+  usual = Run { start: march_1, count: 24, spacing: 1m, bytes: 3664 }
+  expect_report(with_odd_files(usual, power_cuts[..] + stops), "--header 64", expected)
 }
