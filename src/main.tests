@@ -1,6 +1,5 @@
 // These tests run the real main on a simulated machine. Those of each subject are in end_to_end/,
 // and share the helpers below.
-import random
 import time
 import zone
 import server/scenarios { CommandResult, main_host, run_command, write_file }
@@ -20,7 +19,7 @@ pub data Run {
 pub fn moment(text: Str) -> Moment { time.parse("{text}:00Z") else panic("it's a time") }
 
 pub const march_1 = moment("2026-03-01T00:00")
-const january_1 = moment("2027-01-01T00:00")
+pub const january_1 = moment("2027-01-01T00:00")
 
 // Plays the scene on a machine that has these recordings in the folder post/.
 pub fn with_post(runs: [Run], scene: fn()) {
@@ -95,48 +94,6 @@ test "many ties are given as a range, unless all are asked for" with scenarios {
   })
 }
 
-test "a drifting clock is reported as drift, and not as gaps" with scenarios {
-  with_post([Run { start: january_1, count: 7, spacing: 1h + 1s, bytes: 14_464 }], () => {
-    expected = """
-      Station A_*.raw, 7 recordings
-        Setup from 2027-01-01 00:00:00, 7 recordings
-          4 B/s, header 64 B, drift +277.8 ppm (+231.5 ppm to +324.1 ppm)
-          steady clock drift: the names gain 23.999s a day
-        Recorded share of each day
-          2027-01-01   29.17%  7h7s
-
-      """
-    expect run_command("post --header 64") == CommandResult { stdout: expected }
-    expect run_command("post").stdout.contains("though another header or rate fits with no drift")
-  })
-}
-
-test "a clock that loses time unevenly isn't called steady" with scenarios {
-  // The names lose a second an hour, but only for the first five.
-  runs = [
-    Run { start: january_1 + 5s, count: 5, spacing: 1h - 1s, bytes: 14_464 },
-    Run { start: january_1 + 5h, count: 5, spacing: 1h, bytes: 14_464 },
-  ]
-  with_post(runs, () => {
-    output = run_command("post --header 64").stdout
-    expect output.contains("    uneven clock drift: the names lose 13.333s a day\n")
-    expect not output.contains("Gaps")
-  })
-}
-
-test "a name that's late is a gap and an overlap, unless it's within the tolerance" with scenarios {
-  seconds_late = [0, 0, 0, 0, 0, 20, 0, 0, 30, 0]
-  runs = List.filled_by(10, at => {
-    Run { start: january_1 + 1h * at + 1s * seconds_late[at], bytes: 14_464 }
-  })
-
-  with_post(runs, () => {
-    strict = run_command("post --header 64").stdout
-    expect strict.contains("05:00:00  gap of 20s") and strict.contains("06:00:00  overlap of 20s")
-    expect not run_command("post --header 64 --tolerance 1m").stdout.contains("Gaps")
-  })
-}
-
 test "a partial last sample is certain only if the size is known" with scenarios {
   with_post(hourly, () => {
     write_file("post/A_20270101T03.raw", List.filled(7267, u8(0)))
@@ -207,270 +164,6 @@ test "each exit code" with scenarios {
   })
 }
 
-test "a full file before a stop, which the new rate would make longer" with scenarios {
-  expected = """
-    Station A_*.raw, 12 recordings
-      Setup from 2026-03-01 00:00:00, 6 recordings
-        4 B/s, header 64 B
-      New setup from 2026-03-01 01:15:00, 6 recordings (it began between 2026-03-01 00:50:00 and 2026-03-01 01:15:00)
-        2 B/s, header 64 B
-      Gaps and overlaps
-        2026-03-01 01:00:00  gap of 15m (5m to 15m) after A_20260301T005000.raw, 3,600 bytes lost
-      Recorded share of each day
-        2026-03-01    8.33%  2h (8.33% to 9.02%)
-
-    """
-  runs = [
-    Run { start: march_1, count: 6, bytes: 2464 },
-    Run { start: march_1 + 75m, count: 6, bytes: 1264 },
-  ]
-  expect_report(runs, "--max-header 512", expected)
-}
-
-test "a file that a stop cut short" with scenarios {
-  expected = """
-    Station A_*.raw, 12 recordings
-      Setup from 2026-03-01 00:00:00, 6 recordings
-        8 B/s, header 64 B
-      New setup from 2026-03-01 01:08:00, 6 recordings (it began between 2026-03-01 00:50:00 and 2026-03-01 01:08:00)
-        2 B/s, header 64 B
-      Gaps and overlaps
-        2026-03-01 00:54:00  gap of 14m (2m to 14m) after A_20260301T005000.raw, 6,720 bytes lost
-      Recorded share of each day
-        2026-03-01    7.91%  1h54m (7.91% to 8.75%)
-
-    """
-  runs = [
-    Run { start: march_1, count: 5, bytes: 4864 },
-    Run { start: march_1 + 50m, bytes: 1984 },
-    Run { start: march_1 + 68m, count: 6, bytes: 1264 },
-  ]
-  expect_report(runs, "--max-header 512", expected)
-}
-
-test "a short first file that fits the new setup to the byte" with scenarios {
-  expected = """
-    Station A_*.raw, 13 recordings
-      Setup from 2026-03-01 00:00:00, 6 recordings
-        2 B/s, header 64 B
-      New setup from 2026-03-01 01:09:50, 7 recordings (it began between 2026-03-01 00:50:00 and 2026-03-01 01:09:50)
-        8 B/s, header 64 B
-      Gaps and overlaps
-        2026-03-01 01:00:00  gap of 9m50s (9m50s to 17m20s) after A_20260301T005000.raw, 1,180 bytes lost
-      Recorded share of each day
-        2026-03-01    8.34%  2h10s (7.82% to 8.34%)
-
-    """
-  runs = [
-    Run { start: march_1, count: 6, bytes: 1264 },
-    Run { start: march_1 + 69m + 50s, bytes: 144 },
-    Run { start: march_1 + 70m, count: 6, bytes: 4864 },
-  ]
-  expect_report(runs, "--max-header 512", expected)
-}
-
-test "a short first file makes no overlap" with scenarios {
-  expected = """
-    Station A_*.raw, 12 recordings
-      Setup from 2026-03-01 00:00:00, 5 recordings
-        4 B/s, header 64 B
-      New setup from 2026-03-01 00:59:30, 7 recordings (it began between 2026-03-01 00:40:00 and 2026-03-01 00:59:30)
-        10 B/s, header 64 B
-      Gaps and overlaps
-        2026-03-01 00:50:00  gap of 9m30s (9m30s to 15m30s) after A_20260301T004000.raw, 2,280 bytes lost
-      Recorded share of each day
-        2026-03-01    7.67%  1h50m30s (7.25% to 7.67%)
-
-    """
-  runs = [
-    Run { start: march_1, count: 5, bytes: 2464 },
-    Run { start: march_1 + 59m + 30s, bytes: 364 },
-    Run { start: march_1 + 1h, count: 6, bytes: 6064 },
-  ]
-  expect_report(runs, "--max-header 512", expected)
-}
-
-test "a change with no stop has an exact time and no gap" with scenarios {
-  expected = """
-    Station A_*.raw, 12 recordings
-      Setup from 2026-03-01 00:00:00, 6 recordings
-        4 B/s, header 64 B
-      New setup from 2026-03-01 01:00:00, 6 recordings
-        2 B/s, header 64 B
-      Recorded share of each day
-        2026-03-01    8.33%  2h
-
-    """
-  runs = [
-    Run { start: march_1, count: 6, bytes: 2464 },
-    Run { start: march_1 + 1h, count: 6, bytes: 1264 },
-  ]
-  expect_report(runs, "--max-header 512", expected)
-}
-
-test "a stop that makes the old setup's last file fit the new one" with scenarios {
-  expected = """
-    Station A_*.raw, 12 recordings
-      Setup from 2026-03-01 00:00:00, 6 recordings
-        4 B/s, header 64 B
-      New setup from 2026-03-01 01:10:00, 6 recordings (it began between 2026-03-01 00:50:00 and 2026-03-01 01:10:00)
-        2 B/s, header 64 B
-      Gaps and overlaps
-        2026-03-01 01:00:00  gap of 10m (0s to 10m) after A_20260301T005000.raw, 2,400 bytes lost
-      Recorded share of each day
-        2026-03-01    8.33%  2h (8.33% to 9.02%)
-
-    """
-  runs = [
-    Run { start: march_1, count: 6, bytes: 2464 },
-    Run { start: march_1 + 70m, count: 6, bytes: 1264 },
-  ]
-  expect_report(runs, "--max-header 512", expected)
-}
-
-test "two setups can have the same usual length" with scenarios {
-  expected = """
-    Station A_*.raw, 18 recordings
-      Setup from 2026-03-01 00:00:00, 6 recordings
-        4 B/s, header 64 B
-      New setup from 2026-03-01 01:00:00, 12 recordings
-        2 B/s, header 64 B
-      Recorded share of each day
-        2026-03-01   20.83%  5h
-
-    """
-  runs = [
-    Run { start: march_1, count: 6, bytes: 2464 },
-    Run { start: march_1 + 1h, count: 12, spacing: 20m, bytes: 2464 },
-  ]
-  expect_report(runs, "--max-header 512", expected)
-}
-
-test "one late name within the tolerance that's given is no gap" with scenarios {
-  runs = [
-    Run { start: january_1 + 10h + 10s, count: 5, spacing: 1h, bytes: 14_464 },
-    Run { start: january_1 + 15h + 20s, bytes: 14_464 },
-    Run { start: january_1 + 16h + 10s, count: 6, spacing: 1h, bytes: 14_464 },
-  ]
-  with_post(runs, () => {
-    expect run_command("post --header 64").stdout.contains("gap of 10s")
-    expect not run_command("post --header 64 --tolerance 1m").stdout.contains("Gaps")
-  })
-}
-
-test "one name with a fraction doesn't make the others look exact" with scenarios {
-  spacing = 600_250ms
-  runs = [
-    Run { start: january_1, count: 29, spacing, bytes: 64 + 2401 },
-    Run { time_format: "%Y%m%dT%H%M%S%.3f", start: january_1 + spacing * 29, bytes: 64 + 2401 },
-  ]
-  with_post(runs, () => {
-    expect not run_command("post --header 64").stdout.contains("Gaps")
-  })
-}
-
-type LateNames = Int where 0 <= it <= 12
-type NamesWithFractions = Int where 0 <= it <= 30
-
-// A recorder writes 30 files with no stop, and its last few names have fractions.
-test "an unbroken record has no breaks, whatever errors its names are allowed" (
-  seed: u64,
-  late_names: LateNames,
-  with_fractions: NamesWithFractions,
-) with scenarios {
-  var rng = random.new(seed), delays = List.filled(30, 0s)
-  for _ in 0..late_names { delays[rng.below(30)] = 1s * rng.between(1, 19) }
-  quarters = rng.between(2400, 2403)
-  runs = List.filled_by(30, at => Run {
-    time_format: if at < 30 - with_fractions { "%Y%m%dT%T" } else { "%Y%m%dT%T%.3f" },
-    start: january_1 + 250ms * quarters * at + delays[at],
-    bytes: 64 + quarters,
-  })
-
-  with_post(runs, () => {
-    result = run_command("post --header 64{if late_names > 0 { " --tolerance 20s" } else { "" }}")
-    expect result.stdout.contains("Setup from 2027-01-01 00:00:")
-      and result.stdout.contains(" 4 B/s")
-    expect not result.stdout.contains("Gaps") and not result.stdout.contains("New setup")
-  })
-}
-
-test "a burst of restarts is four gaps, and no new setup" with scenarios {
-  expected = """
-    Station A_*.raw, 16 recordings
-      Setup from 2026-03-01 00:00:00, 16 recordings
-        8 B/s, header 64 B
-      Gaps and overlaps
-        2026-03-01 01:00:31  gap of 2m22s after A_20260301T010000.raw, 1,136 bytes lost
-        2026-03-01 01:03:47  gap of 23s after A_20260301T010253.raw, 184 bytes lost
-        2026-03-01 01:04:39  gap of 2m2s after A_20260301T010410.raw, 976 bytes lost
-        2026-03-01 01:07:36  gap of 6m23s after A_20260301T010641.raw, 3,064 bytes lost
-      Recorded share of each day
-        2026-03-01    8.52%  2h2m49s
-
-    """
-  runs = [
-    Run { start: march_1, count: 6, bytes: 4864 },
-    Run { start: march_1 + 1h, bytes: 312 },
-    Run { start: march_1 + 62m + 53s, bytes: 496 },
-    Run { start: march_1 + 64m + 10s, bytes: 296 },
-    Run { start: march_1 + 66m + 41s, bytes: 504 },
-    Run { start: march_1 + 73m + 59s, count: 6, bytes: 4864 },
-  ]
-  expect_report(runs, "--max-header 512", expected)
-}
-
-test "a burst of restarts at the end of a record" with scenarios {
-  expected = """
-    Station A_*.raw, 11 recordings
-      Setup from 2026-03-01 00:00:00, 11 recordings
-        8 B/s, header 64 B
-      Gaps and overlaps
-        2026-03-01 01:00:16  gap of 2m1s after A_20260301T010000.raw, 968 bytes lost
-        2026-03-01 01:03:36  gap of 7m37s after A_20260301T010217.raw, 3,656 bytes lost
-        2026-03-01 01:12:08  gap of 5m30s after A_20260301T011113.raw, 2,640 bytes lost
-        2026-03-01 01:18:05  gap of 5m24s after A_20260301T011738.raw, 2,592 bytes lost
-      Recorded share of each day
-        2026-03-01    4.39%  1h3m17s
-
-    """
-  runs = [
-    Run { start: march_1, count: 6, bytes: 4864 },
-    Run { start: march_1 + 1h, bytes: 192 },
-    Run { start: march_1 + 62m + 17s, bytes: 696 },
-    Run { start: march_1 + 71m + 13s, bytes: 504 },
-    Run { start: march_1 + 77m + 38s, bytes: 280 },
-    Run { start: march_1 + 83m + 29s, bytes: 224 },
-  ]
-  expect_report(runs, "--max-header 512", expected)
-}
-
-test "three files that are alike, or fit to the byte, still make a setup" with scenarios {
-  alike: List<Run> = [Run { start: march_1 + 1h, count: 3, spacing: 15m, bytes: 1864 }]
-  exact: List<Run> = [
-    Run { start: march_1 + 1h, bytes: 564 },
-    Run { start: march_1 + 64m + 10s, bytes: 884 },
-    Run { start: march_1 + 71m, bytes: 1524 },
-  ]
-  (files, resumes, day) =
-    each((alike, march_1 + 105m, "11.45%  2h45m"), (exact, march_1 + 83m + 10s, " 9.94%  2h23m10s"))
-
-  expected = """
-    Station A_*.raw, 15 recordings
-      Setup from 2026-03-01 00:00:00, 6 recordings
-        4 B/s, header 64 B
-      New setup from 2026-03-01 01:00:00, 3 recordings
-        2 B/s, header 64 B
-      New setup from 2026-03-01 {zone.format("%T", resumes)}, 6 recordings
-        4 B/s, header 64 B
-      Recorded share of each day
-        2026-03-01   {day}
-
-    """
-  usual = Run { start: march_1, count: 6, bytes: 2464 }
-  expect_report([usual] + files + [Run { ..usual, start: resumes }], "--max-header 512", expected)
-}
-
 test "a lost week is a gap between the folders of weeks" with scenarios {
   expected = """
     Station ANMO/*.raw, 10 recordings
@@ -535,92 +228,6 @@ test "numbered stations that record side by side stay apart" with scenarios {
     Run { prefix: "2026/11/", start: moment("2026-03-08T07:00"), count: 3, bytes: 1264 },
   ]
   expect_report(runs, "--max-header 512", expected)
-}
-
-// These are 130 files at 1 B/s. Each of the first ten runs has a stop of one second after it.
-const with_ten_stops = List.filled_by(11, at => {
-  Run { start: march_1 + (40m + 1s) * at, count: if at < 10 { 4 } else { 90 }, bytes: 664 }
-})
-
-test "ten one-second stops are an uneven drift, with a word of doubt" with scenarios {
-  expected = """
-    Station A_*.raw, 130 recordings
-      Setup from 2026-03-01 00:00:00, 130 recordings
-        1 B/s, header 64 B, drift +129.2 ppm (+116.3 ppm to +142.1 ppm)
-        uneven clock drift: the names gain 11.162s a day
-        short stops would look the same: try --max-drift 0
-      Recorded share of each day
-        2026-03-01   90.28%  21h40m10.077s
-
-    """
-  expect_report(with_ten_stops, "--header 64", expected)
-}
-
-test "with no drift allowed, ten one-second stops are ten gaps" with scenarios {
-  expected = """
-    Station A_*.raw, 130 recordings
-      Setup from 2026-03-01 00:00:00, 130 recordings
-        1 B/s, header 64 B
-      Gaps and overlaps
-        2026-03-01 00:40:00  gap of 1s after A_20260301T003000.raw, 1 byte lost
-        2026-03-01 01:20:01  gap of 1s after A_20260301T011001.raw, 1 byte lost
-        2026-03-01 02:00:02  gap of 1s after A_20260301T015002.raw, 1 byte lost
-        2026-03-01 02:40:03  gap of 1s after A_20260301T023003.raw, 1 byte lost
-        2026-03-01 03:20:04  gap of 1s after A_20260301T031004.raw, 1 byte lost
-        2026-03-01 04:00:05  gap of 1s after A_20260301T035005.raw, 1 byte lost
-        2026-03-01 04:40:06  gap of 1s after A_20260301T043006.raw, 1 byte lost
-        2026-03-01 05:20:07  gap of 1s after A_20260301T051007.raw, 1 byte lost
-        2026-03-01 06:00:08  gap of 1s after A_20260301T055008.raw, 1 byte lost
-        2026-03-01 06:40:09  gap of 1s after A_20260301T063009.raw, 1 byte lost
-      Recorded share of each day
-        2026-03-01   90.27%  21h40m
-
-    """
-  expect_report(with_ten_stops, "--header 64 --max-drift 0", expected)
-}
-
-test "three lost files are three gaps, and don't halve the rate" with scenarios {
-  expected = """
-    Station A_*.raw, 8 recordings
-      Setup from 2026-03-01 00:00:00, 8 recordings
-        8 B/s, header 64 B
-      Gaps and overlaps
-        2026-03-01 00:30:00  gap of 10m after A_20260301T002000.raw, 4,800 bytes lost
-        2026-03-01 00:50:00  gap of 10m after A_20260301T004000.raw, 4,800 bytes lost
-        2026-03-01 01:10:00  gap of 10m after A_20260301T010000.raw, 4,800 bytes lost
-      Recorded share of each day
-        2026-03-01    5.55%  1h20m
-
-    """
-  runs = [
-    Run { start: march_1, count: 2, bytes: 4864 },
-    Run { start: march_1 + 20m, count: 3, spacing: 20m, bytes: 4864 },
-    Run { start: march_1 + 80m, count: 3, bytes: 4864 },
-  ]
-  expect_report(runs, "--header 64", expected)
-}
-
-test "files that are lost just after a change make no third setup" with scenarios {
-  expected = """
-    Station A_*.raw, 15 recordings
-      Setup from 2026-03-01 00:00:00, 6 recordings
-        2 B/s, header 64 B
-      New setup from 2026-03-01 01:00:00, 9 recordings (it began between 2026-03-01 01:00:00 and 2026-03-01 02:00:00)
-        8 B/s, header 64 B
-      Gaps and overlaps
-        2026-03-01 01:10:00  gap of 10m (0s to 10m) after A_20260301T010000.raw, 4,800 bytes lost
-        2026-03-01 01:30:00  gap of 10m (0s to 10m) after A_20260301T012000.raw, 4,800 bytes lost
-        2026-03-01 01:50:00  gap of 10m (0s to 10m) after A_20260301T014000.raw, 4,800 bytes lost
-      Recorded share of each day
-        2026-03-01   10.41%  2h30m (10.41% to 12.50%)
-
-    """
-  runs = [
-    Run { start: march_1, count: 6, bytes: 1264 },
-    Run { start: march_1 + 1h, count: 3, spacing: 20m, bytes: 4864 },
-    Run { start: march_1 + 2h, count: 6, bytes: 4864 },
-  ]
-  expect_report(runs, "--header 64", expected)
 }
 
 test "a dead station isn't merged with one whose folder has the same date" with scenarios {
@@ -722,28 +329,6 @@ test "copies establish no setup, and their overlaps aren't guessed" with scenari
     Run { prefix, start: march_1, count: 3, bytes: 2464 }
   })
 
-  expect_report(runs, "", expected)
-}
-
-test "one reboot under a perfect clock is a gap, and no drift" with scenarios {
-  expected = """
-    Station A_*.raw, 13 recordings
-      Setup from 2026-03-01 00:00:00, 13 recordings
-        1 B/s, header 64 B
-      Gaps and overlaps
-        2026-03-02 07:30:00  gap of 30s after A_20260302T060000.raw, 30 bytes lost
-      Recorded share of each day
-        2026-03-01  100.00%  24h
-        2026-03-02   99.96%  23h59m30s
-        2026-03-03  100.00%  24h
-
-    """
-  runs = [
-    Run { start: march_1, count: 5, spacing: 6h, bytes: 21_664 },
-    Run { start: march_1 + 30h, bytes: 5464 },
-    Run { start: march_1 + 31h + 30m + 30s, bytes: 16_234 },
-    Run { start: march_1 + 36h, count: 6, spacing: 6h, bytes: 21_664 },
-  ]
   expect_report(runs, "", expected)
 }
 
