@@ -226,6 +226,11 @@ test "folders have to follow one another in every year, and a tie doesn't" {
   expect stations_of(earlier[..] + later) == ["10/*.raw", "11/*.raw"]
 }
 
+test "a copy in a second week's folder divides its station" {
+  files = [("2026/10", "20260308"), ("2026/11", "20260308"), ("2026/11", "20260309")]
+  expect stations_of(files) == ["10/*.raw", "11/*.raw"]
+}
+
 test "a new year's first folder may hold the old year's last files" {
   files = [("A/2025/52", "20251223"), ("A/2026/01", "20251229"), ("A/2026/01", "20251230")]
   expect stations_of(files) == ["A/*.raw"]
@@ -277,6 +282,10 @@ test "a date and then any number that's no time or date is a station's folder" (
 
 test "a serial number that only begins like a date is none" {
   expect stations_of([("2027121_196432701", "20270502")]) == ["2027121_196432701/*.raw"]
+}
+
+test "eight digits after a date aren't a time with hundredths" {
+  expect stations_of([("20260301_12345678", "20260301")]) == ["20260301_12345678/*.raw"]
 }
 
 test "a date and then a time of day or another date is a visit's folder" {

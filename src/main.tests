@@ -94,6 +94,114 @@ test "many ties are given as a range, unless all are asked for" with scenarios {
   })
 }
 
+// Six setups tie with station A's likeliest, and seven with B's.
+const six_and_seven_ties = [
+  Run { start: march_1, count: 4, spacing: 1m, bytes: 664 },
+  Run { prefix: "B_", start: march_1, count: 4, spacing: 1m, bytes: 660 },
+]
+
+test "six ties are listed, and seven are a range" with scenarios {
+  expected = """
+    Station A_*.raw, 4 recordings
+      Setup from 2026-03-01 00:00:00, 4 recordings
+        10 B/s, header 64 B
+        6 other setups fit equally well:
+          11 B/s, header 4 B
+          9 B/s, header 124 B
+          8 B/s, header 184 B
+          7 B/s, header 244 B
+          6 B/s, header 304 B
+          5 B/s, header 364 B
+      Recorded share of each day
+        2026-03-01    0.27%  4m
+
+    Station B_*.raw, 4 recordings
+      Setup from 2026-03-01 00:00:00, 4 recordings
+        10 B/s, header 60 B
+        7 other setups fit equally well:
+          from 11 B/s, header 0 B
+          to 4 B/s, header 420 B (--all-setups lists them)
+      Recorded share of each day
+        2026-03-01    0.27%  4m
+
+    """
+  expect_report(six_and_seven_ties, "--max-header 420", expected)
+}
+
+test "--all-setups lists seven ties too, from the fastest" with scenarios {
+  expected = """
+    Station A_*.raw, 4 recordings
+      Setup from 2026-03-01 00:00:00, 4 recordings
+        10 B/s, header 64 B
+        6 other setups fit equally well:
+          11 B/s, header 4 B
+          9 B/s, header 124 B
+          8 B/s, header 184 B
+          7 B/s, header 244 B
+          6 B/s, header 304 B
+          5 B/s, header 364 B
+      Recorded share of each day
+        2026-03-01    0.27%  4m
+
+    Station B_*.raw, 4 recordings
+      Setup from 2026-03-01 00:00:00, 4 recordings
+        10 B/s, header 60 B
+        7 other setups fit equally well:
+          11 B/s, header 0 B
+          9 B/s, header 120 B
+          8 B/s, header 180 B
+          7 B/s, header 240 B
+          6 B/s, header 300 B
+          5 B/s, header 360 B
+          4 B/s, header 420 B
+      Recorded share of each day
+        2026-03-01    0.27%  4m
+
+    """
+  expect_report(six_and_seven_ties, "--max-header 420 --all-setups", expected)
+}
+
+test "a setup that fits one file fewer is listed, and widens the day's range" with scenarios {
+  expected = """
+    Station A_*.raw, 8 recordings
+      Setup from 2026-03-01 00:00:00, 8 recordings
+        2 B/s, header 64 B
+        1 other setup fits one file fewer, which is too little to rule them out:
+          1 B/s, header 664 B
+      Recorded share of each day
+        2026-03-01    5.20%  1h15m (4.86% to 5.20%)
+
+    """
+  runs = [
+    Run { start: march_1, count: 5, bytes: 1264 },
+    Run { start: march_1 + 50m, bytes: 664 },
+    Run { start: march_1 + 55m, count: 2, bytes: 1264 },
+  ]
+  expect_report(runs, "--max-header 700", expected)
+}
+
+test "a file without the suffix is neither a recording nor skipped" with scenarios {
+  expected = """
+    Station A_*.raw, 4 recordings
+      Setup from 2026-03-01 00:00:00, 4 recordings
+        1 B/s, header 64 B
+        1 other setup fits equally well:
+          2 B/s, header 4 B
+        the files are small enough to be bare headers, with no samples at all
+      Recorded share of each day
+        2026-03-01    0.27%  4m
+
+    Skipped
+      notes.raw: no start time in its name
+
+    """
+  with_post([Run { start: march_1, count: 4, spacing: 1m, bytes: 124 }], () => {
+    write_file("post/A_20260301T000000.raw.md5", "x".repeat(33))
+    write_file("post/notes.raw", "notes")
+    expect run_command("post --suffix .raw") == CommandResult { stdout: expected }
+  })
+}
+
 test "empty days share a line, and too few files are unknown" with scenarios {
   with_post(hourly, () => {
     write_file("post/A_20270301T00.raw", "")

@@ -19,6 +19,20 @@ test "a drifting clock is reported as drift, and not as gaps" with scenarios {
   })
 }
 
+test "a clock that loses time steadily has a negative drift" with scenarios {
+  expected = """
+    Station A_*.raw, 7 recordings
+      Setup from 2026-03-01 00:00:06, 7 recordings
+        1 B/s, header 64 B, drift -277.8 ppm (-324.1 ppm to -231.5 ppm)
+        steady clock drift: the names lose 23.999s a day
+      Recorded share of each day
+        2026-03-01   29.15%  6h59m53s
+
+    """
+  runs = [Run { start: march_1 + 6s, count: 7, spacing: 1h - 1s, bytes: 3664 }]
+  expect_report(runs, "--header 64", expected)
+}
+
 test "a clock that loses time unevenly isn't called steady" with scenarios {
   // The names lose a second an hour, but only for the first five.
   runs = [
@@ -119,6 +133,23 @@ test "one late name within the tolerance that's given is no gap" with scenarios 
     expect run_command("post --header 64").stdout.contains("gap of 10s")
     expect not run_command("post --header 64 --tolerance 1m").stdout.contains("Gaps")
   })
+}
+
+test "a late name within the tolerance leaves the setup and the day exact" with scenarios {
+  expected = """
+    Station A_*.raw, 12 recordings
+      Setup from 2026-03-01 00:00:00, 12 recordings
+        2 B/s, header 64 B
+      Recorded share of each day
+        2026-03-01    8.33%  2h
+
+    """
+  runs = [
+    Run { start: march_1, count: 5, bytes: 1264 },
+    Run { start: march_1 + 50m + 20s, bytes: 1264 },
+    Run { start: march_1 + 1h, count: 6, bytes: 1264 },
+  ]
+  expect_report(runs, "--header 64 --tolerance 1m", expected)
 }
 
 test "one name with a fraction doesn't make the others look exact" with scenarios {

@@ -47,6 +47,27 @@ test "files that are lost just after a change make no third setup" with scenario
   expect_report(runs, "--header 64", expected)
 }
 
+test "a file that was lost just after a doubled rate is a gap" with scenarios {
+  expected = """
+    Station A_*.raw, 13 recordings
+      Setup from 2026-03-01 00:00:00, 6 recordings
+        2 B/s, header 64 B
+      New setup from 2026-03-01 01:00:00, 7 recordings (it began between 2026-03-01 01:00:00 and 2026-03-01 01:20:00)
+        4 B/s, header 64 B
+      Gaps and overlaps
+        2026-03-01 01:10:00  gap of 10m (0s to 10m) after A_20260301T010000.raw, 2,400 bytes lost
+      Recorded share of each day
+        2026-03-01    9.02%  2h10m (9.02% to 9.72%)
+
+    """
+  runs = [
+    Run { start: march_1, count: 6, bytes: 1264 },
+    Run { start: march_1 + 1h, bytes: 2464 },
+    Run { start: march_1 + 80m, count: 6, bytes: 2464 },
+  ]
+  expect_report(runs, "--header 64", expected)
+}
+
 test "a burst of restarts is four gaps, and no new setup" with scenarios {
   expected = """
     Station A_*.raw, 16 recordings

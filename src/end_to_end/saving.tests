@@ -4,7 +4,7 @@ import server/scenarios {
   CommandResult, check_all_or_nothing, check_concurrent, main_host, read_file, run_command,
   write_file,
 }
-import ../main { Run, moment, with_post }
+import ../main { Run, march_1, moment, with_post }
 
 // Station A has one gap, and the status page has last night's report.
 fn with_status_page(scene: fn()) {
@@ -114,6 +114,12 @@ test "a report is never saved in the surveyed folder" with scenarios {
 
     expect read_file("post.txt") == run_command("post").stdout
     expect read_file("new.txt") == run_command("post").stdout
+  })
+}
+
+test "a report of an unbroken record is refused in the surveyed folder too" with scenarios {
+  with_post([Run { start: march_1, count: 5, bytes: 1264 }], () => {
+    expect_refusal("post --output post/report.txt", 3, "surveyed")
   })
 }
 
