@@ -2,6 +2,7 @@ import file_details
 import random
 import system { FakeDisk }
 import zone
+import ./drawn { one_of }
 import ./recorder
 
 with Fs, Disk, FileInfo, FileControl = FakeDisk.new()
@@ -89,9 +90,9 @@ const station_pairs = [
 // A file's length tells whose it is. The second station has an outage.
 test "each station has just its own files, however the folders are arranged" (seed: u64) {
   var rng = random.new(seed)
-  layout = rng.choice(layouts) else panic("the list isn't empty")
-  (one, other) = rng.choice(station_pairs) else panic("the list isn't empty")
-  spacing = 1h * (rng.choice([1, 5, 24, 500]) else panic("the list isn't empty"))
+  layout = one_of(edit rng, layouts)
+  (one, other) = one_of(edit rng, station_pairs)
+  spacing = 1h * one_of(edit rng, [1, 5, 24, 500])
   first = Moment.from_ms(recorder.new_year) + 1h * rng.between(-100, 3000)
   for at in 0..12 {
     start = first + spacing * at
@@ -155,9 +156,8 @@ const numbered_layouts = ["S/Y/N", "Y/N/S", "S/Y/N/%j"]
 test "numbered folders that follow one another hide no outage, whatever their numbers" (seed: u64) {
   var rng = random.new(seed), numbers = List.filled_by(100, at => at)
   rng.shuffle(edit numbers)
-  layout = rng.choice(numbered_layouts) else panic("the list isn't empty")
-  (width, spacing) =
-    (rng.between(1, 2), 1h * (rng.choice([1, 5, 24, 500]) else panic("it has some")))
+  layout = one_of(edit rng, numbered_layouts)
+  (width, spacing) = (rng.between(1, 2), 1h * one_of(edit rng, [1, 5, 24, 500]))
   var start = Moment.from_ms(recorder.new_year) - spacing * rng.below(40), count = 0
   for number in numbers[..rng.between(2, 6)] {
     folder = layout.replace("Y", zone.format("%Y", start)).replace("N", number.zero_pad(width))
@@ -177,7 +177,7 @@ test "numbered folders that follow one another hide no outage, whatever their nu
 // Each folder is a station for a few days. Their numbers can't be read as dates.
 test "stations that record at the same time aren't merged as numbered folders" (seed: u64) {
   var rng = random.new(seed), days = List<(Int, Int)>()
-  fourth = rng.choice(["2027/74/", "2027/", ""]) else panic("the list isn't empty")
+  fourth = one_of(edit rng, ["2027/74/", "2027/", ""])
   for at, folder in ["2027/71/", "2027/72/", "2027/73/", fourth] {
     first = rng.between(1, 25)
     days.push((first, first + rng.below(4)))
@@ -271,7 +271,7 @@ test "a date and then any number that's no time or date is a station's folder" (
     width = rng.between(1, 10)
     number = rng.below(10.pow(width)).zero_pad(width)
     if is_time_or_date(number) { continue }
-    layout = rng.choice(dated_folders) else panic("the list isn't empty")
+    layout = one_of(edit rng, dated_folders)
     folder = zone.format(layout, start).replace("N", number)
     add(zone.format("{folder}/%Y%m%dT05.raw", start + 24h), 1)
     expected.add("{folder}/*.raw")

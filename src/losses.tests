@@ -1,24 +1,14 @@
 // Some of a station's files are lost. These tests compare the survey with what happened.
 import random
-import ./drive { Listing }
-import ./lines { Range }
+import ./drawn { headers_up_to, one_of, surveyed }
 import ./recorder { Recorder }
-import ./setups { Search }
 import ./survey { Station }
 
-fn surveyed(post: Recorder) -> Station {
-  stations: List<drive.Station> = [drive.Station("A", post.files)]
-  search = Search { headers: Range { low: 0, high: 512 } }
-  survey.of(Listing { stations, skipped: [], unreadable: [] }, search, none).stations[0]
-}
+const search = headers_up_to(512)
 
 // Gives each period's likeliest rate, or 0 if it has none.
 fn rates(station: Station) -> List<Int> {
   station.periods.map(period => (period.setups.first()?.bytes_per_second.units else 0) / 1000)
-}
-
-fn one_of(edit rng: random.Rng, choices: [Int]) -> Int {
-  rng.choice(choices) else panic("the list isn't empty")
 }
 
 // Writes a file for each count, and then loses that many. Returns each gap's file and length.
@@ -80,7 +70,7 @@ test "fewer than ten lost files are gaps under the true setups, wherever they ar
     if after > 0 { post.rate = after }
     post.record(lasts, if after > 0 { rng.between(4, 12) } else { 1 })
 
-    station = surveyed(post)
+    station = surveyed(post.files, search)
     expect rates(station) == [before, 400, after].filter(rate => rate > 0)
     expect_gaps(station, gaps)
   }
@@ -99,7 +89,7 @@ test "losses are gaps though restarts lie between them and the unbroken files" {
   gaps += lose(edit post, 10m, List.filled(9, 1))
   post.record(10m)
 
-  station = surveyed(post)
+  station = surveyed(post.files, search)
   expect rates(station) == [400]
   expect_gaps(station, gaps)
 }
@@ -111,7 +101,7 @@ test "wider spacings are gaps until ten in a row are the same" {
   gaps = lose(edit post, 10m, if is_first { wide + close } else { close + wide })
   post.record(10m)
 
-  (station, slower) = (surveyed(post), 400 / (lost + 1))
+  (station, slower) = (surveyed(post.files, search), 400 / (lost + 1))
   if in_a_row < 10 {
     expect rates(station) == [400]
     expect_gaps(station, gaps)
@@ -128,7 +118,7 @@ test "many losses are gaps too, if they never come ten in a row" {
   gaps = lose(edit post, 10m, counts)
   post.record(10m)
 
-  station = surveyed(post)
+  station = surveyed(post.files, search)
   expect rates(station) == [400]
   expect_gaps(station, gaps)
 }
@@ -139,7 +129,7 @@ test "losses just before a slower setup aren't part of it" {
   post.rate = 200
   post.record(20m, 30)
 
-  station = surveyed(post)
+  station = surveyed(post.files, search)
   expect station.periods.map(period => period.recordings) == [25, 30]
   expect_gaps(station, gaps)
 }
@@ -150,7 +140,7 @@ test "a slower setup keeps the files between its own losses" {
   post.rate = 200
   gaps = lose(edit post, 20m, [0, 0, 0, 0, 1] + List.filled(12, 0) + [1, 0, 0, 0])
 
-  station = surveyed(post)
+  station = surveyed(post.files, search)
   expect station.periods.map(period => period.recordings) == [20, 21]
   expect_gaps(station, gaps)
 }
@@ -162,7 +152,7 @@ test "files of the same length beyond another setup are judged by themselves" {
     post.record(lasts, count)
   }
 
-  expect rates(surveyed(post)).last() == 200
+  expect rates(surveyed(post.files, search)).last() == 200
 }
 
 test "a clock that's set back in a short record makes overlaps, and no faster rate" {
@@ -171,7 +161,7 @@ test "a clock that's set back in a short record makes overlaps, and no faster ra
   post.pause(0s - each(42m, 45m - 100s, 40m + 5s))
   post.record(10m, 10)
 
-  station = surveyed(post)
+  station = surveyed(post.files, search)
   expect rates(station) == [400] and station.breaks.all(found => found.kind == :overlap)
 }
 
@@ -182,7 +172,7 @@ test "files that are cut by the clock have one length, give or take a sample" {
     post.add_bytes(extra)
   }
 
-  station = surveyed(post)
+  station = surveyed(post.files, search)
   expect rates(station) == [400]
   expect_gaps(station, gaps)
 }
@@ -198,7 +188,7 @@ fn rates_with_restarts(before: [Int], brief: [(Int, Int)], after: [Int]) -> List
 
   _ = lose(edit post, 10m, after)
   post.record(10m)
-  rates(surveyed(post))
+  rates(surveyed(post.files, search))
 }
 
 test "restarts among the losses hide none, even if they're many or fall near a line" {
@@ -221,7 +211,7 @@ test "a long slower setup stays, whatever its spacing is a multiple of" {
     }
   }
 
-  station = surveyed(post)
+  station = surveyed(post.files, search)
   expect station.periods.map(period => period.recordings) == [60, 30]
   expect_gaps(station, [])
 }

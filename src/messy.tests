@@ -2,23 +2,19 @@
 // tests hold the report against the lengths instead, using only the figures that a reader is given.
 import random
 import time
-import ./drive { Listing, Recording }
+import ./drawn { headers_up_to, listing_of, one_of, surveyed, whole_survey }
+import ./drive { Recording }
 import ./lines { Range }
 import ./names { ms_per_day }
 import ./recorder { Recorder, new_year }
 import ./report
-import ./setups { Search }
 import ./survey { Break, Period, Setup, Station, Survey }
 import ./window { Dates }
 
-const max_header = 1024
+const search = headers_up_to(1024)
 
 // A few errors in a name. The fewer the files, the less certain a setup's average is.
 const max_miss_ms = 5000
-
-fn one_of(edit rng: random.Rng, choices: [Int]) -> Int {
-  rng.choice(choices) else panic("the list isn't empty")
-}
 
 fn add_fault(edit post: Recorder, edit rng: random.Rng, usual: Int) {
   bytes = post.files[post.files.size - 1].bytes
@@ -53,9 +49,7 @@ fn for_each_history(seed: u64, inspect: fn([Recording], Survey)) {
   var rng = random.new(seed)
   for _ in 0..40 {
     files = messy_history(edit rng)
-    stations: List<drive.Station> = [drive.Station("A", files)]
-    search = Search { headers: Range { low: 0, high: max_header } }
-    inspect(files, survey.of(Listing { stations, skipped: [], unreadable: [] }, search, none))
+    inspect(files, whole_survey(files, search))
   }
 }
 
@@ -180,8 +174,7 @@ fn for_each_window(seed: u64, inspect: fn(Survey, Survey)) {
   var rng = random.new(seed)
   for _ in 0..8 {
     stations = List.filled_by(2, at => drive.Station("S{at}", around_midnight(edit rng)))
-    listing = Listing { stations, skipped: [], unreadable: [] }
-    search = Search { headers: Range { low: 0, high: max_header } }
+    listing = listing_of(stations)
     first = new_year / ms_per_day + rng.between(-2, 1)
     dates = Dates {
       from: time.Date.from_day_number(first),
@@ -240,12 +233,6 @@ test "all stations at once never have more than any one" (seed: u64) {
   })
 }
 
-fn surveyed(files: [Recording], dates: Dates?) -> Station {
-  stations: List<drive.Station> = [drive.Station("A", files)]
-  search = Search { headers: Range { low: 0, high: max_header } }
-  survey.of(Listing { stations, skipped: [], unreadable: [] }, search, none, dates).stations[0]
-}
-
 // Copies one file, some or all of them, once or twice. The copies' paths end with a +.
 fn with_copies(edit rng: random.Rng, files: [Recording]) -> List<Recording> {
   var copies = files.map(file => Recording { ..file, path: "{file.path}+" })
@@ -271,7 +258,7 @@ test "copies are counted, and change no setup, gap or day" (seed: u64) {
     first = time.Date.from_day_number(new_year / ms_per_day - rng.below(2))
     dates: Dates? = if rng.below(2) == 0 { Dates { from: first, to: first } } else { none }
 
-    (alone, copied) = (surveyed(files, dates), surveyed(all, dates))
+    (alone, copied) = (surveyed(files, search, dates), surveyed(all, search, dates))
     expect copied.periods.map(period => Period { ..period, recordings: 0 })
       == alone.periods.map(period => Period { ..period, recordings: 0 })
     expect without_copies(copied.breaks) == alone.breaks

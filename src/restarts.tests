@@ -1,23 +1,16 @@
 // A weak battery restarts a recorder several times. These tests compare the survey with what
 // happened.
 import random
-import ./drive { Listing }
-import ./lines { Range }
+import ./drawn { headers_up_to, surveyed }
 import ./recorder { Recorder }
-import ./setups { Search }
-import ./survey { Station }
+
+const search = headers_up_to(512)
 
 // At a change, the setup that didn't write the burst has half the rate.
 type Place = at_the_start | in_the_middle | at_the_end | before_a_change | after_a_change
 
 // A brief file, how many seconds it lasts, and how many the stop after it does.
 data Restart { path: Text, bytes: Int, lasts: Int, stop: Int }
-
-fn surveyed(post: Recorder) -> Station {
-  stations: List<drive.Station> = [drive.Station("A", post.files)]
-  search = Search { headers: Range { low: 0, high: 512 } }
-  survey.of(Listing { stations, skipped: [], unreadable: [] }, search, none).stations[0]
-}
 
 fn restart(edit post: Recorder, lasts: Int, stop: Int) -> Restart {
   post.record(1s * lasts)
@@ -61,7 +54,7 @@ test "a burst of restarts makes no setup, and each of its stops is a gap" {
   for seed in 0..500 {
     (post, burst) = random_history(seed, place, rate)
     if meets_the_exception(burst) { continue }
-    station = surveyed(post)
+    station = surveyed(post.files, search)
     expect station.periods.size == 1
     expect station.breaks.all(found => found.kind == :gap)
     expect station.breaks.map(gap => (gap.file, gap.seconds.likeliest.units))
@@ -79,7 +72,7 @@ test "a burst at a change makes no third setup, and each stop is within a gap's 
       continue
     }
 
-    station = surveyed(post)
+    station = surveyed(post.files, search)
     expect station.periods.size == 2
     for file in burst {
       gap = station.breaks.first_where(found => found.kind == :gap and found.file == file.path)
@@ -104,7 +97,7 @@ fn periods_around(before: Int, files: [(Int, Int)], after: Int) -> List<Int> {
   add_files(edit post, files)
   post.rate = after
   post.record(10m, 8)
-  surveyed(post).periods.map(period => period.recordings)
+  surveyed(post.files, search).periods.map(period => period.recordings)
 }
 
 // These are within a second of 100 B/s, and no three fit any setup to the byte.
@@ -149,12 +142,12 @@ test "bursts in a row aren't neighbors to each other" {
   var post = Recorder { header: 64 }
   add_files(edit post, files)
   post.record(10m, 8)
-  expect surveyed(post).periods.size == 1
+  expect surveyed(post.files, search).periods.size == 1
 }
 
 test "a station's only setup may rest on three such files" {
   var post = Recorder {}
   add_files(edit post, rounded[..4])
-  [period] = surveyed(post).periods else panic("there's no change")
+  [period] = surveyed(post.files, search).periods else panic("there's no change")
   expect period.setups.first()?.bytes_per_second == 100
 }

@@ -1,6 +1,7 @@
 // Surveys random stations whose true history is known, and counts a window's minutes one by one.
 import random
-import ./drive { Listing }
+import ./drawn { listing_of }
+import ./drive
 import ./lines { Range }
 import ./recorder { Recorder, new_year }
 import ./setups { Search }
@@ -75,7 +76,7 @@ test "the summary and the gaps match a count of the minutes" (seed: u64) {
   [from, to] = [first, last].map(day => time.date(Moment.from_ms(new_year) + 24h * day))
     else panic("there are two")
 
-  listing = Listing { stations: truths.map(truth => truth.station), skipped: [], unreadable: [] }
+  listing = listing_of(truths.map(truth => truth.station))
   search = Search { headers: Range.only(512) }
   worst_first = truths.sorted_by(truth => least_minutes([truth], minutes))
   expected = Summary {
@@ -99,7 +100,7 @@ test "a file that lasts to the end of the calendar takes the window there" {
   var post = Recorder {}
   post.record(1h, 6)
   post.add_bytes(200_000_000_000_000)
-  listing = Listing { stations: [drive.Station("A", post.files)], skipped: [], unreadable: [] }
+  listing = listing_of([drive.Station("A", post.files)])
   sums = survey.summary_of(listing, Search { headers: Range.only(512) }, none, Dates {})
     else panic("there are recordings")
   expect "{sums.to}" == "9999-12-31" and sums.all_at_once.likeliest == 99.99

@@ -1,6 +1,6 @@
 // Surveys random histories, and compares the result with what really happened.
 import random
-import ./lines { Range }
+import ./drawn { headers_up_to, one_of, surveyed, whole_survey }
 import ./recorder { Recorder, new_year }
 import ./report
 
@@ -15,6 +15,7 @@ type History {
   faults: List<Fault> = [],
 }
 
+const search = headers_up_to(16_384)
 const rates = [100, 200, 300, 400, 600, 1200, 3000]
 const headers = [0, 44, 512, 632, 1024, 4096]
 
@@ -22,9 +23,8 @@ fn random_history(seed: u64, cutting: Cutting, drift_ppm: Int) -> History {
   var rng = random.new(seed)
   var history = History { post: Recorder { drift_ppm, elapsed: rng.below(86_400) * 1000 } }
   for _ in 0..rng.between(1, 3) {
-    history.post.rate =
-      rng.choice(rates.filter(rate => rate != history.post.rate)) else panic("the list isn't empty")
-    history.post.header = rng.choice(headers) else panic("the list isn't empty")
+    history.post.rate = one_of(edit rng, rates.filter(rate => rate != history.post.rate))
+    history.post.header = one_of(edit rng, headers)
     history.setups.push((history.post.rate, history.post.header))
     for file in 0..rng.between(40, 80) {
       history.add_file(edit rng, cutting, may_fail: file % 4 != 0)
@@ -70,15 +70,6 @@ fn History.add_file(edit self, edit rng: random.Rng, cutting: Cutting, may_fail:
   }
 }
 
-fn survey_station(station: drive.Station, search: Search, tolerance: Int) -> Station {
-  describe_station(station, examine(station, search, tolerance), none)
-}
-
-fn surveyed(files: [Recording]) -> Station {
-  search = Search { headers: Range { low: 0, high: 16_384 } }
-  survey_station(drive.Station("A", files), search, usual_tolerance(files))
-}
-
 fn has_setup(period: Period, rate: Int, header: Int) -> Bool {
   period.setups.any(setup => {
     setup.bytes_per_second == Rate.units(rate * 1000)
@@ -88,7 +79,7 @@ fn has_setup(period: Period, rate: Int, header: Int) -> Bool {
 
 fn expect_true_history(seed: u64, cutting: Cutting, drift_ppm: Int) {
   history = random_history(seed, cutting, drift_ppm)
-  station = surveyed(history.post.files)
+  station = surveyed(history.post.files, search)
   expect station.periods.size == history.setups.size
   for at, (rate, header) in history.setups { expect has_setup(station.periods[at], rate, header) }
 
@@ -123,7 +114,7 @@ test "losing a third of the files is no change of setup" {
     if rng.below(3) == 0 { post.pause(1h) } else { post.record(1h) }
   }
 
-  station = surveyed(post.files)
+  station = surveyed(post.files, search)
   expect station.periods.size == 1 and has_setup(station.periods[0], 400, 512)
   expect station.days.sum(day => day.seconds?.likeliest.units else 0) == post.files.size * 3_600_000
 }
@@ -137,7 +128,7 @@ test "files that start and stop at random establish nothing" {
     post.pause(1s * rng.between(10, 400))
   }
 
-  [period] = surveyed(post.files).periods else panic("the setup never changed")
+  [period] = surveyed(post.files, search).periods else panic("the setup never changed")
   expect if is_steady_at_first { has_setup(period, 400, 512) } else { period.setups == [] }
 }
 
@@ -151,7 +142,7 @@ test "files that are cut by the clock, give or take a sample, make an unbroken r
     carried = extra
   }
 
-  station = surveyed(post.files)
+  station = surveyed(post.files, search)
   expect station.periods.size == 1 and has_setup(station.periods[0], 400, 512)
   expect station.breaks == []
 }
@@ -165,7 +156,7 @@ test "short files with a change of rate and a lost file" {
   post.rate = 800
   post.record(lasts, 30)
 
-  station = surveyed(post.files)
+  station = surveyed(post.files, search)
   expect station.periods.map(period => period.recordings) == [60, 30]
   expect has_setup(station.periods[0], 400, 512) and has_setup(station.periods[1], 800, 512)
   expect station.breaks.map(found => found.file) == ["file29"]
@@ -187,7 +178,7 @@ test "one short file changes nothing, whatever its length and whenever the next 
     }
   }
 
-  station = surveyed(post.files)
+  station = surveyed(post.files, search)
   expect station.periods.size == 1 and has_setup(station.periods[0], 400, 512)
 }
 
@@ -204,7 +195,7 @@ fn expect_short_file_is_ignored(seed: Int) {
     }
   }
 
-  station = surveyed(post.files)
+  station = surveyed(post.files, search)
   expect station.periods.size == 1 and has_setup(station.periods[0], 400, 512)
 }
 
@@ -231,7 +222,7 @@ test "no series makes it panic, or gives a day more than it has" (runs: List<Run
   }
 
   if files.is_empty() { return }
-  for day in surveyed(files).days {
+  for day in surveyed(files, search).days {
     if day.percent is some(share) {
       expect 0 <= share.low <= share.likeliest <= share.high <= 100
     }
@@ -242,10 +233,10 @@ test "rates that are too many to list are reported as a range that has the true 
   var post = Recorder { rate: 100_000_007, drift_ppm: 50 }
   post.record(1h, 101)
 
-  station = surveyed(post.files)
-  range = station.periods[0].unlisted_rates else panic("millions of rates fit")
+  found = whole_survey(post.files, search)
+  range = found.stations[0].periods[0].unlisted_rates else panic("millions of rates fit")
   expect range.low <= 100_000_007 <= range.high
-  text = report.text(Survey { stations: [station], skipped: [], unreadable: [] }, true)
+  text = report.text(found, true)
   expect text.contains("from {range.low.units / 1000} to {range.high.units / 1000} B/s fit too")
 }
 
@@ -255,26 +246,26 @@ test "a clock that's set back makes overlaps, and no gap or new rate" {
   post.pause(0s - each(1h - 2s, 63m))
   post.record(10m, 72)
 
-  station = surveyed(post.files)
+  station = surveyed(post.files, search)
   expect station.periods.size == 1 and has_setup(station.periods[0], 400, 512)
   expect station.breaks.all(found => found.kind == :overlap)
 }
 
 test "however far a clock is set back, the setup stays and no time is lost" (seed: u64) {
   var rng = random.new(seed)
-  seconds = rng.choice([60, 600, 3600]) else panic("the list isn't empty")
+  seconds = one_of(edit rng, [60, 600, 3600])
   (before, after) = (rng.between(12, 100), rng.between(12, 100))
   repeated = rng.below(min(before, after) - 11)
 
   // Files that fall halfway between the others are just like those of a doubled rate.
   offset = rng.between(0, seconds / 2 - 3) * if rng.below(2) == 0 { 1 } else { -1 }
   set_back = 1s * (seconds * (repeated + 1) + offset)
-  var post = Recorder { rate: rng.choice(rates) else panic("the list isn't empty") }
+  var post = Recorder { rate: one_of(edit rng, rates) }
   post.record(1s * seconds, before)
   post.pause(0s - set_back)
   post.record(1s * seconds, after)
 
-  station = surveyed(post.files)
+  station = surveyed(post.files, search)
   expect station.periods.size == 1 and station.breaks.all(found => found.kind == :overlap)
 
   // Files that are just a second out of step pass for rounded names, so no figure is then exact.
@@ -293,14 +284,14 @@ test "a slight drift that varies with the season isn't hundreds of gaps" {
     }
   }
 
-  station = surveyed(post.files)
+  station = surveyed(post.files, search)
   expect station.breaks.size == 0
   expect station.periods.map(period => period.timekeeping) == [:uneven_drift]
 }
 
 test "an unbroken record has no breaks, however its clock's drift varies" (seed: u64) {
   var rng = random.new(seed), post = Recorder { elapsed: rng.below(1000) }
-  (lasts, sign) = (rng.choice([10m, 1h, 24h]) else panic("the list isn't empty"), each(1, -1))
+  (lasts, sign) = (one_of(edit rng, [10m, 1h, 24h]), each(1, -1))
 
   // Each season adds up to at least four seconds.
   for _ in 0..3 {
@@ -311,7 +302,7 @@ test "an unbroken record has no breaks, however its clock's drift varies" (seed:
     }
   }
 
-  station = surveyed(post.files)
+  station = surveyed(post.files, search)
   expect station.breaks.size == 0
   expect station.periods.size == 1 and has_setup(station.periods[0], 400, 512)
   expect station.periods[0].timekeeping != :no_drift
@@ -326,7 +317,7 @@ test "a few one-second stops and short files are still gaps" {
     if at < (if is_varied { 40 } else { 50 }) and at % 10 == 5 { post.add_bytes(-400) }
   }
 
-  expect surveyed(post.files).breaks.map(found => found.seconds.likeliest.units)
+  expect surveyed(post.files, search).breaks.map(found => found.seconds.likeliest.units)
     == List.filled(if is_varied { 9 } else { 10 }, 1000)
 }
 
@@ -338,7 +329,7 @@ test "a clock that starts to drift isn't a change of setup" {
     post.pause(72ms)
   }
 
-  expect surveyed(post.files).periods.size == 1
+  expect surveyed(post.files, search).periods.size == 1
 }
 
 // Each season's files are all spaced alike, so each season lies on an exact line of its own. That
@@ -360,7 +351,7 @@ test "a history is divided where the header changes, and not where the drift doe
     }
   }
 
-  changes = surveyed(post.files).periods.filter_map(period => period.change)
+  changes = surveyed(post.files, search).periods.filter_map(period => period.change)
   expect changes.size == starts.size
   for at, change in changes {
     expect change.earliest.ms() <= starts[at] <= change.latest.ms()
@@ -374,7 +365,7 @@ test "under a drifting clock, a small change of header isn't put a file late" {
   post.header = 640
   post.record(1h, 103)
 
-  periods = surveyed(post.files).periods
+  periods = surveyed(post.files, search).periods
   expect periods.map(period => period.recordings) == [97, 103]
 }
 
@@ -393,9 +384,7 @@ test "just an uneven drift by which the names gain has a word of doubt under it"
     if stops.has(file) { post.pause(1s * sign) }
   }
 
-  text =
-    report.text(Survey { stations: [surveyed(post.files)], skipped: [], unreadable: [] }, false)
-  rows = text.lines()
+  rows = report.text(whole_survey(post.files, search), false).lines()
   for at in 1..rows.size {
     expect rows[at - 1].starts_with("    uneven clock drift: the names gain")
       == (rows[at] == "    short stops would look the same: try --max-drift 0")
@@ -409,8 +398,7 @@ fn surveyed_with_stops(lasts: Duration, stops: [Int], max_drift_ppm: Int) -> Sta
     if stops.has(file) { post.pause(1s) }
   }
 
-  search = Search { headers: Range { low: 0, high: 16_384 }, max_drift_ppm }
-  survey_station(drive.Station("A", post.files), search, 1000)
+  surveyed(post.files, Search { ..search, max_drift_ppm })
 }
 
 fn expect_gaps_without_drift(lasts: Duration, stops: [Int]) {
@@ -435,8 +423,7 @@ test "with no drift allowed, stops that are few or that passed for an uneven dri
 test "with no drift allowed, rounded names are still no stops" (seed: u64) {
   var rng = random.new(seed), post = Recorder { elapsed: rng.below(1000) }
   post.record(10m + 10ms * rng.between(15, 85), rng.between(60, 200))
-  search = Search { headers: Range { low: 0, high: 16_384 }, max_drift_ppm: 0 }
-  expect survey_station(drive.Station("A", post.files), search, 1000).breaks == []
+  expect surveyed(post.files, Search { ..search, max_drift_ppm: 0 }).breaks == []
 }
 
 test "a short last file before a change doesn't turn a steady drift into gaps" {
@@ -446,7 +433,7 @@ test "a short last file before a change doesn't turn a steady drift into gaps" {
   post.rate = 400
   post.record(10m, 8)
 
-  station = surveyed(post.files)
+  station = surveyed(post.files, search)
   expect station.periods.map(period => period.recordings) == [80, 8]
   expect station.periods[0].timekeeping == :steady_drift
   expect station.periods[0].setups[0].bytes_per_second == 80
@@ -455,10 +442,6 @@ test "a short last file before a change doesn't turn a steady drift into gaps" {
 
 // After a stop, a recorder finishes its file in a new one, or waits for the next, or starts afresh.
 type Reboot = resumes | waits | starts_afresh | follows_a_full_file
-
-fn one_of(edit rng: random.Rng, choices: [Int]) -> Int {
-  rng.choice(choices) else panic("the list isn't empty")
-}
 
 fn reboot(edit post: Recorder, kind: Reboot, usual: Duration, cut: Duration, stop: Duration) {
   post.record(match kind {
@@ -489,7 +472,7 @@ test "one stop under a perfect clock is a gap, and never a drift" (seed: u64) {
     reboot(edit post, kind, 1s * seconds, cut, stop)
     post.record(1s * seconds, count - before)
 
-    station = surveyed(post.files)
+    station = surveyed(post.files, search)
     expect not has_drift(station)
     expect station.periods.size == 1 and has_setup(station.periods[0], rate, post.header)
 
@@ -527,8 +510,8 @@ test "one short file hides no drift that the rest show, wherever it is" (seed: u
     if rng.below(2) == 0 { with_short.rate *= 5 }
     with_short.record(10m, if with_short.rate == rate { 1 } else { 8 })
 
-    expect surveyed(alone.files).periods[0].timekeeping == :steady_drift
-    station = surveyed(with_short.files)
+    expect surveyed(alone.files, search).periods[0].timekeeping == :steady_drift
+    station = surveyed(with_short.files, search)
     expect station.periods[0].timekeeping == :steady_drift
     expect station.breaks.all(found => found.seconds.likeliest == 0)
   }
@@ -557,9 +540,9 @@ test "power cuts neither give a sample's size nor hide it, and are checked again
       power_cuts.push(file)
     }
 
-    station = surveyed(cut)
+    station = surveyed(cut, search)
     found = station.periods[0].sample_bytes
-    expect found == surveyed(post.files).periods[0].sample_bytes
+    expect found == surveyed(post.files, search).periods[0].sample_bytes
     if found != size and (found is not none or size > 4) { continue }
     for file in power_cuts {
       cuts = station.partial_samples.first_where(partial => partial.file == cut[file].path)?.cuts

@@ -1,19 +1,13 @@
 // Someone visits a station to change its setup. These tests compare the survey with what happened.
 import random
-import ./drive { Listing }
-import ./lines { Range }
+import ./drawn { headers_up_to, one_of, surveyed, whole_survey }
 import ./recorder { Recorder, new_year }
 import ./report
-import ./setups { Search }
-import ./survey { Survey }
+import ./survey
 
-fn surveyed(post: Recorder) -> Survey {
-  stations: List<drive.Station> = [drive.Station("A", post.files)]
-  search = Search { headers: Range { low: 0, high: 16_384 } }
-  survey.of(Listing { stations, skipped: [], unreadable: [] }, search, none)
-}
+const search = headers_up_to(16_384)
 
-fn reported(post: Recorder) -> Text { report.text(surveyed(post), false) }
+fn reported(post: Recorder) -> Text { report.text(whole_survey(post.files, search), false) }
 
 test "a file that a stop cut short doesn't begin the new setup" {
   var post = Recorder { rate: 800 }
@@ -103,7 +97,7 @@ test "a name that's a second off leaves the change in doubt, but makes no long g
     if file == odd_file { post.elapsed += step }
   }
 
-  station = surveyed(post).stations[0]
+  station = surveyed(post.files, search)
   expect station.periods.map(period => period.recordings) == [6, 6]
   expect station.periods[1].change is some(change) and change.earliest < change.latest
   expect station.breaks.all(found => found.seconds.likeliest <= 1)
@@ -203,10 +197,6 @@ data Visit {
   files_after: Int,
 }
 
-fn one_of(edit rng: random.Rng, choices: [Int]) -> Int {
-  rng.choice(choices) else panic("the list isn't empty")
-}
-
 fn random_schedule(edit rng: random.Rng) -> Schedule {
   Schedule {
     rate: one_of(edit rng, [100, 200, 400, 480, 800, 1200, 3000]),
@@ -245,7 +235,7 @@ fn Schedule.bytes(self, seconds: Int) -> Int { @header + @rate * seconds }
 fn Schedule.likeliest_header(self) -> Int {
   var post = Recorder { rate: @rate, header: @header }
   post.record(1s * @seconds, 4)
-  surveyed(post).stations[0].periods[0].setups[0].header_bytes.likeliest
+  surveyed(post.files, search).periods[0].setups[0].header_bytes.likeliest
 }
 
 // Then lengths show no change at all. They're just what one setup gives with a new schedule, with
@@ -296,7 +286,7 @@ fn holds(estimate: survey.Estimate<survey.Seconds>, ms: Int) -> Bool {
 
 fn expect_truth_within_ranges(visit: Visit) {
   post = visit.recorded()
-  station = surveyed(post).stations[0]
+  station = surveyed(post.files, search)
   expect station.periods.size == 2
 
   // The old setup's last file could be either's, and the new one's first usually could not.
@@ -325,7 +315,7 @@ test "a change with no stop has an exact time and no gap" (seed: u64) {
   var rng = random.new(seed)
   for _ in 0..20 {
     visit = Visit { ..random_visit(edit rng), stop: 0 }
-    station = surveyed(visit.recorded()).stations[0]
+    station = surveyed(visit.recorded().files, search)
     expect station.periods.size == 2
     if visit.has_first_file_in_doubt() {
       expect station.periods[1].change is some(change) and change.earliest < change.latest
@@ -355,7 +345,7 @@ test "the ranges cover both readings of a file that fits neither setup" (seed: u
     var post = visit.recorded()
     post.files[visit.files_before].bytes = bytes
     file = post.files[visit.files_before]
-    station = surveyed(post).stations[0]
+    station = surveyed(post.files, search)
     expect station.periods[1].change is some(change) and change.earliest < change.latest
     gap = station.breaks.first_where(found => found.kind == :gap and found.file == file.path)
     for schedule in readings {
@@ -394,7 +384,7 @@ test "no stop after a full file is hidden, though the two together fit the new s
 
   // Names are rounded to a second, and the drift stretches a stop by up to four.
   lost = seconds * (slowdown - 1)
-  gaps = surveyed(post).stations[0].breaks.filter(found => found.seconds.high > 5)
+  gaps = surveyed(post.files, search).breaks.filter(found => found.seconds.high > 5)
   expect gaps.map(gap => gap.file) == stopped_after.map(file => some(file))
   for gap in gaps {
     expect gap.kind == :gap and (gap.seconds.likeliest.units - lost * 1000).abs() <= 5000
