@@ -6,8 +6,7 @@ part proofs/approximate
 
 import ./drift { Sample }
 import ./exact { rate_scale }
-import ./lines { Line, Pivot, Point, Range, Tally, count_on_time }
-import ./stretches { min_files }
+import ./lines { Line, Pivot, Point, Range, Tally, count_on_time, min_files }
 
 // At very high rates, a small drift spans millions of them. Only the roundest are then listed.
 const max_rates_listed = 2000
@@ -299,9 +298,7 @@ fn Trend.match_at(self, rate: Int, headers: Range) -> Match? {
     every header: Int { not (headers.has(header) and @has_header(header)) }
   }
 
-  within = @tallies.filter(
-    tally => tally.headers.low <= headers.high and headers.low <= tally.headers.high
-  )
+  within = @tallies.filter(tally => tally.headers.meets(headers))
   fitted = try within.map(tally => tally.fitted).max()
   best = within.filter(tally => tally.fitted == fitted)
   best_headers = Range {

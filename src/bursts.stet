@@ -3,9 +3,9 @@
 // A weak battery makes a recorder write a few brief files, with a stop after each. Three of those
 // often lie near a line by chance, which would pass for a low rate and hide the stops.
 import ./changes { Settled }
-import ./lines { Point }
+import ./lines { Point, min_files }
 import ./setups { Fit, Search }
-import ./stretches { Stretch, files_beyond_chance, min_files }
+import ./stretches { Stretch, files_beyond_chance }
 
 // Files are numbered by their place in the station's series.
 pub data Bursts {

@@ -2,9 +2,9 @@
 //
 // A stretch's line can't decide that. Its header is only a guess, so it tilts to take in a stray
 // file at its end. Here each setup is worked out without that file, which is then held against it.
-import ./lines { Point, Range, are_among, is_series }
+import ./lines { Point, Range, are_among, is_series, min_files }
 import ./setups { Fit, Search }
-import ./stretches { Stretch, min_files, position }
+import ./stretches { Stretch, position }
 
 // A schedule may be recent, so a usual length is also looked for among this many files by a change.
 // The new setup has more, so that a few lost files in a row can't pass for its schedule.

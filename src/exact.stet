@@ -1,8 +1,7 @@
 // Finds the setups that fit most of a stretch's files to the byte.
 part proofs/exact
 
-import ./lines { Line, Pivot, Point, Range, Tally }
-import ./stretches { min_files }
+import ./lines { Line, Pivot, Point, Range, Tally, min_files }
 
 // A rate is in thousandths of a byte per second, so `rate * ms / rate_scale` is in bytes.
 pub const rate_scale = 1_000_000

@@ -2,6 +2,9 @@
 // lie on a straight line, with length against interval, and this module finds and tests lines.
 // It uses whole numbers throughout, so that "fits to the byte" means just that.
 
+// Any two files lie on some line, so it takes a third to show that the line is real.
+pub const min_files = 3
+
 // Both ends are included.
 pub data Range { low: Int, high: Int } where low <= high
 

@@ -4,8 +4,8 @@
 // files than the true one, or the only three in a row, so comparing stretches can't settle it. This
 // looks at the spacings of like files instead, whichever stretches they fell into.
 import ./bursts
-import ./lines { Point, Range }
-import ./stretches { Stretch, files_beyond_chance, files_to_slow_down, min_files, position }
+import ./lines { Point, Range, min_files }
+import ./stretches { Stretch, files_beyond_chance, files_to_slow_down, position }
 
 // Like files with more than this many others between them are judged apart.
 const max_files_between = 32

@@ -1,8 +1,7 @@
 // Works out which setups explain a stretch of files, and how long a file lasts under them.
 import ./approximate { Trend }
 import ./exact
-import ./lines { Line, Point, Range, count_on_time }
-import ./stretches { min_files }
+import ./lines { Line, Point, Range, count_on_time, min_files }
 
 // The setups that are considered.
 pub data Search {

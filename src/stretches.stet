@@ -1,8 +1,5 @@
 // Divides a station's history into stretches whose files lie on one line.
-import ./lines { Line, Point, Range, are_among, come_before, is_series }
-
-// Any two files lie on some line, so it takes a third to show that the line is real.
-pub const min_files = 3
+import ./lines { Line, Point, Range, are_among, come_before, is_series, min_files }
 
 // This many in a row don't lie on a line by chance.
 pub const files_beyond_chance = 5
