@@ -4,7 +4,7 @@
 // through them. A header picks one such line, and a nominal rate then gives the drift.
 part proofs/approximate
 
-import ./drift { Sample }
+import ./drift { Clocks }
 import ./exact { rate_scale }
 import ./lines { Line, Pivot, Point, Range, Tally, count_on_time, min_files }
 
@@ -18,8 +18,8 @@ const round_seconds = [3600, 60, 1]
 data Grid { bytes: Int, spacing: Int }
 
 pub type Trend {
-  pub readonly clocks: Sample,
-  usual_clocks: Sample?,    // the same for just the files of the usual length
+  pub readonly clocks: Clocks,
+  usual_clocks: Clocks?,    // the same for just the files of the usual length
   pub readonly slack: Int,  // how many milliseconds a file may miss a line by
   tallies: List<Tally>,
   headers: Range,  // those that fit the most files, or one fewer
@@ -106,7 +106,7 @@ fn trend_through(
   }
 
   if regular.size < min_files { return none }
-  clocks = Sample.of(regular, tolerance)
+  clocks = Clocks.of(regular, tolerance)
 
   // The pivot's own error counts double for a file of twice the average length.
   slack = tolerance - 1 + 2 * pivot_error(clocks) / regular.size
@@ -115,7 +115,7 @@ fn trend_through(
   good = tallies.filter(tally => tally.fitted >= most - 1)
   headers = good[0].headers.joined(good[good.size - 1].headers)
   if most < min_files { return none }
-  usual_clocks = stepping_files(regular, grid).map(usual => Sample.of(usual, tolerance))
+  usual_clocks = stepping_files(regular, grid).map(usual => Clocks.of(usual, tolerance))
   Trend { clocks, usual_clocks, slack, tallies: good, headers, grid }
 }
 
@@ -130,14 +130,14 @@ fn stepping_files(points: [Point], grid: Grid) -> List<Point>? {
 
 // Returns the files that show a drift under this setup, if any do. Under a wrong rate, one file of
 // another length can be off by as much as all the usual ones gain, which mustn't hide their drift.
-pub fn Trend.drifting_clocks(self, rate: Int, header: Int, in_whole_seconds: Bool) -> Sample? {
+pub fn Trend.drifting_clocks(self, rate: Int, header: Int, in_whole_seconds: Bool) -> Clocks? {
   if @clocks.has_drift(rate, header, in_whole_seconds) { return @clocks }
   usual = try @usual_clocks
   if in_whole_seconds and usual.has_drift(rate, header, in_whole_seconds) { usual } else { none }
 }
 
 // Besides the rounding of names, one of the files may be a moment short.
-fn pivot_error(clocks: Sample) -> Int { clocks.noise + 2 * clocks.tolerance }
+fn pivot_error(clocks: Clocks) -> Int { clocks.noise + 2 * clocks.tolerance }
 
 fn Grid.has(self, bytes: Int) -> Bool {
   if @spacing == 0 { bytes == @bytes } else { (bytes - @bytes) % @spacing == 0 }

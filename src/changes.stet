@@ -20,7 +20,7 @@ pub data Settled {
 }
 
 // The setups take turns, and a file at a change is certain only if it fits.
-pub spec fn are_in_turn(settled: [Settled], points: [Point]) -> Bool {
+pub spec fn are_judged_in_order(settled: [Settled], points: [Point]) -> Bool {
   (every each in settled {
     each.own.low <= each.sure.low and each.sure.high <= each.own.high
   })
@@ -80,7 +80,7 @@ pub fn settle(
   // Losing a stray file never leaves a rate that only one or two files establish.
   claim every each in result { each.fit is none or each.fitted.size >= 3 }
   claim every each in result { rests_on(each.fit, each.fitted, points, tolerance, search) }
-  claim result.size == found.size and are_in_turn(result, points)
+  claim result.size == found.size and are_judged_in_order(result, points)
   claim result.is_empty()
     or (result[0].own.low == all.low and result[result.size - 1].own.high == all.high)
 

@@ -7,7 +7,7 @@ import time
 import ./lines { Range, is_nearly_all }
 import ./names { Instant, ms_per_day }
 
-const starts_sampled = 10
+const starts_tried = 10
 
 // Folders may go by the clock of another zone than the names do.
 const hours_ahead = [0, 3, -3, 6, -6, 9, -9, 12, -12]
@@ -98,12 +98,12 @@ fn Series.member(self, places: Map<Text, Place>) -> Member {
 // Whether something else in the station records during a folder's turn.
 fn has_clash(members: [Member]) -> Bool {
   turns = Set.of(members.filter_map(member => member.turn)).map(turn => turn.span)
-  not are_in_turn(turns)
+  not follow_one_another(turns)
     or members.any(member => member.turn is none and turns.any(span => span.meets(member.span)))
 }
 
 // Whether, in order of time, each span starts after the one before it ends.
-fn are_in_turn(spans: [Range]) -> Bool {
+fn follow_one_another(spans: [Range]) -> Bool {
   // No moment is in two of them.
   claim if result {
     every moment: Int { spans.count(span => span.has(moment)) <= 1 }
@@ -167,7 +167,7 @@ fn taking_turns(
 ) -> List<Text> {
   // A year may have too many files from the one before it to pass for a date.
   are_all_years = folders.all(folder => folder.is_year())
-    and are_in_turn(folders.map(folder => span_of(folder.starts)))
+    and follow_one_another(folders.map(folder => span_of(folder.starts)))
   var paths = List<Text>(), spans = List<Range>(), numbers = Set<Text>()
   for year in folders {
     inside = numbered.get(year.path) else continue
@@ -186,7 +186,7 @@ fn taking_turns(
   }
 
   // One number by itself divides nothing, and is likelier to be a station.
-  if numbers.size >= 2 and are_in_turn(spans) { paths } else { [] }
+  if numbers.size >= 2 and follow_one_another(spans) { paths } else { [] }
 }
 
 fn Folder.is_numbered(self) -> Bool { @name.size <= 2 and @name.parse_digits(10) is not none }
@@ -263,7 +263,7 @@ fn shared_reading(folders: [Folder], is_below_a_date: Bool) -> Reading? {
 
 fn Folder.fits(self, reading: Reading) -> Bool {
   number = @digits.to_int() else return false
-  taken = min(starts_sampled, @starts.size)
+  taken = min(starts_tried, @starts.size)
   var fitting = 0
   for at in 0..taken {
     if reading.number_at(@starts[at * @starts.size / taken]) == number { fitting += 1 }

@@ -7,8 +7,8 @@ pub const files_beyond_chance = 5
 // Files that keep their length but are further apart are gaps, until there are this many in a row.
 pub const files_to_slow_down = 10
 
-const files_watched = 5   // A new line has to fit three of this many files in a row.
-const files_sampled = 32  // This many stand for a stretch when it's compared with another.
+const files_watched = 5    // A new line has to fit three of this many files in a row.
+const files_compared = 32  // This many stand for a stretch when it's compared with another.
 
 // `fitted` has the files that ran until the next one started.
 pub type Stretch { pub readonly line: Line, pub readonly fitted: List<Point> }
@@ -136,15 +136,15 @@ fn Stretch.absorb(edit self, next: Stretch, slack: Int, headers: Range) -> Bool 
 // miss it although nothing has changed. Then there's another line that fits both.
 fn common_line(earlier: Stretch, later: Stretch, slack: Int, headers: Range) -> Line? {
   (before, after) =
-    (lines.spread(earlier.fitted, files_sampled), lines.spread(later.fitted, files_sampled))
+    (lines.spread(earlier.fitted, files_compared), lines.spread(later.fitted, files_compared))
   both = before + after
   line = try lines.best_line(both, both, slack, headers)
-  if fits_sample(line, before, slack) and fits_sample(line, after, slack) { line } else { none }
+  if fits_most_of(line, before, slack) and fits_most_of(line, after, slack) { line } else { none }
 }
 
 // A few of a stretch's files may have fitted its line by luck, even if it has only three.
-fn fits_sample(line: Line, sample: [Point], slack: Int) -> Bool {
-  sample.count(point => line.fits(point, slack)) >= sample.size * 7 / 8
+fn fits_most_of(line: Line, points: [Point], slack: Int) -> Bool {
+  points.count(point => line.fits(point, slack)) >= points.size * 7 / 8
 }
 
 // Among many files that start and stop at random, a few lie on a line by chance. So a stretch needs
@@ -263,7 +263,7 @@ fn Stretch.is_out_of_step_with(self, neighbor: Stretch, slack: Int) -> Bool {
 
 fn Stretch.has_run_of(self, files: Int) -> Bool { lines.has_run_of(@fitted, files) }
 
-fn Stretch.typical_file(self) -> Point { lines.commonest(lines.spread(@fitted, files_sampled))[0] }
+fn Stretch.typical_file(self) -> Point { lines.commonest(lines.spread(@fitted, files_compared))[0] }
 
 // Fits each stretch again, now to all of its files at once.
 fn refitted(stretches: [Stretch], points: [Point], slack: Int, headers: Range) -> List<Stretch> {
