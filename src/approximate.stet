@@ -19,13 +19,13 @@ data Grid { bytes: Int, spacing: Int }
 
 pub type Trend {
   pub readonly clocks: Clocks,
-  usual_clocks: Clocks?,    // the same for just the files of the usual length
-  pub readonly slack: Int,  // how many milliseconds a file may miss a line by
+  usual_clocks: Clocks?,          // the same for just the files of the usual length
+  pub readonly max_miss_ms: Int,  // how far a file may miss a line, and be in a tally
   tallies: List<Tally>,
   headers: Range,  // those that fit the most files, or one fewer
   grid: Grid,
 }
-  claim @clocks.tolerance - 1 <= @slack and 3 * (@slack + 1) <= 13 * @clocks.tolerance
+  claim @clocks.tolerance - 1 <= @max_miss_ms and 3 * (@max_miss_ms + 1) <= 13 * @clocks.tolerance
   claim every tally in @tallies {
     @headers.low <= tally.headers.low and tally.headers.high <= @headers.high
   }
@@ -33,10 +33,10 @@ pub type Trend {
 // Its tallies are true, and have every allowed header that fits as many files as one of them.
 pub spec fn Trend.is_trend_of(self, points: [Point], allowed: Range) -> Bool {
   (every tally in @tallies {
-    tally.fitted > 0 and lines.is_true_tally(tally, points, @clocks.pivot, @slack)
+    tally.fitted > 0 and lines.is_true_tally(tally, points, @clocks.pivot, @max_miss_ms)
   })
     and every header: Int {
-      files = count_on_time(points, @clocks.pivot, header, @slack)
+      files = count_on_time(points, @clocks.pivot, header, @max_miss_ms)
       if allowed.has(header) and any tally in @tallies { tally.fitted <= files } {
         @has_header(header)
       }
@@ -87,10 +87,10 @@ pub fn Trend.of(points: [Point], tolerance: Int, allowed: Range) -> Trend? {
   grid = grids.max_by(each => (each.spacing == 0, each.spacing)) else Grid { bytes: 0, spacing: 1 }
   rough = try trend_through(regular, points, grid, tolerance, allowed)
 
-  // The stretch was found with twice the slack, so it may include some very short gaps.
+  // The stretch was found with twice the margin, so it may include some very short gaps.
   best = rough.tallies.max_by(tally => tally.fitted) else panic("a trend has a tally")
   line = Line { pivot: rough.clocks.pivot, header: best.headers.middle() }
-  close = regular.filter(point => line.fits(point, rough.slack))
+  close = regular.filter(point => line.fits(point, rough.max_miss_ms))
   trend_through(close, points, grid, tolerance, allowed) else rough
 }
 
@@ -109,14 +109,14 @@ fn trend_through(
   clocks = Clocks.of(regular, tolerance)
 
   // The pivot's own error counts double for a file of twice the average length.
-  slack = tolerance - 1 + 2 * pivot_error(clocks) / regular.size
-  tallies = clocks.pivot.tally(all, slack, allowed)
+  max_miss_ms = tolerance - 1 + 2 * pivot_error(clocks) / regular.size
+  tallies = clocks.pivot.tally(all, max_miss_ms, allowed)
   most = try tallies.map(tally => tally.fitted).max()
   good = tallies.filter(tally => tally.fitted >= most - 1)
   headers = good[0].headers.joined(good[good.size - 1].headers)
   if most < min_files { return none }
   usual_clocks = stepping_files(regular, grid).map(usual => Clocks.of(usual, tolerance))
-  Trend { clocks, usual_clocks, slack, tallies: good, headers, grid }
+  Trend { clocks, usual_clocks, max_miss_ms, tallies: good, headers, grid }
 }
 
 // Returns the files of the usual length, if there are others and if their names take steps. One

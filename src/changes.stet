@@ -258,10 +258,10 @@ fn leeway(fit: Fit, witnesses: [Point]) -> i128 {
   line = fit.likeliest().line
 
   // Under a drifting clock any name may be off, even if the intervals so far were all alike.
-  if fit.timekeeping != :no_drift { return fit.tolerance * line.payload() / line.pivot.ms }
+  if fit.timekeeping != :no_drift { return fit.end_error_ms * line.payload() / line.pivot.ms }
   misses = witnesses
-    .filter(point => line.fits(point, fit.tolerance))
-    .map(point => line.miss(point))
+    .filter(point => line.fits(point, fit.end_error_ms))
+    .map(point => line.miss_bytes(point))
     .filter(bytes => bytes > 0)
 
   // One stray file doesn't lower the standard of those that fit to the byte.
@@ -326,7 +326,7 @@ fn Side.evidence(self, point: Point) -> Evidence {
 }
 
 fn Side.fits_closely(self, point: Point, fit: Fit) -> Bool {
-  fit.fits(point) and fit.likeliest().line.miss(point) <= @leeway
+  fit.fits(point) and fit.likeliest().line.miss_bytes(point) <= @leeway
 }
 
 // A short file may choose among setups that tie. A file and a stop often fit one of those by chance

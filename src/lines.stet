@@ -1,6 +1,13 @@
 // A file that runs until the next one starts has `header + rate * interval` bytes. So such files
 // lie on a straight line, with length against interval, and this module finds and tests lines.
 // It uses whole numbers throughout, so that "fits to the byte" means just that.
+//
+// Three margins of time are used with lines, all in milliseconds:
+// - `tolerance` is about the names. Each is off by less than this, as --tolerance says.
+// - `max_miss_ms` is about a search. It counts a file as on a line if the file ends at most this
+//   far from the next start. Each search sets its own from the tolerance, and 0 means to the byte.
+// - `Fit.end_error_ms` is about the setup that was chosen. It's how far off a file's end may be
+//   under that setup. That's the tolerance, or more if the setup itself is only approximate.
 
 // Any two files lie on some line, so it takes a third to show that the line is real.
 pub const min_files = 3
@@ -87,40 +94,40 @@ pub fn Line.duration(self, bytes: Int) -> i128 {
 }
 
 // At the rate that the pivot's files have with this header, the file holds some samples, and they
-// end within `slack` milliseconds of the next file's start.
-pub spec fn ends_on_time(point: Point, pivot: Pivot, header: Int, slack: Int) -> Bool {
+// end within `max_miss_ms` milliseconds of the next file's start.
+pub spec fn ends_on_time(point: Point, pivot: Pivot, header: Int, max_miss_ms: Int) -> Bool {
   payload = pivot.bytes - header * pivot.files
   late = (point.bytes - header) * pivot.ms - point.ms * payload
-  point.bytes > header and payload > 0 and -slack * payload <= late <= slack * payload
+  point.bytes > header and payload > 0 and -max_miss_ms * payload <= late <= max_miss_ms * payload
 }
 
-pub spec fn count_on_time(points: [Point], pivot: Pivot, header: Int, slack: Int) -> Int {
-  points.count(point => ends_on_time(point, pivot, header, slack))
+pub spec fn count_on_time(points: [Point], pivot: Pivot, header: Int, max_miss_ms: Int) -> Int {
+  points.count(point => ends_on_time(point, pivot, header, max_miss_ms))
 }
 
-pub fn Line.fits(self, point: Point, slack: Int) -> Bool {
-  claim result == ends_on_time(point, @pivot, @header, slack)
+pub fn Line.fits(self, point: Point, max_miss_ms: Int) -> Bool {
+  claim result == ends_on_time(point, @pivot, @header, max_miss_ms)
 
   held = (i128(point.bytes) - @header) * @pivot.ms
   point.bytes > @header
     and @payload() > 0
-    and (point.ms - slack) * @payload() <= held <= (point.ms + slack) * @payload()
+    and (point.ms - max_miss_ms) * @payload() <= held <= (point.ms + max_miss_ms) * @payload()
 }
 
 // How many bytes the file's length is from the line, rounded up.
-pub fn Line.miss(self, point: Point) -> i128 {
+pub fn Line.miss_bytes(self, point: Point) -> i128 {
   held = (i128(point.bytes) - @header) * @pivot.ms
   ((held - point.ms * @payload()).abs() + @pivot.ms - 1) / @pivot.ms
 }
 
 // Returns the allowed headers with which a line through the pivot fits the point.
-pub fn Pivot.headers_fitting(self, point: Point, slack: Int, allowed: Range) -> Range? {
+pub fn Pivot.headers_fitting(self, point: Point, max_miss_ms: Int, allowed: Range) -> Range? {
   claim every header: Int {
     (result is some(found) and found.has(header))
-      == (allowed.has(header) and ends_on_time(point, self, header, slack))
+      == (allowed.has(header) and ends_on_time(point, self, header, max_miss_ms))
   }
 
-  (latest, earliest) = (i128(point.ms + slack), i128(point.ms - slack))
+  (latest, earliest) = (i128(point.ms + max_miss_ms), i128(point.ms - max_miss_ms))
   held = point.bytes * @ms
   var headers = try allowed.narrowed(1, point.bytes - 1)
   headers = try headers.narrowed(@files, @bytes - 1)
@@ -132,23 +139,25 @@ pub fn Pivot.headers_fitting(self, point: Point, slack: Int, allowed: Range) -> 
 pub data Tally { headers: Range, fitted: Int }
 
 // Each header of the tally fits just the number of files that it says.
-pub spec fn is_true_tally(tally: Tally, points: [Point], pivot: Pivot, slack: Int) -> Bool {
+pub spec fn is_true_tally(tally: Tally, points: [Point], pivot: Pivot, max_miss_ms: Int) -> Bool {
   every header: Int {
-    if tally.headers.has(header) { count_on_time(points, pivot, header, slack) == tally.fitted }
+    if tally.headers.has(header) {
+      count_on_time(points, pivot, header, max_miss_ms) == tally.fitted
+    }
   }
 }
 
 // Counts the points that each header fits. Headers that fit none are left out.
-pub fn Pivot.tally(self, points: [Point], slack: Int, allowed: Range) -> List<Tally> {
+pub fn Pivot.tally(self, points: [Point], max_miss_ms: Int, allowed: Range) -> List<Tally> {
   claim every tally in result {
     allowed.low <= tally.headers.low
       and tally.headers.high <= allowed.high
-      and is_true_tally(tally, points, self, slack)
+      and is_true_tally(tally, points, self, max_miss_ms)
   }
 
   claim every tally in result { tally.fitted > 0 }
   claim every header: Int {
-    if allowed.has(header) and count_on_time(points, self, header, slack) > 0 {
+    if allowed.has(header) and count_on_time(points, self, header, max_miss_ms) > 0 {
       any tally in result { tally.headers.has(header) }
     }
   }
@@ -161,10 +170,14 @@ pub fn Pivot.tally(self, points: [Point], slack: Int, allowed: Range) -> List<Ta
   for done, point in points {
     invariant every header: Int {
       steps.entry_list().sum(entry => if entry.key <= header { entry.value } else { 0 })
-        == if allowed.has(header) { count_on_time(points[..done], self, header, slack) } else { 0 }
+        == if allowed.has(header) {
+          count_on_time(points[..done], self, header, max_miss_ms)
+        } else {
+          0
+        }
     }
 
-    headers = @headers_fitting(point, slack, allowed) else continue
+    headers = @headers_fitting(point, max_miss_ms, allowed) else continue
     steps.get_or_insert(headers.low, 0) += 1
     steps.get_or_insert(headers.high + 1, 0) -= 1
   }
@@ -176,7 +189,7 @@ pub fn Pivot.tally(self, points: [Point], slack: Int, allowed: Range) -> List<Ta
 
   prove every header: Int {
     level(edges, header)
-      == if allowed.has(header) { count_on_time(points, self, header, slack) } else { 0 }
+      == if allowed.has(header) { count_on_time(points, self, header, max_miss_ms) } else { 0 }
   }
 
   var tallies = List<Tally>(), fitted = 0
@@ -185,7 +198,7 @@ pub fn Pivot.tally(self, points: [Point], slack: Int, allowed: Range) -> List<Ta
     invariant every tally in tallies {
       allowed.low <= tally.headers.low
         and tally.headers.high <= allowed.high
-        and is_true_tally(tally, points, self, slack)
+        and is_true_tally(tally, points, self, max_miss_ms)
     }
 
     invariant every tally in tallies { at == edges.size or tally.headers.high < edges[at].0 }
@@ -212,7 +225,7 @@ pub fn Pivot.tally(self, points: [Point], slack: Int, allowed: Range) -> List<Ta
         if tally.headers.has(header) { level(edges, header) == fitted }
       }
 
-      prove is_true_tally(tally, points, self, slack)
+      prove is_true_tally(tally, points, self, max_miss_ms)
       tallies.push(tally)
     }
   }
@@ -235,11 +248,11 @@ proof fn level_between_edges(edges: [(Int, Int)], passed: Int, header: Int) {
 pub const pivots_tried = 8
 
 // Returns a line through one of the `candidates` that fits as many of the points as any does.
-pub fn best_line(points: [Point], candidates: [Point], slack: Int, allowed: Range) -> Line? {
+pub fn best_line(points: [Point], candidates: [Point], max_miss_ms: Int, allowed: Range) -> Line? {
   var best: Line? = none, most = 0
   for candidate in spread(candidates, pivots_tried) {
     pivot = Pivot.of([candidate])
-    for tally in pivot.tally(points, slack, allowed) {
+    for tally in pivot.tally(points, max_miss_ms, allowed) {
       if tally.fitted > most {
         best = Line { pivot, header: tally.headers.middle() }
         most = tally.fitted

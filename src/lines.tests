@@ -22,12 +22,12 @@ test "a tally matches trying each header" (first: (Small, Small), rest: List<(Sm
   files = rest.map(((bytes, seconds)) => (Int(bytes), Int(seconds)))
   points = points_of(files)
   pivot = Pivot.of(points_of([(first.0, first.1)]))
-  slack = each(0, 1999)
-  tallies = pivot.tally(points, slack, Range { low: 2, high: 50 })
+  max_miss_ms = each(0, 1999)
+  tallies = pivot.tally(points, max_miss_ms, Range { low: 2, high: 50 })
   for header in 0..60 {
     found = tallies.filter(tally => tally.headers.has(header)).sum(tally => tally.fitted)
     expected =
-      points.count(point => 2 <= header <= 50 and Line { pivot, header }.fits(point, slack))
+      points.count(point => 2 <= header <= 50 and Line { pivot, header }.fits(point, max_miss_ms))
     expect found == expected
   }
 }

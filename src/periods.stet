@@ -254,8 +254,8 @@ fn first_file_after_change(
     bytes = recordings[file].bytes
     duration = old_fit.likeliest().line.duration(bytes)
     overrun = recordings[file].start + duration - recordings[file + 1].start
-    is_too_long =
-      overrun >= old_fit.tolerance or (before_losses.has(file) and overrun > -3 * old_fit.tolerance)
+    is_too_long = overrun >= old_fit.end_error_ms
+      or (before_losses.has(file) and overrun > -3 * old_fit.end_error_ms)
     if is_too_long and new_fit.likeliest().line.duration(bytes) < duration { return file }
   }
 

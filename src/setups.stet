@@ -27,7 +27,7 @@ pub type Timekeeping = no_drift | steady_drift | uneven_drift
 pub data Trial {
   rate_step: Int,
   headers: Range,
-  slack: Int?,  // in milliseconds, or none if it had to fit to the byte
+  max_miss_ms: Int?,  // none if it had to fit to the byte
 }
 
 pub data Fit {
@@ -36,7 +36,7 @@ pub data Fit {
   unlisted_rates: Range? = none,  // these fit too, but are too many to list
   timekeeping: Timekeeping = :no_drift,
   extremes: List<Line>,  // between them, these give any file its shortest and longest duration
-  tolerance: Int,  // a mismatch of fewer milliseconds than this may be an error in the names
+  end_error_ms: Int,  // a file that misses the next start by less may have run until it
   is_exact: Bool = false,  // nearly all files fit to the byte
   has_exact_names: Bool = false,  // if so, a mismatch of even one sample is real
 } where not setups.is_empty()
@@ -53,9 +53,9 @@ pub spec fn Fit.is_fit_of(self, points: [Point], tolerance: Int, search: Search)
 
   @is_established_by(points, tolerance, search)
     and @tries_enough(points, tolerance, search)
-    and match @trial.slack {
+    and match @trial.max_miss_ms {
       none => @has_every_exact_tie(points)
-      some(slack) => @has_every_close_tie(points, slack, tolerance, search)
+      some(max_miss_ms) => @has_every_close_tie(points, max_miss_ms, tolerance, search)
     }
 }
 
@@ -65,23 +65,23 @@ pub spec fn Fit.is_established_by(self, points: [Point], tolerance: Int, search:
   Setup { rate, line, fitted, .. } = @setups[0]
   leeway = approximate.most_leeway(line.pivot, search.max_drift_ppm, tolerance)
   fitted >= 3
-    and 0 < @tolerance <= 5 * tolerance
-    and if @trial.slack is none {
+    and 0 < @end_error_ms <= 5 * tolerance
+    and if @trial.max_miss_ms is none {
       exact.count_explained(points, rate, line.header) == fitted
         and count_on_time(points, line.pivot, line.header, 0) == fitted
     } else {
-      count_on_time(points, line.pivot, line.header, @tolerance) >= 3
+      count_on_time(points, line.pivot, line.header, @end_error_ms) >= 3
         and approximate.has_rate(line.pivot, rate, line.header, leeway)
     }
 }
 
 // Every whole rate is tried. So is every header, unless one line fits nearly all files to the byte.
 pub spec fn Fit.tries_enough(self, points: [Point], tolerance: Int, search: Search) -> Bool {
-  Trial { rate_step, headers, slack } = @trial
+  Trial { rate_step, headers, max_miss_ms } = @trial
   (any decimals in [1, 10, 100, 1000] {
     rate_step * decimals == 1000 * (search.sample_bytes else 1)
   })
-    and (slack else tolerance) >= tolerance - 1
+    and (max_miss_ms else tolerance) >= tolerance - 1
     and (headers == search.headers or is_only_header(headers, points))
 }
 
@@ -109,20 +109,20 @@ pub spec fn Fit.has_every_exact_tie(self, points: [Point]) -> Bool {
 pub spec fn Fit.has_every_close_tie(
   self,
   points: [Point],
-  slack: Int,
+  max_miss_ms: Int,
   tolerance: Int,
   search: Search,
 ) -> Bool {
   Setup { line, headers, fitted, .. } = @setups[0]
   leeway = approximate.least_leeway(line.pivot, search.max_drift_ppm, tolerance)
   (any header: Int {
-    headers.has(header) and count_on_time(points, line.pivot, header, slack) == fitted
+    headers.has(header) and count_on_time(points, line.pivot, header, max_miss_ms) == fitted
   })
     and every rate: Int {
       every header: Int {
         if @tries(rate, header)
             and approximate.has_rate(line.pivot, rate, header, leeway)
-            and count_on_time(points, line.pivot, header, slack) >= fitted {
+            and count_on_time(points, line.pivot, header, max_miss_ms) >= fitted {
           @lists(rate, header) or (@unlisted_rates is some(rates) and rates.has(rate))
         }
       }
@@ -173,7 +173,7 @@ pub fn fit(points: [Point], tolerance: Int, search: Search) -> Fit? {
     }
 
     if matches.is_empty() { continue }
-    trial = Trial { rate_step: step, headers: search.headers, slack: none }
+    trial = Trial { rate_step: step, headers: search.headers, max_miss_ms: none }
     found = exact_fit(matches, points, trial, tolerance, search)
     coarse = drifting else return found
     if found.is_exact and oddness(found.likeliest()) < oddness(coarse.likeliest()) { return found }
@@ -248,7 +248,7 @@ fn exact_fit(
   tolerance: Int,
   search: Search,
 ) -> Fit {
-  claim result.trial == trial and result.tolerance == tolerance
+  claim result.trial == trial and result.end_error_ms == tolerance
   claim every each in matches {
     result.lists(each.rate, each.line.header) and each.fitted <= result.setups[0].fitted
   }
@@ -270,7 +270,14 @@ fn exact_fit(
   setups.sort_by(setup => (-setup.fitted, oddness(setup)))
   is_exact = lines.is_nearly_all(setups[0].fitted, points.size)
   has_exact_names = is_exact and not search.has_loose_names
-  Fit { trial, extremes: extremes(setups), setups, tolerance, is_exact, has_exact_names }
+  Fit {
+    trial,
+    extremes: extremes(setups),
+    setups,
+    end_error_ms: tolerance,
+    is_exact,
+    has_exact_names,
+  }
 }
 
 // Also returns whether the likeliest setup's files last a round number of seconds.
@@ -283,19 +290,19 @@ fn approximate_fit(
 ) -> (Fit, Bool)? {
   proved require trend.is_trend_of(points, headers)
   claim if result is some((rough, _)) {
-    rough.trial == Trial { rate_step: step, headers, slack: trend.slack }
+    rough.trial == Trial { rate_step: step, headers, max_miss_ms: trend.max_miss_ms }
       and rough.is_established_by(points, trend.clocks.tolerance, search)
-      and rough.has_every_close_tie(points, trend.slack, trend.clocks.tolerance, search)
+      and rough.has_every_close_tie(points, trend.max_miss_ms, trend.clocks.tolerance, search)
   }
 
   found = trend.matches(step, search.max_drift_ppm)
   var ranked = found.listed.map(each => (each.unit, with_drift(each, trend)))
   spec unsorted = ranked
   ranked.sort_by(((unit, setup)) => (-(unit else 0), oddness(setup)))
-  tolerance = trend.slack + 1 + trend.clocks.tolerance / 2  // The header is a guess too.
+  end_error_ms = trend.max_miss_ms + 1 + trend.clocks.tolerance / 2  // The header is a guess too.
 
   // A setup that fits only two files may be listed as a near tie, but can't come first.
-  first = try ranked.find_where(((_, setup)) => setup.fits_three_of(points, tolerance))
+  first = try ranked.find_where(((_, setup)) => setup.fits_three_of(points, end_error_ms))
   ranked.insert(0, ranked.remove(first))
   prove is_permutation(ranked, unsorted)
   prove every at, each in found.listed {
@@ -319,12 +326,12 @@ fn approximate_fit(
   }
 
   rough = Fit {
-    trial: Trial { rate_step: step, headers, slack: trend.slack },
+    trial: Trial { rate_step: step, headers, max_miss_ms: trend.max_miss_ms },
     extremes: extremes(setups),
     setups,
     unlisted_rates: found.unlisted_rates,
     timekeeping,
-    tolerance,
+    end_error_ms,
   }
 
   (rough, unit is not none)
@@ -337,14 +344,14 @@ fn timekeeping_of(setup: Setup, trend: Trend, in_whole_seconds: Bool) -> Timekee
   if clocks.is_steady(setup.rate, setup.line.header) { :steady_drift } else { :uneven_drift }
 }
 
-fn Setup.fits_three_of(self, points: [Point], tolerance: Int) -> Bool {
+fn Setup.fits_three_of(self, points: [Point], max_miss_ms: Int) -> Bool {
   claim result
-    == (@fitted >= 3 and count_on_time(points, @line.pivot, @line.header, tolerance) >= 3)
+    == (@fitted >= 3 and count_on_time(points, @line.pivot, @line.header, max_miss_ms) >= 3)
 
   if @fitted < min_files { return false }
   var fitting = 0
   for point in points {
-    if @line.fits(point, tolerance) { fitting += 1 }
+    if @line.fits(point, max_miss_ms) { fitting += 1 }
     if fitting == min_files { return true }
   }
 
@@ -397,11 +404,11 @@ pub fn Fit.likeliest(self) -> Setup { @setups[0] }
 pub fn Fit.fits(self, point: Point) -> Bool {
   claim result == @is_fitted_by(point)
 
-  @likeliest().line.fits(point, @tolerance)
+  @likeliest().line.fits(point, @end_error_ms)
 }
 
 pub spec fn Fit.is_fitted_by(self, point: Point) -> Bool {
-  lines.ends_on_time(point, @setups[0].line.pivot, @setups[0].line.header, @tolerance)
+  lines.ends_on_time(point, @setups[0].line.pivot, @setups[0].line.header, @end_error_ms)
 }
 
 // Whether the likeliest setup leads another only because one file fits it to the byte.
@@ -416,6 +423,6 @@ pub fn Fit.runs_until(self, bytes: Int, ms: Int, sample_bytes: Int) -> Bool {
   // Dividing this by the line's payload gives milliseconds, and by its time gives bytes.
   mismatch = (ms * line.payload() - (bytes - line.header) * line.pivot.ms).abs()
   bytes > line.header
-    and mismatch < @tolerance * line.payload()
+    and mismatch < @end_error_ms * line.payload()
     and (not @has_exact_names or mismatch < sample_bytes * line.pivot.ms)
 }

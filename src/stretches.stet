@@ -25,11 +25,11 @@ pub spec fn are_parts_of(stretches: [Stretch], points: [Point]) -> Bool {
     }
 }
 
-fn Stretch.of(line: Line, points: [Point], slack: Int) -> Stretch? {
+fn Stretch.of(line: Line, points: [Point], max_miss_ms: Int) -> Stretch? {
   proved require is_series(points)
   claim if result is some(stretch) { are_among(stretch.fitted, points) }
 
-  fitted = points.filter(point => line.fits(point, slack))
+  fitted = points.filter(point => line.fits(point, max_miss_ms))
   if fitted.size >= min_files { Stretch { line, fitted } } else { none }
 }
 
@@ -39,12 +39,12 @@ pub fn divide(points: [Point], tolerance: Int, headers: Range) -> List<Stretch> 
   claim are_parts_of(result, points)
 
   // Both a file and the pivot that it's compared with may be off.
-  slack = 2 * (tolerance - 1)
-  rough = find(points, slack, headers)
+  max_miss_ms = 2 * (tolerance - 1)
+  rough = find(points, max_miss_ms, headers)
 
-  // A small change of header hides in that slack, but shows if the files fit to the byte.
+  // A small change of header hides in that margin, but shows if the files fit to the byte.
   var stretches = List<Stretch>()
-  edges = boundaries(rough, points, slack)
+  edges = boundaries(rough, points, max_miss_ms)
   for at, stretch in rough {
     invariant are_parts_of(stretches, points)
     invariant every done in stretches {
@@ -60,7 +60,7 @@ pub fn divide(points: [Point], tolerance: Int, headers: Range) -> List<Stretch> 
     // If the files keep their length and only their spacing shifts, it's the clock that changed.
     exact.dedup_by(part => part.typical_file().bytes)
     if exact.size > 1 and is_exact {
-      stretches.append(refitted(exact, own, slack, headers))
+      stretches.append(refitted(exact, own, max_miss_ms, headers))
     } else {
       stretches.push(stretch)
     }
@@ -69,22 +69,26 @@ pub fn divide(points: [Point], tolerance: Int, headers: Range) -> List<Stretch> 
   stretches
 }
 
-fn find(points: [Point], slack: Int, headers: Range) -> List<Stretch> {
+fn find(points: [Point], max_miss_ms: Int, headers: Range) -> List<Stretch> {
   proved require is_series(points)
   claim are_parts_of(result, points)
 
   // Each step gives the other better lines to work with.
-  var stretches = without_coincidences(follow(points, slack, headers), points)
+  var stretches = without_coincidences(follow(points, max_miss_ms, headers), points)
   for _ in 0..2 {
-    stretches =
-      merged(refitted(stretches, points, slack, headers), proof_only(points), slack, headers)
+    stretches = merged(
+      refitted(stretches, points, max_miss_ms, headers),
+      proof_only(points),
+      max_miss_ms,
+      headers,
+    )
   }
 
   stretches
 }
 
 // Follows one line until some files in a row miss it, and agree on another.
-fn follow(points: [Point], slack: Int, headers: Range) -> List<Stretch> {
+fn follow(points: [Point], max_miss_ms: Int, headers: Range) -> List<Stretch> {
   proved require is_series(points)
   claim are_parts_of(result, points)
 
@@ -93,7 +97,7 @@ fn follow(points: [Point], slack: Int, headers: Range) -> List<Stretch> {
     invariant misses.size <= done and misses == points[done - misses.size..done]
     invariant are_parts_of(stretches, points[..done - misses.size])
 
-    if not stretches.is_empty() and stretches[stretches.size - 1].add_if_fits(point, slack) {
+    if not stretches.is_empty() and stretches[stretches.size - 1].add_if_fits(point, max_miss_ms) {
       misses.clear()
       continue
     }
@@ -101,11 +105,12 @@ fn follow(points: [Point], slack: Int, headers: Range) -> List<Stretch> {
     misses.push(point)
     recent = misses.last_items(files_watched)
     if recent.size < min_files { continue }
-    line = lines.best_line(recent, recent, slack, headers) else continue
-    if Stretch.of(line, recent, slack) is none { continue }
-    next = Stretch.of(line, misses, slack) else panic("the recent files are among the misses")
+    line = lines.best_line(recent, recent, max_miss_ms, headers) else continue
+    if Stretch.of(line, recent, max_miss_ms) is none { continue }
+    next = Stretch.of(line, misses, max_miss_ms) else panic("the recent files are among the misses")
     misses.clear()
-    if stretches.is_empty() or not stretches[stretches.size - 1].absorb(next, slack, headers) {
+    if stretches.is_empty()
+        or not stretches[stretches.size - 1].absorb(next, max_miss_ms, headers) {
       stretches.push(next)
     }
   }
@@ -113,38 +118,42 @@ fn follow(points: [Point], slack: Int, headers: Range) -> List<Stretch> {
   stretches
 }
 
-fn Stretch.add_if_fits(edit self, point: Point, slack: Int) -> Bool {
+fn Stretch.add_if_fits(edit self, point: Point, max_miss_ms: Int) -> Bool {
   proved require come_before(@fitted, [point])
   claim @fitted == if result { old @fitted + [point] } else { old @fitted }
 
-  if not @line.fits(point, slack) { return false }
+  if not @line.fits(point, max_miss_ms) { return false }
   @fitted.push(point)
   true
 }
 
-fn Stretch.absorb(edit self, next: Stretch, slack: Int, headers: Range) -> Bool {
+fn Stretch.absorb(edit self, next: Stretch, max_miss_ms: Int, headers: Range) -> Bool {
   proved require come_before(@fitted, next.fitted)
   claim result or identical(self, old self)
   claim if result { @fitted == old @fitted + next.fitted }
 
-  @line = common_line(self, next, slack, headers) else return false
+  @line = common_line(self, next, max_miss_ms, headers) else return false
   @fitted.extend(next.fitted)
   true
 }
 
 // A line through similar files has a header that is only a guess, so files of another length can
 // miss it although nothing has changed. Then there's another line that fits both.
-fn common_line(earlier: Stretch, later: Stretch, slack: Int, headers: Range) -> Line? {
+fn common_line(earlier: Stretch, later: Stretch, max_miss_ms: Int, headers: Range) -> Line? {
   (before, after) =
     (lines.spread(earlier.fitted, files_compared), lines.spread(later.fitted, files_compared))
   both = before + after
-  line = try lines.best_line(both, both, slack, headers)
-  if fits_most_of(line, before, slack) and fits_most_of(line, after, slack) { line } else { none }
+  line = try lines.best_line(both, both, max_miss_ms, headers)
+  if fits_most_of(line, before, max_miss_ms) and fits_most_of(line, after, max_miss_ms) {
+    line
+  } else {
+    none
+  }
 }
 
 // A few of a stretch's files may have fitted its line by luck, even if it has only three.
-fn fits_most_of(line: Line, points: [Point], slack: Int) -> Bool {
-  points.count(point => line.fits(point, slack)) >= points.size * 7 / 8
+fn fits_most_of(line: Line, points: [Point], max_miss_ms: Int) -> Bool {
+  points.count(point => line.fits(point, max_miss_ms)) >= points.size * 7 / 8
 }
 
 // Among many files that start and stop at random, a few lie on a line by chance. So a stretch needs
@@ -190,12 +199,12 @@ pub fn position(point: Point, points: [Point]) -> Int {
 fn merged(
   take stretches: List<Stretch>,
   points: ProofOnly<[Point]>,
-  slack: Int,
+  max_miss_ms: Int,
   headers: Range,
 ) -> List<Stretch> {
   proved require are_parts_of(stretches, points)
   claim are_parts_of(result, points)
-  claim every_change_is_shown(result, slack)
+  claim every_change_is_shown(result, max_miss_ms)
 
   var kept = List<Stretch>()
   for done, stretch in take stretches {
@@ -206,9 +215,10 @@ fn merged(
       invariant are_parts_of(kept + [later] + (old stretches)[done + 1..], points)
 
       var earlier = kept.pop() else break
-      if later.adds_nothing_to(earlier, slack) or earlier.absorb(later, slack, headers) {
+      if later.adds_nothing_to(earlier, max_miss_ms)
+          or earlier.absorb(later, max_miss_ms, headers) {
         later = earlier
-      } else if not earlier.adds_nothing_to(later, slack) {
+      } else if not earlier.adds_nothing_to(later, max_miss_ms) {
         kept.push(earlier)
         break
       }
@@ -221,34 +231,34 @@ fn merged(
 }
 
 // On each side of a change, three files fit their own line and not the other.
-spec fn every_change_is_shown(stretches: [Stretch], slack: Int) -> Bool {
+spec fn every_change_is_shown(stretches: [Stretch], max_miss_ms: Int) -> Bool {
   every at in 1..stretches.size {
-    unexplained(stretches[at].fitted, stretches[at - 1].line, slack) >= 3
-      and unexplained(stretches[at - 1].fitted, stretches[at].line, slack) >= 3
+    unexplained(stretches[at].fitted, stretches[at - 1].line, max_miss_ms) >= 3
+      and unexplained(stretches[at - 1].fitted, stretches[at].line, max_miss_ms) >= 3
   }
 }
 
-spec fn unexplained(points: [Point], line: Line, slack: Int) -> Int {
-  points.count(point => not lines.ends_on_time(point, line.pivot, line.header, slack))
+spec fn unexplained(points: [Point], line: Line, max_miss_ms: Int) -> Int {
+  points.count(point => not lines.ends_on_time(point, line.pivot, line.header, max_miss_ms))
 }
 
 // One short file and two ordinary ones often lie on a line, so the ordinary ones don't count.
-fn Stretch.adds_nothing_to(self, neighbor: Stretch, slack: Int) -> Bool {
-  claim result or unexplained(@fitted, neighbor.line, slack) >= 3
+fn Stretch.adds_nothing_to(self, neighbor: Stretch, max_miss_ms: Int) -> Bool {
+  claim result or unexplained(@fitted, neighbor.line, max_miss_ms) >= 3
 
   var own_files = 0
   for point in @fitted {
-    if not neighbor.line.fits(point, slack) { own_files += 1 }
-    if own_files >= min_files { return @is_out_of_step_with(neighbor, slack) }
+    if not neighbor.line.fits(point, max_miss_ms) { own_files += 1 }
+    if own_files >= min_files { return @is_out_of_step_with(neighbor, max_miss_ms) }
   }
 
   true
 }
 
 // Whether these are the neighbor's usual files, and only their spacing makes them look different.
-fn Stretch.is_out_of_step_with(self, neighbor: Stretch, slack: Int) -> Bool {
+fn Stretch.is_out_of_step_with(self, neighbor: Stretch, max_miss_ms: Int) -> Bool {
   (ours, theirs) = (@typical_file(), neighbor.typical_file())
-  if not neighbor.line.fits(Point { ..theirs, bytes: ours.bytes }, slack) { return false }
+  if not neighbor.line.fits(Point { ..theirs, bytes: ours.bytes }, max_miss_ms) { return false }
   is_smaller = @fitted.size <= neighbor.fitted.size
 
   // If every other file is lost, the rest look like half the rate. So files that are further apart
@@ -266,19 +276,24 @@ fn Stretch.has_run_of(self, files: Int) -> Bool { lines.has_run_of(@fitted, file
 fn Stretch.typical_file(self) -> Point { lines.commonest(lines.spread(@fitted, files_compared))[0] }
 
 // Fits each stretch again, now to all of its files at once.
-fn refitted(stretches: [Stretch], points: [Point], slack: Int, headers: Range) -> List<Stretch> {
+fn refitted(
+  stretches: [Stretch],
+  points: [Point],
+  max_miss_ms: Int,
+  headers: Range,
+) -> List<Stretch> {
   proved require is_series(points)
   claim are_parts_of(result, points)
 
-  edges = boundaries(stretches, points, slack)
+  edges = boundaries(stretches, points, max_miss_ms)
   var fresh = List<Stretch>()
   for at, stretch in stretches {
     invariant are_parts_of(fresh, points[..edges[at]])
 
     own = points[edges[at]..edges[at + 1]]
-    same = Stretch.of(stretch.line, own, slack) else continue
-    line = lines.best_line(own, same.fitted, slack, headers) else same.line
-    fresh.push(match Stretch.of(line, own, slack) {
+    same = Stretch.of(stretch.line, own, max_miss_ms) else continue
+    line = lines.best_line(own, same.fitted, max_miss_ms, headers) else same.line
+    fresh.push(match Stretch.of(line, own, max_miss_ms) {
       some(again) if again.fitted.size >= same.fitted.size => again
       else => same
     })
@@ -289,7 +304,7 @@ fn refitted(stretches: [Stretch], points: [Point], slack: Int, headers: Range) -
 
 // Returns where each stretch begins among the points, and then where the last one ends. A change is
 // noticed late, so each is moved back to where the two lines together fit the most files.
-fn boundaries(stretches: [Stretch], points: [Point], slack: Int) -> List<Int> {
+fn boundaries(stretches: [Stretch], points: [Point], max_miss_ms: Int) -> List<Int> {
   claim result.size == max(stretches.size, 1) + 1
   claim every edge in result { 0 <= edge <= points.size }
   claim every at in 1..stretches.size { result[at] <= position(stretches[at].fitted[0], points) }
@@ -300,8 +315,8 @@ fn boundaries(stretches: [Stretch], points: [Point], slack: Int) -> List<Int> {
     noticed = position(later.fitted[0], points)
     var edge = noticed, gain = 0, best_gain = 0
     for back in reverse edges[at - 1]..noticed {
-      gain += Int(later.line.fits(points[back], slack))
-        - Int(earlier.line.fits(points[back], slack))
+      gain += Int(later.line.fits(points[back], max_miss_ms))
+        - Int(earlier.line.fits(points[back], max_miss_ms))
       if gain > best_gain { (edge, best_gain) = (back, gain) }
     }
 

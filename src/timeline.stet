@@ -94,7 +94,7 @@ pub spec fn Timeline.has_files_of(self, period: Period, end: Int, recordings: [R
 }
 
 // The file's whole samples last until `end` under the period's likeliest setup, within its
-// tolerance.
+// error.
 pub spec fn is_end_of(end: Int, recordings: [Recording], file: Int, period: Period) -> Bool {
   recording = recordings.get(file) else return false
 
@@ -113,8 +113,9 @@ pub spec fn is_end_of(end: Int, recordings: [Recording], file: Int, period: Peri
   error = (end - recording.start) * payload - held
 
   // Every setup that's established meets this condition.
-  if payload > 0 and fit.tolerance > 0 {
-    error < fit.tolerance * payload and (-error < fit.tolerance * payload or end == time.max_millis)
+  if payload > 0 and fit.end_error_ms > 0 {
+    error < fit.end_error_ms * payload
+      and (-error < fit.end_error_ms * payload or end == time.max_millis)
   }
 }
 
