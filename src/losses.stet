@@ -1,14 +1,42 @@
-// Tells lost files from a slower rate.
+// Tells lost files, and a clock that was set back, from another rate.
 //
-// If every other file is lost, the rest lie on the line of half the rate. That line may have more
-// files than the true one, or the only three in a row, so comparing stretches can't settle it. This
-// looks at the spacings of like files instead, whichever stretches they fell into.
+// Files of the usual length at another spacing lie on the line of another rate. Two checks keep
+// that from passing for a setup. Each is for its own input, and such files make a setup only if
+// both let them.
+// - `is_out_of_step` is for a stretch that's next to the true setup's, whatever their spacings.
+//   It's asked while a history is divided. Only it catches stops that last no whole number of
+//   files, and the faster rate that a clock makes by being set back.
+// - `find` is for spacings that are whole multiples of a closer one, whichever stretches their
+//   files fell into. Only it catches losses that outnumber the unbroken files, or that leave those
+//   no stretch. It's asked after each division, which is then made again without the files it
+//   names.
 import ./bursts
 import ./lines { Point, Range, min_files }
-import ./stretches { Stretch, files_beyond_chance, files_to_slow_down, position }
+import ./stretches { Stretch, files_beyond_chance, position }
+
+// Files that keep their length but are further apart are gaps, until there are this many in a row.
+const files_to_slow_down = 10
 
 // Like files with more than this many others between them are judged apart.
 const max_files_between = 32
+
+// Whether the stretch has the neighbor's usual files, and only their spacing makes them look
+// different.
+pub fn is_out_of_step(stretch: Stretch, neighbor: Stretch, max_miss_ms: Int) -> Bool {
+  (ours, theirs) = (stretch.typical_file(), neighbor.typical_file())
+  if not neighbor.line.fits(Point { ..theirs, bytes: ours.bytes }, max_miss_ms) { return false }
+  is_smaller = stretch.fitted.size <= neighbor.fitted.size
+
+  // Files that are further apart count as gaps, unless that goes on longer than luck would have it.
+  if ours.ms > theirs.ms {
+    return is_smaller and not stretch.has_run_of(files_to_slow_down)
+  }
+
+  // After a clock is set back, new files fall between the old, and every other one looks faster.
+  ours.ms < theirs.ms
+    and not stretch.has_run_of(min_files)
+    and (is_smaller or neighbor.has_run_of(files_to_slow_down))
+}
 
 // `owners` has the stretch that each point fits, if there is one.
 data Division {
@@ -106,8 +134,9 @@ fn Division.is_another_setups(self, at: Int, model: Int) -> Bool {
       or bursts.has_like_lengths(fitted.map(file => file.bytes)))
 }
 
-// Whether it's one of enough files in a row with its spacing to make a slower setup. They're held
-// against each other, since rounded names may put only some of them at a multiple of a model's.
+// Whether it's one of enough files in a row with its spacing to make a slower setup. They needn't
+// be in a stretch. They're held against each other, since rounded names may put only some of them
+// at a multiple of a model's.
 fn Division.is_in_a_long_run(self, at: Int) -> Bool {
   var files = 1
   for step in [-1, 1] {
@@ -147,7 +176,8 @@ fn Division.makes_a_setup(self, close: [Member], group: Group) -> Bool {
 }
 
 // After a clock is set back, new files fall between the old, so each close spacing and one beside
-// it add up to the true one. Losses can do that too, but many of them aren't so regular.
+// it add up to the true one. Losses can do that too, but many of them aren't so regular. This only
+// keeps `find` from taking the true spacing for losses, and leaves the rest to `is_out_of_step`.
 fn Division.is_interleaved(self, close: [Member], wide: [Member]) -> Bool {
   if wide.sum(member => member.spacings - 1) < files_to_slow_down { return false }
   widest = wide.max_by(member => member.spacings) else panic("some files were lost")

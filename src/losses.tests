@@ -111,6 +111,24 @@ test "wider spacings are gaps until ten in a row are the same" {
   }
 }
 
+// No spacing is a multiple of another, so this is for `is_out_of_step` alone.
+test "stops of half a file are gaps too, until ten in a row are the same" {
+  in_a_row = each(4, 9, 10)
+  var post = Recorder {}
+  post.record(10m, 12)
+  for _ in 0..in_a_row {
+    post.record(10m)
+    post.pause(5m)
+  }
+
+  post.record(10m, 13)
+
+  station = surveyed(post.files, search)
+  expect rates(station).size == if in_a_row < 10 { 1 } else { 3 }
+  expect station.breaks.size == if in_a_row < 10 { in_a_row } else { 0 }
+  expect station.breaks.all(found => found.kind == :gap and found.seconds.likeliest == 300)
+}
+
 test "many losses are gaps too, if they never come ten in a row" {
   nine = List.filled(9, 1)
   counts = each(List.filled(5, 0) + nine + [2] + nine + [2] + nine, [0, 1].repeat(20))

@@ -1,11 +1,9 @@
 // Divides a station's history into stretches whose files lie on one line.
 import ./lines { Line, Point, Range, are_among, come_before, is_series, min_files }
+import ./losses
 
 // This many in a row don't lie on a line by chance.
 pub const files_beyond_chance = 5
-
-// Files that keep their length but are further apart are gaps, until there are this many in a row.
-pub const files_to_slow_down = 10
 
 const files_watched = 5    // A new line has to fit three of this many files in a row.
 const files_compared = 32  // This many stand for a stretch when it's compared with another.
@@ -249,31 +247,17 @@ fn Stretch.adds_nothing_to(self, neighbor: Stretch, max_miss_ms: Int) -> Bool {
   var own_files = 0
   for point in @fitted {
     if not neighbor.line.fits(point, max_miss_ms) { own_files += 1 }
-    if own_files >= min_files { return @is_out_of_step_with(neighbor, max_miss_ms) }
+    if own_files >= min_files { return losses.is_out_of_step(self, neighbor, max_miss_ms) }
   }
 
   true
 }
 
-// Whether these are the neighbor's usual files, and only their spacing makes them look different.
-fn Stretch.is_out_of_step_with(self, neighbor: Stretch, max_miss_ms: Int) -> Bool {
-  (ours, theirs) = (@typical_file(), neighbor.typical_file())
-  if not neighbor.line.fits(Point { ..theirs, bytes: ours.bytes }, max_miss_ms) { return false }
-  is_smaller = @fitted.size <= neighbor.fitted.size
+pub fn Stretch.has_run_of(self, files: Int) -> Bool { lines.has_run_of(@fitted, files) }
 
-  // If every other file is lost, the rest look like half the rate. So files that are further apart
-  // count as gaps, unless that goes on for longer than luck would have it.
-  if ours.ms > theirs.ms { return is_smaller and not @has_run_of(files_to_slow_down) }
-
-  // After a clock is set back, new files fall between the old, and every other one looks faster.
-  ours.ms < theirs.ms
-    and not @has_run_of(min_files)
-    and (is_smaller or neighbor.has_run_of(files_to_slow_down))
+pub fn Stretch.typical_file(self) -> Point {
+  lines.commonest(lines.spread(@fitted, files_compared))[0]
 }
-
-fn Stretch.has_run_of(self, files: Int) -> Bool { lines.has_run_of(@fitted, files) }
-
-fn Stretch.typical_file(self) -> Point { lines.commonest(lines.spread(@fitted, files_compared))[0] }
 
 // Fits each stretch again, now to all of its files at once.
 fn refitted(
