@@ -6,10 +6,15 @@ import ./lines { Point, Range }
 import ./losses
 import ./samples { Samples }
 import ./setups { Fit, Search }
-import ./stretches
+import ./stretches { Stretch }
 
 // Keeps the arithmetic within 128 bits. It's a gigabyte a second.
 const max_bytes_per_ms = 1_000_000
+
+// A file before one lost file is known by twice the usual spacing, give or take three errors: its
+// own, and the usual spacing's twice. So a setup that has it end within that many of the next start
+// explains the whole spacing, and would hide the loss.
+const errors_in_a_loss = 3
 
 // Files are numbered by their place in the station's series.
 pub data Period {
@@ -134,6 +139,15 @@ fn Period.is_bare_headers_of(self, other: Period) -> Bool {
   not @fitted.is_empty() and @fitted.all(point => fit.likeliest().headers.has(point.bytes))
 }
 
+// Why a file is no evidence of a setup.
+type Reason =
+  | before_a_loss
+  | in_a_burst_of_the_old_setup
+  | in_a_burst_of_the_new_setup  // only the setup after the burst explains it
+
+// The files that still count as evidence, and those that were set aside, by their numbers.
+data Sifted { kept: List<Point>, set_aside: Map<Int, Reason> = Map() }
+
 fn divide(
   recordings: [Recording],
   points: [Point],
@@ -144,29 +158,95 @@ fn divide(
   claim is_history_of(result, recordings)
   claim every period in result { period.is_established(recordings, tolerance, search) }
 
-  all = Range { low: 0, high: recordings.size - 1 }
-  var kept = copy points, all_settled = List<Settled>(), for_next_setup = Set<Int>()
-  var before_losses = Set<Int>()
-  loop {
-    invariant is_series_of(kept, recordings)
-
-    found = stretches.divide(kept, tolerance, search.headers)
-    widely_spaced = losses.find(found, kept, tolerance, search.headers)
-    if not widely_spaced.is_empty() {
-      kept.retain(point => not widely_spaced.has(point.file))
-      before_losses.add_all(widely_spaced)
-      continue
-    }
-
-    all_settled = changes.settle(found, kept, all, tolerance, search)
-    Bursts { stopped, for_next } =
-      bursts.find(found, all_settled, recordings[all.high].bytes, search)
-    if stopped.is_empty() { break }
-
-    // Without a burst, its neighbors may be one setup, or other brief files may pass for another.
-    kept.retain(point => not stopped.has(point.file))
-    for_next_setup.add_all(for_next)
+  var sifted = Sifted { kept: points }
+  settled = sifted.settle_without_bursts(recordings, tolerance, search)
+  if settled.is_empty() {
+    all = all_files(recordings)
+    return [Period { files: all, sure: all, fitted: [], fit: none }]
   }
+
+  build_periods(recordings, settled, sifted, proof_only(tolerance), search)
+}
+
+fn all_files(recordings: [Recording]) -> Range { Range { low: 0, high: recordings.size - 1 } }
+
+// The stretches rest on `points`, are in order, and go from the first recording to the last.
+spec fn are_settled_from(
+  settled: [Settled],
+  points: [Point],
+  recordings: [Recording],
+  tolerance: Int,
+  search: Search,
+) -> Bool {
+  is_series_of(points, recordings)
+    and (every each in settled {
+      changes.rests_on(each.fit, each.fitted, points, tolerance, search)
+    })
+    and changes.are_judged_in_order(settled, points)
+    and (settled.is_empty()
+      or (settled[0].own.low == 0 and settled[settled.size - 1].own.high == recordings.size - 1))
+}
+
+// Without a burst, its neighbors may be one setup, or other brief files may pass for another. So
+// this starts again until none is left.
+fn Sifted.settle_without_bursts(
+  edit self,
+  recordings: [Recording],
+  tolerance: Int,
+  search: Search,
+) -> List<Settled> {
+  proved require is_series_of(@kept, recordings)
+  claim are_settled_from(result, @kept, recordings, tolerance, search)
+
+  all = all_files(recordings)
+  loop {
+    invariant is_series_of(@kept, recordings)
+
+    found = @divide_without_losses(tolerance, search.headers)
+    settled = changes.settle(found, @kept, all, tolerance, search)
+    Bursts { stopped, for_next } = bursts.find(found, settled, recordings[all.high].bytes, search)
+    if stopped.is_empty() { return settled }
+    @kept.retain(point => not stopped.has(point.file))
+    for file in stopped {
+      @set_aside[file] = if for_next.has(file) {
+        :in_a_burst_of_the_new_setup
+      } else {
+        :in_a_burst_of_the_old_setup
+      }
+    }
+  }
+}
+
+// Losses are looked for only as far as another setup, which may itself have been made by losses. So
+// this starts again until it finds no more.
+fn Sifted.divide_without_losses(edit self, tolerance: Int, headers: Range) -> List<Stretch> {
+  proved require lines.is_series(@kept)
+  claim lines.is_series(@kept) and lines.are_among(@kept, old @kept)
+  claim stretches.are_parts_of(result, @kept)
+
+  loop {
+    invariant lines.is_series(@kept) and lines.are_among(@kept, old @kept)
+
+    found = stretches.divide(@kept, tolerance, headers)
+    before_losses = losses.find(found, @kept, tolerance, headers)
+    if before_losses.is_empty() { return found }
+    @kept.retain(point => not before_losses.has(point.file))
+    for file in before_losses { @set_aside[file] = :before_a_loss }
+  }
+}
+
+// Makes a period of each stretch, and gives each file between two of them to one or the other.
+fn build_periods(
+  recordings: [Recording],
+  take all_settled: List<Settled>,
+  sifted: Sifted,
+  tolerance: ProofOnly<Int>,
+  search: Search,
+) -> List<Period> {
+  proved require drive.is_in_order(recordings), not all_settled.is_empty()
+  proved require are_settled_from(all_settled, sifted.kept, recordings, tolerance, search)
+  claim is_history_of(result, recordings)
+  claim every period in result { period.is_established(recordings, tolerance, search) }
 
   spec turns = all_settled
   var periods = List<Period>()
@@ -190,16 +270,14 @@ fn divide(
     period.samples = period.infer_samples(recordings, search)
     if not periods.is_empty() {
       edit earlier = periods[periods.size - 1]
-      period.files.low =
-        first_file_after_change(recordings, earlier, period, for_next_setup, before_losses)
+      period.files.low = first_file_after_change(recordings, earlier, period, sifted.set_aside)
       earlier.files.high = period.files.low - 1
     }
 
     periods.push(period)
   }
 
-  if not periods.is_empty() { return periods }
-  [Period { files: all, sure: all, fitted: [], fit: none }]
+  periods
 }
 
 fn Period.infer_samples(self, recordings: [Recording], search: Search) -> Samples? {
@@ -243,19 +321,19 @@ fn first_file_after_change(
   recordings: [Recording],
   earlier: Period,
   later: Period,
-  for_next_setup: Set<Int>,
-  before_losses: Set<Int>,
+  set_aside: Map<Int, Reason>,
 ) -> Int {
   claim result == later.files.low or earlier.files.high < result < later.files.low
 
   for file in earlier.files.high + 1..later.files.low {
-    if for_next_setup.has(file) { return file }
+    reason = set_aside.get(file)
+    if reason == :in_a_burst_of_the_new_setup { return file }
     (some(old_fit), some(new_fit)) = (earlier.fit, later.fit) else continue
     bytes = recordings[file].bytes
     duration = old_fit.likeliest().line.duration(bytes)
     overrun = recordings[file].start + duration - recordings[file + 1].start
-    is_too_long = overrun >= old_fit.end_error_ms
-      or (before_losses.has(file) and overrun > -3 * old_fit.end_error_ms)
+    hides_a_loss = reason == :before_a_loss and overrun > -errors_in_a_loss * old_fit.end_error_ms
+    is_too_long = overrun >= old_fit.end_error_ms or hides_a_loss
     if is_too_long and new_fit.likeliest().line.duration(bytes) < duration { return file }
   }
 
