@@ -4,7 +4,7 @@
 // through them. A header picks one such line, and a nominal rate then gives the drift.
 part proofs/approximate
 
-import ./drift { Clocks }
+import ./drift { Clocks, Drift }
 import ./exact { rate_scale }
 import ./lines { Line, Pivot, Point, Range, Tally, count_on_time, min_files }
 
@@ -115,25 +115,17 @@ fn trend_through(
   good = tallies.filter(tally => tally.fitted >= most - 1)
   headers = good[0].headers.joined(good[good.size - 1].headers)
   if most < min_files { return none }
-  usual_clocks = stepping_files(regular, grid).map(usual => Clocks.of(usual, tolerance))
+  usual_clocks = if grid.spacing == 0 {
+    Clocks.of_usual_files(regular, grid.bytes, tolerance)
+  } else {
+    none
+  }
+
   Trend { clocks, usual_clocks, max_miss_ms, tallies: good, headers, grid }
 }
 
-// Returns the files of the usual length, if there are others and if their names take steps. One
-// step may be just a stop.
-fn stepping_files(points: [Point], grid: Grid) -> List<Point>? {
-  if grid.spacing != 0 { return none }
-  usual = points.filter(point => grid.has(point.bytes))
-  if not min_files <= usual.size < points.size { return none }
-  if usual.size - lines.kinds(usual)[0].files > 1 { usual } else { none }
-}
-
-// Returns the files that show a drift under this setup, if any do. Under a wrong rate, one file of
-// another length can be off by as much as all the usual ones gain, which mustn't hide their drift.
-pub fn Trend.drifting_clocks(self, rate: Int, header: Int, in_whole_seconds: Bool) -> Clocks? {
-  if @clocks.has_drift(rate, header, in_whole_seconds) { return @clocks }
-  usual = try @usual_clocks
-  if in_whole_seconds and usual.has_drift(rate, header, in_whole_seconds) { usual } else { none }
+pub fn Trend.drift_under(self, rate: Int, header: Int, in_whole_seconds: Bool) -> Drift {
+  Drift.of(@clocks, @usual_clocks, rate, header, in_whole_seconds)
 }
 
 // Besides the rounding of names, one of the files may be a moment short.

@@ -1,3 +1,4 @@
+import ./drift { Timekeeping }
 import ./recorder { Recorder }
 
 type FileNumber = Int where 0 <= it < 9
@@ -106,7 +107,7 @@ test "a setup is reported only if the files that it finally rests on fit it" {
   expect described(post) == ["0-3 unknown", "4-6 unknown"]
 }
 
-fn likeliest_with_header(post: Recorder) -> (Int, setups.Timekeeping) {
+fn likeliest_with_header(post: Recorder) -> (Int, Timekeeping) {
   fit = find(post.files, 1000, Search { headers: Range.only(post.header) })[0].fit
     else panic("there's a setup")
   (fit.likeliest().rate, fit.timekeeping)

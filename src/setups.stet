@@ -1,5 +1,6 @@
 // Works out which setups explain a stretch of files, and how long a file lasts under them.
 import ./approximate { Trend }
+import ./drift { Timekeeping }
 import ./exact
 import ./lines { Line, Point, Range, count_on_time, min_files }
 
@@ -20,9 +21,6 @@ pub data Setup {
   drifts: Range = Range.only(0),  // with any of the headers
 }
 
-// How the likeliest setup has the names' clock behave.
-pub type Timekeeping = no_drift | steady_drift | uneven_drift
-
 // Which setups were tried, and how a file had to fit one to be counted.
 pub data Trial {
   rate_step: Int,
@@ -32,9 +30,9 @@ pub data Trial {
 
 pub data Fit {
   trial: Trial,
-  setups: List<Setup>,            // the likeliest first
+  setups: List<Setup>,  // the likeliest first
   unlisted_rates: Range? = none,  // these fit too, but are too many to list
-  timekeeping: Timekeeping = :no_drift,
+  timekeeping: Timekeeping = :no_drift,  // under the likeliest setup
   extremes: List<Line>,  // between them, these give any file its shortest and longest duration
   end_error_ms: Int,  // a file that misses the next start by less may have run until it
   is_exact: Bool = false,  // nearly all files fit to the byte
@@ -44,8 +42,6 @@ pub data Fit {
 // Rates are tried in whole bytes per second first, or whole samples if their size is given. More
 // decimals are tried only if none fits, or in place of a drift.
 const rate_steps = [1000, 100, 10, 1]
-
-const steps_of_uneven_drift = 10
 
 // All that the report relies on: `points` establish the likeliest setup, and no tie is left out.
 pub spec fn Fit.is_fit_of(self, points: [Point], tolerance: Int, search: Search) -> Bool {
@@ -154,13 +150,15 @@ pub fn fit(points: [Point], tolerance: Int, search: Search) -> Fit? {
     matches = exact.matches(families, points, proof_only(search.headers), step)
     if drifting is none
         and trend is some(known)
-        and not (search.max_drift_ppm == 0 and shows_stops(known, matches, points.size))
+        and not (search.max_drift_ppm == 0
+          and drift.are_short_stops(known.clocks, matches, points.size))
         and approximate_fit(known, points, step, headers, search) is some((rough, is_round)) {
       if matches.first_where(each => lines.is_nearly_all(each.fitted, points.size)) is some(rival) {
-        // Under a slowly drifting clock, nearly all intervals can still be alike.
         if is_round
-            and shows_drift(rough, rival.line, points)
-            and not is_drift_only_in_odd_files(points, tolerance, step, headers, search) {
+            and drift.outweighs_exact_line(rough.timekeeping, rival.line, points, others => {
+              other_trend = try Trend.of(others, tolerance, headers)
+              (try approximate_fit(other_trend, others, step, headers, search)).0.timekeeping
+            }) {
           return rough
         }
       } else if is_round or rough.timekeeping == :no_drift {
@@ -193,45 +191,6 @@ pub fn has_exact_fit(points: [Point], search: Search) -> Bool {
   }
 
   false
-}
-
-// A few short stops can pass for an uneven drift, so that needs many names to miss the exact line.
-fn shows_drift(rough: Fit, exact_line: Line, points: [Point]) -> Bool {
-  if rough.timekeeping != :uneven_drift { return rough.timekeeping == :steady_drift }
-  usual = lines.commonest(points)[0]
-  points.count(point => point.ms != usual.ms and not exact_line.fits(point, 0))
-    >= steps_of_uneven_drift
-}
-
-// Whether nearly all files are alike, and an unbroken series of such files would show no drift. One
-// file and the stop after it can fit another header, under which all the rest seem to drift.
-fn is_drift_only_in_odd_files(
-  points: [Point],
-  tolerance: Int,
-  step: Int,
-  headers: Range,
-  search: Search,
-) -> Bool {
-  lines.Kind { point: usual, files } = lines.kinds(points)[0]
-  steps = points.count(point => point.bytes == usual.bytes) - files
-  if files == points.size or steps > 1 or not lines.is_nearly_all(files, points.size) {
-    return false
-  }
-
-  unbroken = List.filled_by(points.size, file => Point { ..usual, file })
-  trend = Trend.of(unbroken, tolerance, headers) else return false
-  approximate_fit(trend, unbroken, step, headers, search) is some((rough, _))
-    and rough.timekeeping == :no_drift
-}
-
-// Whether the names gain on an exact line in a way that their rounding can't explain. That takes a
-// drift or short stops, though another header may suit the files' average.
-fn shows_stops(trend: Trend, matches: [exact.Match], files: Int) -> Bool {
-  best = matches.max_by(each => each.fitted) else return false
-  (clocks, rate, header) = (trend.clocks, best.rate, best.line.header)
-  clocks.has_drift(rate, header)
-    and clocks.drift(rate, header) > 0
-    and (lines.is_nearly_all(best.fitted, files) or not clocks.is_steady(rate, header))
 }
 
 // If nearly all files fit just one header to the byte, there's no need to allow for others.
@@ -312,7 +271,8 @@ fn approximate_fit(
   }
 
   (unit, likeliest) = ranked[0]
-  timekeeping = timekeeping_of(likeliest, trend, in_whole_seconds: unit is not none)
+  timekeeping =
+    trend.drift_under(likeliest.rate, likeliest.line.header, unit is not none).timekeeping()
 
   setups = ranked.map(((_, setup)) => setup)
   prove every at, entry in ranked { setups[at] == entry.1 }
@@ -337,13 +297,6 @@ fn approximate_fit(
   (rough, unit is not none)
 }
 
-fn timekeeping_of(setup: Setup, trend: Trend, in_whole_seconds: Bool) -> Timekeeping {
-  if setup.drift == 0 { return :no_drift }
-  clocks = trend.drifting_clocks(setup.rate, setup.line.header, in_whole_seconds)
-    else panic("a setup's drift comes from some files")
-  if clocks.is_steady(setup.rate, setup.line.header) { :steady_drift } else { :uneven_drift }
-}
-
 fn Setup.fits_three_of(self, points: [Point], max_miss_ms: Int) -> Bool {
   claim result
     == (@fitted >= 3 and count_on_time(points, @line.pivot, @line.header, max_miss_ms) >= 3)
@@ -363,15 +316,8 @@ fn with_drift(found: approximate.Match, trend: Trend) -> Setup {
   claim result.headers == found.headers and result.fitted == found.fitted
 
   approximate.Match { rate, line, headers, fitted, unit } = found
-  drifting = trend.drifting_clocks(rate, line.header, in_whole_seconds: unit is not none)
-  drift = drifting?.drift(rate, line.header) else 0
-  clocks = drifting else trend.clocks
-  drifts = Range {
-    low: clocks.drift(rate, headers.low) - clocks.drift_error(),
-    high: clocks.drift(rate, headers.high) + clocks.drift_error(),
-  }
-
-  Setup { rate, line, headers, fitted, drift, drifts: drifts.joined(Range.only(drift)) }
+  shown = trend.drift_under(rate, line.header, in_whole_seconds: unit is not none)
+  Setup { rate, line, headers, fitted, drift: shown.ppb, drifts: shown.range(headers) }
 }
 
 // Among lines through one pivot, a file's duration only rises or only falls with the header.

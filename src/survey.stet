@@ -2,11 +2,12 @@
 import json { Json }
 import time
 import ./drive { Listing, Recording, Skipped }
+import ./drift { Timekeeping }
 import ./exact { rate_scale }
 import ./names { ms_per_day }
 import ./periods
 import ./samples { Cut }
-import ./setups { Search, Timekeeping }
+import ./setups { Search }
 import ./summary { Summary }
 import ./timeline { Timeline }
 import ./window { Dates, Window }
