@@ -39,9 +39,33 @@ pub data Fit {
   has_exact_names: Bool = false,  // if so, a mismatch of even one sample is real
 } where not setups.is_empty()
 
-// Rates are tried in whole bytes per second first, or whole samples if their size is given. More
-// decimals are tried only if none fits, or in place of a drift.
-const rate_steps = [1000, 100, 10, 1]
+// Rates are tried in whole bytes per second first, or whole samples if their size is given, and
+// then with one more decimal each time. Like a rate, a step is in thousandths.
+fn Search.rate_steps(self) -> [Int; 4] {
+  unit = @sample_bytes else 1
+  [1000 * unit, 100 * unit, 10 * unit, unit]
+}
+
+// A fit that the files only come close to.
+data RoughFit {
+  fit: Fit,
+  has_round_duration: Bool,  // its likeliest setup has the files last a round number of seconds
+}
+
+// What's worked out about some files once, for the searches at every step.
+type Candidates {
+  points: [Point],
+  tolerance: Int,
+  search: Search,
+  families: List<exact.Family>,
+  rough_headers: Range,  // those that a rough fit may have
+  trend: Trend?,
+}
+  claim exact.are_families_of(@families, @points, @search.headers) and @tolerance > 0
+  claim @rough_headers == @search.headers or is_only_header(@rough_headers, @points)
+  claim if @trend is some(trend) {
+    trend.is_trend_of(@points, @rough_headers) and trend.clocks.tolerance == @tolerance
+  }
 
 // All that the report relies on: `points` establish the likeliest setup, and no tie is left out.
 pub spec fn Fit.is_fit_of(self, points: [Point], tolerance: Int, search: Search) -> Bool {
@@ -74,11 +98,13 @@ pub spec fn Fit.is_established_by(self, points: [Point], tolerance: Int, search:
 // Every whole rate is tried. So is every header, unless one line fits nearly all files to the byte.
 pub spec fn Fit.tries_enough(self, points: [Point], tolerance: Int, search: Search) -> Bool {
   Trial { rate_step, headers, max_miss_ms } = @trial
-  (any decimals in [1, 10, 100, 1000] {
-    rate_step * decimals == 1000 * (search.sample_bytes else 1)
-  })
+  search.is_rate_step(rate_step)
     and (max_miss_ms else tolerance) >= tolerance - 1
     and (headers == search.headers or is_only_header(headers, points))
+}
+
+pub spec fn Search.is_rate_step(self, step: Int) -> Bool {
+  any decimals in [1, 10, 100, 1000] { step * decimals == 1000 * (@sample_bytes else 1) }
 }
 
 pub spec fn is_only_header(headers: Range, points: [Point]) -> Bool {
@@ -138,59 +164,102 @@ pub fn fit(points: [Point], tolerance: Int, search: Search) -> Fit? {
   require tolerance > 0
   claim if result is some(found) { found.is_fit_of(points, tolerance, search) }
 
-  families = exact.families(points, search.headers)
-  headers = certain_header(families, points.size) else search.headers
-  prove headers == search.headers or is_only_header(headers, points)
-  trend = Trend.of(points, tolerance, headers)
-  var drifting: Fit? = none
-  for thousandths in rate_steps {
-    invariant if drifting is some(coarse) { coarse.is_fit_of(points, tolerance, search) }
-
-    step = thousandths * (search.sample_bytes else 1)
-    matches = exact.matches(families, points, proof_only(search.headers), step)
-    if drifting is none
-        and trend is some(known)
-        and not (search.max_drift_ppm == 0
-          and drift.are_short_stops(known.clocks, matches, points.size))
-        and approximate_fit(known, points, step, headers, search) is some((rough, is_round)) {
-      if matches.first_where(each => lines.is_nearly_all(each.fitted, points.size)) is some(rival) {
-        if is_round
-            and drift.outweighs_exact_line(rough.timekeeping, rival.line, points, others => {
-              other_trend = try Trend.of(others, tolerance, headers)
-              (try approximate_fit(other_trend, others, step, headers, search)).0.timekeeping
-            }) {
-          return rough
-        }
-      } else if is_round or rough.timekeeping == :no_drift {
-        return rough
-      } else {
-        // The drift may only be making up for a decimal that the rate lacks.
-        drifting = rough
-        continue
-      }
-    }
-
-    if matches.is_empty() { continue }
-    trial = Trial { rate_step: step, headers: search.headers, max_miss_ms: none }
-    found = exact_fit(matches, points, trial, tolerance, search)
-    coarse = drifting else return found
-    if found.is_exact and oddness(found.likeliest()) < oddness(coarse.likeliest()) { return found }
+  // A finer step is tried only if nothing fits at a coarser one.
+  (candidates, steps) = (Candidates.of(points, tolerance, search), search.rate_steps())
+  for at, step in steps {
+    if take candidates.choose(step, finer_steps: steps[at + 1..]) is some(found) { return found }
   }
 
-  drifting
+  none
+}
+
+// Returns the first kind of fit that there is at this step, in order of preference.
+fn Candidates.choose(self, step: Int, finer_steps: [Int]) -> Fit? {
+  proved require @search.is_rate_step(step),
+    every finer in finer_steps { @search.is_rate_step(finer) }
+  claim if result is some(found) { found.is_fit_of(@points, @tolerance, @search) }
+
+  matches = @exact_matches(step)
+  var rough = @rough_fit(step, matches)
+
+  if matches.first_where(each => lines.is_nearly_all(each.fitted, @points.size)) is some(rival) {
+    // 1. A drift that shows even though nearly all files fit a setup to the byte.
+    if rough.take() is some(drifting) and @outweighs(drifting, rival) { return drifting.fit }
+
+    // 2. That setup.
+    return @fit_to_the_byte(matches, step)
+  }
+
+  if rough.take() is some(close) {
+    // 3. An exact rate with more decimals, in place of a drift that only makes up for them.
+    if @finer_than(close, finer_steps) is some(finer) { return finer }
+
+    // 4. A setup that fits once the names are taken as rounded, or the clock as drifting.
+    return close.fit
+  }
+
+  // 5. A setup that over half of the files fit to the byte.
+  @fit_to_the_byte(matches, step)
 }
 
 // Whether an allowed setup fits most of the files to the byte, and at least three. `fit` may give
 // a rounder one that only comes close.
 pub fn has_exact_fit(points: [Point], search: Search) -> Bool {
   families = exact.families(points, search.headers)
-  for thousandths in rate_steps {
-    step = thousandths * (search.sample_bytes else 1)
-    matches = exact.matches(families, points, proof_only(search.headers), step)
-    if not matches.is_empty() { return true }
+  headers: ProofOnly<Range> = proof_only(search.headers)
+  search.rate_steps().any(step => not exact.matches(families, points, headers, step).is_empty())
+}
+
+fn Candidates.of(points: [Point], tolerance: Int, search: Search) -> Candidates {
+  require tolerance > 0
+
+  families = exact.families(points, search.headers)
+  rough_headers = certain_header(families, points.size) else search.headers
+  trend = Trend.of(points, tolerance, rough_headers)
+  Candidates { points, tolerance, search, families, rough_headers, trend }
+}
+
+fn Candidates.exact_matches(self, step: Int) -> List<exact.Match> {
+  exact.matches(@families, @points, proof_only(@search.headers), step)
+}
+
+fn Candidates.fit_to_the_byte(self, matches: [exact.Match], step: Int) -> Fit? {
+  if matches.is_empty() { return none }
+  trial = Trial { rate_step: step, headers: @search.headers, max_miss_ms: none }
+  exact_fit(matches, @points, trial, @tolerance, @search)
+}
+
+// With no drift allowed, a rough fit mustn't hide the stops that the exact `matches` show.
+fn Candidates.rough_fit(self, step: Int, matches: [exact.Match]) -> RoughFit? {
+  trend = try @trend
+  if @search.max_drift_ppm == 0 and drift.are_short_stops(trend.clocks, matches, @points.size) {
+    return none
   }
 
-  false
+  approximate_fit(trend, @points, step, @rough_headers, @search)
+}
+
+fn Candidates.outweighs(self, rough: RoughFit, rival: exact.Match) -> Bool {
+  rough.has_round_duration
+    and drift.outweighs_exact_line(rough.fit.timekeeping, rival.line, @points, others => {
+      trend = try Trend.of(others, @tolerance, @rough_headers)
+      step = rough.fit.trial.rate_step
+      approximate_fit(trend, others, step, @rough_headers, @search)?.fit.timekeeping
+    })
+}
+
+// A drift that leaves the files with no round duration may stand for a decimal that the rate lacks.
+// Returns a fit at one of the steps that nearly all files fit to the byte, if it's the likelier.
+fn Candidates.finer_than(self, rough: RoughFit, steps: [Int]) -> Fit? {
+  if rough.has_round_duration or rough.fit.timekeeping == :no_drift { return none }
+  for step in steps {
+    finer = @fit_to_the_byte(@exact_matches(step), step) else continue
+    if finer.is_exact and oddness(finer.likeliest()) < oddness(rough.fit.likeliest()) {
+      return finer
+    }
+  }
+
+  none
 }
 
 // If nearly all files fit just one header to the byte, there's no need to allow for others.
@@ -239,16 +308,15 @@ fn exact_fit(
   }
 }
 
-// Also returns whether the likeliest setup's files last a round number of seconds.
 fn approximate_fit(
   trend: Trend,
   points: [Point],
   step: Int,
   headers: Range,
   search: Search,
-) -> (Fit, Bool)? {
+) -> RoughFit? {
   proved require trend.is_trend_of(points, headers)
-  claim if result is some((rough, _)) {
+  claim if result?.fit is some(rough) {
     rough.trial == Trial { rate_step: step, headers, max_miss_ms: trend.max_miss_ms }
       and rough.is_established_by(points, trend.clocks.tolerance, search)
       and rough.has_every_close_tie(points, trend.max_miss_ms, trend.clocks.tolerance, search)
@@ -294,7 +362,7 @@ fn approximate_fit(
     end_error_ms,
   }
 
-  (rough, unit is not none)
+  RoughFit { fit: rough, has_round_duration: unit is not none }
 }
 
 fn Setup.fits_three_of(self, points: [Point], max_miss_ms: Int) -> Bool {
