@@ -16,6 +16,7 @@ pub data Recording {
 }
 
 pub fn Recording.paths(self) -> List<Text> { [@path] + @copies }
+pub fn Recording.last_path(self) -> Str { @copies.last() else @path }
 
 // The recordings are in order of their start, and then of their length. Copies are there just once,
 // so that nothing that's worked out from starts and lengths can be changed by them.

@@ -69,7 +69,7 @@ pub fn of(findings: [Findings], window: Window) -> Summary {
 }
 
 fn describe(name: Str, times: Timeline, percent: Share, window: Window) -> Station {
-  gaps = times.breaks_in(window).filter(found => found.kind == :gap)
+  gaps = times.breaks_in(window).filter(found => found.kind() == :gap)
   longest = gaps.map(gap => gap.length.ms).max()
   Station {
     name,

@@ -65,8 +65,9 @@ pub data Setup {
 // A value under the likeliest setup, and its range under all that fit.
 pub data Estimate<T> { likeliest: T, low: T, high: T }
 
-// `file` is the one before a gap, or the one that starts an overlap. A gap's losses are at that
-// file's likeliest rate. A gap before the first file has `next_file` instead, and no losses.
+// `file` is the one that the timeline's `Place` names, and a gap's losses are at its likeliest
+// rate. A gap comes after the last of that file's copies. One before the first file has `next_file`
+// instead, and no losses.
 pub data Break {
   kind: timeline.BreakKind,
   start: Moment,
@@ -173,9 +174,7 @@ fn describe_station(station: drive.Station, findings: Findings, window: Window?)
 
   (recordings, history, times) = (station.recordings, findings.history, findings.times)
   shown = window else times.extent()
-  var breaks = window.map(days => times.breaks_in(days)) else times.breaks()
-  breaks.append(times.overlaps_of_copies(recordings, history, window))
-  breaks.sort_by(found => found.file)
+  breaks = times.breaks_with_copies(recordings, history, window)
   Station {
     name: station.name,
     recordings: count_files(recordings),
@@ -286,34 +285,37 @@ fn describe_break(
   history: [periods.Period],
   found: timeline.Break,
 ) -> Break {
-  claim result.kind == found.kind and result.start.ms() == found.from
+  claim result.kind == found.kind() and result.start.ms() == found.from
   claim shows(result.seconds, found.length)
   claim if found.length.range.low >= 0 { result.is_in_order() }
 
-  (start, seconds) = (Moment.from_ms(found.from), in_seconds(found.length))
-  file = if found.kind == :gap { found.file - 1 } else { found.file }
-  if file < 0 {
-    return Break { kind: found.kind, start, seconds, next_file: recordings[0].path }
-  }
-
-  // A gap comes after all of a file's copies.
-  Recording { path, copies, .. } = recordings[file]
-  named = if found.kind == :gap { copies.last() } else { found.copy_number.map(at => copies[at]) }
-  period = history[history.partition_point(each => each.files.high < file)]
-  Break {
-    kind: found.kind,
-    start,
-    seconds,
-    file: named else path,
-    lost_bytes: count_lost(found, period, 1),
-    lost_samples: count_lost(found, period, period.samples?.size),
+  (kind, start, seconds) = (found.kind(), Moment.from_ms(found.from), in_seconds(found.length))
+  match found.place {
+    :gap_before_first_file => Break { kind, start, seconds, next_file: recordings[0].path }
+    :overlap_in(file) => Break { kind, start, seconds, file: recordings[file].path }
+    :overlap_in_copy(file, number) => Break {
+      kind,
+      start,
+      seconds,
+      file: recordings[file].copies[number],
+    }
+    :gap_after(file) => {
+      period = history[history.partition_point(each => each.files.high < file)]
+      Break {
+        kind,
+        start,
+        seconds,
+        file: recordings[file].last_path(),
+        lost_bytes: count_lost(found.length.ms, period, 1),
+        lost_samples: count_lost(found.length.ms, period, period.samples?.size),
+      }
+    }
   }
 }
 
-fn count_lost(found: timeline.Break, period: periods.Period, unit_bytes: Int?) -> Int? {
-  if found.kind != :gap { return none }
+fn count_lost(gap_ms: Int, period: periods.Period, unit_bytes: Int?) -> Int? {
   rate = (try period.fit).likeliest().rate
-  found.length.ms.mul_div(rate, rate_scale * (try unit_bytes), :half_even)
+  gap_ms.mul_div(rate, rate_scale * (try unit_bytes), :half_even)
 }
 
 fn partial_samples(

@@ -34,11 +34,34 @@ pub fn Estimate.of(low: Int, ms: Int, high: Int) -> Estimate {
   Estimate { ms, range: Range { low, high } }
 }
 
-// `file` is the one that starts at the end of a gap, or at the start of an overlap. For the gap
-// after the last file, it's the number of files. If an overlap is one of that file's copies,
-// `copy_number` says which.
-pub data Break { kind: BreakKind, file: Int, from: Int, length: Estimate, copy_number: Int? = none }
+pub data Break { place: Place, from: Int, length: Estimate }
 pub type BreakKind = gap | overlap
+
+// What a break is, and which file it names. Files are numbered by their place in the station's
+// series, and copies by their place among one file's.
+pub type Place =
+  | gap_before_first_file
+  | gap_after(file: Int)
+  | overlap_in(file: Int)  // that file starts before an earlier one has ended
+  | overlap_in_copy(file: Int, number: Int)
+
+pub fn Break.kind(self) -> BreakKind {
+  match @place {
+    :gap_before_first_file | :gap_after(_) => :gap
+    :overlap_in(_) | :overlap_in_copy(_, _) => :overlap
+  }
+}
+
+// Breaks are listed by file. Its own overlap comes first, then its copies', and then the gap after
+// them. No two of a station's breaks tie.
+fn Place.order(self) -> (Int, Int) {
+  match self {
+    :gap_before_first_file => (-1, 0)
+    :overlap_in(file) => (file, -1)
+    :overlap_in_copy(file, number) => (file, number)
+    :gap_after(file) => (file, Int.max_value())
+  }
+}
 
 // `recorded` is none if a file of unknown duration may reach into the day.
 pub data Day { date: time.Date, recorded: Estimate? }
@@ -167,7 +190,7 @@ fn nearest_start(later: [Recording], end: Instant) -> Instant? {
 }
 
 pub spec fn Break.is_gap_at(self, moment: Int) -> Bool {
-  @kind == :gap and @from <= moment < @from + @length.ms
+  @kind() == :gap and @from <= moment < @from + @length.ms
 }
 
 pub spec fn gaps_at(breaks: [Break], moment: Int) -> Int {
@@ -176,7 +199,7 @@ pub spec fn gaps_at(breaks: [Break], moment: Int) -> Int {
 
 // The likeliest lengths of the gaps, added up.
 pub spec fn gap_ms(breaks: [Break]) -> Int {
-  breaks.sum(found => if found.kind == :gap { found.length.ms } else { 0 })
+  breaks.sum(found => if found.kind() == :gap { found.length.ms } else { 0 })
 }
 
 pub fn Timeline.breaks(self) -> List<Break> {
@@ -199,7 +222,7 @@ pub fn Timeline.breaks(self) -> List<Break> {
   claim every moment: Int { gaps_at(result, moment) <= 1 }
   claim every found in result {
     @likeliest[0].from <= found.from
-      and if found.kind == :gap {
+      and if found.kind() == :gap {
         found.from + found.length.ms <= @likeliest[@likeliest.size - 1].from
       }
   }
@@ -212,7 +235,7 @@ pub fn Timeline.breaks(self) -> List<Break> {
 
     invariant every listed in found {
       @likeliest[0].from <= listed.from
-        and if listed.kind == :gap { listed.from + listed.length.ms <= @likeliest[file - 1].from }
+        and if listed.kind() == :gap { listed.from + listed.length.ms <= @likeliest[file - 1].from }
     }
 
     invariant every done in 1..file {
@@ -228,7 +251,7 @@ pub fn Timeline.breaks(self) -> List<Break> {
     if reached < start or (least < start and @at_changes.has(file - 1)) {
       from = min(reached, start)
       length = Estimate.of(max(start - most, 0), start - from, start - least)
-      found.push(Break { kind: :gap, file, from, length })
+      found.push(Break { place: :gap_after(file - 1), from, length })
     }
 
     if min(reached, end) > start {
@@ -238,7 +261,7 @@ pub fn Timeline.breaks(self) -> List<Break> {
         min(most, @longest[file].to) - start,
       )
 
-      found.push(Break { kind: :overlap, file, from: start, length })
+      found.push(Break { place: :overlap_in(file), from: start, length })
     }
   }
 
@@ -269,14 +292,30 @@ pub fn Timeline.breaks_in(self, window: Window) -> List<Break> {
   cut_all(all, edges)
 }
 
-// Each copy overlaps the whole of its original. That isn't listed if its duration is unknown.
-pub fn Timeline.overlaps_of_copies(
+// Returns the breaks of the window or of the whole record, with the overlaps of copies, in the
+// order of a report.
+pub fn Timeline.breaks_with_copies(
   self,
   recordings: [Recording],
   history: [Period],
   window: Window?,
 ) -> List<Break> {
-  claim every found in result { found.kind == :overlap and found.length.range.low >= 0 }
+  claim every found in result { found.length.range.low >= 0 }
+
+  var all = window.map(days => @breaks_in(days)) else @breaks()
+  all.append(@overlaps_of_copies(recordings, history, window))
+  all.sort_by(found => found.place.order())
+  all
+}
+
+// Each copy overlaps the whole of its original. That isn't listed if its duration is unknown.
+fn Timeline.overlaps_of_copies(
+  self,
+  recordings: [Recording],
+  history: [Period],
+  window: Window?,
+) -> List<Break> {
+  claim every found in result { found.kind() == :overlap and found.length.range.low >= 0 }
 
   var found = List<Break>()
   for period in history {
@@ -285,8 +324,8 @@ pub fn Timeline.overlaps_of_copies(
       Span { from, to } = @likeliest[file]
       if to == from { continue }
       length = Estimate.of(@shortest[file].to - from, to - from, @longest[file].to - from)
-      for copy_number in 0..recordings[file].copies.size {
-        found.push(Break { kind: :overlap, file, from, length, copy_number })
+      for number in 0..recordings[file].copies.size {
+        found.push(Break { place: :overlap_in_copy(file, number), from, length })
       }
     }
   }
@@ -303,7 +342,7 @@ fn cut_all(breaks: [Break], edges: Span) -> List<Break> {
 
 fn Timeline.gap_before(self, edges: Span) -> Break {
   ms = max(@likeliest[0].from - edges.from, 0)
-  Break { kind: :gap, file: 0, from: edges.from, length: Estimate.of(ms, ms, ms) }
+  Break { place: :gap_before_first_file, from: edges.from, length: Estimate.of(ms, ms, ms) }
 }
 
 fn Timeline.gap_after(self, edges: Span) -> Break {
@@ -311,7 +350,7 @@ fn Timeline.gap_after(self, edges: Span) -> Break {
   reached = min(coverage.last_end(@likeliest), edges.to)
   most = min(coverage.last_end(@longest), edges.to)
   length = Estimate.of(edges.to - most, edges.to - reached, edges.to - least)
-  Break { kind: :gap, file: @likeliest.size, from: reached, length }
+  Break { place: :gap_after(@likeliest.size - 1), from: reached, length }
 }
 
 fn Break.cut_to(self, edges: Span) -> Break {
@@ -327,7 +366,7 @@ fn Break.cut_to(self, edges: Span) -> Break {
 // How much of it is inside if it lasts `ms`. A gap ends as a file starts, whatever its length, and
 // an overlap begins as one does.
 fn Break.ms_inside(self, edges: Span, ms: Int) -> Int {
-  match @kind {
+  match @kind() {
     :gap => edges.ms_inside(@from + @length.ms - ms, @from + @length.ms)
     :overlap => edges.ms_inside(@from, @from + ms)
   }

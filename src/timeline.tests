@@ -11,7 +11,7 @@ fn written(ms: Int) -> Text { time.format_duration(Duration.from_ms(ms)) }
 
 fn breaks(post: Recorder) -> List<Text> {
   timeline_of(post).breaks().map(found => {
-    "{found.kind} at {written(found.from - new_year)} of {written(found.length.ms)}"
+    "{found.kind()} at {written(found.from - new_year)} of {written(found.length.ms)}"
   })
 }
 
@@ -100,7 +100,7 @@ fn breaks_in(post: Recorder, first: Int, last: Int) -> List<Text> {
   window = Window { first: offset + first, last: offset + last }
   timeline_of(post, 5000).breaks_in(window).map(found => {
     lengths = [found.length.range.low, found.length.ms, found.length.range.high].map(written)
-    "{found.kind} at {written(found.from - new_year)} of {lengths.join(" ")}"
+    "{found.kind()} at {written(found.from - new_year)} of {lengths.join(" ")}"
   })
 }
 

@@ -73,6 +73,24 @@ test "each copy is an overlap, which is cut to the window" with scenarios {
   })
 }
 
+test "a file's own overlap comes before its copy's, and the gap after both" with scenarios {
+  runs = [
+    Run { prefix: "20260401/A_", start: march_1, count: 6, bytes: 1264 },
+    Run { prefix: "20260401/A_", start: march_1 + 55m, bytes: 1264 },
+    Run { prefix: "20260501/A_", start: march_1 + 55m, bytes: 1264 },
+    Run { prefix: "20260501/A_", start: march_1 + 2h, count: 6, bytes: 1264 },
+  ]
+  with_post(runs, () => {
+    expect run_command("post --header 64").stdout.contains("""
+        Gaps and overlaps
+          2026-03-01 00:55:00  overlap of 5m in 20260401/A_20260301T005500.raw
+          2026-03-01 00:55:00  overlap of 10m in 20260501/A_20260301T005500.raw
+          2026-03-01 01:05:00  gap of 55m after 20260501/A_20260301T005500.raw, 6,600 bytes lost
+        Recorded
+      """)
+  })
+}
+
 test "copies establish no setup, and their overlaps aren't guessed" with scenarios {
   expected = """
     Station A_*.raw, 6 recordings

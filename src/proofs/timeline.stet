@@ -6,7 +6,7 @@ spec fn gap_ms_between(breaks: [Break], from: Int, to: Int) -> Int {
 }
 
 spec fn Break.gap_ms_between(self, from: Int, to: Int) -> Int {
-  if @kind == :gap { max(min(@from + @length.ms, to) - max(@from, from), 0) } else { 0 }
+  if @kind() == :gap { max(min(@from + @length.ms, to) - max(@from, from), 0) } else { 0 }
 }
 
 proof fn adds_one_moment(breaks: [Break], from: Int, to: Int) {
