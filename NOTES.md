@@ -24,49 +24,50 @@ None.
 18. One stop under a perfect clock is never reported as drift, if nine files in ten fit the true setup to the byte.
 
 ## Other rules
-- A setup needs three files that each ran until the next one started, so a station needs four files. Without a setup, its days are unknown and no gap is claimed after its files.
-- Two like files and one odd file are three, if an allowed setup fits them all. If it does so to the byte, the setups that fit only the two are listed too.
-- One short file may choose among setups that others establish. If it fits one of them to the byte, that one is put first. The rest stay in the report, and in each day's range, until a second file agrees. A gap that only they leave after that file isn't listed.
-- A setup's files must include five in a row, or be a quarter of the files around them. Otherwise they're taken as a coincidence.
-- A change needs three such files on each side that don't fit the other side. Its time is given as a range if uncertain files lie between.
-- A burst of restarts is held against the likeliest setup on each side, passing over any other burst. It goes to the old setup if both explain it. One of its files may end just as the next starts, so long as none overruns.
-- Brief files that suggest a line but establish no rate are judged as a burst too. The station's last file may then be one of the three like lengths.
-- A file at a change is held against the setup that the other files give. It has to fit to the byte if they do, or all but one. Otherwise it may miss by twice as much as the worst of them, within the tolerance, or by the whole tolerance if the clock drifts.
-- So if the others fit to the byte, one that misses by under a second isn't certain, and usually goes to the old setup. A change with no stop, at a moment that the names round off, can then show a gap whose range starts near 0s. But a file of the setup's usual length, whose next name is off by no more than the tolerance, stays with that setup though it's uncertain, because a slight drift makes such files.
-- If a file at a change fits both setups equally, it's the old one's, unless it has the length of the new one's first files and not of the old one's last.
-- Such a file may choose among setups that tie only if it's next to the setup's files, and the time to the next start is shorter than some of theirs.
-- A length is a setup's usual one if half of its files have it, or half of those by the change: the old setup's last 5, or the new one's first 20.
-- An uncertain file is no evidence of a setup, unless it's within the tolerance and is needed to make three. A period that's left with fewer has no setup, and nor has one whose final files fit none.
-- A file at a change is uncertain if it misses the likeliest setup that's finally reported, even if it fitted a trial one. A change to or from an unknown setup never has an exact time: its range takes in one more file on that side.
-- For the rule on lost files, lengths are one if they differ by at most a thousandth of what they hold beyond the largest allowed header. A slower setup that has its ten in a row also has the other files of that spacing, back to the nearest closer one.
-- Closer spacings that each add up with one beside them to a wider one, which three files have, are a clock that was set back. But they're losses if that would be fewer than ten lost files.
-- A file with a loss after it, just after a change, goes to the new setup if the old one would hide that loss.
-- Where the rule on lost files doesn't apply, files of the usual length that are further apart are still gaps if they're no more than the usual ones, until there are ten in a row. Those that are closer together are overlaps, as after a clock is set back, until there are three in a row.
-- If the files keep their length and their spacing shifts by under twice the tolerance, that's the clock and not a change of setup.
-- Files that are just the size of a neighboring setup's header hold no time. If all of a setup's files could be bare headers, the report warns of that.
-- Rates are whole bytes per second, or whole samples with `--sample-size`. Tenths, hundredths and thousandths are tried only if no coarser rate fits, or if that needs a drift and leaves the files with no round duration. A finer rate then has to fit to the byte, and be the likelier.
-- A file is no evidence of a rate if it implies a gigabyte a second or more, or if the next starts within the tolerance.
-- If nine files in ten fit a setup to the byte, only such setups are listed, and a mismatch of one sample is a gap or an overlap, unless `--tolerance` is wider than its default. Otherwise a mismatch has to be about one and a half times the tolerance, and more in a short series.
-- Drift is reported once it has added up to about three times the tolerance. Before that, its steps may show as one-second gaps or overlaps. It's steady if each third of the files has its share. If it's uneven, and nine files in ten fit to the byte, it also needs ten steps. Steps in opposite directions cancel out. Positive drift means that the names' clock is the faster.
-- If nearly all files have one length and spacing and fit a setup to the byte, there's a drift only if an unbroken series of such files would show one. If a setup shows a drift only in the files of the usual length, its figures come from those.
-- With `--max-drift 0`, names that gain about three tolerances on a setup that fits most files to the byte are stops, if they gain unevenly or nine files in ten fit. Otherwise they may be taken as rounded, under another header.
-- Of setups that tie, the likeliest has files of a round duration, and then a round rate and a small header. One that fits only two files may be listed, but never comes first.
-- If barely half of the files fit a setup to the byte, and ruling out a tie would mean trying over 64 kinds of file, the setups are matched within the tolerance instead.
-- If over 2,000 rates fit a drifting or rounded series, the roundest are listed and the rest are given as a range.
-- A sample's size is inferred only from three or more files that end at different fractions of a second, and not on a disk block. Otherwise a file is called partial "if" samples have 2, 3 or 4 bytes.
-- If a name has several times, the one that goes on furthest towards the second is its start, and then the first.
-- Folders of digits are dates if nearly all of them at one level hold the recordings of the year, month, day or hour that they spell. Days may be those of another zone. Otherwise each is a station, unless they're numbered folders in a year that follow one another. One small number with no date above it is a station too.
-- For that rule, a folder's starts are those of every recording below it, and there have to be two different numbers, so `2026/10/` and `2027/10/` are station 10. A year's folder that fails as a date still counts, if it and those beside it follow one another and each has a recording from within a week of its year.
-- Numbered folders stay apart if, without their numbers, they'd join other recordings that are made during one of them, such as files directly in the year's folder.
-- A folder that's a whole date, such as that of a visit, never divides a station if it has a recording from within two years of that date. A number after that date could be a time of day or a date if it would be read as just that in a file's name. So `12345678` is a serial number, since hundredths need a point.
-- Of copies, the first that's listed is named in an overlap with another file, and the last in a gap after them. Their name has a fraction if any of theirs does. A setup's count of fitted files leaves copies out.
-- Times and days are those of the clock that named the files. A zone in a name isn't applied, years run from 1900 to 2099, and fractions are cut to milliseconds.
-- Without a window, days run from a station's first start to its last recorded moment. Shares are rounded down.
-- A gap or an overlap is left out of a window if no reading puts any of it inside. If only a less likely reading does, it starts at the window's nearer edge. The gap after the last file is treated the same, and is listed however short it is.
-- An unknown day counts as full at the high end of a summary's range, even if a gap is listed in it. The range of an unknown share is left out too if its ends round to the same figure.
-- The summary's stations are in order of the low end of their recorded time, before it's rounded, and then of their names. Their longest gaps go by likeliest lengths.
-- `--output` never saves in the surveyed folder or below it, since rule 1 comes first. A FILE elsewhere on the same disk is saved.
-- The place for `--output FILE` is checked only once the survey is done. So a folder that can't be opened exits with 2 first, unless access to it is denied and FILE is a folder. And a report that can't be saved exits with 3 even if part of the folder couldn't be read.
-- `--output -` is a wrong option, and so is a separate value that starts with a dash. Write `./-x` for such a name.
-- If FILE is a symbolic link, the file that it leads to is replaced or created, and the link stays. A hard link to one of the survey's recordings is refused.
-- If the disk fails once the new report is in FILE, the report counts as saved, with a warning on standard error. A power cut may then bring the old one back.
+
+### Names and stations
+- **Times** are those of the clock that named the files. A zone in a name isn't applied, years run from 1900 to 2099, and fractions are cut to milliseconds. Of several times in a name, the start is the one that goes furthest towards the second, and then the first.
+- **Folders of digits** are dates if nearly all of them at one level hold the recordings of the year, month, day or hour that they spell, perhaps in another zone. One small number with no date above it is a station. Folders of one or two digits directly inside a station's years don't divide it either if, over all those years, each one's first start is after the last start of the one before, whatever their numbers. Any other is a station, unless it's a visit's.
+  - Every recording below a folder counts, and it takes two different numbers, so `2026/10/` and `2027/10/` are station 10.
+  - A year that fails as a date still counts, if it and those beside it follow one another and each has a recording from within a week of its year.
+  - Numbered folders stay apart if they'd join other recordings that were made during one of them.
+- **A visit's folder** is a whole date with a recording from within two years of it, and may go on with what a file's name would read as just a time of day or a date. Any other number after the date makes it a station, as `20260301_12345678/` is, since hundredths need a point.
+- **Of copies,** the first that's listed is named in an overlap with another file, and the last in a gap after them. Each may be listed as partial, their name has a fraction if any of theirs does, and a setup's count of fitted files leaves them out.
+
+### Setups
+- **A setup needs three files** that each ran until the next started, so a station needs four. They must include five in a row, or be a quarter of the files around them. Two like files and one odd file count, if an allowed setup fits them all. Without a setup, days are unknown and no gap is claimed after a file.
+- **A file is no evidence** if it implies a gigabyte a second or more, if the next starts within the tolerance, or if it's just the size of a neighboring setup's header, and so holds no time. The report warns if all of a setup's files could be bare headers.
+- **Rates** are whole bytes per second, or whole samples with `--sample-size`. Up to three decimals are tried only if no coarser rate fits, or if that needs a drift and leaves the files with no round duration. In that case the finer rate has to fit to the byte, and be the likelier.
+- **Of setups that tie,** the likeliest has files of a round duration, and then a round rate and a small header. One that fits only two files never comes first. One short file may put a setup first by fitting it to the byte, but the rest stay in the report and in each day's range until a second file agrees. If over 2,000 rates fit a drifting or rounded series, the roundest are listed and the rest are a range.
+- **A mismatch** of one sample is a gap or an overlap if nine files in ten fit a setup to the byte, unless `--tolerance` is wider than its default. Otherwise it has to be about one and a half tolerances, and more in a short series. Setups are also matched that loosely if barely half of the files fit one to the byte, and ruling out a tie would mean trying over 64 kinds of file.
+- **A sample's size** is inferred only from three or more files that end at different fractions of a second, counted from the likeliest header, and not on a disk block. Otherwise a file is called partial "if" samples have 2, 3 or 4 bytes. A file that ends on a block is still checked, and counts as evidence if it holds whole seconds.
+
+### Changes, losses and drift
+- **A change** needs three files on each side that don't fit the other side. If uncertain files lie between, the ranges of its time, the gap and the day cover both readings, and a stop that only the less likely one has is a gap of `0s` with a range. A change to or from an unknown setup never has an exact time, and its range takes in one more file on that side.
+- **A file at a change is certain** only if it fits the setup that the other files give, and the likeliest that's finally reported. It has to fit to the byte if they do, or all but one. Otherwise it may miss by twice as much as the worst of them, within the tolerance, or by the whole tolerance if the clock drifts.
+  - It's never certain to be the new setup's if it has only the old one's usual length. A length is usual if half of a setup's files have it, or half of the old one's last 5 or the new one's first 20.
+  - It may choose among ties only if it's next to the setup's files, and its spacing is shorter than some of theirs.
+  - An uncertain file is no evidence, unless it's within the tolerance and is needed to make three. A period that's left with fewer, or whose final files fit nothing, has no setup.
+- **A file at a change goes to the old setup** if it's uncertain or fits both equally, so a change at a moment that the names round off can show a gap whose range starts near 0s. There are three exceptions:
+  - An uncertain one goes to the new setup if that shortens it, and the old one would have it overrun or hide a loss after it.
+  - One that fits both goes to the new setup if it has the length of its first files, and not of the old one's last.
+  - One of a setup's usual length, whose next name is off by no more than the tolerance, stays with that setup, because a slight drift makes such files.
+- **Files of the usual length that are further apart are gaps** until ten in a row share a spacing. Lengths are one if they differ by at most a thousandth of what they hold beyond the largest allowed header.
+  - At a multiple of the usual spacing, that holds anywhere if the closer files make a setup. A slower setup that has its ten also has the other files of that spacing, back to the nearest closer one.
+  - At any other spacing, or without such closer files, it holds beside a setup that has at least as many files.
+- **Files of the usual length that are closer together are overlaps,** as after a clock is set back, until three are in a row. That includes spacings that each add up with one beside them to a wider one, which three files have, unless fewer than ten lost files would explain them.
+- **A burst of restarts** is a setup that fewer than five files fit, that rule 9 doesn't excuse, and whose files a neighboring likeliest setup would have end early. One may end just as the next starts, so long as none overruns. It's read under that neighbor, or the old one if both explain it, passing over other bursts, and its stops are gaps. Brief files that suggest a line but establish no rate are judged alike, and the station's last file may then be one of the three like lengths.
+- **Drift** is reported once it adds up to about three tolerances, and before that its steps may show as one-second gaps or overlaps. Opposite steps cancel out, and it's positive if the names' clock is the faster. It's steady if each third of the files has its share. Files that keep their length while their spacing shifts by under twice the tolerance are drift, and no change of setup.
+  - If nine files in ten fit a setup to the byte, an uneven drift needs ten steps. If nearly all are also alike, there's a drift only if an unbroken series of them would show one.
+  - If only the files of the usual length show a drift, its figures come from those.
+  - With `--max-drift 0`, names that gain about three tolerances on a setup that fits most files to the byte are stops, if they gain unevenly or nine files in ten fit. Otherwise they may be taken as rounded, under another header.
+
+### Windows and saving
+- **The days** run from a station's first start to its last recorded moment, and shares are rounded down. Any of `--from`, `--to` and `--summary` sets a window in place of that, unless there are no recordings. A missing end is the first or last day of any station, or the given end if that would leave no days.
+- **In a window,** a station has the setups and counts of its whole record, and the partial samples of the files that start inside. Gaps and overlaps are cut to it. One that only a less likely reading puts inside is listed as `0s` at the nearer edge, with a range, and counts in the summary.
+  - The gap `before` the first file has no loss, and has `next_file` in place of `file` in the JSON. The gap `after` the last is listed however short it is.
+  - If the last file has no setup, no gap follows and the days from then on are unknown, but a day that an earlier, overlong file reaches keeps its figures. If the window then has no unknown day, the rest of it is a gap with no loss.
+- **The summary** orders stations by the low end of their recorded time, before it's rounded, and then by name. Longest gaps go by likeliest lengths. An unknown day counts as empty and as full in a share's range, even if a gap is listed in it, and a range whose ends round alike is left out.
+  - In the JSON it's the first field, `summary`, with `from`, `to`, `stations` and `all_at_once`. Each station has `name`, `percent`, `gaps` and, if it has a gap, `longest_gap_seconds`. An unknown share has no `likeliest`.
+- **`--output FILE`** is taken from the current folder, may be on the surveyed disk, and keeps its permissions. A symbolic link stays, and the file that it leads to is saved. `-`, or a separate value that starts with a dash, is a wrong option, so write `./-x`. If the disk fails once the report is in FILE, it counts as saved, with a warning on standard error, and a power cut may bring the old one back.
+- **A save is refused with 3,** and FILE is named, if FILE is a folder, a pipe, a device other than /dev/null or a hard link to a recording, or if its folder is missing or can't be written in. That's checked after the survey, and outranks exit code 1. So a folder that can't be opened exits with 2 first, unless access to it is denied and FILE is a folder.
