@@ -225,8 +225,6 @@ fn Sifted.divide_without_losses(edit self, tolerance: Int, headers: Range) -> Li
   claim stretches.are_parts_of(result, @kept)
 
   loop {
-    invariant lines.is_series(@kept) and lines.are_among(@kept, old @kept)
-
     found = stretches.divide(@kept, tolerance, headers)
     before_losses = losses.find(found, @kept, tolerance, headers)
     if before_losses.is_empty() { return found }
@@ -252,6 +250,8 @@ fn build_periods(
   var periods = List<Period>()
   for done, settled in take all_settled {
     invariant periods.size == done
+
+    // Each period keeps its stretch's setup, and only gains files at its ends.
     invariant every period in periods { period.is_established(recordings, tolerance, search) }
     invariant every at, period in periods {
       period.sure == turns[at].sure

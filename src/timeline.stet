@@ -238,6 +238,7 @@ pub fn Timeline.breaks(self) -> List<Break> {
         and if listed.kind() == :gap { listed.from + listed.length.ms <= @likeliest[file - 1].from }
     }
 
+    // Up to the last start so far, each moment is recorded or is in a listed gap.
     invariant every done in 1..file {
       every moment in @likeliest[done - 1].from..@likeliest[done].from {
         coverage.is_recorded(@likeliest, moment) or any listed in found { listed.is_gap_at(moment) }
