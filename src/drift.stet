@@ -122,6 +122,9 @@ pub fn Drift.timekeeping(self) -> Timekeeping {
 pub fn are_short_stops(clocks: Clocks, matches: [exact.Match], files: Int) -> Bool {
   best = matches.max_by(each => each.fitted) else return false
   (rate, header) = (best.rate, best.line.header)
+
+  // A drift is measured against the time that the files hold, and a large header may leave none.
+  if gained(clocks.pivot, rate, header) >= clocks.pivot.ms { return false }
   clocks.has_drift(rate, header)
     and clocks.drift(rate, header) > 0
     and (lines.is_nearly_all(best.fitted, files) or not clocks.is_steady(rate, header))

@@ -88,6 +88,20 @@ test "with no drift allowed, ten one-second stops are ten gaps" with scenarios {
   expect_report(with_ten_stops, "--header 64 --max-drift 0", expected)
 }
 
+// Some exact setup's header is as long as the average file, which then holds no time at all.
+test "with no drift allowed, files that hold no time under a setup show no stops" with scenarios {
+  runs = [
+    Run { start: march_1, count: 2, spacing: 5s, bytes: 40 },
+    Run { start: march_1 + 10s, bytes: 16 },
+    Run { start: march_1 + 13s, bytes: 24 },
+    Run { start: march_1 + 17s, count: 5, spacing: 5s, bytes: 40 },
+  ]
+  with_post(runs, () => {
+    strict = run_command("post --max-drift 0")
+    expect strict.exit_code == 0 and strict.stdout == run_command("post").stdout
+  })
+}
+
 test "one reboot under a perfect clock is a gap, and no drift" with scenarios {
   expected = """
     Station A_*.raw, 13 recordings
